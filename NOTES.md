@@ -1,0 +1,26 @@
+# Notes
+
+## Open questions about the spec
+- **Does "earliest first" mean first to finish, or first to join?** We take it as first to finish, so a slow tester who finishes late never pushes out someone who was already counted.
+- **Which order does a new tester get when several are used least?** The one with the lowest number.
+- **When does an order "still need a finisher"?** When it has fewer finishers than the study's goal, which the lead sets, or fewer than another order has.
+- **May someone withdraw after finishing?** Yes, while the study is open. Their scores then leave every result, and the next finisher of their order takes their place.
+- **Who else on the display team sees a study's scores?** Nobody, not even an admin. A study has one lead, and can't be handed over. A lead who loses that role loses sight of their studies until they get it back, and those studies stay as they were.
+
+## Who may see and do what
+- **A visitor** can create an account and sign in, and sees no study.
+- **A tester** is anyone with an account. They can join an open study, answer its forms, read their own answers, and withdraw.
+- **A study lead** also sets up studies. In their own studies they see each tester's name, progress and answers, and can withdraw a tester who hasn't finished. They see everyone's account, and can invite and disable testers. In someone else's study they're a tester like any other.
+- **An admin** is a study lead who also gives out roles.
+
+## Rules that always hold
+1. Across a study's orders, every prototype takes every position once, and each order has every prototype once.
+2. A new tester gets the least-used order, ignoring those who withdrew.
+3. A tester joins a study once, and their order never changes.
+4. Testers answer strictly in their order, with one form for each trial.
+5. Nobody answers for someone else, and an answer is never changed or removed.
+6. A tester never sees anyone else's scores. So a lead can't be a tester in their own study.
+7. The balanced comparison uses the same number of finished testers from every order, earliest first.
+8. Only its lead changes a study. Once someone has joined, its prototypes are fixed and it can't be deleted.
+9. Withdrawing is final. A lead can't withdraw someone who has finished, so can't drop a finisher whose scores they dislike.
+10. Nobody joins, answers or withdraws unless the study is open.
