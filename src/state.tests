@@ -12,17 +12,21 @@ fn is_allowed(user_id: Str, role: Int = 0, make_edit: fn(edit State)) -> Bool {
   tx.broken_rule is none  // It's an Error, whose text() is the rule's message, or else its name.
 }
 
-test "only staff can set someone else's name" {
+test "only a lead can set someone else's name" {
   expect is_allowed("ann", current => current.names.put("ann", "Ann"))
   expect not is_allowed("bo", current => current.names.put("ann", "Ann"))
-  expect is_allowed("bo", Role.staff.rank(), current => current.names.put("ann", "Ann"))
+  expect is_allowed("bo", Role.lead.rank(), current => current.names.put("ann", "Ann"))
 }
 
 test "only its lead changes a study" {
   expect is_allowed("ann", current => current.studies.remove("1"))
   expect not is_allowed("bo", current => current.studies.remove("1"))
-  expect not is_allowed("bo", current => current.studies.put("1", led_by("bo")))
-  expect not is_allowed("bo", current => current.studies.put("2", led_by("ann")))
+
+  lead = Role.lead.rank()
+  expect is_allowed("bo", lead, current => current.studies.put("2", led_by("bo")))
+  expect not is_allowed("bo", current => current.studies.put("2", led_by("bo")))
+  expect not is_allowed("bo", lead, current => current.studies.put("1", led_by("bo")))
+  expect not is_allowed("bo", lead, current => current.studies.put("2", led_by("ann")))
 }
 
 fn led_by(lead_id: Str) -> Study { Study { lead_id, plan: study.Plan { title: "Optics" } } }

@@ -9,6 +9,7 @@ export query titles(user: User, db: State) -> List<Text> {
 }
 
 export mutation create(user: User, edit db: State, edit tx: Tx, plan: Plan) -> Text {
+  access.check_may_lead(user)
   id = tx.new_id()
   db.studies.insert(id, Study { lead_id: user.id, plan })
   id
