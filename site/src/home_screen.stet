@@ -1,14 +1,11 @@
 // The first screen lists the user's studies.
 import ../../src/studies
-import ./layout { Layout }
+import ./layout { Shell }
 
-view HomeScreen() at "/" in Layout {
+view HomeScreen() at "/" in Shell {
   live titles = await Server.studies.titles()
 
-  <header>
-    <h1>"Studies"</h1>
-    <button on.click={Server.sign_out("/")}>"Sign out"</button>
-  </header>
+  <h1>"Studies"</h1>
   <ul class="list">
     for i, title in @titles key i { <li>{title}</li> }
   </ul>

@@ -1,0 +1,20 @@
+// A prototype has the same letter and color wherever it's shown.
+import ../../share/square
+import ../../share/square { Index, Side }
+
+pub view Tile(prototype: Index, is_large: Bool = false) {
+  <span class="tile tile-{prototype}" class.large={is_large}>{square.letter(prototype)}</span>
+}
+
+// The whole square, with an order on each line.
+pub view Square(side: Side, is_large: Bool = false) {
+  <ol class="square" aria-label="Orders">
+    for order in 0..side {
+      <li>
+        for prototype in square.sequence(side, order) {
+          <Tile prototype={prototype} is_large={is_large}/>
+        }
+      </li>
+    }
+  </ol>
+}
