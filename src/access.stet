@@ -14,8 +14,20 @@ pub fn check_may_lead(user: User) {
   }
 }
 
-// The studies that the user leads, with their ids, newest first.
-pub fn led_studies(db: State, user: User) -> List<(Text, Study)> {
+// A study, in the hands of its lead. Only this module can make one.
+pub check LedStudy { pub readonly id: Text, pub readonly study: Study }
+
+pub fn led_study(db: State, user: User, id: Str) -> LedStudy {
+  check_may_lead(user)
+  if db.studies.get(id) is some(study) and study.lead_id == user.id {
+    return LedStudy { id, study }
+  }
+
+  fail calls.not_found("That isn't one of the studies that you lead.")
+}
+
+// The newest is first.
+pub fn led_study_ids(db: State, user: User) -> List<Text> {
   if not may_lead(user) { return [] }
-  db.studies.all_with_key(it => it.lead, user.id).reversed().to_list()
+  db.studies.all_with_key(it => it.lead, user.id).reversed().keys()
 }

@@ -1,5 +1,6 @@
 // These tests break each rule in `State.rules` on purpose. The mutations never do, so nothing else
-// would notice if a rule were weakened or removed. The same works for a rule that you add.
+// would notice if a rule were weakened or removed.
+import ./studies { sample_plan }
 
 // Returns whether the rules let `user_id` make this edit, starting from a State in which Ann has
 // one study.
@@ -29,4 +30,4 @@ test "only its lead changes a study" {
   expect not is_allowed("bo", lead, current => current.studies.put("2", led_by("ann")))
 }
 
-fn led_by(lead_id: Str) -> Study { Study { lead_id, plan: study.Plan { title: "Optics" } } }
+fn led_by(lead_id: Str) -> Study { Study { lead_id, plan: sample_plan() } }

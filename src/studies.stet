@@ -1,16 +1,58 @@
-// Setting up a study.
+// How a lead sets up a study, opens it and closes it.
+import calls { Edit }
+import unicode
 import server/backend { Tx, User }
 import ./access
 import ./state { State }
-import ./study { Plan, Study }
+import ./study { Plan, Status, Study }
 
-export query titles(user: User, db: State) -> List<Text> {
-  access.led_studies(db, user).map(((_, led)) => Text(led.plan.title))
+pub data Setup { key id: Text, plan: Plan, status: Status }
+
+export query mine(user: User, db: State) -> List<Setup> {
+  access.led_study_ids(db, user).map(id => setup_of(access.led_study(db, user, id)))
+}
+
+export query setup(user: User, db: State, study_id: Text) -> Setup {
+  setup_of(access.led_study(db, user, study_id))
+}
+
+fn setup_of(led: access.LedStudy) -> Setup {
+  Setup { id: led.id, plan: led.study.plan, status: led.study.status }
 }
 
 export mutation create(user: User, edit db: State, edit tx: Tx, plan: Plan) -> Text {
   access.check_may_lead(user)
-  id = tx.new_id()
-  db.studies.insert(id, Study { lead_id: user.id, plan })
-  id
+  check_names_differ(plan)
+  study_id = tx.new_id()
+  db.studies.insert(study_id, Study { lead_id: user.id, plan })
+  study_id
+}
+
+export mutation update(user: User, edit db: State, study_id: Text, change: Edit<Plan>) -> Plan {
+  led = access.led_study(db, user, study_id)
+  plan = change.over(led.study.plan)
+  check_names_differ(plan)
+  db.studies.put(study_id, Study { ..led.study, plan })
+  plan
+}
+
+export mutation set_open(user: User, edit db: State, study_id: Text, is_open: Bool) {
+  led = access.led_study(db, user, study_id)
+  if led.study.status is :draft and not is_open {
+    fail calls.invalid("This study hasn't been opened yet.")
+  }
+
+  db.studies.put(study_id, Study { ..led.study, status: if is_open { :open } else { :closed } })
+}
+
+export mutation delete(user: User, edit db: State, study_id: Text) {
+  _ = access.led_study(db, user, study_id)
+  db.studies.remove(study_id)
+}
+
+fn check_names_differ(plan: Plan) {
+  names = Set.of(plan.prototypes.map(prototype => unicode.name_key(prototype.name)))
+  if names.size < plan.prototypes.size {
+    fail calls.invalid("Two prototypes have the same name. Give each its own.")
+  }
 }

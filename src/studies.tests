@@ -1,21 +1,87 @@
 import test_tabs { css }
-import server/scenarios
-import ./account { joined }
+import server/scenarios { TestClient, anonymous }
+import ./account { joined, signed_in }
 import ./main { play }
 import ./people { invited }
+import ./study { Prototype }
+
+// With three prototypes, the orders are ABC, BCA and CAB.
+pub fn sample_plan(names: [Str] = ["Aurora", "Borealis", "Corona"]) -> Plan {
+  prototypes = List.filled_by(names.size, id => Prototype { id, name: names[id] })
+  Plan { title: "Optics", prototypes, is_blind: false, is_listed: true }
+}
+
+// Returns Lena, and the id of a study that she has opened.
+pub fn opened(plan: Plan = sample_plan()) -> (TestClient, Text) {
+  (lena, _) = invited("lena", :lead)
+  id = lena.send(Server.studies.create(plan))
+  lena.send(Server.studies.set_open(id, true))
+  (lena, id)
+}
+
+test "a study goes from a draft to open, closed and open again" with scenarios {
+  play(() => {
+    (lena, _) = invited("lena", :lead)
+    id = lena.send(Server.studies.create(sample_plan()))
+    expect lena.send(Server.studies.set_open(id, false)) fails e
+      and e.message == "This study hasn't been opened yet."
+    expect lena.send(Server.studies.setup(id)).status is :draft
+    for status in [Status.open, Status.closed, Status.open] {
+      lena.send(Server.studies.set_open(id, status is :open))
+      expect lena.send(Server.studies.setup(id)).status == status
+    }
+  })
+}
+
+test "a tester or a visitor can't set up a study" with scenarios {
+  play(() => {
+    creating = Server.studies.create(sample_plan())
+    expect joined("bo").send(creating) fails e and e.kind is :forbidden
+    expect anonymous().send(creating) fails e and e.kind is :signed_out
+  })
+}
+
+test "another lead, or an admin, can't see or change a study's setup" with scenarios {
+  play(() => {
+    (_, id) = opened()
+    change = Edit.of(sample_plan(), Plan { ..sample_plan(), title: "Mine" })
+    for other in [invited("max", :lead).0, signed_in("admin")] {
+      expect other.send(Server.studies.mine()).is_empty()
+      expect other.send(Server.studies.setup(id)) fails e and e.kind is :not_found
+      expect other.send(Server.studies.update(id, change)) fails e and e.kind is :not_found
+      expect other.send(Server.studies.set_open(id, false)) fails e and e.kind is :not_found
+      expect other.send(Server.studies.delete(id)) fails e and e.kind is :not_found
+    }
+  })
+}
+
+test "a lead who is made a tester loses sight of their studies" with scenarios {
+  play(() => {
+    (max, max_id) = invited("max", :lead)
+    id = max.send(Server.studies.create(sample_plan()))
+    signed_in("admin").send(Server.people.set_role(max_id, :tester))
+    expect max.send(Server.studies.mine()).is_empty()
+    expect max.send(Server.studies.setup(id)) fails e and e.kind is :forbidden
+  })
+}
+
+test "two prototypes can't share a name, however it's spelled" with scenarios {
+  play(() => {
+    (lena, id) = opened()
+    twins = sample_plan(["Aurora", " aurora"])
+    expect lena.send(Server.studies.create(twins)) fails e and e.message.contains("same name")
+    expect lena.send(Server.studies.update(id, Edit.of(sample_plan(), twins))) fails e
+      and e.message.contains("same name")
+  })
+}
+
+// ## Through the page
 
 test "a study is listed for its lead, and for nobody else" with scenarios, test_tabs {
   play(() => {
     (lena, _) = invited("lena", :lead)
-    _ = lena.send(Server.studies.create(Plan { title: "Optics" }))
+    _ = lena.send(Server.studies.create(sample_plan()))
     expect lena.open_tab("/").texts(css("li")) == ["Optics"]
     expect joined("bo").open_tab("/").count(css("li")) == 0
-  })
-}
-
-test "a tester can't set up a study" with scenarios {
-  play(() => {
-    creating = Server.studies.create(Plan { title: "Optics" })
-    expect joined("bo").send(creating) fails e and e.kind is :forbidden
   })
 }

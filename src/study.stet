@@ -1,9 +1,36 @@
 // A study, as it's saved. A form shows the message that follows each `where`.
+import ../share/square { max_prototypes, Side }
 
 pub type Title = Text
   where not it.is_blank() and it.char_count() <= 100, "Enter a title of up to 100 characters."
 
-// What the lead fills in.
-pub data Plan { title: Title }
+pub type Briefing = Text where it.char_count() <= 4_000, "Keep the briefing to 4,000 characters."
 
-pub data Study { lead_id: Text, plan: Plan }
+pub type PrototypeName = Text
+  where not it.is_blank() and it.char_count() <= 60, "Enter a name of up to 60 characters."
+
+// The id only tells the rows of a form apart. Everything else goes by the place in the list.
+pub data Prototype { key id: Int, name: PrototypeName }
+
+pub type Prototypes = List<Prototype>
+  where 2 <= it.size <= max_prototypes, "List from 2 to 8 prototypes."
+
+pub type Goal = Int where 1 <= it <= 50, "Choose a number from 1 to 50."
+pub type RestMinutes = Int where 0 <= it <= 60, "Choose from 0 to 60 minutes."
+
+// What the lead fills in.
+pub data Plan {
+  title: Title,
+  briefing: Briefing = "",
+  prototypes: Prototypes,
+  goal: Goal = 2,  // How many finishers the lead wants in each order.
+  rest_minutes: RestMinutes = 0,
+  is_blind: Bool,   // If so, testers know the prototypes only by their letters.
+  is_listed: Bool,  // If not, testers need the study's link to find it.
+}
+
+pub type Status = draft | open | closed
+
+pub data Study { lead_id: Text, plan: Plan, status: Status = :draft }
+
+pub fn Study.side(self) -> Side { @plan.prototypes.size }

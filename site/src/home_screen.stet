@@ -3,10 +3,10 @@ import ../../src/studies
 import ./layout { Shell }
 
 view HomeScreen() at "/" in Shell {
-  live titles = await Server.studies.titles()
+  live led = await Server.studies.mine()
 
   <h1>"Studies"</h1>
   <ul class="list">
-    for i, title in @titles key i { <li>{title}</li> }
+    for setup in @led { <li>{setup.plan.title}</li> }
   </ul>
 }
