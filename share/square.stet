@@ -27,6 +27,8 @@ pub fn sequence(side: Side, order: Index) -> List<Index> {
   List.filled_by(side, position => prototype_at(side, order, position))
 }
 
+pub fn all(side: Side) -> List<Index> { List.filled_by(side, index => index) }
+
 // The letter that's put on a prototype's headset.
 pub fn letter(prototype: Index) -> Text { "ABCDEFGH"[prototype..prototype + 1] }
 

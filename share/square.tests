@@ -8,10 +8,11 @@ expect written_out(4) == ["ABDC", "BCAD", "CDBA", "DACB"]
 
 test "each row and each column has every prototype once" {
   side = each(2..=max_prototypes)
-  all = List.filled_by(side, prototype => prototype)
+  each_once = List.filled_by(side, prototype => prototype)
   for line in 0..side {
-    expect List.filled_by(side, position => Int(prototype_at(side, line, position))).sorted() == all
-    expect List.filled_by(side, order => Int(prototype_at(side, order, line))).sorted() == all
+    expect List.filled_by(side, position => Int(prototype_at(side, line, position))).sorted()
+      == each_once
+    expect List.filled_by(side, order => Int(prototype_at(side, order, line))).sorted() == each_once
   }
 }
 

@@ -8,9 +8,8 @@
   --font-size: 15px;
 }
 
-main.flow { max-width: 72rem }
 main.flow:has(> .reading) { max-width: 48rem }
-.cards { display: grid; gap: 1rem; grid-template-columns: repeat(auto-fill, minmax(min(19rem, 100%), 1fr)); padding: 0; list-style: none }
+form.full { max-width: none }
 .prose { white-space: pre-line; overflow-wrap: anywhere }
 h1, h3 { overflow-wrap: anywhere }
 

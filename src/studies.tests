@@ -81,7 +81,59 @@ test "a study is listed for its lead, and for nobody else" with scenarios, test_
   play(() => {
     (lena, _) = invited("lena", :lead)
     _ = lena.send(Server.studies.create(sample_plan()))
-    expect lena.open_tab("/").texts(css("li")) == ["Optics"]
+    expect lena.open_tab("/").texts(css("li h3")) == ["Optics"]
     expect joined("bo").open_tab("/").count(css("li")) == 0
+  })
+}
+
+test "a lead lists the prototypes, sees their orders, and opens the study"
+    with scenarios, test_tabs {
+  play(() => {
+    (lena, _) = invited("lena", :lead)
+    tab = lena.open_tab("/")
+    tab.click("New study")
+    tab.type("Title", "Optics")
+    for _ in 0..2 { tab.click("Add a prototype") }
+    for letter in ["A", "B", "C", "D", "E"] { tab.type("Prototype {letter}", "Lens {letter}") }
+    tab.click("Remove prototype B")
+    orders = tab.texts(css(".square li")).map(row => row.replace(" ", ""))
+    expect orders == ["ABDC", "BCAD", "CDBA", "DACB"]
+    expect tab.is_visible("That makes 8 finishers in all.")
+
+    tab.type("Finishers wanted in each order", "0")
+    tab.click("Create study")
+    expect tab.is_visible("Choose a number from 1 to 50.")
+    tab.type("Finishers wanted in each order", "3")
+    tab.click("Create study")
+    tab.click("Open to testers")
+
+    saved = copy lena.send(Server.studies.mine())[0]
+    expect saved.status is :open and saved.plan.goal == 3 and saved.plan.is_blind
+    expect saved.plan.prototypes.map(it => Text(it.name))
+      == ["Lens A", "Lens C", "Lens D", "Lens E"]
+  })
+}
+
+test "an edit doesn't overwrite one from the lead's other device" with scenarios, test_tabs {
+  play(() => {
+    (lena, id) = opened()
+    laptop = lena.open_tab("/studies/{id}/setup")
+    phone = lena.open_tab("/studies/{id}/setup", browser: "phone")
+    laptop.type("Title", "Spring optics")
+    phone.type("Title", "Autumn optics")
+    laptop.click("Save changes")
+    phone.click("Save changes")
+    expect phone.has_text(css("body"), "This changed to “Spring optics” while you were editing")
+    expect lena.send(Server.studies.setup(id)).plan.title == "Spring optics"
+  })
+}
+
+test "a lead deletes a study that nobody has joined" with scenarios, test_tabs {
+  play(() => {
+    (lena, id) = opened()
+    tab = lena.open_tab("/studies/{id}/setup")
+    tab.click("Delete study")
+    tab.click("Delete")
+    expect tab.address() == "/" and lena.send(Server.studies.mine()).is_empty()
   })
 }

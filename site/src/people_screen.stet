@@ -39,7 +39,7 @@ view PeopleScreen() at "/people" in Shell {
 
 view InviteForm(is_admin: Bool) {
   <form
-    class="card"
+    class="card full"
     on.submit={
       await Server.people.invite(form)
       form.reset()

@@ -21,5 +21,6 @@
 .tile-6 { --hue: 35 }
 .tile-7 { --hue: 115 }
 
+.tiles { display: flex; gap: 0.375rem }
 .square { display: grid; gap: 0.375rem; margin: 0; padding: 0; list-style: none }
-.square li { display: flex; gap: 0.375rem; margin: 0 }
+.square li { margin: 0 }

@@ -1,0 +1,14 @@
+.cards {
+  display: grid;
+  grid-template-columns: repeat(auto-fill, minmax(min(20rem, 100%), 1fr));
+  gap: 1rem;
+  padding: 0;
+  list-style: none;
+}
+.card { --gap: 0.6rem; position: relative; margin: 0 }
+.card:hover { border-color: var(--ring) }
+.card > :last-child { margin-top: auto }
+
+/* The title's link covers its whole card. */
+h3 a { color: inherit; font-size: 1.1rem; text-decoration: none }
+h3 a::after { content: ""; position: absolute; inset: 0 }

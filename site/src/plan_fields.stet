@@ -1,0 +1,95 @@
+// The fields of a study's plan, for a new study and for one that's being edited.
+import editing { Draft }
+import icons { Icon }
+import ../../share/square
+import ../../share/square { max_prototypes, Index, Side }
+import ../../src/study { Plan }
+import ./layout { Field }
+import ./tiles { Square, Tile }
+
+pub view PlanFields(edit plan: Draft<Plan>) {
+  <div class="columns">
+    <div class="card stack">
+      <h2>"About the study"</h2>
+      <Field label="Title" value={edit @plan.title} required/>
+      <label>
+        "Briefing"
+        <textarea aria-label="Briefing" rows="4" value={edit @plan.briefing}></textarea>
+        <small>"Testers read this before they join. Say where to go and what to look at."</small>
+      </label>
+      <Field
+        label="Finishers wanted in each order"
+        hint="That makes {(@plan.goal.value() else 0) * @plan.prototypes.size} finishers in all."
+        type="number"
+        value={edit @plan.goal}
+        required
+      />
+      <Field
+        label="Minutes of rest between trials"
+        hint="Testers get a countdown, which they can skip."
+        type="number"
+        value={edit @plan.rest_minutes}
+        required
+      />
+      <label>
+        <input type="checkbox" role="switch" aria-label="Listed" checked={edit @plan.is_listed}/>
+        "List it for everyone with an account"
+        <small>"Otherwise testers need its link."</small>
+      </label>
+    </div>
+    <PrototypeFields plan={edit @plan}/>
+  </div>
+}
+
+view PrototypeFields(edit plan: Draft<Plan>) {
+  live count = @plan.prototypes.size
+
+  <div class="card stack">
+    <hgroup><h2>"Prototypes"</h2><p>"Put each one's letter on its headset."</p></hgroup>
+    for i, prototype in @plan.prototypes {
+      // Edits from two devices can add up to too many rows, and the form then asks for fewer.
+      index = Index.of(i) else continue
+      <div class="prototype">
+        <Tile prototype={index}/>
+        <div>
+          <input
+            aria-label="Prototype {square.letter(index)}"
+            placeholder="Name"
+            value={edit @plan.prototypes[i].name}
+            required
+          />
+        </div>
+        <button
+          type="button"
+          class="ghost icon"
+          aria-label="Remove prototype {square.letter(index)}"
+          disabled={@count <= 2}
+          on.click={_ = @plan.prototypes.remove(i)}
+        >
+          <Icon name={icons.x}/>
+        </button>
+      </div>
+    }
+    <div>
+      <button
+        type="button"
+        disabled={@count >= max_prototypes}
+        on.click={@plan.prototypes.add().id.set(Random.below(1 << 50))}
+      >
+        <Icon name={icons.plus}/>"Add a prototype"
+      </button>
+    </div>
+    <label>
+      <input type="checkbox" role="switch" aria-label="Blind" checked={edit @plan.is_blind}/>
+      "Hide these names from testers"
+      <small>"They see only “Headset A”, “Headset B” and so on."</small>
+    </label>
+    if Side.of(@count) is some(side) {
+      <hgroup>
+        <h3>"The {side} orders"</h3>
+        <p>"Each tester gets one row. Every prototype takes every position once."</p>
+      </hgroup>
+      <Square side={side}/>
+    }
+  </div>
+}

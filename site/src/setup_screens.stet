@@ -1,0 +1,66 @@
+// The screens where a lead plans a new study, and edits one.
+import editing { Draft }
+import router
+import widgets/dialog
+import widgets/toasts
+import ../../src/studies
+import ../../src/study { Plan }
+import ./layout { Shell }
+import ./plan_fields { PlanFields }
+import ./study_layout { StudyLayout }
+
+view NewStudyScreen() at "/new-study" in Shell {
+  var draft = Draft<Plan>.blank().preset((edit plan) => {
+    for id in 0..3 { plan.prototypes.add().id.set(id) }
+    plan.is_blind.set(true)
+    plan.is_listed.set(true)
+  })
+
+  <title>"New study"</title>
+  <hgroup><h1>"New study"</h1><p>"Testers won't see it until you open it."</p></hgroup>
+  <form
+    class="full"
+    edits={edit @draft}
+    key={1}
+    on.submit={
+      id = await Server.studies.create(form)
+      router.push("/studies/{id}/setup")
+    }
+  >
+    <PlanFields plan={edit @draft}/>
+    <footer>
+      <button class="primary">"Create study"</button>
+      <button type="button" class="ghost" on.click={router.push("/")}>"Cancel"</button>
+    </footer>
+  </form>
+}
+
+view SetupScreen(id: Text) at "/studies/{id}/setup" in StudyLayout {
+  live setup = await Server.studies.setup(id)
+  var draft = Draft.of(@setup.plan)
+
+  action delete() {
+    skip if running
+
+    if await dialog.confirm("Delete this study?", accept: "Delete", is_destructive: true) {
+      await Server.studies.delete(id)
+      router.replace("/")
+    }
+  }
+
+  <form
+    class="full"
+    edits={edit @draft}
+    key={id}
+    on.submit={
+      await Server.studies.update(id, form)
+      toasts.show("Your changes are saved.", kind: :success)
+    }
+  >
+    <PlanFields plan={edit @draft}/>
+    <footer>
+      <button class="primary">"Save changes"</button>
+      <button type="button" class="ghost danger end" on.click={delete()}>"Delete study"</button>
+    </footer>
+  </form>
+}
