@@ -5,6 +5,9 @@ import server/backend { User }
 import ./roles { Role }
 import ./state { State }
 import ./study { Study }
+import ./tester { Tester }
+
+// ## Leads
 
 pub fn may_lead(user: User) -> Bool { user.role >= Role.lead.rank() }
 
@@ -30,4 +33,38 @@ pub fn led_study(db: State, user: User, id: Str) -> LedStudy {
 pub fn led_study_ids(db: State, user: User) -> List<Text> {
   if not may_lead(user) { return [] }
   db.studies.all_with_key(it => it.lead, user.id).reversed().keys()
+}
+
+// ## Testers
+
+// A study, and the user's own part in it if they've joined. Only this module can make one.
+pub check Visit {
+  pub readonly study_id: Text,
+  pub readonly study: Study,
+  pub readonly user_id: Text,
+  pub readonly tester: Tester?,
+}
+
+// A study's id can't be guessed, so an unlisted one is only for those who were given its link.
+pub fn visit(db: State, user: User, study_id: Str) -> Visit {
+  if db.studies.get(study_id) is some(study)
+      and (study.status is not :draft or study.lead_id == user.id) {
+    return Visit { study_id, study, user_id: user.id, tester: db.testers.get((study_id, user.id)) }
+  }
+
+  fail calls.not_found("There's no study at this link. It may not have opened yet.")
+}
+
+pub fn Visit.is_by_lead(self) -> Bool { @study.lead_id == @user_id }
+
+// The studies that the user has joined, and the listed ones that they could. The newest is first.
+pub fn offered_study_ids(db: State, user: User) -> List<Text> {
+  var ids = List<Text>()
+  for row in db.studies.all().reversed() {
+    study = row.value()
+    is_recruiting = study.status is :open and study.plan.is_listed and study.lead_id != user.id
+    if is_recruiting or db.testers.has((row.key(), user.id)) { ids.push(row.key()) }
+  }
+
+  ids
 }

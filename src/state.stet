@@ -5,6 +5,8 @@ import server/saved_state
 import server/store
 import ./roles { Role }
 import ./study { Study }
+import ./study_rules
+import ./tester { Tester }
 
 // A form shows the message that follows each `where`.
 pub type UserName = Text
@@ -14,9 +16,18 @@ pub type State {
   // By user id. Show these to others, and not email addresses.
   pub names: store.Table<Text, UserName> = store.Table(),
   pub studies: store.Table<Text, Study, store.InMemory, StudyIndexes> = store.Table(),  // by id
+
+  // By the study's id and the user's.
+  pub testers: store.Table<(Text, Text), Tester> = store.Table(),
 }
 
 pub State is store.Tables
+
+pub fn State.testers_of(self, study_id: Str) -> List<Tester> {
+  @testers.all().under(study_id).values()
+}
+
+pub fn State.has_testers(self, study_id: Str) -> Bool { @testers.count_under(study_id) > 0 }
 
 pub data StudyIndexes { lead: store.Index<Text> }
 
@@ -43,10 +54,10 @@ pub State is saved_state.Stored {
   staff_role = Role.lead.rank()  // The lowest rank for an export that takes `Staff`.
 
   // This runs after every change, whichever mutation, job or sign-up made it. If a rule is broken,
-  // nothing is saved. To add a rule, copy one of these, and test it in state.tests.
+  // nothing is saved. `stet prove` shows that no mutation breaks one that says `proved require`.
   fn rules(before: State, after: State, edit tx: saved_state.Tx) {
-    // A new table won't compile until it's listed here. Give it a rule, or write `name: _`.
-    State { names, studies } = after
+    // A new table won't compile until it's listed here. study_rules.stet tests all but the names.
+    State { names, studies: _, testers: _ } = after
 
     only_own_name = names.all_changes(before.names, (member_id, _, _) => member_id == tx.user_id)
     tx.guard_rule(
@@ -54,12 +65,38 @@ pub State is saved_state.Stored {
       only_own_name or tx.role >= Role.lead.rank(),
     )
 
-    only_own_studies = studies.all_old_rows(before.studies, it => it.lead_id == tx.user_id)
-      and studies.all_new_values(
-        before.studies,
-        it => it.lead_id,
-        id => id == tx.user_id and tx.role >= Role.lead.rank(),
-      )
-    tx.guard_rule("only its lead changes a study", only_own_studies)
+    kept_lead = tx.keeps_rule(
+      "only its lead changes a study",
+      study_rules.only_own_studies(before, after, tx.user_id, tx.role),
+    )
+    proved require kept_lead
+
+    kept_prototypes = tx.keeps_rule(
+      "once someone has joined, a study's prototypes are fixed",
+      study_rules.prototypes_are_fixed(before, after),
+    )
+    proved require kept_prototypes
+
+    kept_open = tx.keeps_rule(
+      "nobody joins, answers or withdraws unless the study is open",
+      study_rules.only_while_open(before, after),
+    )
+    proved require kept_open
+
+    kept_joining = tx.keeps_rule(
+      "people join for themselves, and never in a study that they lead",
+      study_rules.joining_is_voluntary(before, after, tx.user_id),
+    )
+    proved require kept_joining
+
+    kept_least_used = tx.keeps_rule(
+      "a new tester gets the least-used order",
+      study_rules.orders_are_least_used(before, after),
+    )
+    proved require kept_least_used
+
+    kept_orders =
+      tx.keeps_rule("a tester's order never changes", study_rules.orders_are_kept(before, after))
+    proved require kept_orders
   }
 }

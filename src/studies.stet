@@ -32,6 +32,10 @@ export mutation update(user: User, edit db: State, study_id: Text, change: Edit<
   led = access.led_study(db, user, study_id)
   plan = change.over(led.study.plan)
   check_names_differ(plan)
+  if plan.prototypes != led.study.plan.prototypes and db.has_testers(study_id) {
+    fail calls.invalid("Someone has joined this study, so its prototypes can't change.")
+  }
+
   db.studies.put(study_id, Study { ..led.study, plan })
   plan
 }
@@ -47,6 +51,10 @@ export mutation set_open(user: User, edit db: State, study_id: Text, is_open: Bo
 
 export mutation delete(user: User, edit db: State, study_id: Text) {
   _ = access.led_study(db, user, study_id)
+  if db.has_testers(study_id) {
+    fail calls.invalid("Someone has joined this study, so it can't be deleted. Close it instead.")
+  }
+
   db.studies.remove(study_id)
 }
 

@@ -1,5 +1,6 @@
 // A study, as it's saved. A form shows the message that follows each `where`.
-import ../share/square { max_prototypes, Side }
+import calls
+import ../share/square { letter, max_prototypes, Index, Side }
 
 pub type Title = Text
   where not it.is_blank() and it.char_count() <= 100, "Enter a title of up to 100 characters."
@@ -34,3 +35,13 @@ pub type Status = draft | open | closed
 pub data Study { lead_id: Text, plan: Plan, status: Status = :draft }
 
 pub fn Study.side(self) -> Side { @plan.prototypes.size }
+
+pub fn Study.name_for_testers(self, prototype: Index) -> Text {
+  require prototype < @side()
+
+  if @plan.is_blind { "Headset {letter(prototype)}" } else { @plan.prototypes[prototype].name }
+}
+
+pub fn Study.check_is_open(self) {
+  if @status is not :open { fail calls.invalid("This study is closed.") }
+}

@@ -1,0 +1,90 @@
+import calls { Edit }
+import tasks
+import server/scenarios { TestClient, anonymous }
+import ./account { joined }
+import ./main { play }
+import ./studies { opened, sample_plan }
+import ./study { Plan }
+
+// Has someone create an account and join the study.
+pub fn enrolled(name: Str, id: Str) -> TestClient {
+  client = joined(name)
+  client.send(Server.sessions.join(id))
+  client
+}
+
+pub fn order_of(client: TestClient, id: Str) -> Text {
+  client.send(Server.sessions.one(id)).trials.map(it => square.letter(it.prototype)).join("")
+}
+
+test "testers get each order in turn" with scenarios {
+  play(() => {
+    (_, id) = opened()
+    orders = ["ann", "bo", "cy", "di"].map(name => order_of(enrolled(name, id), id))
+    expect orders == ["ABC", "BCA", "CAB", "ABC"]
+  })
+}
+
+test "another study's testers don't use up an order" with scenarios {
+  play(() => {
+    (lena, id) = opened()
+    other_id = lena.send(Server.studies.create(sample_plan()))
+    lena.send(Server.studies.set_open(other_id, true))
+    _ = enrolled("ann", other_id)
+    expect order_of(enrolled("bo", id), id) == "ABC"
+  })
+}
+
+test "six people who join at once are spread evenly over three orders" with scenarios {
+  play(() => {
+    (_, id) = opened()
+    crowd = ["ann", "bo", "cy", "di", "ed", "flo"].map(name => joined(name))
+    simulate(only: [], () => {
+      _ = tasks.map_index(crowd.size, i => crowd[i].post_call(Server.sessions.join(id)))
+    })
+
+    orders = crowd.map(client => order_of(client, id))
+    expect orders.sorted() == ["ABC", "ABC", "BCA", "BCA", "CAB", "CAB"]
+  })
+}
+
+test "nobody joins twice, or joins their own study, a draft or a closed one" with scenarios {
+  play(() => {
+    (lena, id) = opened()
+    (ann, bo, joining) = (enrolled("ann", id), joined("bo"), Server.sessions.join(id))
+    expect ann.send(joining) fails e and e.message == "You can only join a study once."
+    expect lena.send(joining) fails e and e.message.contains("you can't be a tester in it")
+    expect anonymous().send(joining) fails e and e.kind is :signed_out
+
+    draft_id = lena.send(Server.studies.create(sample_plan()))
+    expect bo.send(Server.sessions.join(draft_id)) fails e and e.kind is :not_found
+    lena.send(Server.studies.set_open(id, false))
+    expect bo.send(joining) fails e and e.message == "This study is closed."
+    expect bo.send(Server.sessions.list()).is_empty()
+    expect ann.send(Server.sessions.list()).size == 1
+  })
+}
+
+test "an unlisted study is found only by its link" with scenarios {
+  play(() => {
+    (_, id) = opened(Plan { ..sample_plan(), is_listed: false })
+    ann = joined("ann")
+    expect ann.send(Server.sessions.list()).is_empty()
+    ann.send(Server.sessions.join(id))
+    expect ann.send(Server.sessions.list()).size == 1
+  })
+}
+
+test "once someone has joined, the prototypes are fixed and the study stays" with scenarios {
+  play(() => {
+    (lena, id) = opened()
+    _ = enrolled("ann", id)
+    swapped = sample_plan(["Borealis", "Aurora", "Corona"])
+    expect lena.send(Server.studies.update(id, Edit.of(sample_plan(), swapped))) fails e
+      and e.message.contains("its prototypes can't change")
+    expect lena.send(Server.studies.delete(id)) fails e and e.message.contains("Close it instead")
+
+    renamed = Plan { ..sample_plan(), title: "Lenses" }
+    expect lena.send(Server.studies.update(id, Edit.of(sample_plan(), renamed))) == renamed
+  })
+}
