@@ -2,6 +2,8 @@
 // test the user themselves.
 import calls
 import server/backend { User }
+import server/private_rows
+import ./answer { Answer }
 import ./roles { Role }
 import ./state { State }
 import ./study { Study }
@@ -56,6 +58,15 @@ pub fn visit(db: State, user: User, study_id: Str) -> Visit {
 }
 
 pub fn Visit.is_by_lead(self) -> Bool { @study.lead_id == @user_id }
+
+pub fn Visit.own_part(self) -> Tester {
+  @tester else fail calls.forbidden("You haven't joined this study.")
+}
+
+pub fn own_answer(db: State, visiting: Visit, position: Int) -> Answer? {
+  stored = try db.answers.get((visiting.study_id, visiting.user_id, position))
+  copy stored.read(private_rows.read_as(visiting.user_id))
+}
 
 // The studies that the user has joined, and the listed ones that they could. The newest is first.
 pub fn offered_study_ids(db: State, user: User) -> List<Text> {

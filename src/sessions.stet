@@ -1,18 +1,21 @@
 // What a tester sees and does. A session is one person's view of one study.
 import calls
 import server/backend { Tx, User }
+import server/private_rows { Private }
 import ../share/square
 import ../share/square { Index, Side }
 import ./access
 import ./access { Visit }
 import ./account
+import ./answer { Answer, Comment, Rating }
 import ./state { State }
 import ./study { Status }
-import ./tester { least_used_order, Tester }
+import ./tester { least_used_order, next_finish_place, Stage, Tester }
 
-pub type Standing = leading | not_joined | testing
+// An answer, as the page sends it and is shown it.
+pub data Feedback { sharpness: Rating, comfort: Rating, comment: Comment = "" }
 
-pub data Trial { key position: Index, prototype: Index, name: Text }
+pub data Trial { key position: Index, prototype: Index, name: Text, feedback: Feedback? }
 
 pub data Session {
   key study_id: Text,
@@ -21,8 +24,12 @@ pub data Session {
   lead_name: Text,
   status: Status,
   side: Side,
-  standing: Standing,
-  trials: List<Trial>,  // This is empty until they've joined.
+  rest_minutes: Int,
+  is_lead: Bool,
+
+  // These are none, or empty, until they've joined.
+  stage: Stage?,
+  trials: List<Trial>,
 }
 
 export query list(user: User, db: State) -> List<Session> {
@@ -41,23 +48,29 @@ fn session_of(db: State, visit: Visit) -> Session {
     lead_name: account.name_of(db, visit.study.lead_id),
     status: visit.study.status,
     side: visit.study.side(),
-    standing: standing_of(visit),
-    trials: trials_of(visit),
+    rest_minutes: visit.study.plan.rest_minutes,
+    is_lead: visit.is_by_lead(),
+    stage: visit.tester?.stage(),
+    trials: trials_of(db, visit),
   }
 }
 
-fn standing_of(visit: Visit) -> Standing {
-  if visit.is_by_lead() { return :leading }
-  if visit.tester is none { :not_joined } else { :testing }
-}
-
-fn trials_of(visit: Visit) -> List<Trial> {
+fn trials_of(db: State, visit: Visit) -> List<Trial> {
   order = visit.tester?.order else return []
   side = visit.study.side()
   square.all(side).map(position => {
     prototype = square.prototype_at(side, order, position)
-    Trial { position, prototype, name: visit.study.name_for_testers(prototype) }
+    Trial {
+      position,
+      prototype,
+      name: visit.study.name_for_testers(prototype),
+      feedback: access.own_answer(db, visit, position).map(it => feedback_of(it)),
+    }
   })
+}
+
+fn feedback_of(saved: Answer) -> Feedback {
+  Feedback { sharpness: saved.sharpness, comfort: saved.comfort, comment: saved.comment }
 }
 
 export mutation join(user: User, edit db: State, edit tx: Tx, study_id: Text) {
@@ -71,4 +84,31 @@ export mutation join(user: User, edit db: State, edit tx: Tx, study_id: Text) {
 
   order = least_used_order(db.testers_of(study_id), visit.study.side())
   db.testers.insert((study_id, user.id), Tester { order, active_at: tx.now })
+}
+
+// `position` is the trial that the form was shown for. Without it, a form on a screen that's behind
+// would be saved against the next prototype.
+export mutation submit(
+  user: User,
+  edit db: State,
+  edit tx: Tx,
+  study_id: Text,
+  position: Index,
+  feedback: Feedback,
+) {
+  visit = access.visit(db, user, study_id)
+  var own = visit.own_part()
+  visit.study.check_is_open()
+  own.check_is_due(position, visit.study.side())
+
+  own.answered += 1
+  own.active_at = tx.now
+  if own.answered == visit.study.side() {
+    own.finish_place = next_finish_place(db.testers_of(study_id))
+  }
+
+  Feedback { sharpness, comfort, comment } = feedback
+  given = Answer { sharpness, comfort, comment }
+  db.answers.insert((study_id, user.id, position), Private(user.id, given))
+  db.testers.put((study_id, user.id), own)
 }

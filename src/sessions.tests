@@ -1,6 +1,6 @@
 import calls { Edit }
 import tasks
-import server/scenarios { TestClient, anonymous }
+import server/scenarios { TestClient, anonymous, kill, start }
 import ./account { joined }
 import ./main { play }
 import ./studies { opened, sample_plan }
@@ -16,6 +16,21 @@ pub fn enrolled(name: Str, id: Str) -> TestClient {
 pub fn order_of(client: TestClient, id: Str) -> Text {
   client.send(Server.sessions.one(id)).trials.map(it => square.letter(it.prototype)).join("")
 }
+
+// Answers the tester's next trials. Each pair is a sharpness and a comfort.
+pub fn rate(client: TestClient, id: Str, ratings: [(Int, Int)]) {
+  done = saved_ratings(client, id).size
+  for i, (sharpness, comfort) in ratings {
+    client.send(Server.sessions.submit(id, done + i, Feedback { sharpness, comfort }))
+  }
+}
+
+pub fn saved_ratings(client: TestClient, id: Str) -> List<(Int, Int)> {
+  answers = client.send(Server.sessions.one(id)).trials.filter_map(it => it.feedback)
+  answers.map(it => (Int(it.sharpness), Int(it.comfort)))
+}
+
+// ## Joining
 
 test "testers get each order in turn" with scenarios {
   play(() => {
@@ -86,5 +101,55 @@ test "once someone has joined, the prototypes are fixed and the study stays" wit
 
     renamed = Plan { ..sample_plan(), title: "Lenses" }
     expect lena.send(Server.studies.update(id, Edit.of(sample_plan(), renamed))) == renamed
+  })
+}
+
+// ## Answering
+
+const fair = Feedback { sharpness: 4, comfort: 4 }
+
+test "a trial can't be skipped, answered twice, or added at the end" with scenarios {
+  play(() => {
+    (_, id) = opened()
+    ann = enrolled("ann", id)
+    expect ann.send(Server.sessions.submit(id, 1, fair)) fails e
+      and e.message == "Answer for trial 1 first."
+    rate(ann, id, [(7, 6)])
+    expect ann.send(Server.sessions.submit(id, 0, fair)) fails e
+      and e.message.contains("your first answer stands")
+    rate(ann, id, [(5, 3), (1, 2)])
+    expect ann.send(Server.sessions.submit(id, 3, fair)) fails e
+      and e.message == "There's no such trial."
+    expect saved_ratings(ann, id) == [(7, 6), (5, 3), (1, 2)]
+    expect ann.send(Server.sessions.one(id)).stage == :finished
+  })
+}
+
+test "only someone who has joined can answer, and only while the study is open" with scenarios {
+  play(() => {
+    (lena, id) = opened()
+    (ann, answering) = (enrolled("ann", id), Server.sessions.submit(id, 0, fair))
+    for outsider in [joined("bo"), copy lena] {
+      expect outsider.send(answering) fails e and e.message == "You haven't joined this study."
+    }
+
+    lena.send(Server.studies.set_open(id, false))
+    expect ann.send(answering) fails e and e.message == "This study is closed."
+    lena.send(Server.studies.set_open(id, true))
+    ann.send(answering)
+  })
+}
+
+test "an answer is saved once, through a crash, a failing disk or a restart" with scenarios {
+  play(() => {
+    (_, id) = opened()
+    ann = enrolled("ann", id)
+    same_call = ann.with_header("idempotency-key", "first-answer")
+    _ = simulate(() => same_call.post_call(Server.sessions.submit(id, 0, fair)))
+    same_call.send(Server.sessions.submit(id, 0, fair))
+    kill()
+    start([])
+    rate(ann, id, [(1, 2)])
+    expect saved_ratings(ann, id) == [(4, 4), (1, 2)]
   })
 }

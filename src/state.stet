@@ -1,8 +1,10 @@
 // What the server saves, and the rules that it follows. Rows are held in memory, and each change is
 // synced to a log on disk before the reply is sent.
 import server/members
+import server/private_rows { Private }
 import server/saved_state
 import server/store
+import ./answer { Answer }
 import ./roles { Role }
 import ./study { Study }
 import ./study_rules
@@ -19,6 +21,9 @@ pub type State {
 
   // By the study's id and the user's.
   pub testers: store.Table<(Text, Text), Tester> = store.Table(),
+
+  // By the study's id, the user's, and the position. Only access.stet can look inside these.
+  pub answers: store.Table<(Text, Text, Int), Private<Answer>> = store.Table(),
 }
 
 pub State is store.Tables
@@ -57,7 +62,7 @@ pub State is saved_state.Stored {
   // nothing is saved. `stet prove` shows that no mutation breaks one that says `proved require`.
   fn rules(before: State, after: State, edit tx: saved_state.Tx) {
     // A new table won't compile until it's listed here. study_rules.stet tests all but the names.
-    State { names, studies: _, testers: _ } = after
+    State { names, studies: _, testers: _, answers: _ } = after
 
     only_own_name = names.all_changes(before.names, (member_id, _, _) => member_id == tx.user_id)
     tx.guard_rule(
@@ -98,5 +103,35 @@ pub State is saved_state.Stored {
     kept_orders =
       tx.keeps_rule("a tester's order never changes", study_rules.orders_are_kept(before, after))
     proved require kept_orders
+
+    kept_own_answers = tx.keeps_rule(
+      "nobody answers for someone else",
+      study_rules.only_own_answers(before, after, tx.user_id),
+    )
+    proved require kept_own_answers
+
+    kept_answers = tx.keeps_rule(
+      "an answer is never changed or removed",
+      study_rules.answers_are_kept(before, after),
+    )
+    proved require kept_answers
+
+    kept_turns = tx.keeps_rule(
+      "testers answer strictly in their order",
+      study_rules.answers_are_in_turn(before, after),
+    )
+    proved require kept_turns
+
+    kept_progress = tx.keeps_rule(
+      "a tester moves on only by answering",
+      study_rules.progress_is_earned(before, after),
+    )
+    proved require kept_progress
+
+    kept_places = tx.keeps_rule(
+      "a tester takes the next finishing place with their last answer",
+      study_rules.places_are_earned(before, after),
+    )
+    proved require kept_places
   }
 }

@@ -3,12 +3,14 @@
 import ./studies { sample_plan }
 import ./study { Status }
 
-// Lena leads two studies. In "open", Ann has order 0, and Bo had order 1 but withdrew.
+// Lena leads two studies. In "open", Ann has order 0 and has answered two of her three trials.
+// Bo had order 1, but withdrew.
 fn sample_state() -> State {
   var db = State {}
   db.studies.insert("open", led_by("lena"))
   db.studies.insert("closed", led_by("lena", :closed))
   db.testers.insert(("open", "ann"), in_order(0))
+  for position in 0..2 { force_answer(edit db, "ann", position) }
   db.testers.insert(("open", "bo"), Tester { ..in_order(1), is_withdrawn: true })
   db
 }
@@ -18,6 +20,15 @@ fn led_by(lead_id: Str, status: Status = :open) -> Study {
 }
 
 fn in_order(order: Int) -> Tester { Tester { order, active_at: Moment.epoch() } }
+
+// Saves an answer and moves its tester on, with none of the mutation's checks.
+fn force_answer(edit db: State, user_id: Str, position: Int, finish_place: Int? = none) {
+  db.answers.put(("open", user_id, position), Private(user_id, Answer { sharpness: 4, comfort: 4 }))
+  _ = db.testers.update(("open", user_id), row => {
+    row.answered = position + 1
+    row.finish_place = finish_place
+  })
+}
 
 // Returns "allowed", or the name of the rule that this edit breaks. Lena and Max are leads.
 fn verdict(user_id: Str, make_edit: fn(edit State)) -> Text {
@@ -68,4 +79,31 @@ test "changing an order" {
   expect verdict("ann", db => db.testers.put(("open", "ann"), in_order(2)))
     .contains("never changes")
   expect verdict("ann", db => db.testers.remove(("open", "ann"))).contains("never changes")
+}
+
+test "who answers" {
+  expect verdict("ann", db => force_answer(edit db, "ann", 2, 1)) == "allowed"
+  expect verdict(each("bo", "lena"), db => force_answer(edit db, "ann", 2, 1))
+    .contains("for someone else")
+}
+
+test "changing an answer" {
+  better = Private("ann", Answer { sharpness: 7, comfort: 7 })
+  expect verdict("ann", db => db.answers.put(("open", "ann", 0), better)).contains("never changed")
+  expect verdict("ann", db => db.answers.remove(("open", "ann", 0))).contains("never changed")
+}
+
+test "answering out of turn" {
+  expect verdict("ann", db => force_answer(edit db, "ann", 3)).contains("strictly in their order")
+  expect verdict("bo", db => force_answer(edit db, "bo", 0)).contains("strictly in their order")
+  moved = Tester { ..in_order(0), answered: each(1, 3) }
+  expect verdict("ann", db => db.testers.put(("open", "ann"), moved)).contains("only by answering")
+}
+
+test "finishing places" {
+  expect verdict("ann", db => force_answer(edit db, "ann", 2)).contains("next finishing place")
+  expect verdict("ann", db => force_answer(edit db, "ann", 2, 0)).contains("next finishing place")
+  early = Tester { ..in_order(0), answered: 2, finish_place: 1 }
+  expect verdict("ann", db => db.testers.put(("open", "ann"), early))
+    .contains("next finishing place")
 }

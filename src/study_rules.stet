@@ -3,7 +3,7 @@
 import ../share/square
 import ./roles { Role }
 import ./state { State }
-import ./tester { uses }
+import ./tester { next_finish_place, uses }
 
 pub fn only_own_studies(before: State, after: State, user_id: Str, rank: Int) -> Bool {
   after.studies.all_changes(before.studies, (_, was, now) => {
@@ -47,4 +47,41 @@ pub fn orders_are_kept(before: State, after: State) -> Bool {
     before.testers,
     (_, was, now) => was is none or was?.order == now?.order,
   )
+}
+
+pub fn only_own_answers(before: State, after: State, user_id: Str) -> Bool {
+  after.answers.all_changes(before.answers, ((_, tester_id, _), _, now) => {
+    tester_id == user_id and (now is none or now?.owner == user_id)
+  })
+}
+
+pub fn answers_are_kept(before: State, after: State) -> Bool {
+  after.answers.all_old_rows(before.answers, _ => false)
+}
+
+pub fn answers_are_in_turn(before: State, after: State) -> Bool {
+  after.answers.all_changes(before.answers, ((study_id, tester_id, position), _, _) => {
+    before.testers.get((study_id, tester_id)) is some(was)
+      and was.stage() is :testing
+      and was.answered == position
+      and after.testers.get((study_id, tester_id))?.answered == position + 1
+  })
+}
+
+pub fn progress_is_earned(before: State, after: State) -> Bool {
+  after.testers.all_changes(before.testers, ((study_id, tester_id), was, now) => {
+    (from, to) = (was?.answered else 0, now?.answered else 0)
+    to == from or (to == from + 1 and after.answers.has((study_id, tester_id, from)))
+  })
+}
+
+pub fn places_are_earned(before: State, after: State) -> Bool {
+  after.testers.all_changes(before.testers, ((study_id, _), was, now) => {
+    side = before.studies.get(study_id)?.side() else return false
+    if now?.answered == side and was?.answered != side {
+      now?.finish_place == next_finish_place(before.testers_of(study_id))
+    } else {
+      now?.finish_place == was?.finish_place
+    }
+  })
 }

@@ -1,4 +1,5 @@
 // Someone's part in one study, as it's saved, and how they're given an order.
+import calls
 import ../share/square { max_prototypes, Index, Side }
 
 pub type TrialCount = Int where 0 <= it <= max_prototypes
@@ -7,7 +8,41 @@ pub data Tester {
   order: Index,
   active_at: Moment,  // When they joined, or last answered.
   answered: TrialCount = 0,
+
+  // This is 1 for the study's first finisher. It isn't a time, which could tie or be set back.
+  finish_place: Int? = none,
   is_withdrawn: Bool = false,
+}
+
+pub type Stage = testing | finished | withdrawn
+
+pub fn Tester.stage(self) -> Stage {
+  if @is_withdrawn { return :withdrawn }
+  if @finish_place is none { :testing } else { :finished }
+}
+
+// The rules would all hold if every answer were refused, so this claims exactly when one is taken.
+pub fn Tester.check_is_due(self, position: Index, side: Side) {
+  claim succeeds
+    == (position == @answered and position < side and @finish_place is none and not @is_withdrawn)
+
+  if @is_withdrawn {
+    fail calls.invalid("You're no longer in this study, so that wasn't saved.")
+  }
+
+  if position < @answered {
+    fail calls.invalid("You've already answered for that trial, and your first answer stands.")
+  }
+
+  if @finish_place is not none or position >= side { fail calls.invalid("There's no such trial.") }
+  if position > @answered {
+    fail calls.invalid("Answer for trial {@answered + 1} first.")
+  }
+}
+
+// Someone who withdraws keeps their place, so no place is given twice.
+pub fn next_finish_place(testers: [Tester]) -> Int {
+  testers.count(it => it.finish_place is not none) + 1
 }
 
 // Of the orders that are used least, this gives the lowest.
