@@ -1,6 +1,6 @@
-// The form that a tester fills in after one trial. A higher rating is better.
+// The form that a tester fills in after one trial.
+import ../share/scale { Rating }
 
-pub type Rating = Int where 1 <= it <= 7, "Choose a rating from 1 to 7."
 pub type Comment = Text where it.char_count() <= 1_000, "Keep the comment to 1,000 characters."
 
 // It doesn't name its prototype. That follows from the tester's order and the answer's position, so

@@ -2,12 +2,13 @@
 import calls
 import server/backend { Tx, User }
 import server/private_rows { Private }
+import ../share/scale { Rating }
 import ../share/square
 import ../share/square { Index, Side }
 import ./access
 import ./access { Visit }
 import ./account
-import ./answer { Answer, Comment, Rating }
+import ./answer { Answer, Comment }
 import ./state { State }
 import ./study { Status }
 import ./tester { least_used_order, next_finish_place, Stage, Tester }

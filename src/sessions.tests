@@ -1,7 +1,8 @@
 import calls { Edit }
 import tasks
-import server/scenarios { TestClient, anonymous, kill, start }
-import ./account { joined }
+import test_tabs { BrowserTab, css, open_tab }
+import server/scenarios { TestClient, anonymous, kill, start, wait }
+import ./account { join_by_form, joined }
 import ./main { play }
 import ./studies { opened, sample_plan }
 import ./study { Plan }
@@ -151,5 +152,102 @@ test "an answer is saved once, through a crash, a failing disk or a restart" wit
     start([])
     rate(ann, id, [(1, 2)])
     expect saved_ratings(ann, id) == [(4, 4), (1, 2)]
+  })
+}
+
+// ## Through the page
+
+fn choose(tab: BrowserTab, sharpness: Int, comfort: Int) {
+  tab.click("Sharpness {sharpness}")
+  tab.click("Comfort {comfort}")
+}
+
+test "a volunteer follows the link, creates an account, and answers each trial in turn"
+    with scenarios, test_tabs {
+  play(() => {
+    (_, id) = opened()
+    _ = enrolled("ann", id)
+    tab = open_tab("/take-part/{id}")
+    join_by_form(tab, "bo")
+    tab.click("Join this study")
+
+    expect tab.is_visible("Trial 1 of 3") and tab.is_visible("Try Borealis")
+    choose(tab, 6, 2)
+    tab.type(css("textarea"), "Heavy")
+    tab.click("Save and go on")
+    expect tab.is_visible("Trial 2 of 3") and tab.is_visible("Try Corona")
+    expect not tab.is_checked("Sharpness 6") and tab.value(css("textarea")) == ""
+    expect tab.texts(css("#own-order li"))
+      == ["B 1. Borealis Heavy Sharpness 6 · Comfort 2", "C 2. Corona Now", "A 3. Aurora"]
+
+    tab.click("Studies")
+    expect tab.texts(css("#joined .badge")) == ["1 of 3 answered"]
+    tab.click("Optics")
+    choose(tab, 5, 5)
+    tab.click("Save and go on")
+    choose(tab, 1, 7)
+    tab.click("Save and finish")
+    expect tab.is_visible("That's every headset. Thank you!")
+  })
+}
+
+test "a blind study shows letters, and a form needs both ratings" with scenarios, test_tabs {
+  play(() => {
+    (_, id) = opened(Plan { ..sample_plan(), is_blind: true })
+    ann = joined("ann")
+    tab = ann.open_tab("/")
+    expect tab.texts(css("#recruiting h3")) == ["Optics"]
+    tab.click("Optics")
+    tab.click("Join this study")
+    tab.click("Sharpness 3")
+    tab.click("Save and go on")
+    expect tab.is_visible("Try Headset A") and tab.count(css(".field-error")) == 1
+    expect saved_ratings(ann, id).is_empty()
+  })
+}
+
+test "a rest counts down between trials, and can be skipped" with scenarios, test_tabs {
+  play(() => {
+    (_, id) = opened(Plan { ..sample_plan(), rest_minutes: 2 })
+    tab = enrolled("ann", id).open_tab("/take-part/{id}")
+    choose(tab, 4, 4)
+    tab.click("Save and go on")
+    expect tab.is_visible("2:00")
+    wait(55s)
+    expect tab.is_visible("1:05")
+    wait(65s)
+    choose(tab, 4, 4)
+    tab.click("Save and go on")
+    tab.click("Skip the rest")
+    expect tab.is_visible("Try Corona")
+  })
+}
+
+test "a form is saved once, whatever the network does" with scenarios, test_tabs {
+  play(() => {
+    (_, id) = opened()
+    ann = enrolled("ann", id)
+    tab = ann.open_tab("/take-part/{id}")
+    choose(tab, 6, 2)
+    tab.set_network(each(:lost_request(1), :lost_reply(1), :repeat(5s)))
+    tab.click("Save and go on")
+    wait(45s)
+    expect saved_ratings(ann, id) == [(6, 2)] and tab.is_visible("Try Borealis")
+  })
+}
+
+test "a form from a screen that's behind isn't saved against the next prototype"
+    with scenarios, test_tabs {
+  play(() => {
+    (_, id) = opened()
+    ann = enrolled("ann", id)
+    tab = ann.open_tab("/take-part/{id}")
+    choose(tab, 1, 1)
+    tab.set_network(:late_request(2s))
+    tab.click("Save and go on")
+    rate(ann, id, [(7, 7)])
+    wait(10s)
+    expect tab.has_text(css("body"), "your first answer stands")
+    expect saved_ratings(ann, id) == [(7, 7)] and not tab.is_checked("Sharpness 1")
   })
 }

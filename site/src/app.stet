@@ -7,6 +7,7 @@ import ./account_screen
 import ./home_screen
 import ./people_screen
 import ./reset_screens
+import ./session_screen
 import ./setup_screens
 import ./welcome { Welcome }
 

@@ -2,6 +2,7 @@
 import icons { Icon }
 import ../../share/square
 import ../../src/account
+import ../../src/sessions { Session }
 import ../../src/studies { Setup }
 import ./layout { Shell }
 import ./study_layout { StatusBadge }
@@ -10,6 +11,9 @@ import ./tiles { TileRow }
 view HomeScreen() at "/" in Shell {
   live is_lead = await Server.account.is_lead()
   live led = await Server.studies.mine()
+  live offered = await Server.sessions.list()
+  live joined = @offered.filter(session => session.stage is not none)
+  live recruiting = @offered.filter(session => session.stage is none)
 
   <title>"Studies"</title>
   <header>
@@ -28,7 +32,13 @@ view HomeScreen() at "/" in Shell {
         for setup in @led { <LedCard setup={setup}/> }
       </ul>
     </section>
+  } else if @offered.is_empty() {
+    <p class="empty">
+      "No study is looking for testers right now. If you were sent a link, open that."
+    </p>
   }
+  <SessionCards id="joined" heading="Joined by you" listed={@joined}/>
+  <SessionCards id="recruiting" heading="Looking for testers" listed={@recruiting}/>
 }
 
 view LedCard(setup: Setup) {
@@ -38,6 +48,38 @@ view LedCard(setup: Setup) {
     <div class="row">
       <TileRow prototypes={square.all(setup.plan.prototypes.size)}/>
       <span class="end"><StatusBadge status={setup.status}/></span>
+    </div>
+  </li>
+}
+
+view SessionCards(heading: Str, listed: [Session], ...section) {
+  if not listed.is_empty() {
+    <section ...>
+      <h2>{heading}</h2>
+      <ul class="cards">
+        for session in listed { <SessionCard session={session}/> }
+      </ul>
+    </section>
+  }
+}
+
+view SessionCard(session: Session) {
+  live done = session.trials.count(trial => trial.feedback is not none)
+
+  <li class="card stack">
+    <h3><a href="/take-part/{session.study_id}">{session.title}</a></h3>
+    <p class="muted">"{session.side} headsets · Led by {session.lead_name}"</p>
+    <div class="row">
+      <TileRow prototypes={session.trials.map(trial => trial.prototype)}/>
+      match session.stage {
+        some(:finished) => <span class="badge success end">"Finished"</span>
+        some(:withdrawn) => <span class="badge end">"Withdrawn"</span>
+        some(:testing) if session.status is :closed => <span class="badge end">"Closed"</span>
+        some(:testing) => <span class="badge primary end">
+          "{@done} of {session.side} answered"
+        </span>
+        none => <span class="badge primary end">"Open to join"</span>
+      }
     </div>
   </li>
 }

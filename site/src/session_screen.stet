@@ -1,0 +1,112 @@
+// Where a tester joins a study and goes through its trials. This is the link that a lead gives out.
+import icons { Icon }
+import ../../src/sessions { Session, Trial }
+import ./layout { Shell }
+import ./rest { Rest }
+import ./tiles { Tile }
+import ./trial_form { TrialForm }
+
+view SessionScreen(id: Text) at "/take-part/{id}" in Shell {
+  live session = await Server.sessions.one(id)
+
+  <title>{@session.title}</title>
+  <hgroup class="reading"><h1>{@session.title}</h1><p>"Led by {@session.lead_name}"</p></hgroup>
+  match @session.stage {
+    none => <Invitation session={@session}/>
+    some(:testing) => <NextTrial session={@session}/>
+    some(:finished) => <Thanks/>
+    some(:withdrawn) => <p class="alert">
+      "You're no longer in this study, and your answers aren't used."
+    </p>
+  }
+  if @session.stage is not none {
+    <OwnOrder session={@session}/>
+    if not @session.briefing.is_blank() {
+      <details><summary>"Briefing"</summary><p class="prose">{@session.briefing}</p></details>
+    }
+  }
+}
+
+view Invitation(session: Session) {
+  <div class="card stack">
+    if not session.briefing.is_blank() { <p class="prose">{session.briefing}</p> }
+    <h2>"What to expect"</h2>
+    <ul class="expectations">
+      <li>
+        <Icon name={icons.rectangle_goggles}/>
+        "You'll try {session.side} headsets, in an order that you get when you join."
+      </li>
+      <li>
+        <Icon name={icons.list_checks}/>"After each one, you'll rate its sharpness and comfort."
+      </li>
+      <li>
+        <Icon name={icons.lock}/>
+        "{session.lead_name} will see your name and your answers. Other testers won't."
+      </li>
+    </ul>
+    if session.is_lead {
+      <p class="alert">"This is what testers see. You lead this study, so you can't join it."</p>
+    } else if session.status is :open {
+      <button class="primary big" on.click={await Server.sessions.join(session.study_id)}>
+        "Join this study"
+      </button>
+    } else {
+      <p class="alert">"This study is closed."</p>
+    }
+  </div>
+}
+
+view NextTrial(session: Session) {
+  var rest_ends: Moment? = none
+
+  fn start_rest() {
+    if session.rest_minutes > 0 { @rest_ends = Clock.now() + 1m * session.rest_minutes }
+  }
+
+  trial = next_trial(session) else return
+
+  if session.status is not :open {
+    <p class="alert">"This study is closed. If it reopens, you can go on from here."</p>
+  } else if @rest_ends is some(ends) {
+    <Rest ends={ends} next={trial.name} on.over={@rest_ends = none}/>
+  } else {
+    <TrialForm key={trial.position} session={session} trial={trial} on.saved={start_rest()}/>
+  }
+}
+
+fn next_trial(session: Session) -> Trial? {
+  if session.stage != :testing { return none }
+  copy session.trials.first_where(trial => trial.feedback is none)
+}
+
+view Thanks() {
+  <div class="card stack centered">
+    <Icon name={icons.circle_check_big} class="emblem"/>
+    <h2>"That's every headset. Thank you!"</h2>
+    <p class="muted">"Your answers are saved. Give your eyes a break before you go."</p>
+  </div>
+}
+
+view OwnOrder(session: Session) {
+  <section>
+    <h2>"Your order"</h2>
+    <ol class="list" id="own-order">
+      for trial in session.trials {
+        <li>
+          <Tile prototype={trial.prototype}/>
+          <div>
+            "{trial.position + 1}. {trial.name}"
+            if trial.feedback is some(given) and not given.comment.is_blank() {
+              <small class="prose">{given.comment}</small>
+            }
+          </div>
+          if trial.feedback is some(given) {
+            <span class="muted">"Sharpness {given.sharpness} · Comfort {given.comfort}"</span>
+          } else if next_trial(session)?.position == trial.position {
+            <span class="badge primary">"Now"</span>
+          }
+        </li>
+      }
+    </ol>
+  </section>
+}

@@ -1,0 +1,58 @@
+// The form that a tester answers after one trial.
+import ../../share/scale { top_rating, Measure }
+import ../../src/sessions { Session, Trial }
+import ./tiles { Tile }
+
+pub view TrialForm(session: Session, trial: Trial, on.saved) {
+  <form
+    class="card full"
+    on.submit={
+      await Server.sessions.submit(session.study_id, trial.position, form)
+      await on.saved()
+    }
+  >
+    <div class="headset">
+      <Tile prototype={trial.prototype} is_large={true}/>
+      <hgroup>
+        <p>"Trial {trial.position + 1} of {session.side}"</p>
+        <h2>"Try {trial.name}"</h2>
+      </hgroup>
+    </div>
+    <Scale measure={:sharpness}/>
+    <Scale measure={:comfort}/>
+    <label>
+      "Anything else that you noticed? (optional)"
+      <textarea
+        name="comment"
+        rows="2"
+        placeholder="Glare, blur at the edges, pressure, dizziness…"
+      ></textarea>
+    </label>
+    <button class="primary big">
+      if trial.position + 1 == session.side { "Save and finish" } else { "Save and go on" }
+    </button>
+    <small class="muted">"You can't change an answer once it's saved."</small>
+  </form>
+}
+
+// Nothing is chosen at first, since a default would pull the ratings toward itself.
+view Scale(measure: Measure) {
+  <fieldset name={measure.name}>
+    <legend>{measure.question}</legend>
+    <div class="ratings">
+      for rating in 1..=top_rating {
+        <label>
+          <input
+            type="radio"
+            name={measure.name}
+            value="{rating}"
+            aria-label="{measure.label} {rating}"
+            required
+          />
+          "{rating}"
+        </label>
+      }
+    </div>
+    <p class="ends muted"><span>{measure.worst}</span><span>{measure.best}</span></p>
+  </fieldset>
+}
