@@ -113,3 +113,10 @@ export mutation submit(
   db.answers.insert((study_id, user.id, position), Private(user.id, given))
   db.testers.put((study_id, user.id), own)
 }
+
+export mutation withdraw(user: User, edit db: State, study_id: Text) {
+  visit = access.visit(db, user, study_id)
+  own = visit.own_part()
+  visit.study.check_is_open()
+  db.testers.put((study_id, user.id), Tester { ..own, is_withdrawn: true })
+}

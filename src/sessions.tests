@@ -155,6 +155,34 @@ test "an answer is saved once, through a crash, a failing disk or a restart" wit
   })
 }
 
+// ## Withdrawing
+
+test "someone who withdraws frees their order, and a finisher doesn't" with scenarios {
+  play(() => {
+    (_, id) = opened()
+    (ann, bo, _) = (enrolled("ann", id), enrolled("bo", id), enrolled("cy", id))
+    rate(ann, id, [(4, 4), (4, 4), (4, 4)])
+    bo.send(Server.sessions.withdraw(id))
+    expect ["di", "ed", "flo"].map(name => order_of(enrolled(name, id), id))
+      == ["BCA", "ABC", "BCA"]
+  })
+}
+
+test "withdrawing is final, and isn't possible once the study has closed" with scenarios {
+  play(() => {
+    (lena, id) = opened()
+    (ann, bo) = (enrolled("ann", id), enrolled("bo", id))
+    for _ in 0..2 { ann.send(Server.sessions.withdraw(id)) }
+    expect ann.send(Server.sessions.join(id)) fails e
+      and e.message.contains("only join a study once")
+    expect ann.send(Server.sessions.submit(id, 0, fair)) fails e
+      and e.message.contains("no longer in this study")
+
+    lena.send(Server.studies.set_open(id, false))
+    expect bo.send(Server.sessions.withdraw(id)) fails e and e.message == "This study is closed."
+  })
+}
+
 // ## Through the page
 
 fn choose(tab: BrowserTab, sharpness: Int, comfort: Int) {
@@ -249,5 +277,19 @@ test "a form from a screen that's behind isn't saved against the next prototype"
     wait(10s)
     expect tab.has_text(css("body"), "your first answer stands")
     expect saved_ratings(ann, id) == [(7, 7)] and not tab.is_checked("Sharpness 1")
+  })
+}
+
+test "a tester is asked before they withdraw" with scenarios, test_tabs {
+  play(() => {
+    (_, id) = opened()
+    tab = enrolled("ann", id).open_tab("/take-part/{id}")
+    tab.click("Withdraw from this study")
+    tab.click("Cancel")
+    expect tab.is_visible("Try Aurora")
+    tab.click("Withdraw from this study")
+    tab.click("Withdraw")
+    expect tab.is_visible("You're no longer in this study, and your answers aren't used.")
+    expect not tab.is_visible("Try Aurora")
   })
 }

@@ -133,5 +133,15 @@ pub State is saved_state.Stored {
       study_rules.places_are_earned(before, after),
     )
     proved require kept_places
+
+    kept_withdrawals =
+      tx.keeps_rule("withdrawing is final", study_rules.withdrawing_is_final(before, after))
+    proved require kept_withdrawals
+
+    kept_finishers = tx.keeps_rule(
+      "only the lead withdraws someone else, and never a finisher",
+      study_rules.others_only_withdraw(before, after, tx.user_id),
+    )
+    proved require kept_finishers
   }
 }

@@ -4,7 +4,7 @@ import ./studies { sample_plan }
 import ./study { Status }
 
 // Lena leads two studies. In "open", Ann has order 0 and has answered two of her three trials.
-// Bo had order 1, but withdrew.
+// Bo had order 1, but withdrew. Di has order 0, and has finished.
 fn sample_state() -> State {
   var db = State {}
   db.studies.insert("open", led_by("lena"))
@@ -12,6 +12,7 @@ fn sample_state() -> State {
   db.testers.insert(("open", "ann"), in_order(0))
   for position in 0..2 { force_answer(edit db, "ann", position) }
   db.testers.insert(("open", "bo"), Tester { ..in_order(1), is_withdrawn: true })
+  db.testers.insert(("open", "di"), Tester { ..in_order(0), answered: 3, finish_place: 1 })
   db
 }
 
@@ -82,8 +83,8 @@ test "changing an order" {
 }
 
 test "who answers" {
-  expect verdict("ann", db => force_answer(edit db, "ann", 2, 1)) == "allowed"
-  expect verdict(each("bo", "lena"), db => force_answer(edit db, "ann", 2, 1))
+  expect verdict("ann", db => force_answer(edit db, "ann", 2, 2)) == "allowed"
+  expect verdict(each("bo", "lena"), db => force_answer(edit db, "ann", 2, 2))
     .contains("for someone else")
 }
 
@@ -102,8 +103,20 @@ test "answering out of turn" {
 
 test "finishing places" {
   expect verdict("ann", db => force_answer(edit db, "ann", 2)).contains("next finishing place")
-  expect verdict("ann", db => force_answer(edit db, "ann", 2, 0)).contains("next finishing place")
-  early = Tester { ..in_order(0), answered: 2, finish_place: 1 }
+  expect verdict("ann", db => force_answer(edit db, "ann", 2, 1)).contains("next finishing place")
+  early = Tester { ..in_order(0), answered: 2, finish_place: 2 }
   expect verdict("ann", db => db.testers.put(("open", "ann"), early))
     .contains("next finishing place")
+}
+
+fn set_withdrawn(edit db: State, user_id: Str, is_withdrawn: Bool = true) {
+  _ = db.testers.update(("open", user_id), row => { row.is_withdrawn = is_withdrawn })
+}
+
+test "withdrawing" {
+  expect verdict(each("ann", "lena"), db => set_withdrawn(edit db, "ann")) == "allowed"
+  expect verdict("di", db => set_withdrawn(edit db, "di")) == "allowed"
+  expect verdict("lena", db => set_withdrawn(edit db, "di")).contains("never a finisher")
+  expect verdict(each("di", "max"), db => set_withdrawn(edit db, "ann")).contains("only the lead")
+  expect verdict("bo", db => set_withdrawn(edit db, "bo", false)).contains("is final")
 }

@@ -3,7 +3,7 @@
 import ../share/square
 import ./roles { Role }
 import ./state { State }
-import ./tester { next_finish_place, uses }
+import ./tester { next_finish_place, uses, Tester }
 
 pub fn only_own_studies(before: State, after: State, user_id: Str, rank: Int) -> Bool {
   after.studies.all_changes(before.studies, (_, was, now) => {
@@ -83,5 +83,19 @@ pub fn places_are_earned(before: State, after: State) -> Bool {
     } else {
       now?.finish_place == was?.finish_place
     }
+  })
+}
+
+pub fn withdrawing_is_final(before: State, after: State) -> Bool {
+  after.testers.all_old_rows(before.testers, was => not was.is_withdrawn)
+}
+
+pub fn others_only_withdraw(before: State, after: State, user_id: Str) -> Bool {
+  after.testers.all_changes(before.testers, ((study_id, tester_id), was, now) => {
+    if tester_id == user_id { return true }
+    before.studies.get(study_id)?.lead_id == user_id
+      and was is some(unfinished)
+      and unfinished.finish_place is none
+      and now == Tester { ..unfinished, is_withdrawn: true }
   })
 }

@@ -1,5 +1,6 @@
 // Where a tester joins a study and goes through its trials. This is the link that a lead gives out.
 import icons { Icon }
+import widgets/dialog
 import ../../src/sessions { Session, Trial }
 import ./layout { Shell }
 import ./rest { Rest }
@@ -24,6 +25,7 @@ view SessionScreen(id: Text) at "/take-part/{id}" in Shell {
     if not @session.briefing.is_blank() {
       <details><summary>"Briefing"</summary><p class="prose">{@session.briefing}</p></details>
     }
+    if @session.status is :open and @session.stage != :withdrawn { <WithdrawButton id={id}/> }
   }
 }
 
@@ -43,6 +45,7 @@ view Invitation(session: Session) {
         <Icon name={icons.lock}/>
         "{session.lead_name} will see your name and your answers. Other testers won't."
       </li>
+      <li><Icon name={icons.door_open}/>"You can withdraw for as long as the study is open."</li>
     </ul>
     if session.is_lead {
       <p class="alert">"This is what testers see. You lead this study, so you can't join it."</p>
@@ -109,4 +112,20 @@ view OwnOrder(session: Session) {
       }
     </ol>
   </section>
+}
+
+view WithdrawButton(id: Str) {
+  action withdraw() {
+    skip if running
+
+    is_sure = await dialog.confirm(
+      "Withdraw from this study?",
+      detail: "Your answers will be left out of the results, and you won't be able to join again.",
+      accept: "Withdraw",
+      is_destructive: true,
+    )
+    if is_sure { await Server.sessions.withdraw(id) }
+  }
+
+  <div><button class="link danger" on.click={withdraw()}>"Withdraw from this study"</button></div>
 }
