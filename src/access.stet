@@ -4,6 +4,7 @@ import calls
 import server/backend { User }
 import server/private_rows
 import ./answer { Answer }
+import ./balance { Entry }
 import ./roles { Role }
 import ./state { State }
 import ./study { Study }
@@ -35,6 +36,21 @@ pub fn led_study(db: State, user: User, id: Str) -> LedStudy {
 pub fn led_study_ids(db: State, user: User) -> List<Text> {
   if not may_lead(user) { return [] }
   db.studies.all_with_key(it => it.lead, user.id).reversed().keys()
+}
+
+// Everyone who has joined, including those who withdrew.
+pub fn entries(db: State, led: LedStudy) -> List<Entry> {
+  db.testers.all().under(led.id).map(row => Entry { user_id: row.key().1, tester: row.value() })
+}
+
+pub fn tester_to_withdraw(db: State, led: LedStudy, tester_id: Str) -> Tester {
+  found =
+    db.testers.get((led.id, tester_id)) else fail calls.not_found("They aren't in this study.")
+  if found.finish_place is not none {
+    fail calls.forbidden("They've finished, so only they can withdraw.")
+  }
+
+  found
 }
 
 // ## Testers
