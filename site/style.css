@@ -14,6 +14,8 @@ button.big { justify-self: stretch; min-height: 3rem; font-size: 1.05rem }
 .centered { align-items: center; justify-items: center; padding-block: 2.5rem; text-align: center }
 .emblem { width: 2.75rem; height: 2.75rem; color: var(--primary-text) }
 .countdown { font-size: 3.5rem; font-weight: 600; font-variant-numeric: tabular-nums; line-height: 1 }
+.study-panel, .study-panel section { display: grid; grid-template-columns: minmax(0, 1fr); align-content: start; gap: 1rem }
+.study-panel { gap: 2rem }
 .prose { white-space: pre-line; overflow-wrap: anywhere }
 h1, h3 { overflow-wrap: anywhere }
 

@@ -1,4 +1,5 @@
-import server/scenarios { TestClient }
+import test_tabs { css }
+import server/scenarios { TestClient, becomes_true }
 import ./account { signed_in }
 import ./main { play }
 import ./sessions { enrolled, order_of, rate }
@@ -65,5 +66,75 @@ test "only the lead withdraws a tester, and not one who has finished or moved on
     lena.send(Server.studies.set_open(id, true))
     lena.send(withdrawing)
     expect order_of(enrolled("gus", id), id) == "BCA"
+  })
+}
+
+// ## Through the page
+
+test "the lead sees the totals, what each order needs, and where each tester is"
+    with scenarios, test_tabs {
+  play(() => {
+    (lena, _) = study_under_way()
+    tab = lena.open_tab("/")
+    expect tab.is_visible("3 of 6 in the balanced comparison")
+    tab.click("Optics")
+    expect tab.texts(css(".stats dd")) == ["3", "The goal is 6", "4", "1", "1"]
+    expect tab.texts(css("#next-step"))
+      == ["Orders 2 and 3 each need a finisher before the balanced comparison can grow."]
+    expect tab.texts(css("#orders li")) == [
+      "Order 1 A B C 2 finished · 0 testing Complete",
+      "Order 2 B C A 1 finished · 1 testing Needs 1 finisher",
+      "Order 3 C A B 1 finished · 0 testing Needs 1 finisher",
+    ]
+    expect ["i", ".finished", ".testing"].map(seat => tab.count(css(".seats {seat}"))) == [6, 4, 1]
+    expect tab.texts(css("tbody tr")) == [
+      "ann 1 3 of 3 Waiting for other orders now",
+      "bo 2 3 of 3 Counted now",
+      "cy 3 3 of 3 Withdrawn now",
+      "di 1 3 of 3 Counted now",
+      "ed 2 1 of 3 Testing headset C now Withdraw",
+      "flo 3 3 of 3 Counted now",
+    ]
+
+    tab.click("Withdraw ed")
+    tab.click("Withdraw tester")
+    expect tab.texts(css(".stats dd")) == ["3", "The goal is 6", "4", "0", "2"]
+  })
+}
+
+test "the lead's screen follows the testers until the goal is met" with scenarios, test_tabs {
+  play(() => {
+    (lena, id) = study_under_way()
+    tab = lena.open_tab("/studies/{id}")
+    rate(signed_in("ed"), id, [(4, 4), (4, 4)])
+    expect becomes_true(5s, () => tab.has_text(css("#next-step"), "Order 3 needs a finisher"))
+    rate(enrolled("gus", id), id, [(4, 4), (4, 4), (4, 4)])
+    expect becomes_true(5s, () => tab.has_text(css("#next-step"), "Every order has met the goal"))
+  })
+}
+
+test "a study with no testers needs every order, and offers its link" with scenarios, test_tabs {
+  play(() => {
+    (lena, id) = opened()
+    tab = lena.open_tab("/studies/{id}")
+    expect tab.texts(css("#next-step"))
+      == ["Orders 1, 2, and 3 each need a finisher before the balanced comparison can start."]
+    expect tab.is_visible("Nobody has joined yet.")
+      and tab.has_text(css(".share a"), "/take-part/{id}")
+  })
+}
+
+test "the prototypes lock if someone joins while they're being edited" with scenarios, test_tabs {
+  play(() => {
+    (lena, id) = opened()
+    tab = lena.open_tab("/studies/{id}")
+    tab.click("Setup")
+    tab.type("Title", "Lenses")
+    tab.type("Prototype A", "Zenith")
+    _ = enrolled("ann", id)
+    expect becomes_true(5s, () => tab.is_disabled("Prototype A"))
+    expect tab.value("Prototype A") == "Aurora" and not tab.is_visible("Delete study")
+    tab.press_in("Title", "enter")
+    expect tab.texts(css("h1")) == ["Lenses"]
   })
 }

@@ -3,21 +3,29 @@ import calls { Edit }
 import unicode
 import server/backend { Tx, User }
 import ./access
+import ./balance
 import ./state { State }
 import ./study { Plan, Status, Study }
 
-pub data Setup { key id: Text, plan: Plan, status: Status }
+// `counted` is how many testers the balanced comparison uses.
+pub data Setup { key id: Text, plan: Plan, status: Status, has_testers: Bool, counted: Int }
 
 export query mine(user: User, db: State) -> List<Setup> {
-  access.led_study_ids(db, user).map(id => setup_of(access.led_study(db, user, id)))
+  access.led_study_ids(db, user).map(id => setup_of(db, access.led_study(db, user, id)))
 }
 
 export query setup(user: User, db: State, study_id: Text) -> Setup {
-  setup_of(access.led_study(db, user, study_id))
+  setup_of(db, access.led_study(db, user, study_id))
 }
 
-fn setup_of(led: access.LedStudy) -> Setup {
-  Setup { id: led.id, plan: led.study.plan, status: led.study.status }
+fn setup_of(db: State, led: access.LedStudy) -> Setup {
+  Setup {
+    id: led.id,
+    plan: led.study.plan,
+    status: led.study.status,
+    has_testers: db.has_testers(led.id),
+    counted: balance.balanced(access.entries(db, led), led.study.side()).size,
+  }
 }
 
 export mutation create(user: User, edit db: State, edit tx: Tx, plan: Plan) -> Text {

@@ -6,6 +6,7 @@ import ./layout { Layout }
 import ./account_screen
 import ./home_screen
 import ./people_screen
+import ./progress_screen
 import ./reset_screens
 import ./session_screen
 import ./setup_screens

@@ -12,3 +12,4 @@
 /* The title's link covers its whole card. */
 h3 a { color: inherit; font-size: 1.1rem; text-decoration: none }
 h3 a::after { content: ""; position: absolute; inset: 0 }
+progress { width: 100% }

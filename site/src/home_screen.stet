@@ -42,9 +42,13 @@ view HomeScreen() at "/" in Shell {
 }
 
 view LedCard(setup: Setup) {
+  live wanted = setup.plan.goal * setup.plan.prototypes.size
+
   <li class="card stack">
-    <h3><a href="/studies/{setup.id}/setup">{setup.plan.title}</a></h3>
+    <h3><a href="/studies/{setup.id}">{setup.plan.title}</a></h3>
     <p class="muted">{setup.plan.prototypes.map(it => Text(it.name)).join(", ")}</p>
+    <progress aria-label="Counted testers" value="{setup.counted}" max="{@wanted}"></progress>
+    <small class="muted">"{setup.counted} of {@wanted} in the balanced comparison"</small>
     <div class="row">
       <TileRow prototypes={square.all(setup.plan.prototypes.size)}/>
       <span class="end"><StatusBadge status={setup.status}/></span>

@@ -7,7 +7,7 @@ import ../../src/study { Plan }
 import ./layout { Field }
 import ./tiles { Square, Tile }
 
-pub view PlanFields(edit plan: Draft<Plan>) {
+pub view PlanFields(edit plan: Draft<Plan>, has_testers: Bool = false) {
   <div class="columns">
     <div class="card stack">
       <h2>"About the study"</h2>
@@ -37,15 +37,21 @@ pub view PlanFields(edit plan: Draft<Plan>) {
         <small>"Otherwise testers need its link."</small>
       </label>
     </div>
-    <PrototypeFields plan={edit @plan}/>
+    <PrototypeFields plan={edit @plan} is_fixed={has_testers}/>
   </div>
 }
 
-view PrototypeFields(edit plan: Draft<Plan>) {
+view PrototypeFields(edit plan: Draft<Plan>, is_fixed: Bool) {
   live count = @plan.prototypes.size
 
   <div class="card stack">
-    <hgroup><h2>"Prototypes"</h2><p>"Put each one's letter on its headset."</p></hgroup>
+    <hgroup>
+      <h2>"Prototypes"</h2>
+      <p>
+        "Put each one's letter on its headset."
+        if is_fixed { " Someone has joined, so this list is fixed." }
+      </p>
+    </hgroup>
     for i, prototype in @plan.prototypes {
       // Edits from two devices can add up to too many rows, and the form then asks for fewer.
       index = Index.of(i) else continue
@@ -56,6 +62,7 @@ view PrototypeFields(edit plan: Draft<Plan>) {
             aria-label="Prototype {square.letter(index)}"
             placeholder="Name"
             value={edit @plan.prototypes[i].name}
+            disabled={is_fixed}
             required
           />
         </div>
@@ -63,7 +70,7 @@ view PrototypeFields(edit plan: Draft<Plan>) {
           type="button"
           class="ghost icon"
           aria-label="Remove prototype {square.letter(index)}"
-          disabled={@count <= 2}
+          disabled={is_fixed or @count <= 2}
           on.click={_ = @plan.prototypes.remove(i)}
         >
           <Icon name={icons.x}/>
@@ -73,7 +80,7 @@ view PrototypeFields(edit plan: Draft<Plan>) {
     <div>
       <button
         type="button"
-        disabled={@count >= max_prototypes}
+        disabled={is_fixed or @count >= max_prototypes}
         on.click={@plan.prototypes.add().id.set(Random.below(1 << 50))}
       >
         <Icon name={icons.plus}/>"Add a prototype"

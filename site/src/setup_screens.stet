@@ -24,7 +24,7 @@ view NewStudyScreen() at "/new-study" in Shell {
     key={1}
     on.submit={
       id = await Server.studies.create(form)
-      router.push("/studies/{id}/setup")
+      router.push("/studies/{id}")
     }
   >
     <PlanFields plan={edit @draft}/>
@@ -38,6 +38,13 @@ view NewStudyScreen() at "/new-study" in Shell {
 view SetupScreen(id: Text) at "/studies/{id}/setup" in StudyLayout {
   live setup = await Server.studies.setup(id)
   var draft = Draft.of(@setup.plan)
+
+  // If someone joins while the prototypes are being edited, those edits can no longer be saved.
+  task restore_prototypes {
+    run while @setup.has_testers
+
+    @draft.prototypes.set(@setup.plan.prototypes)
+  }
 
   action delete() {
     skip if running
@@ -57,10 +64,12 @@ view SetupScreen(id: Text) at "/studies/{id}/setup" in StudyLayout {
       toasts.show("Your changes are saved.", kind: :success)
     }
   >
-    <PlanFields plan={edit @draft}/>
+    <PlanFields plan={edit @draft} has_testers={@setup.has_testers}/>
     <footer>
       <button class="primary">"Save changes"</button>
-      <button type="button" class="ghost danger end" on.click={delete()}>"Delete study"</button>
+      if not @setup.has_testers {
+        <button type="button" class="ghost danger end" on.click={delete()}>"Delete study"</button>
+      }
     </footer>
   </form>
 }

@@ -1,10 +1,26 @@
 // Goes around the screens that a lead has for one study.
+import router
+import widgets/tabs
 import ../../src/studies
 import ../../src/study { Status }
 import ./layout { Shell }
 
+table Tab  | label: Str {
+  progress | "Progress"
+  setup    | "Setup"
+}
+
 pub view StudyLayout(id: Text, children: view()) at "/studies/{id}" in Shell {
   live setup = await Server.studies.setup(id)
+  live selected = Tab.from_name(router.segments().get(2) else "") else :progress
+
+  fn show(chosen: Tab) {
+    if chosen is :progress {
+      router.push("/studies/{id}")
+    } else {
+      router.push("/studies/{id}/{chosen.name}")
+    }
+  }
 
   <title>{@setup.plan.title}</title>
   <header>
@@ -23,7 +39,16 @@ pub view StudyLayout(id: Text, children: view()) at "/studies/{id}" in Shell {
       </button>
     }
   </header>
-  children()
+  <tabs.Tabs
+    id="study"
+    aria-label="Study"
+    items={Tab.all}
+    selected={@selected}
+    on.select={show(value)}
+  >
+    view label(item) { {item.label} }
+  </tabs.Tabs>
+  <tabs.Panel id="study" class="study-panel">children()</tabs.Panel>
 }
 
 table explain(status: Status) -> Str {

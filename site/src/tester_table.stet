@@ -1,0 +1,73 @@
+// Everyone who has joined a study, for its lead.
+import calls
+import extra/data_table
+import extra/data_table { DataTable }
+import widgets/dialog
+import widgets/relative_time { RelativeTime }
+import ../../share/square
+import ../../share/square { Index, Side }
+import ../../src/progress { Progress, TesterRow }
+
+pub view TesterTable(study_id: Str, so_far: Progress) {
+  live columns = [
+    data_table.column("name", "Tester"),
+    data_table.column("order", "Order", searchable: false),
+    data_table.column("answered", "Answered", searchable: false),
+    data_table.column("standing", "Status", filter: true),
+    data_table.column("active_at", "Last active"),
+    data_table.actions_column("Actions", width: 110),
+  ]
+  live table = data_table.table(so_far.testers, row => row.user_id, @columns, default_sort: "name")
+
+  <DataTable table={@table} label="Testers">
+    view cell(row, field) {
+      match field {
+        "name" => "{row.name}"
+        "order" => "{row.order + 1}"
+        "answered" => "{row.answered} of {so_far.side}"
+        "standing" => <StandingBadge row={row} side={so_far.side}/>
+        "active_at" => <RelativeTime at={row.active_at} is_past={true}/>
+        else => <WithdrawButton study_id={study_id} row={row}/>
+      }
+    }
+  </DataTable>
+}
+
+// For someone who is testing, this says which headset to hand them.
+view StandingBadge(row: TesterRow, side: Side) {
+  match row.standing {
+    :counted => <span class="badge success">"Counted"</span>
+    :waiting => <span class="badge warning">"Waiting for other orders"</span>
+    :withdrawn => <span class="badge">"Withdrawn"</span>
+    :testing => {
+      position = Index.of(row.answered) else return
+      <span class="badge primary">
+        "Testing headset {square.letter(square.prototype_at(side, row.order, position))}"
+      </span>
+    }
+  }
+}
+
+view WithdrawButton(study_id: Str, row: TesterRow) {
+  live decision = calls.deciding_on(row.answered)
+
+  action withdraw() {
+    skip if running
+
+    is_sure = await dialog.confirm(
+      "Withdraw {row.name}?",
+      detail: "That frees their order for a new tester. Their answers won't be used, and they can't come back.",
+      accept: "Withdraw tester",
+      is_destructive: true,
+    )
+    if is_sure {
+      await Server.progress.withdraw_tester(study_id, row.user_id, @decision.seen)
+    }
+  }
+
+  if row.may_withdraw {
+    <button class="ghost small" aria-label="Withdraw {row.name}" on.click={withdraw()}>
+      "Withdraw"
+    </button>
+  }
+}
