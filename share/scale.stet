@@ -8,3 +8,18 @@ pub table Measure | label: Str  | question: Str                | worst: Str     
   sharpness       | "Sharpness" | "How sharp was the picture?" | "Very blurry"        | "Very sharp"
   comfort         | "Comfort"   | "How comfortable was it?"    | "Very uncomfortable" | "Very comfortable"
 }
+
+// The ratings from a group of answers, such as all those for one prototype.
+pub data Scores { sharpness: List<Rating>, comfort: List<Rating> }
+
+pub fn Scores.answer_count(self) -> Int { @sharpness.size }
+
+pub fn Scores.ratings(self, measure: Measure) -> [Rating] {
+  if measure is :sharpness { @sharpness } else { @comfort }
+}
+
+pub fn Scores.mean(self, measure: Measure) -> F64? {
+  given = @ratings(measure)
+  if given.is_empty() { return none }
+  F64(given.sum(rating => Int(rating))) / F64(given.size)
+}

@@ -24,6 +24,8 @@ pub fn check_may_lead(user: User) {
 pub check LedStudy { pub readonly id: Text, pub readonly study: Study }
 
 pub fn led_study(db: State, user: User, id: Str) -> LedStudy {
+  claim if succeeds { result.id == id and db.studies.get(id)?.lead_id == user.id }
+
   check_may_lead(user)
   if db.studies.get(id) is some(study) and study.lead_id == user.id {
     return LedStudy { id, study }
@@ -41,6 +43,16 @@ pub fn led_study_ids(db: State, user: User) -> List<Text> {
 // Everyone who has joined, including those who withdrew.
 pub fn entries(db: State, led: LedStudy) -> List<Entry> {
   db.testers.all().under(led.id).map(row => Entry { user_id: row.key().1, tester: row.value() })
+}
+
+// Once a tester has withdrawn, the lead can't read their answers.
+pub fn answer_for_lead(db: State, led: LedStudy, tester_id: Str, position: Int) -> Answer? {
+  claim if db.testers.get((led.id, tester_id))?.is_withdrawn == true { result is none }
+
+  author = try db.testers.get((led.id, tester_id))
+  if author.is_withdrawn { return none }
+  stored = try db.answers.get((led.id, tester_id, position))
+  copy stored.read(private_rows.read_as(tester_id))
 }
 
 pub fn tester_to_withdraw(db: State, led: LedStudy, tester_id: Str) -> Tester {

@@ -6,6 +6,7 @@ import ./account_mail
 import ./people
 import ./progress
 import ./reset
+import ./results
 import ./sessions
 import ./state { database }
 import ./studies
@@ -23,6 +24,7 @@ pub fn add(edit router: backend.Router) {
   people.add_routes(edit router)
   progress.add_routes(edit router)
   reset.add_routes(edit router)
+  results.add_routes(edit router)
   sessions.add_routes(edit router)
   studies.add_routes(edit router)
   backend.add_sign_out(edit router, database)
