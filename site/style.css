@@ -16,6 +16,9 @@ button.big { justify-self: stretch; min-height: 3rem; font-size: 1.05rem }
 .countdown { font-size: 3.5rem; font-weight: 600; font-variant-numeric: tabular-nums; line-height: 1 }
 .study-panel, .study-panel section { display: grid; grid-template-columns: minmax(0, 1fr); align-content: start; gap: 1rem }
 .study-panel { gap: 2rem }
+.sharpness { --measure: var(--chart-1) }
+.comfort { --measure: var(--chart-2) }
+.named { display: inline-flex; align-items: center; gap: 0.5rem }
 .prose { white-space: pre-line; overflow-wrap: anywhere }
 h1, h3 { overflow-wrap: anywhere }
 

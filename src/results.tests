@@ -1,8 +1,11 @@
 // The figures here are worked out by hand from the ratings in `study_under_way`.
+import test_tabs { BrowserTab, css }
 import server/scenarios { anonymous }
 import ./account { signed_in }
 import ./main { play }
 import ./progress { study_under_way }
+import ./sessions { enrolled, rate, Feedback }
+import ./studies { opened }
 
 // The number of answers, and the sums of their sharpness and their comfort.
 fn sums(scores: Scores) -> (Int, Int, Int) {
@@ -38,5 +41,59 @@ test "a tester, an admin or a visitor gets neither results nor progress" with sc
       expect outsider.post_call(Server.results.of_study(id, :everyone)).status() == status
       expect outsider.post_call(Server.progress.of_study(id)).status() == status
     }
+  })
+}
+
+// ## Through the page
+
+// This leaves out the numbers under the bars.
+fn prototype_rows(tab: BrowserTab) -> List<Text> {
+  tab.texts(css("#by-prototype tbody tr")).map(row => row.replace("1 2 3 4 5 6 7 ", ""))
+}
+
+test "the page shows the balanced means, in its tables and its drawings" with scenarios, test_tabs {
+  play(() => {
+    (lena, id) = study_under_way()
+    tab = lena.open_tab("/studies/{id}")
+    tab.click("Results")
+    expect tab.has_text(css("#basis"), "From 3 testers: the first 1 to finish in each order")
+    expect tab.texts(css(".stats dd")) == ["Aurora", "Borealis", "−0.67", "−3.67"]
+    expect prototype_rows(tab)
+      == ["A Aurora 6.67 4.00 3", "B Borealis 4.33 5.33 3", "C Corona 2.33 3.00 3"]
+    expect tab.attribute(css("#by-prototype tr:first-child .spread.sharpness"), "aria-label")
+      == "Answers at each rating: 0, 0, 0, 0, 0, 1, 2"
+    expect tab.texts(css(".card.comfort tbody tr")) == [
+      "A Aurora 6.00 4.00 2.00",
+      "B Borealis 7.00 5.00 4.00",
+      "C Corona 5.00 3.00 1.00",
+      "All 6.00 4.00 2.33",
+    ]
+    expect tab.texts(css(".card.sharpness .value")) == ["4.67", "4.67", "4.00"]
+    expect tab.attribute(css(".comfort circle:nth-of-type(1)"), "cy")?.to_float() == 50.0
+    expect tab.attribute(css(".comfort circle:nth-of-type(2)"), "cy")?.to_float() == 100.0
+
+    tab.click("All answers")
+    expect tab.has_text(css("#basis"), "From 5 testers, finished or not.")
+    expect prototype_rows(tab)
+      == ["A Aurora 5.75 4.75 4", "B Borealis 3.40 4.20 5", "C Corona 3.25 2.75 4"]
+    expect tab.texts(css(".stats dd")) == ["Aurora", "Aurora", "+0.90", "−3.15"]
+  })
+}
+
+test "early results show their gaps, a tie and a comment" with scenarios, test_tabs {
+  play(() => {
+    (lena, id) = opened()
+    expect lena.open_tab("/studies/{id}/results?scope=everyone")
+      .is_visible("There are no answers yet.")
+    rate(enrolled("ann", id), id, [(5, 2)])
+    glare = Feedback { sharpness: 5, comfort: 6, comment: "Glare" }
+    enrolled("bo", id).send(Server.sessions.submit(id, 0, glare))
+
+    tab = lena.open_tab("/studies/{id}/results")
+    expect tab.is_visible("The balanced comparison starts once every order has a finisher.")
+    tab.click("All answers")
+    expect tab.texts(css(".stats dd")) == ["Aurora and Borealis", "Borealis", "–", "–"]
+    expect prototype_rows(tab)[2] == "C Corona – – 0"
+    expect tab.texts(css("#remarks .card")) == ["B Borealis Glare bo, who tried it 1st"]
   })
 }

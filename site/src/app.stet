@@ -8,6 +8,7 @@ import ./home_screen
 import ./people_screen
 import ./progress_screen
 import ./reset_screens
+import ./results_screen
 import ./session_screen
 import ./setup_screens
 import ./welcome { Welcome }

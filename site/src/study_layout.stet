@@ -7,6 +7,7 @@ import ./layout { Shell }
 
 table Tab  | label: Str {
   progress | "Progress"
+  results  | "Results"
   setup    | "Setup"
 }
 

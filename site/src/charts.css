@@ -1,0 +1,10 @@
+.spread { width: 8.75rem; height: 2.625rem }
+.spread text { font-size: 10px }
+.spread rect, circle { fill: var(--measure) }
+.spread .unused { fill: var(--accent) }
+
+.chart { width: 100%; height: auto }
+.rule { stroke: var(--border) }
+.trend { stroke: var(--measure); stroke-width: 2.5 }
+text { fill: var(--muted-foreground); font-size: 12px; text-anchor: middle }
+.value { fill: var(--foreground); font-weight: 600; stroke: var(--card); stroke-width: 4; paint-order: stroke }

@@ -1,0 +1,2 @@
+.measures { --column-width: 24rem }
+.stats dd { overflow-wrap: anywhere }

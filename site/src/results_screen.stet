@@ -1,0 +1,128 @@
+// A study's scores, by prototype and by position.
+import locale
+import ../../share/scale { Measure }
+import ../../src/results { PrototypeResult, Results, Scope }
+import ./charts { ordinal, PositionChart }
+import ./score_tables { PositionTable, PrototypeTable }
+import ./study_layout { StudyLayout }
+import ./tiles { Tile }
+
+view ResultsScreen(
+  id: Text,
+  edit scope: Scope = :balanced,
+) at "/studies/{id}/results" in StudyLayout {
+  live found = await Server.results.of_study(id, @scope)
+
+  <section>
+    <div class="row">
+      <div class="segmented" role="group" aria-label="Whose answers">
+        <button aria-pressed={@scope is :balanced} on.click={@scope = :balanced}>
+          "Balanced comparison"
+        </button>
+        <button aria-pressed={@scope is :everyone} on.click={@scope = :everyone}>
+          "All answers"
+        </button>
+      </div>
+    </div>
+    <Basis found={@found}/>
+  </section>
+  if @found.tester_count == 0 { return }
+
+  <Highlights found={@found}/>
+  <section id="by-prototype">
+    <hgroup>
+      <h2>"By prototype"</h2>
+      <p>
+        "Mean ratings, from 1 to 7, where higher is better. The bars show how often each rating was given."
+      </p>
+    </hgroup>
+    <PrototypeTable found={@found}/>
+  </section>
+  <section>
+    <hgroup>
+      <h2>"By position"</h2>
+      <p>
+        "Mean ratings for whichever headset came first, second and so on. A falling line suggests tired eyes."
+      </p>
+    </hgroup>
+    <div class="columns measures">
+      for measure in Measure.all {
+        <div class="card stack {measure.name}">
+          <h3>{measure.label}</h3>
+          <PositionChart by_position={@found.by_position} measure={measure}/>
+          <PositionTable found={@found} measure={measure}/>
+        </div>
+      }
+    </div>
+  </section>
+  <Remarks prototypes={@found.by_prototype.filter(it => not it.remarks.is_empty())}/>
+}
+
+// Says whose answers the figures come from.
+view Basis(found: Results) {
+  live testers = found.tester_count.with_noun("tester", "testers")
+
+  match (found.scope, found.tester_count) {
+    (:balanced, 0) => <p id="basis" class="empty">
+      "The balanced comparison starts once every order has a finisher."
+    </p>
+    (:balanced, count) => <p id="basis" class="muted">
+      "From {@testers}: the first {count / found.by_position.size} to finish in each order, so every prototype had every position equally often."
+    </p>
+    (:everyone, 0) => <p id="basis" class="empty">"There are no answers yet."</p>
+    (:everyone, _) => <p id="basis" class="alert warning">
+      "From {@testers}, finished or not. The orders may be uneven, so tiredness can favor some prototypes."
+    </p>
+  }
+}
+
+view Highlights(found: Results) {
+  <dl class="stats">
+    for measure in Measure.all {
+      <div><dt>"Highest {measure.name}"</dt><dd>{leaders(found, measure)}</dd></div>
+    }
+    for measure in Measure.all {
+      <div>
+        <dt>"{measure.label}, first trial to last"</dt><dd>{drift(found, measure) else "–"}</dd>
+      </div>
+    }
+  </dl>
+}
+
+// Names every prototype that has the highest mean, so that a tie isn't hidden.
+fn leaders(found: Results, measure: Measure) -> Text {
+  best = found.by_prototype.filter_map(it => it.overall.mean(measure)).max()
+  locale.list(found.by_prototype.filter(it => it.overall.mean(measure) == best).map(it => it.name))
+}
+
+fn drift(found: Results, measure: Measure) -> Text? {
+  first = try found.by_position.first()?.mean(measure)
+  last = try found.by_position.last()?.mean(measure)
+  sign = if last > first { "+" } else if last < first { "−" } else { "" }
+  "{sign}{(last - first).abs().to_fixed(2)}"
+}
+
+view Remarks(prototypes: [PrototypeResult]) {
+  if prototypes.is_empty() { return }
+
+  <section id="remarks">
+    <h2>"What testers noticed"</h2>
+    <div class="columns">
+      for about in prototypes {
+        <div class="card stack">
+          <h3 class="named"><Tile prototype={about.prototype}/>{about.name}</h3>
+          <ul class="list">
+            for i, remark in about.remarks key i {
+              <li>
+                <div class="prose">
+                  {remark.text}
+                  <small>"{remark.tester_name}, who tried it {ordinal(remark.position)}"</small>
+                </div>
+              </li>
+            }
+          </ul>
+        </div>
+      }
+    </div>
+  </section>
+}

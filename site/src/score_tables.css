@@ -1,0 +1,11 @@
+.score { display: inline-flex; align-items: center; gap: 1rem; padding-block: 0.4rem }
+.score strong { min-width: 2.75rem; font-size: 1.15rem }
+.shaded {
+  display: inline-block;
+  width: 3.25rem;
+  padding-block: 0.3rem;
+  border-radius: 0.4rem;
+  text-align: center;
+  background: color-mix(in oklab, var(--measure) calc((var(--mean) - 1) * 9%), transparent);
+  print-color-adjust: exact;
+}
