@@ -8,6 +8,7 @@ import ./progress
 import ./reset
 import ./results
 import ./sessions
+import ./spreadsheet
 import ./state { database }
 import ./studies
 
@@ -26,6 +27,7 @@ pub fn add(edit router: backend.Router) {
   reset.add_routes(edit router)
   results.add_routes(edit router)
   sessions.add_routes(edit router)
+  spreadsheet.add_route(edit router)
   studies.add_routes(edit router)
   backend.add_sign_out(edit router, database)
   router.background(() => account_mail.send_codes(database))

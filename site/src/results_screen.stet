@@ -1,4 +1,5 @@
 // A study's scores, by prototype and by position.
+import icons { Icon }
 import locale
 import ../../share/scale { Measure }
 import ../../src/results { PrototypeResult, Results, Scope }
@@ -23,6 +24,9 @@ view ResultsScreen(
           "All answers"
         </button>
       </div>
+      <a class="button end" href="/downloads/{id}" download="">
+        <Icon name={icons.download}/>"Download CSV"
+      </a>
     </div>
     <Basis found={@found}/>
   </section>

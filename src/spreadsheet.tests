@@ -1,0 +1,44 @@
+import test_tabs
+import server/scenarios { TestClient, anonymous }
+import ./account { signed_in }
+import ./main { play }
+import ./progress { study_under_way }
+import ./sessions { Feedback }
+
+fn downloaded(client: TestClient, id: Str) -> List<Line> {
+  csv.decode<Line>(client.get("/downloads/{id}").body, ',')
+}
+
+test "the file has a line for each answer, except those of a tester who withdrew" with scenarios {
+  play(() => {
+    (lena, id) = study_under_way()
+    lines = downloaded(lena, id)
+    expect lines.size == 13 and lines.all(it => it.name != "cy")
+    counted = lines.filter(it => it.in_balanced_comparison and it.position == 1)
+    expect counted.map(it => it.name).sorted() == ["bo", "di", "flo"]
+
+    flos = lines.filter(it => it.name == "flo")
+    expect flos.map(
+      it => "{it.order} {it.position} {it.letter} {it.prototype} {it.sharpness} {it.comfort}"
+    ) == ["3 1 C Corona 2 5", "3 2 A Aurora 7 4", "3 3 B Borealis 4 4"]
+  })
+}
+
+test "a comment can't run as a formula" with scenarios {
+  play(() => {
+    (lena, id) = study_under_way()
+    formula = Feedback { sharpness: 1, comfort: 1, comment: "=1+1" }
+    signed_in("ed").send(Server.sessions.submit(id, 1, formula))
+    expect downloaded(lena, id).any(it => it.comment == "'=1+1")
+  })
+}
+
+test "the results screen links to the file, which only the lead gets" with scenarios, test_tabs {
+  play(() => {
+    (lena, id) = study_under_way()
+    expect lena.open_tab("/studies/{id}/results").attribute("Download CSV", "href")
+      == "/downloads/{id}"
+    outsiders = [signed_in("ann"), signed_in("admin"), anonymous()]
+    expect outsiders.map(it => it.get("/downloads/{id}").status()) == [403, 404, 401]
+  })
+}
