@@ -1,18 +1,26 @@
+import calls { Edit, Seen }
 import server/access_test { Customer }
-import server/scenarios { anonymous }
+import server/request_search
+import server/scenarios { TestClient, anonymous }
 import server/two_worlds
 import ./account { joined, signed_in }
 import ./main { play }
 import ./people { invited }
+import ./sessions { enrolled, rate, Feedback }
+import ./studies { opened, sample_plan }
+import ./study { Plan }
+import ./progress
 
 // This fails if a user can see or change what's another's, or use what's only for staff. It finds
-// each export by itself, so keep it when you replace the example. If the app is meant to share
-// something, list that here.
+// each export by itself. If the app is meant to share something, list that here.
 test "each route keeps users apart" with scenarios {
   set_time_limit(5m)
   access_test.run(play, set_up_users, [
     :shared("/_calls/account/join"),
     :shared("/_calls/reset/*"),
+
+    // A study's link works for whoever has it.
+    :shared("/_calls/sessions/one /_calls/sessions/join"),
   ])
 }
 
@@ -32,6 +40,48 @@ test "only a lead can tell what a tester's email address is" with scenarios {
   })
 }
 
+test "only the lead can tell what a tester answered" with scenarios {
+  set_time_limit(5m)
+  two_worlds.run(play, worlds => {
+    (lena, id) = opened(sample_plan(["Aurora", "Borealis"]))
+    (ann, bo, admin) = (enrolled("ann", id), enrolled("bo", id), signed_in("admin"))
+    rate(ann, id, [(4, 4)])
+    delighted = Feedback { sharpness: 7, comfort: 6, comment: "Lovely" }
+    _ = worlds.secretly_either(
+      owner: lena,
+      outsiders: [copy bo, admin, anonymous()],
+      () => ann.post_call(Server.sessions.submit(id, 1, delighted)),
+      () => ann.post_call(Server.sessions.submit(id, 1, Feedback { sharpness: 1, comfort: 2 })),
+    )
+    rate(bo, id, [(3, 3), (5, 5)])
+  })
+}
+
+test "a blind study's testers can't tell what its prototypes are called" with scenarios {
+  set_time_limit(5m)
+  two_worlds.run(play, worlds => {
+    first = blind_plan(["Aurora", "Borealis"])
+    ((lena, id), ann) = (opened(first), joined("ann"))
+    _ = worlds.secretly_either(
+      owner: lena,
+      outsiders: [copy ann],
+      () => lena.post_call(Server.studies.update(id, Edit.of(first, blind_plan(["Old", "New"])))),
+      () => lena.post_call(Server.studies.update(id, Edit.of(first, blind_plan([
+        "Ours", "Rival",
+      ])))),
+    )
+    ann.send(Server.sessions.join(id))
+    rate(ann, id, [(3, 3), (5, 5)])
+  })
+}
+
+fn blind_plan(names: [Str]) -> Plan { Plan { ..sample_plan(names), is_blind: true } }
+
+test "no request breaks a rule, or panics" (seed: request_search.Seed) with scenarios {
+  set_time_limit(5m)
+  request_search.run(play, seed, set_up_users)
+}
+
 // List what a lower role may use after `except`, so that a route that's added later is refused too.
 const only_for_admins = """
   /_calls/people/* except /_calls/people/list /_calls/people/invite /_calls/people/withdraw
@@ -43,13 +93,36 @@ const only_for_admins = """
 fn set_up_users(name: Str) -> Customer {
   (user, signed_out, admin) = (joined(name), joined("old-{name}"), signed_in("admin"))
   expect signed_out.post("/_calls/sign_out", "").status() == 204
-  ((clerk, _), (leaver, leaver_id)) =
-    (invited("clerk-{name}", :lead), invited("left-{name}", :lead))
+  ((lead, _), (leaver, leaver_id)) = (invited("lead-{name}", :lead), invited("left-{name}", :lead))
+  run_a_study(name, lead, user, leaver)
   Customer {
     people: [user],
-    staff: [copy admin, copy clerk],  // They may see every user's data.
-    staff_only: ["/_calls/people/*"],
-    refused: [(signed_out, "/_calls/account/my_name"), (clerk, only_for_admins)],
+    staff: [copy admin, copy lead],  // They may see every account.
+    staff_only: [
+      "/_calls/people/*",
+      "/_calls/studies/* except /_calls/studies/mine",
+      "/_calls/progress/*",
+      "/_calls/results/*",
+      "/downloads/*",
+    ],
+    refused: [(signed_out, "/_calls/account/my_name"), (lead, only_for_admins)],
     leavers: [(leaver, admin.new_call(Server.people.set_disabled(leaver_id, true)))],
   }
+}
+
+// Sends each of the app's mutations once, and leaves a study that's under way.
+fn run_a_study(name: Str, lead: TestClient, tester: TestClient, no_show: TestClient) {
+  plan = Plan { ..sample_plan(), title: "{name}'s optics", is_listed: false }
+  lead.send(Server.studies.delete(lead.send(Server.studies.create(plan))))
+  id = lead.send(Server.studies.create(plan))
+  _ = lead.send(Server.studies.update(id, Edit.of(plan, Plan { ..plan, goal: 1 })))
+  for is_open in [true, false, true] { lead.send(Server.studies.set_open(id, is_open)) }
+
+  no_show.send(Server.sessions.join(id))
+  no_show_id = copy lead.send(Server.progress.of_study(id)).testers[0].user_id
+  lead.send(Server.progress.withdraw_tester(id, no_show_id, Seen.of(0)))
+
+  tester.send(Server.sessions.join(id))
+  feedback = Feedback { sharpness: 5, comfort: 3, comment: "{name} saw glare" }
+  tester.send(Server.sessions.submit(id, 0, feedback))
 }
