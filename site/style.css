@@ -9,12 +9,16 @@
 }
 
 main.flow:has(> .reading) { max-width: 48rem }
+main.flow section { border-top: 1px solid var(--border) }
+main.flow .study-panel > section:first-child { border-top: 0 }
+h2 { font-size: 1.25rem }
 form.full { max-width: none }
-button.big { justify-self: stretch; min-height: 3rem; font-size: 1.05rem }
-.centered { align-items: center; justify-items: center; padding-block: 2.5rem; text-align: center }
+button.big { width: 100%; min-height: 3rem; font-size: 1.05rem }
+.centered { padding-block: 2.5rem; text-align: center }
+.centered > * { align-self: center }
 .emblem { width: 2.75rem; height: 2.75rem; color: var(--primary-text) }
 .countdown { font-size: 3.5rem; font-weight: 600; font-variant-numeric: tabular-nums; line-height: 1 }
-.study-panel, .study-panel section { display: grid; grid-template-columns: minmax(0, 1fr); align-content: start; gap: 1rem }
+.study-panel, .study-panel section { display: grid; grid-template-columns: minmax(0, 1fr); align-content: start; gap: 0.25rem }
 .study-panel { gap: 2rem }
 .sharpness { --measure: var(--chart-1) }
 .comfort { --measure: var(--chart-2) }

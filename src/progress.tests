@@ -132,7 +132,7 @@ test "the prototypes lock if someone joins while they're being edited" with scen
     tab.type("Title", "Lenses")
     tab.type("Prototype A", "Zenith")
     _ = enrolled("ann", id)
-    expect becomes_true(5s, () => tab.is_disabled("Prototype A"))
+    expect becomes_true(5s, () => tab.attribute("Prototype A", "readonly") is not none)
     expect tab.value("Prototype A") == "Aurora" and not tab.is_visible("Delete study")
     tab.press_in("Title", "enter")
     expect tab.texts(css("h1")) == ["Lenses"]

@@ -2,7 +2,7 @@ import calls { Edit }
 import tasks
 import test_tabs { BrowserTab, css, open_tab }
 import server/scenarios { TestClient, anonymous, kill, start, wait }
-import ./account { join_by_form, joined }
+import ./account { join_by_form, joined, sign_in_by_form }
 import ./main { play }
 import ./studies { opened, sample_plan }
 import ./study { Plan }
@@ -246,7 +246,7 @@ test "a rest counts down between trials, and can be skipped" with scenarios, tes
     wait(65s)
     choose(tab, 4, 4)
     tab.click("Save and go on")
-    tab.click("Skip the rest")
+    tab.click("Skip this break")
     expect tab.is_visible("Try Corona")
   })
 }
@@ -291,5 +291,30 @@ test "a tester is asked before they withdraw" with scenarios, test_tabs {
     tab.click("Withdraw")
     expect tab.is_visible("You're no longer in this study, and your answers aren't used.")
     expect not tab.is_visible("Try Aurora")
+  })
+}
+
+test "ratings that were never sent don't come back for another prototype, or another tester"
+    with scenarios, test_tabs {
+  play(() => {
+    (_, id) = opened()
+    (ann, _) = (enrolled("ann", id), enrolled("bo", id))
+    tablet = open_tab("/take-part/{id}")
+    sign_in_by_form(tablet, "ann", "a-password")
+    choose(tablet, 1, 1)
+    tablet.type(css("textarea"), "Dreadful")
+    wait(5s)
+    if each(true, false) {
+      tablet.close()
+      rate(ann, id, [(7, 7)])
+    } else {
+      tablet.set_allowed(:dialogs, true)
+      tablet.click("Sign out")
+      sign_in_by_form(tablet, "bo", "a-password")
+    }
+
+    reopened = open_tab("/take-part/{id}")
+    wait(5s)
+    expect not reopened.is_checked("Sharpness 1") and reopened.value(css("textarea")) == ""
   })
 }

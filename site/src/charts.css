@@ -3,8 +3,12 @@
 .spread rect, circle { fill: var(--measure) }
 .spread .unused { fill: var(--accent) }
 
-.chart { width: 100%; height: auto }
+.chart { align-self: center; width: 100%; max-width: 38rem; height: auto }
 .rule { stroke: var(--border) }
 .trend { stroke: var(--measure); stroke-width: 2.5 }
 text { fill: var(--muted-foreground); font-size: 12px; text-anchor: middle }
 .value { fill: var(--foreground); font-weight: 600; stroke: var(--card); stroke-width: 4; paint-order: stroke }
+
+@media (max-width: 40rem) {
+  .chart text { font-size: 15px }
+}

@@ -7,7 +7,7 @@
 }
 .card { --gap: 0.6rem; position: relative; margin: 0 }
 .card:hover { border-color: var(--ring) }
-.card > :last-child { margin-top: auto }
+.card > p { flex: 1; overflow-wrap: anywhere }
 
 /* The title's link covers its whole card. */
 h3 a { color: inherit; font-size: 1.1rem; text-decoration: none }

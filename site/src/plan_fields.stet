@@ -32,7 +32,7 @@ pub view PlanFields(edit plan: Draft<Plan>, has_testers: Bool = false) {
         required
       />
       <label>
-        <input type="checkbox" role="switch" aria-label="Listed" checked={edit @plan.is_listed}/>
+        <input type="checkbox" role="switch" checked={edit @plan.is_listed}/>
         "List it for everyone with an account"
         <small>"Otherwise testers need its link."</small>
       </label>
@@ -62,7 +62,7 @@ view PrototypeFields(edit plan: Draft<Plan>, is_fixed: Bool) {
             aria-label="Prototype {square.letter(index)}"
             placeholder="Name"
             value={edit @plan.prototypes[i].name}
-            disabled={is_fixed}
+            readonly={is_fixed}
             required
           />
         </div>
@@ -70,24 +70,25 @@ view PrototypeFields(edit plan: Draft<Plan>, is_fixed: Bool) {
           type="button"
           class="ghost icon"
           aria-label="Remove prototype {square.letter(index)}"
-          disabled={is_fixed or @count <= 2}
+          hidden={is_fixed}
+          disabled={@count <= 2}
           on.click={_ = @plan.prototypes.remove(i)}
         >
           <Icon name={icons.x}/>
         </button>
       </div>
     }
-    <div>
+    <div hidden={is_fixed}>
       <button
         type="button"
-        disabled={is_fixed or @count >= max_prototypes}
+        disabled={@count >= max_prototypes}
         on.click={@plan.prototypes.add().id.set(Random.below(1 << 50))}
       >
         <Icon name={icons.plus}/>"Add a prototype"
       </button>
     </div>
     <label>
-      <input type="checkbox" role="switch" aria-label="Blind" checked={edit @plan.is_blind}/>
+      <input type="checkbox" role="switch" checked={edit @plan.is_blind}/>
       "Hide these names from testers"
       <small>"They see only “Headset A”, “Headset B” and so on."</small>
     </label>

@@ -2,9 +2,9 @@
 .share a { flex: 1 1 10rem; min-width: 0; overflow: hidden; text-overflow: ellipsis; white-space: nowrap }
 .share button { background: var(--card) }
 
-.order { flex-wrap: wrap; gap: 0.5rem 1.5rem }
+.order { align-items: center; flex-wrap: wrap; gap: 0.5rem 1.5rem }
 .order > div { flex: 1 1 10rem }
-.need { width: 8rem; text-align: end }
+.need { width: 8.5rem; text-align: end }
 
 .seats { display: flex; gap: 3px; margin-block: 0.35rem }
 .seats i { flex: 1; height: 0.6rem; border-radius: 1rem; background: var(--accent); print-color-adjust: exact }

@@ -67,7 +67,9 @@ view Totals(so_far: Progress) {
 }
 
 view TesterLink(id: Str) {
-  var link: Text = "{window.origin}/take-part/{id}"
+  var link = ""
+
+  task find_link { @link = "{window.origin}/take-part/{id}" }
 
   action copy_link() {
     skip if running

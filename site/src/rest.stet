@@ -20,6 +20,6 @@ pub view Rest(ends: Moment, next: Str, on.over) {
     <h2>"Rest your eyes"</h2>
     <p role="timer" class="countdown">"{@seconds / 60}:{(@seconds % 60).zero_pad(2)}"</p>
     <p class="muted">"Take the headset off, and look at something far away. {next} is next."</p>
-    <button on.click={on.over()}>"Skip the rest"</button>
+    <button on.click={on.over()}>"Skip this break"</button>
   </div>
 }

@@ -49,7 +49,7 @@ view ResultsScreen(
         "Mean ratings for whichever headset came first, second and so on. A falling line suggests tired eyes."
       </p>
     </hgroup>
-    <div class="columns measures">
+    <div class="columns measures" class.many={@found.by_position.size > 4}>
       for measure in Measure.all {
         <div class="card stack {measure.name}">
           <h3>{measure.label}</h3>

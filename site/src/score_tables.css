@@ -9,3 +9,9 @@
   background: color-mix(in oklab, var(--measure) calc((var(--mean) - 1) * 9%), transparent);
   print-color-adjust: exact;
 }
+
+/* On a phone, the letters stand in for the names, which leaves room for the positions. */
+@media (max-width: 40rem) {
+  .shaded { width: 2.6rem }
+  .tile-name { display: none }
+}

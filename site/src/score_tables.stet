@@ -67,8 +67,11 @@ pub view PositionTable(found: Results, measure: Measure) {
         <Shaded scores={scores_at(found, row, position)} measure={measure}/>
       } else {
         <span class="named">
-          if row.prototype is some(prototype) { <Tile prototype={prototype}/> }
-          {row.name}
+          if row.prototype is some(prototype) {
+            <Tile prototype={prototype}/><span class="tile-name">{row.name}</span>
+          } else {
+            "{row.name}"
+          }
         </span>
       }
     }

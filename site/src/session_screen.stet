@@ -127,5 +127,5 @@ view WithdrawButton(id: Str) {
     if is_sure { await Server.sessions.withdraw(id) }
   }
 
-  <div><button class="link danger" on.click={withdraw()}>"Withdraw from this study"</button></div>
+  <div><button class="link" on.click={withdraw()}>"Withdraw from this study"</button></div>
 }

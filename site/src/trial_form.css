@@ -1,10 +1,10 @@
-.headset { display: flex; align-items: center; gap: 1rem }
+.headset { display: flex; align-items: center; gap: 1rem; outline: none; scroll-margin-top: 6rem }
 .headset h2 { font-size: 1.5rem; overflow-wrap: anywhere }
 
 fieldset { display: block }
 legend { font-size: 1.05rem; font-weight: 600 }
 .ratings { display: grid; grid-auto-flow: column; grid-auto-columns: 1fr; gap: 0.375rem }
-.ends { display: flex; justify-content: space-between; margin-top: 0.375rem; font-size: 0.9rem }
+.ends { max-width: none; display: flex; justify-content: space-between; margin-top: 0.375rem; font-size: 0.9rem }
 
 /* Each radio button is invisible, and covers a label that's drawn as a large key. */
 .ratings label {

@@ -11,7 +11,8 @@ pub view TrialForm(session: Session, trial: Trial, on.saved) {
       await on.saved()
     }
   >
-    <div class="headset">
+    // The focus brings this into view, so that nobody rates a headset without seeing which it is.
+    <div class="headset" tabindex="-1" autofocus>
       <Tile prototype={trial.prototype} is_large={true}/>
       <hgroup>
         <p>"Trial {trial.position + 1} of {session.side}"</p>
