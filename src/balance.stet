@@ -63,6 +63,13 @@ pub fn full_rounds(entries: [Entry], side: Side) -> Size {
 }
 
 pub fn finisher_count(entries: [Entry], order: Int) -> Size {
+  // Without this, the claims above would hold if nobody were ever taken for a finisher.
+  claim result == entries.count(
+    it => it.tester.order == order
+      and it.tester.finish_place is not none
+      and not it.tester.is_withdrawn
+  )
+
   entries.count(it => it.is_finisher_of(order))
 }
 

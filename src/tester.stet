@@ -65,5 +65,10 @@ pub fn least_used_order(testers: [Tester], side: Side) -> Index {
 }
 
 pub fn uses(testers: [Tester], order: Int) -> Int {
+  // The rules and the code both call this, so only this claim would notice a mistake in it.
+  claim result
+    == testers.count(it => it.order == order)
+      - testers.count(it => it.order == order and it.is_withdrawn)
+
   testers.count(it => it.order == order and not it.is_withdrawn)
 }
