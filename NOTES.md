@@ -24,3 +24,17 @@
 8. Only its lead changes a study. Once someone has joined, its prototypes are fixed and it can't be deleted.
 9. Withdrawing is final. A lead can't withdraw someone who has finished, so can't drop a finisher whose scores they dislike.
 10. Nobody joins, answers or withdraws unless the study is open.
+
+## Other rules that a user would notice
+- A study has 2 to 8 prototypes, with different names. They're lettered A to H in the order that they're listed.
+- With an even number of prototypes, each also comes straight after each other one in just one order.
+- Sharpness and comfort are each rated from 1 to 7, where 7 is best. Both are required, and a comment is optional.
+- A new study is a draft, which only its lead can see. An open study can be closed and reopened, and testers then go on from where they were.
+- In a blind study, testers see "Headset A" in place of a name. The lead can switch that at any time.
+- An open study that's listed is offered to everyone with an account. An unlisted one is for anyone with an account who has its link.
+- The goal is 1 to 50 finishers in each order. Meeting it doesn't stop more people from joining.
+- The rest between trials, of up to 60 minutes, is only advice. Skipping it or reloading the page ends it.
+- A tester who walks away, or whose account is disabled, holds their order until they or the lead withdraw them.
+- "All answers" and the CSV file include testers who haven't finished. Someone who withdrew can still read their own answers, and the lead can't.
+- The CSV file's tester numbers only tell people apart within that file.
+- A person is an account. The app can't tell if someone has made two.
