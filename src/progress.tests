@@ -87,6 +87,7 @@ test "the lead sees the totals, what each order needs, and where each tester is"
       "Order 3 C A B 1 finished · 0 testing Needs 1 finisher",
     ]
     expect ["i", ".finished", ".testing"].map(seat => tab.count(css(".seats {seat}"))) == [6, 4, 1]
+    expect tab.texts(css(".legend li")) == ["A Aurora", "B Borealis", "C Corona"]
     expect tab.texts(css("tbody tr")) == [
       "ann 1 3 of 3 Waiting for other orders now",
       "bo 2 3 of 3 Counted now",
@@ -110,6 +111,17 @@ test "the lead's screen follows the testers until the goal is met" with scenario
     expect becomes_true(5s, () => tab.has_text(css("#next-step"), "Order 3 needs a finisher"))
     rate(enrolled("gus", id), id, [(4, 4), (4, 4), (4, 4)])
     expect becomes_true(5s, () => tab.has_text(css("#next-step"), "Every order has met the goal"))
+  })
+}
+
+test "an order that's short of the goal isn't named while others are further behind"
+    with scenarios, test_tabs {
+  play(() => {
+    (lena, id) = opened()
+    rate(enrolled("ann", id), id, [(4, 4), (4, 4), (4, 4)])
+    tab = lena.open_tab("/studies/{id}")
+    expect tab.has_text(css("#next-step"), "Orders 2 and 3 each need a finisher")
+    expect tab.texts(css(".need")) == ["Needs 1 finisher", "Needs 2 finishers", "Needs 2 finishers"]
   })
 }
 

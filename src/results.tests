@@ -80,6 +80,24 @@ test "the page shows the balanced means, in its tables and its drawings" with sc
   })
 }
 
+test "a bar is as tall as its count, and the table sorts by either mean" with scenarios, test_tabs {
+  play(() => {
+    (lena, id) = study_under_way()
+    tab = lena.open_tab("/studies/{id}/results")
+
+    // Aurora's sharpness got no 5s, one 6 and two 7s.
+    for (rating, height) in [(5, 2), (6, 16), (7, 30)] {
+      bar = css("tr:first-child .spread.sharpness rect:nth-of-type({rating})")
+      expect tab.attribute(bar, "height") == "{height}"
+    }
+
+    tab.click("Comfort")
+    expect tab.texts(css("#by-prototype .tile")) == ["C", "A", "B"]
+    tab.click("Sharpness")
+    expect tab.texts(css("#by-prototype .tile")) == ["C", "B", "A"]
+  })
+}
+
 test "early results show their gaps, a tie and a comment" with scenarios, test_tabs {
   play(() => {
     (lena, id) = opened()

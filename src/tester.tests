@@ -1,0 +1,7 @@
+test "a finishing place isn't given again after its holder withdraws" {
+  testing = Tester { order: 0, active_at: Moment.epoch() }
+  first = Tester { ..testing, finish_place: 1, is_withdrawn: true }
+  second = Tester { ..testing, finish_place: 2 }
+  expect next_finish_place([testing]) == 1
+  expect next_finish_place([second, testing, first]) == 3
+}
