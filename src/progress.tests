@@ -3,7 +3,7 @@ import server/scenarios { TestClient, becomes_true }
 import ./account { signed_in }
 import ./main { play }
 import ./sessions { enrolled, order_of, rate }
-import ./studies { opened }
+import ./studies { opened, plan_of_four }
 
 // Returns Lena and her study, which wants two finishers in each order. It stands like this:
 //
@@ -21,6 +21,18 @@ pub fn study_under_way() -> (TestClient, Text) {
   rate(flo, id, [(2, 5), (7, 4), (4, 4)])
   rate(ed, id, [(1, 2)])
   cy.send(Server.sessions.withdraw(id))
+  (lena, id)
+}
+
+// Returns Lena and a study of four prototypes, with a finisher in each order. Everyone has rated
+// the sharpness of A to D as 1 to 4, and comfort as 7, 6, 5 and 4 from their first trial to their
+// last. So each answer shows which prototype and which position it belongs to.
+pub fn finished_study_of_four() -> (TestClient, Text) {
+  (lena, id) = opened(plan_of_four())
+  rate(enrolled("ann", id), id, [(1, 7), (2, 6), (4, 5), (3, 4)])
+  rate(enrolled("bo", id), id, [(2, 7), (3, 6), (1, 5), (4, 4)])
+  rate(enrolled("cy", id), id, [(3, 7), (4, 6), (2, 5), (1, 4)])
+  rate(enrolled("di", id), id, [(4, 7), (1, 6), (3, 5), (2, 4)])
   (lena, id)
 }
 
@@ -100,6 +112,20 @@ test "the lead sees the totals, what each order needs, and where each tester is"
     tab.click("Withdraw ed")
     tab.click("Withdraw tester")
     expect tab.texts(css(".stats dd")) == ["3", "The goal is 6", "4", "0", "2"]
+  })
+}
+
+test "the lead is told to hand over the headset that the tester's form asks about"
+    with scenarios, test_tabs {
+  play(() => {
+    (lena, id) = opened(plan_of_four())
+    ann = enrolled("ann", id)
+    (lenas_tab, anns_tab) = (lena.open_tab("/studies/{id}"), ann.open_tab("/take-part/{id}"))
+    for name in ["Aurora", "Borealis", "Dawn", "Corona"] {
+      expect becomes_true(5s, () => anns_tab.is_visible("Try {name}"))
+      expect becomes_true(5s, () => lenas_tab.is_visible("Testing headset {name[..1]}"))
+      rate(ann, id, [(4, 4)])
+    }
   })
 }
 

@@ -1,9 +1,9 @@
-// The figures here are worked out by hand from the ratings in `study_under_way`.
+// The figures here are worked out by hand from the ratings in progress.tests.
 import test_tabs { BrowserTab, css }
 import server/scenarios { anonymous }
 import ./account { signed_in }
 import ./main { play }
-import ./progress { study_under_way }
+import ./progress { finished_study_of_four, study_under_way }
 import ./sessions { enrolled, rate, Feedback }
 import ./studies { opened }
 
@@ -29,6 +29,20 @@ test "everyone's results add Ann and Ed, but not Cy, who withdrew" with scenario
     expect found.tester_count == 5
     expect found.by_prototype.map(it => sums(it.overall)) == [(4, 23, 19), (5, 17, 21), (4, 13, 11)]
     expect found.by_position.map(sums) == [(5, 18, 27), (4, 17, 15), (4, 18, 9)]
+  })
+}
+
+test "with four prototypes, each score goes to its own prototype and position" with scenarios {
+  play(() => {
+    (lena, id) = finished_study_of_four()
+    found = lena.send(Server.results.of_study(id, each(:balanced, :everyone)))
+    expect found.by_prototype.map(it => it.name) == ["Aurora", "Borealis", "Corona", "Dawn"]
+    expect found.by_prototype.map(it => sums(it.overall))
+      == [(4, 4, 22), (4, 8, 22), (4, 12, 22), (4, 16, 22)]
+    expect found.by_position.map(sums) == [(4, 10, 28), (4, 10, 24), (4, 10, 20), (4, 10, 16)]
+    for i, about in found.by_prototype {
+      expect about.by_position.map(sums) == [7, 6, 5, 4].map(comfort => (1, i + 1, comfort))
+    }
   })
 }
 

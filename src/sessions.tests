@@ -4,7 +4,7 @@ import test_tabs { BrowserTab, css, open_tab }
 import server/scenarios { TestClient, anonymous, kill, start, wait }
 import ./account { join_by_form, joined, sign_in_by_form }
 import ./main { play }
-import ./studies { opened, sample_plan }
+import ./studies { opened, plan_of_four, sample_plan }
 import ./study { Plan }
 
 // Has someone create an account and join the study.
@@ -38,6 +38,16 @@ test "testers get each order in turn" with scenarios {
     (_, id) = opened()
     orders = ["ann", "bo", "cy", "di"].map(name => order_of(enrolled(name, id), id))
     expect orders == ["ABC", "BCA", "CAB", "ABC"]
+  })
+}
+
+test "with four prototypes, each tester's trials are a row of the square" with scenarios {
+  play(() => {
+    (_, id) = opened(plan_of_four())
+    testers = ["ann", "bo", "cy", "di"].map(name => enrolled(name, id))
+    expect testers.map(it => order_of(it, id)) == ["ABDC", "BCAD", "CDBA", "DACB"]
+    expect testers[1].send(Server.sessions.one(id)).trials.map(it => it.name)
+      == ["Borealis", "Corona", "Aurora", "Dawn"]
   })
 }
 

@@ -2,7 +2,7 @@ import test_tabs
 import server/scenarios { TestClient, anonymous }
 import ./account { signed_in }
 import ./main { play }
-import ./progress { study_under_way }
+import ./progress { finished_study_of_four, study_under_way }
 import ./sessions { Feedback }
 
 fn downloaded(client: TestClient, id: Str) -> List<Line> {
@@ -21,6 +21,16 @@ test "the file has a line for each answer, except those of a tester who withdrew
     expect flos.map(
       it => "{it.order} {it.position} {it.letter} {it.prototype} {it.sharpness} {it.comfort}"
     ) == ["3 1 C Corona 2 5", "3 2 A Aurora 7 4", "3 3 B Borealis 4 4"]
+  })
+}
+
+test "with four prototypes, each line names the one that was rated" with scenarios {
+  play(() => {
+    (lena, id) = finished_study_of_four()
+    cys = downloaded(lena, id).filter(it => it.name == "cy")
+    expect cys.map(
+      it => "{it.order} {it.position} {it.letter} {it.prototype} {it.sharpness} {it.comfort}"
+    ) == ["3 1 C Corona 3 7", "3 2 D Dawn 4 6", "3 3 B Borealis 2 5", "3 4 A Aurora 1 4"]
   })
 }
 

@@ -11,6 +11,10 @@ pub fn sample_plan(names: [Str] = ["Aurora", "Borealis", "Corona"]) -> Plan {
   Plan { title: "Optics", prototypes, is_blind: false, is_listed: true }
 }
 
+// The orders are ABDC, BCAD, CDBA and DACB. A smaller square reads the same down as across, so it
+// can't show that an order was mixed up with a position.
+pub fn plan_of_four() -> Plan { sample_plan(["Aurora", "Borealis", "Corona", "Dawn"]) }
+
 // Returns Lena, and the id of a study that she has opened.
 pub fn opened(plan: Plan = sample_plan()) -> (TestClient, Text) {
   (lena, _) = invited("lena", :lead)
