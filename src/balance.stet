@@ -19,6 +19,12 @@ pub fn balanced(entries: [Entry], side: Side) -> List<Entry> {
       and not chosen.tester.is_withdrawn
   }
 
+  // Nobody is used twice.
+  claim if entries.all_distinct(it => it.user_id) { result.all_distinct(it => it.user_id) }
+
+  // It's made of whole rounds, and nothing else.
+  claim result.size == side * full_rounds(entries, side)
+
   // Nobody is passed over for someone in their order who finished later.
   claim every chosen in result {
     every other in entries {
@@ -37,6 +43,10 @@ pub fn balanced(entries: [Entry], side: Side) -> List<Entry> {
     invariant every other in 0..side {
       chosen.count(it => it.tester.order == other) == if other < order { each_order } else { 0 }
     }
+
+    invariant chosen.size == order * each_order
+    invariant every one in chosen { entries.has(one) and one.tester.order < order }
+    invariant if entries.all_distinct(it => it.user_id) { chosen.all_distinct(it => it.user_id) }
 
     chosen.extend(earliest(entries, order, each_order))
   }
@@ -75,6 +85,14 @@ pub fn finisher_count(entries: [Entry], order: Int) -> Size {
 
 fn earliest(entries: [Entry], order: Int, wanted: Size) -> List<Entry> {
   require wanted <= finisher_count(entries, order)
+  claim result.size == wanted
+  claim every chosen in result { entries.has(chosen) and chosen.is_finisher_of(order) }
+  claim if entries.all_distinct(it => it.user_id) { result.all_distinct(it => it.user_id) }
+  claim every chosen in result {
+    every other in entries {
+      if finished_ahead(other.tester, chosen.tester) { result.has(other) }
+    }
+  }
 
   var finishers = entries.filter(it => it.is_finisher_of(order))
   finishers.sort_by(it => it.tester.finish_place else 0)
