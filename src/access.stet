@@ -41,9 +41,7 @@ pub fn led_study_ids(db: State, user: User) -> List<Text> {
 }
 
 // Everyone who has joined, including those who withdrew.
-pub fn entries(db: State, led: LedStudy) -> List<Entry> {
-  db.testers.all().under(led.id).map(row => Entry { user_id: row.key().1, tester: row.value() })
-}
+pub fn entries(db: State, led: LedStudy) -> List<Entry> { db.entries_of(led.id) }
 
 // Once a tester has withdrawn, the lead can't read their answers.
 pub fn answer_for_lead(db: State, led: LedStudy, tester_id: Str, position: Int) -> Answer? {

@@ -5,6 +5,7 @@ import server/private_rows { Private }
 import server/saved_state
 import server/store
 import ./answer { Answer }
+import ./balance { Entry }
 import ./roles { Role }
 import ./study { Study }
 import ./study_rules
@@ -28,8 +29,24 @@ pub type State {
 
 pub State is store.Tables
 
+// Everyone who has joined a study, including those who withdrew.
+pub fn State.entries_of(self, study_id: Str) -> List<Entry> {
+  // It has each of this study's testers once, and nobody else.
+  claim every entry in result { @testers.row((study_id, entry.user_id)) == entry.tester }
+  claim every user_id: Text {
+    if @testers.row((study_id, user_id)) is some(joined) {
+      result.has(Entry { user_id, tester: joined })
+    }
+  }
+
+  claim result.all_distinct(it => it.user_id)
+
+  rows = @testers.all().under(study_id).to_list()
+  rows.map(((key, joined)) => Entry { user_id: key.1, tester: joined })
+}
+
 pub fn State.testers_of(self, study_id: Str) -> List<Tester> {
-  @testers.all().under(study_id).values()
+  @entries_of(study_id).map(it => it.tester)
 }
 
 pub fn State.has_testers(self, study_id: Str) -> Bool { @testers.count_under(study_id) > 0 }

@@ -42,7 +42,17 @@ pub fn Tester.check_is_due(self, position: Index, side: Side) {
 
 // Someone who withdraws keeps their place, so no place is given twice.
 pub fn next_finish_place(testers: [Tester]) -> Int {
-  testers.count(it => it.finish_place is not none) + 1
+  // A late finisher never ties with an earlier one, or gets ahead of them.
+  claim every other in testers {
+    if other.finish_place is some(place) { place < result }
+  }
+
+  // Places start at 1, and none is skipped.
+  claim result == 1 or (result > 1 and testers.any(it => it.finish_place == result - 1))
+
+  var last = 0
+  for other in testers { last = max(last, other.finish_place else 0) }
+  last + 1
 }
 
 // Of the orders that are used least, this gives the lowest.

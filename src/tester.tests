@@ -5,3 +5,8 @@ test "a finishing place isn't given again after its holder withdraws" {
   expect next_finish_place([testing]) == 1
   expect next_finish_place([second, testing, first]) == 3
 }
+
+test "the next place comes after the last one, even if there's a gap before that" {
+  third = Tester { order: 0, active_at: Moment.epoch(), finish_place: 3 }
+  expect next_finish_place([third, Tester { ..third, finish_place: 1 }]) == 4
+}
