@@ -83,6 +83,9 @@ export mutation withdraw_tester(
   tester_id: Text,
   answered: Seen<Int>,
 ) {
+  claim if succeeds { db.testers.row((study_id, tester_id))?.is_withdrawn == true }
+  claim db.testers.differs_only_at((old db).testers, (study_id, tester_id))
+
   led = access.led_study(db, user, study_id)
   led.study.check_is_open()
   leaver = access.tester_to_withdraw(db, led, tester_id)

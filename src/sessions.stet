@@ -75,6 +75,21 @@ fn feedback_of(saved: Answer) -> Feedback {
 }
 
 export mutation join(user: User, edit db: State, edit tx: Tx, study_id: Text) {
+  // Anyone but its lead can join an open study, once.
+  claim succeeds
+    == (is_open(old db, study_id)
+      and (old db).studies.row(study_id)?.lead_id != user.id
+      and (old db).testers.row((study_id, user.id)) is none)
+
+  // They start at the first trial of the least-used order.
+  claim if succeeds {
+    (old db).studies.row(study_id) is some(joined)
+      and db.testers.row((study_id, user.id)) == Tester {
+        order: least_used_order((old db).testers_of(study_id), joined.side()),
+        active_at: tx.now,
+      }
+  }
+
   visit = access.visit(db, user, study_id)
   if visit.is_by_lead() {
     fail calls.forbidden("You see everyone's scores in this study, so you can't be a tester in it.")
@@ -97,6 +112,38 @@ export mutation submit(
   position: Index,
   feedback: Feedback,
 ) {
+  // While the study is open, a tester's next answer is taken, and no other is.
+  claim succeeds
+    == (is_open(old db, study_id)
+      and (old db).testers.row((study_id, user.id)) is some(was)
+      and not was.is_withdrawn
+      and was.finish_place is none
+      and position == was.answered
+      and position < trial_count(old db, study_id))
+
+  // What's saved is what was sent.
+  claim if succeeds {
+    db.answers.row((study_id, user.id, position)) == Private(user.id, Answer {
+      sharpness: feedback.sharpness,
+      comfort: feedback.comfort,
+      comment: feedback.comment,
+    })
+  }
+
+  // The last answer, and only that, makes them a finisher, behind all who had already finished.
+  claim if succeeds {
+    (db.testers.row((study_id, user.id))?.stage() == :finished)
+      == (position + 1 == trial_count(db, study_id))
+  }
+
+  claim if succeeds and db.testers.row((study_id, user.id))?.finish_place is some(own_place) {
+    every other_id: Text {
+      if (old db).testers.row((study_id, other_id))?.finish_place is some(place) {
+        place < own_place
+      }
+    }
+  }
+
   visit = access.visit(db, user, study_id)
   var own = visit.own_part()
   visit.study.check_is_open()
@@ -115,8 +162,18 @@ export mutation submit(
 }
 
 export mutation withdraw(user: User, edit db: State, study_id: Text) {
+  // A tester can always leave an open study.
+  claim succeeds == (is_open(old db, study_id) and (old db).testers.has((study_id, user.id)))
+  claim if succeeds { db.testers.row((study_id, user.id))?.is_withdrawn == true }
+
   visit = access.visit(db, user, study_id)
   own = visit.own_part()
   visit.study.check_is_open()
   db.testers.put((study_id, user.id), Tester { ..own, is_withdrawn: true })
+}
+
+spec fn is_open(db: State, study_id: Str) -> Bool { db.studies.row(study_id)?.status == :open }
+
+spec fn trial_count(db: State, study_id: Str) -> Int {
+  db.studies.row(study_id)?.plan.prototypes.size else 0
 }
