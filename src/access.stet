@@ -3,12 +3,19 @@
 import calls
 import server/backend { User }
 import server/private_rows
+import ../share/square { Index }
 import ./answer { Answer }
 import ./balance { Entry }
 import ./roles { Role }
 import ./state { State }
 import ./study { Study }
 import ./tester { Tester }
+
+// What a tester answered at one position. Only claims can call this.
+pub spec fn saved_answer(db: State, study_id: Str, tester_id: Str, position: Index) -> Answer? {
+  stored = try db.answers.row((study_id, tester_id, position))
+  stored.read(private_rows.read_as(tester_id))
+}
 
 // ## Leads
 

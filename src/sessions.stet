@@ -38,6 +38,18 @@ export query list(user: User, db: State) -> List<Session> {
 }
 
 export query one(user: User, db: State, study_id: Text) -> Session {
+  // A tester is shown their own row of the square, with what they answered at each position.
+  claim if succeeds and db.testers.row((study_id, user.id)) is some(own) {
+    db.studies.row(study_id) is some(joined)
+      and result.trials.size == joined.side()
+      and every position, trial in result.trials {
+        trial.position == position
+          and trial.prototype == square.sequence(joined.side(), own.order)[position]
+          and trial.name == joined.name_for_testers(trial.prototype)
+          and says_the_same(trial.feedback, access.saved_answer(db, study_id, user.id, position))
+      }
+  }
+
   session_of(db, access.visit(db, user, study_id))
 }
 
@@ -123,11 +135,7 @@ export mutation submit(
 
   // What's saved is what was sent.
   claim if succeeds {
-    db.answers.row((study_id, user.id, position)) == Private(user.id, Answer {
-      sharpness: feedback.sharpness,
-      comfort: feedback.comfort,
-      comment: feedback.comment,
-    })
+    says_the_same(feedback, access.saved_answer(db, study_id, user.id, position))
   }
 
   // The last answer, and only that, makes them a finisher, behind all who had already finished.
@@ -176,4 +184,10 @@ spec fn is_open(db: State, study_id: Str) -> Bool { db.studies.row(study_id)?.st
 
 spec fn trial_count(db: State, study_id: Str) -> Int {
   db.studies.row(study_id)?.plan.prototypes.size else 0
+}
+
+spec fn says_the_same(shown: Feedback?, saved: Answer?) -> Bool {
+  shown?.sharpness == saved?.sharpness
+    and shown?.comfort == saved?.comfort
+    and shown?.comment == saved?.comment
 }

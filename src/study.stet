@@ -38,6 +38,8 @@ pub fn Study.side(self) -> Side { @plan.prototypes.size }
 
 pub fn Study.name_for_testers(self, prototype: Index) -> Text {
   require prototype < @side()
+  claim if @plan.is_blind { result == "Headset {letter(prototype)}" }
+  claim if not @plan.is_blind { result == @plan.prototypes[prototype].name }
 
   if @plan.is_blind { "Headset {letter(prototype)}" } else { @plan.prototypes[prototype].name }
 }

@@ -40,12 +40,17 @@ view StandingBadge(row: TesterRow, side: Side) {
     :waiting => <span class="badge warning">"Waiting for other orders"</span>
     :withdrawn => <span class="badge">"Withdrawn"</span>
     :testing => {
-      position = Index.of(row.answered) else return
-      <span class="badge primary">
-        "Testing headset {square.letter(square.prototype_at(side, row.order, position))}"
-      </span>
+      prototype = prototype_due(row, side) else return
+      <span class="badge primary">"Testing headset {square.letter(prototype)}"</span>
     }
   }
+}
+
+fn prototype_due(row: TesterRow, side: Side) -> Index? {
+  // It's the first in their order that they haven't answered for.
+  claim if 0 <= row.answered < side { result == square.sequence(side, row.order)[row.answered] }
+
+  square.prototype_at(side, row.order, try Index.of(row.answered))
 }
 
 view WithdrawButton(study_id: Str, row: TesterRow) {
