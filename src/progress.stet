@@ -37,6 +37,25 @@ pub data Progress {
 }
 
 export query of_study(user: User, db: State, study_id: Text) -> Progress {
+  // Every tester is listed, and is counted just if the balanced comparison uses them.
+  claim if succeeds {
+    db.studies.row(study_id) is some(saved)
+      and lists_testers(result.testers, db.entries_of(study_id), saved.side())
+  }
+
+  // Every order is listed, with its finishers and what it still needs.
+  claim if succeeds {
+    db.studies.row(study_id) is some(saved)
+      and result.side == saved.side()
+      and result.goal == saved.plan.goal
+      and lists_orders(result.orders, db.entries_of(study_id), saved.side(), saved.plan.goal)
+  }
+
+  // The page gives this product as the size of the balanced comparison.
+  claim if succeeds {
+    result.rounds * result.side == balance.balanced(db.entries_of(study_id), result.side).size
+  }
+
   led = access.led_study(db, user, study_id)
   (entries, side, goal) = (access.entries(db, led), led.study.side(), led.study.plan.goal)
   counted = balance.balanced(entries, side)
@@ -54,6 +73,35 @@ export query of_study(user: User, db: State, study_id: Text) -> Progress {
   Progress { side, goal, rounds, orders: order_rows(entries, side, goal), testers }
 }
 
+spec fn lists_testers(rows: [TesterRow], entries: [Entry], side: Side) -> Bool {
+  rows.size == entries.size and every i, entry in entries {
+    rows[i].user_id == entry.user_id
+      and rows[i].order == entry.tester.order
+      and rows[i].answered == entry.tester.answered
+      and (rows[i].standing is :counted) == balance.balanced(entries, side).has(entry)
+      and (rows[i].standing is :withdrawn) == entry.tester.is_withdrawn
+      and (rows[i].standing is :testing)
+        == (entry.tester.finish_place is none and not entry.tester.is_withdrawn)
+  }
+}
+
+spec fn lists_orders(rows: [OrderRow], entries: [Entry], side: Side, goal: Int) -> Bool {
+  rows.size == side and every order, row in rows {
+    reached = row.finished + row.needed
+    row.order == order
+      and row.finished == balance.finisher_count(entries, order)
+      and row.testing == entries.count(
+        it => it.tester.order == order
+          and it.tester.finish_place is none
+          and not it.tester.is_withdrawn
+      )
+      // What it needs is enough to meet the goal and to catch up with every order, and no more.
+      and reached >= goal
+      and rows.all(other => reached >= other.finished)
+      and (reached == goal or rows.any(other => reached == other.finished))
+  }
+}
+
 fn standing_of(entry: Entry, counted: [Entry]) -> Standing {
   match entry.tester.stage() {
     :finished => if counted.has(entry) { :counted } else { :waiting }
@@ -64,6 +112,8 @@ fn standing_of(entry: Entry, counted: [Entry]) -> Standing {
 
 // An order needs finishers until it has met the goal, and has caught up with every other order.
 fn order_rows(entries: [Entry], side: Side, goal: Int) -> List<OrderRow> {
+  claim lists_orders(result, entries, side, goal)
+
   finished = square.all(side).map(order => balance.finisher_count(entries, order))
   target = max(goal, finished.max() else 0)
   square.all(side).map(order => OrderRow {

@@ -19,6 +19,9 @@ export query setup(user: User, db: State, study_id: Text) -> Setup {
 }
 
 fn setup_of(db: State, led: access.LedStudy) -> Setup {
+  claim result.counted
+    == led.study.side() * balance.full_rounds(db.entries_of(led.id), led.study.side())
+
   Setup {
     id: led.id,
     plan: led.study.plan,
