@@ -2,7 +2,7 @@
 import server/backend { User }
 import ../share/scale { Scores }
 import ../share/square
-import ../share/square { Index }
+import ../share/square { Index, Side }
 import ./access
 import ./access { LedStudy }
 import ./account
@@ -10,6 +10,7 @@ import ./answer { Answer }
 import ./balance
 import ./balance { Entry }
 import ./state { State }
+import ./study { Study }
 
 // `everyone` has the answers of all who haven't withdrawn, whether or not they've finished.
 pub type Scope = balanced | everyone
@@ -32,16 +33,78 @@ pub data Results {
 }
 
 export query of_study(user: User, db: State, study_id: Text, scope: Scope) -> Results {
+  // The scores are the saved answers of just the testers that the scope calls for.
+  claim if succeeds {
+    entries = db.entries_of(study_id)
+    db.studies.row(study_id) is some(saved) and match scope {
+      :balanced => reports(
+        result,
+        saved,
+        rated_by(db, study_id, saved.side(), balance.balanced(entries, saved.side())),
+      )
+      :everyone => reports(result, saved, rated_by(db, study_id, saved.side(), entries))
+    }
+  }
+
   led = access.led_study(db, user, study_id)
   (entries, side) = (access.entries(db, led), led.study.side())
   chosen = if scope is :balanced { balance.balanced(entries, side) } else { entries }
-  seen = chosen.flat_map(entry => observations(db, led, entry))
+  seen = all_observations(db, led, chosen)
   Results {
     scope,
     tester_count: seen.count(it => it.position == 0),
     by_prototype: square.all(side).map(prototype => prototype_result(led, prototype, seen)),
     by_position: scores_by_position(led, seen),
   }
+}
+
+// Each saved answer of these testers, once, unless they've withdrawn. It's about the prototype that
+// their order has at its position.
+pub spec fn rated_by(db: State, study_id: Str, side: Side, entries: [Entry]) -> [Observation] {
+  entries.flat_map(entry => rated_by_one(db, study_id, side, entry))
+}
+
+pub spec fn rated_by_one(db: State, study_id: Str, side: Side, entry: Entry) -> [Observation] {
+  if entry.tester.is_withdrawn { return [] }
+  square.all(side).filter_map(position => Observation {
+    tester_name: account.name_of(db, entry.user_id),
+    position,
+    prototype: square.sequence(side, entry.tester.order)[position],
+    given: try access.saved_answer(db, study_id, entry.user_id, position),
+  })
+}
+
+// Each group of scores has the ratings that belong to it, and no others.
+spec fn reports(found: Results, saved: Study, rated: [Observation]) -> Bool {
+  found.by_prototype.size == saved.side()
+    and found.tester_count == rated.count(it => it.position == 0)
+    and splits_by_position(found.by_position, saved.side(), rated)
+    and every prototype, about in found.by_prototype {
+      reports_on(about, saved, prototype, rated.filter(it => it.prototype == prototype))
+    }
+}
+
+spec fn reports_on(
+  about: PrototypeResult,
+  saved: Study,
+  prototype: Int,
+  own: [Observation],
+) -> Bool {
+  about.prototype == prototype
+    and saved.plan.prototypes.get(prototype)?.name == about.name
+    and has_ratings(about.overall, own)
+    and splits_by_position(about.by_position, saved.side(), own)
+}
+
+spec fn splits_by_position(groups: [Scores], side: Side, rated: [Observation]) -> Bool {
+  groups.size == side and every position, scores in groups {
+    has_ratings(scores, rated.filter(it => it.position == position))
+  }
+}
+
+spec fn has_ratings(scores: Scores, rated: [Observation]) -> Bool {
+  scores.sharpness == rated.map(it => it.given.sharpness)
+    and scores.comfort == rated.map(it => it.given.comfort)
 }
 
 // An answer, with who gave it and what it was about.
@@ -52,7 +115,18 @@ pub type Observation {
   pub readonly given: Answer,
 }
 
+fn all_observations(db: State, led: LedStudy, entries: [Entry]) -> List<Observation> {
+  proved require every entry in entries { db.testers.row((led.id, entry.user_id)) == entry.tester }
+  claim result == rated_by(db, led.id, led.study.side(), entries)
+
+  entries.flat_map(entry => observations(db, led, entry))
+}
+
 pub fn observations(db: State, led: LedStudy, entry: Entry) -> List<Observation> {
+  claim if db.testers.row((led.id, entry.user_id)) == entry.tester {
+    result == rated_by_one(db, led.id, led.study.side(), entry)
+  }
+
   side = led.study.side()
   square.all(side).filter_map(position => Observation {
     tester_name: account.name_of(db, entry.user_id),
@@ -63,6 +137,8 @@ pub fn observations(db: State, led: LedStudy, entry: Entry) -> List<Observation>
 }
 
 fn prototype_result(led: LedStudy, prototype: Index, seen: [Observation]) -> PrototypeResult {
+  claim reports_on(result, led.study, prototype, seen.filter(it => it.prototype == prototype))
+
   own = seen.filter(it => it.prototype == prototype)
   with_comments = own.filter(it => not it.given.comment.is_blank())
   PrototypeResult {
@@ -79,6 +155,8 @@ fn prototype_result(led: LedStudy, prototype: Index, seen: [Observation]) -> Pro
 }
 
 fn scores_by_position(led: LedStudy, seen: [Observation]) -> List<Scores> {
+  claim splits_by_position(result, led.study.side(), seen)
+
   square.all(led.study.side())
     .map(position => scores_of(seen.filter(it => it.position == position)))
 }
