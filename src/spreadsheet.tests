@@ -43,6 +43,17 @@ test "a comment can't run as a formula" with scenarios {
   })
 }
 
+test "a comment can't break out of its cell and forge a line" with scenarios {
+  play(() => {
+    (lena, id) = study_under_way()
+    comment = "Blurry\"\n9,cy,1,1,A,Aurora,7,7,true,\"très net"
+    forgery = Feedback { sharpness: 1, comfort: 1, comment }
+    signed_in("ed").send(Server.sessions.submit(id, 1, forgery))
+    lines = downloaded(lena, id)
+    expect lines.size == 14 and lines.count(it => it.comment == comment) == 1
+  })
+}
+
 test "the results screen links to the file, which only the lead gets" with scenarios, test_tabs {
   play(() => {
     (lena, id) = study_under_way()
