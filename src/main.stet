@@ -15,11 +15,18 @@ import server/saved_state
 import ./access
 import ./people
 import ./privacy  // so that its proofs are part of each release
+import ./results
 import ./routes
+import ./sessions
+import ./spreadsheet
 import ./state { database }
 
 // No other function can look inside a saved answer.
 claim never uses private_rows.read_as except [access.own_answer, access.answer_for_lead]
+
+// Only these four replies use those functions, and privacy.stet has a proof for each.
+claim never uses access.own_answer except [sessions.one, sessions.list]
+claim never uses access.answer_for_lead except [results.of_study, spreadsheet.download]
 
 fn main() {
   system.private_file_modes()  // so that this machine's other users can't read what it saves

@@ -1,11 +1,15 @@
 // Proofs that a tester can't learn anyone else's scores. Nothing calls these functions.
 import server/backend { User }
 import server/private_rows { Private }
+import ./access
 import ./answer { Answer }
+import ./balance { Entry }
 import ./progress
 import ./results
+import ./roles { Role }
 import ./sessions
 import ./sessions { Session }
+import ./spreadsheet
 import ./state { State }
 
 // Whatever someone else answers, the user is sent the same session, or the same refusal.
@@ -25,6 +29,85 @@ pub fn a_session_hides_other_answers(
   proof_only(identical(before, after))
 }
 
+pub fn the_list_hides_other_answers(
+  edit db: State,
+  user: User,
+  key: (Text, Text, Int),
+  other_answer: Private<Answer>,
+) -> ProofOnly<Bool> fails nothing {
+  claim result
+
+  if key.1 == user.id { return proof_only(true) }
+  before = outcome(() => sessions.list(user, db))
+  db.answers.put(key, other_answer)
+  after = outcome(() => sessions.list(user, db))
+  prove identical(access.offered_study_ids(db, user), access.offered_study_ids(old db, user))
+  prove if before is :replied(was) { after is :replied(now) and was.size == now.size }
+  prove if before is :replied(was) and after is :replied(now) {
+    every i in 0..was.size { identical(was[i], now[i]) }
+  }
+
+  proof_only(identical(before, after))
+}
+
+// A lead can be a tester in someone else's study, and learns nothing of it through their own.
+pub fn results_hide_other_studies(
+  edit db: State,
+  user: User,
+  study_id: Text,
+  scope: results.Scope,
+  key: (Text, Text, Int),
+  other_answer: Private<Answer>,
+) -> ProofOnly<Bool> fails nothing {
+  claim result
+
+  if db.studies.get(key.0)?.lead_id == user.id { return proof_only(true) }
+  before = outcome(() => results.of_study(user, db, study_id, scope))
+  db.answers.put(key, other_answer)
+  after = outcome(() => results.of_study(user, db, study_id, scope))
+  proof other_studies_are_ignored(old db, db, study_id, key)
+  proof_only(identical(before, after))
+}
+
+pub fn the_file_hides_other_studies(
+  edit db: State,
+  user: User,
+  study_id: Text,
+  key: (Text, Text, Int),
+  other_answer: Private<Answer>,
+) -> ProofOnly<Bool> fails nothing {
+  claim result
+
+  if db.studies.get(key.0)?.lead_id == user.id { return proof_only(true) }
+  before = outcome(() => spreadsheet.download(user, db, study_id))
+  db.answers.put(key, other_answer)
+  after = outcome(() => spreadsheet.download(user, db, study_id))
+  proof other_studies_are_ignored(old db, db, study_id, key)
+  proof_only(identical(before, after))
+}
+
+// An answer in another study changes nothing that a lead's results or file are made from.
+proof fn other_studies_are_ignored(was: State, now: State, study_id: Text, key: (Text, Text, Int)) {
+  require identical(was.names, now.names), identical(was.testers, now.testers)
+  require now.answers.differs_only_at(was.answers, key)
+  claim identical(was.entries_of(study_id), now.entries_of(study_id))
+  claim if key.0 != study_id and now.studies.row(study_id) is some(saved) {
+    every entry: Entry {
+      identical(
+        results.rated_by_one(was, study_id, saved.side(), entry),
+        results.rated_by_one(now, study_id, saved.side(), entry),
+      )
+    }
+  }
+
+  claim if key.0 != study_id and now.studies.row(study_id) is some(saved) {
+    identical(
+      spreadsheet.due_lines(was, study_id, saved),
+      spreadsheet.due_lines(now, study_id, saved),
+    )
+  }
+}
+
 type Outcome<T, E> = replied(T) | refused(E)
 
 fn outcome<T, E>(ask: fn() -> T fails E) -> Outcome<T, E> {
@@ -33,13 +116,24 @@ fn outcome<T, E>(ask: fn() -> T fails E) -> Outcome<T, E> {
 
 // `State.rules` keeps that lead from being one of the study's testers.
 pub fn only_the_lead_gets_results(db: State, user: User, study_id: Text, scope: results.Scope) {
-  claim if succeeds { db.studies.get(study_id)?.lead_id == user.id }
+  claim succeeds == leads(db, user, study_id)
 
   _ = results.of_study(user, db, study_id, scope)
 }
 
 pub fn only_the_lead_gets_progress(db: State, user: User, study_id: Text) {
-  claim if succeeds { db.studies.get(study_id)?.lead_id == user.id }
+  claim succeeds == leads(db, user, study_id)
 
   _ = progress.of_study(user, db, study_id)
+}
+
+pub fn only_the_lead_gets_the_file(db: State, user: User, study_id: Text) {
+  claim succeeds == leads(db, user, study_id)
+
+  _ = spreadsheet.download(user, db, study_id)
+}
+
+// This doesn't call access.stet, or a mistake there would change the rule along with the code.
+spec fn leads(db: State, user: User, study_id: Str) -> Bool {
+  db.studies.row(study_id)?.lead_id == user.id and user.role >= Role.lead.rank()
 }

@@ -34,7 +34,8 @@ pub data Session {
 }
 
 export query list(user: User, db: State) -> List<Session> {
-  access.offered_study_ids(db, user).map(id => session_of(db, access.visit(db, user, id)))
+  visits = access.offered_study_ids(db, user).map(id => access.visit(db, user, id))
+  visits.map(visit => session_of(db, visit))
 }
 
 export query one(user: User, db: State, study_id: Text) -> Session {

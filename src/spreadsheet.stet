@@ -13,6 +13,7 @@ import ./balance
 import ./balance { Entry }
 import ./results
 import ./state { database, State }
+import ./study { Study }
 
 pub fn add_route(edit router: backend.Router) {
   router.read("GET /downloads/:study_id", (staff: Staff, request: Request, study_id: Text) => {
@@ -46,45 +47,17 @@ data Line {
 Line is csv.Csv
 
 fn lines_of(db: State, led: LedStudy) -> List<Line> {
-  spec joined = db.entries_of(led.id)
-  claim every line in result { 1 <= line.tester <= joined.size }
-
-  // A tester's lines are their answers, and are marked just if the balanced comparison uses them.
-  claim every i, entry in joined {
-    is_used = balance.balanced(joined, led.study.side()).has(entry)
-    are_lines_of(result.filter(it => it.tester == i + 1), db, led, entry, is_used)
-  }
+  claim identical(result, due_lines(db, led.id, led.study))
 
   entries = access.entries(db, led)
   counted = balance.balanced(entries, led.study.side())
-  var lines = List<Line>()
-  for i, entry in entries {
-    invariant every line in lines { 1 <= line.tester <= i }
-    invariant every j in 0..i {
-      own = lines.filter(it => it.tester == j + 1)
-      are_lines_of(own, db, led, entries[j], counted.has(entries[j]))
-    }
-
-    added = tester_lines(db, led, entry, i + 1, counted.has(entry))
-    proof filter_none(lines, it => it.tester == i + 1)
-    proof filter_all(added, it => it.tester == i + 1)
-    prove (lines + added).filter(it => it.tester == i + 1) == added
-    prove every j in 0..i {
-      (lines + added).filter(it => it.tester == j + 1) == lines.filter(it => it.tester == j + 1)
-    } by {
-      filter_none(added, it => it.tester == j + 1)
-    }
-
-    lines.append(added)
-  }
-
-  lines
+  places = List.filled_by(entries.size, i => i)
+  places.flat_map(i => tester_lines(db, led, entries[i], i + 1, counted.has(entries[i])))
 }
 
-fn tester_lines(db: State, led: LedStudy, entry: Entry, number: Int, is_used: Bool) -> List<Line> {
+fn tester_lines(db: State, led: LedStudy, entry: Entry, number: Size, is_used: Bool) -> List<Line> {
   proved require db.testers.row((led.id, entry.user_id)) == entry.tester
-  claim are_lines_of(result, db, led, entry, is_used)
-  claim every line in result { line.tester == number }
+  claim identical(result, due_lines_of(db, led.id, led.study, entry, number, is_used))
 
   results.observations(db, led, entry).map(seen => Line {
     tester: number,
@@ -100,22 +73,35 @@ fn tester_lines(db: State, led: LedStudy, entry: Entry, number: Int, is_used: Bo
   })
 }
 
-// People count orders and positions from 1.
-spec fn are_lines_of(lines: [Line], db: State, led: LedStudy, entry: Entry, is_used: Bool) -> Bool {
-  opaque
+// The file has a line for each answer, which is marked just if the balanced comparison uses it.
+pub spec fn due_lines(db: State, study_id: Str, saved: Study) -> [Line] {
+  entries = db.entries_of(study_id)
+  used = balance.balanced(entries, saved.side())
+  range_list(0, entries.size).flat_map(i => {
+    due_lines_of(db, study_id, saved, entries[i], i + 1, used.has(entries[i]))
+  })
+}
 
-  rated = results.rated_by_one(db, led.id, led.study.side(), entry)
-  lines.size == rated.size and every i, line in lines {
-    line.in_balanced_comparison == is_used
-      and line.name == rated[i].tester_name
-      and line.order - 1 == entry.tester.order
-      and line.position - 1 == rated[i].position
-      and line.letter == square.letter(rated[i].prototype)
-      and led.study.plan.prototypes.get(rated[i].prototype)?.name == line.prototype
-      and line.sharpness == rated[i].given.sharpness
-      and line.comfort == rated[i].given.comfort
-      and line.comment == rated[i].given.comment
-  }
+spec fn due_lines_of(
+  db: State,
+  study_id: Str,
+  saved: Study,
+  entry: Entry,
+  number: Size,
+  is_used: Bool,
+) -> [Line] {
+  results.rated_by_one(db, study_id, saved.side(), entry).map(rated => Line {
+    tester: number,
+    name: rated.tester_name,
+    order: entry.tester.order + 1,
+    position: rated.position + 1,
+    letter: square.letter(rated.prototype),
+    prototype: saved.plan.prototypes.get(rated.prototype)?.name else "",
+    sharpness: rated.given.sharpness,
+    comfort: rated.given.comfort,
+    in_balanced_comparison: is_used,
+    comment: rated.given.comment,
+  })
 }
 
 fn file_of(lines: [Line]) -> http.Response {
