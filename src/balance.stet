@@ -24,6 +24,10 @@ pub fn balanced(entries: [Entry], side: Side) -> List<Entry> {
 
   // It's made of whole rounds, and nothing else.
   claim result.size == side * full_rounds(entries, side)
+  claim every chosen in result { chosen.tester.order < side }
+  claim every order in 0..side {
+    result.count(it => it.tester.order == order) == full_rounds(entries, side)
+  }
 
   // Nobody is passed over for someone in their order who finished later.
   claim every chosen in result {

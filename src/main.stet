@@ -13,8 +13,9 @@ import server/http
 import server/private_rows
 import server/saved_state
 import ./access
+import ./fairness  // so that its proofs are part of each release
 import ./people
-import ./privacy  // so that its proofs are part of each release
+import ./privacy  // likewise
 import ./results
 import ./routes
 import ./sessions

@@ -66,7 +66,7 @@ pub spec fn rated_by(db: State, study_id: Str, side: Side, entries: [Entry]) -> 
 
 pub spec fn rated_by_one(db: State, study_id: Str, side: Side, entry: Entry) -> [Observation] {
   if entry.tester.is_withdrawn { return [] }
-  square.all(side).filter_map(position => Observation {
+  range_list(0, side).filter_map(position => Observation {
     tester_name: account.name_of(db, entry.user_id),
     position,
     prototype: square.sequence(side, entry.tester.order)[position],
@@ -128,7 +128,9 @@ pub fn observations(db: State, led: LedStudy, entry: Entry) -> List<Observation>
   }
 
   side = led.study.side()
-  square.all(side).filter_map(position => Observation {
+  positions = List.filled_by(side, position => position)
+  prove positions == range_list(0, side)
+  positions.filter_map(position => Observation {
     tester_name: account.name_of(db, entry.user_id),
     position,
     prototype: square.prototype_at(side, entry.tester.order, position),

@@ -51,6 +51,21 @@ pub fn State.testers_of(self, study_id: Str) -> List<Tester> {
 
 pub fn State.has_testers(self, study_id: Str) -> Bool { @testers.count_under(study_id) > 0 }
 
+// Each trial that a tester has got past has their answer, and a finisher has got past them all.
+pub spec fn State.has_every_answer(self) -> Bool {
+  every key: (Text, Text) {
+    if @testers.row(key) is some(joined) {
+      @studies.row(key.0) is some(saved)
+        and (joined.finish_place is none or joined.answered == saved.side())
+        and every position in 0..joined.answered {
+          @answers.row((key.0, key.1, position))?.owner == key.1
+        }
+    }
+  }
+}
+
+pub proof fn a_new_server_has_every_answer() { claim State {}.has_every_answer() }
+
 pub data StudyIndexes { lead: store.Index<Text> }
 
 pub StudyIndexes is store.Indexes<Text, Study> {
@@ -160,5 +175,9 @@ pub State is saved_state.Stored {
       study_rules.others_only_withdraw(before, after, tx.user_id),
     )
     proved require kept_finishers
+
+    if not tx.skips_proof {
+      proved require if before.has_every_answer() { after.has_every_answer() }
+    }
   }
 }
