@@ -36,7 +36,7 @@ pub fn finished_study_of_four() -> (TestClient, Text) {
   (lena, id)
 }
 
-fn row_of(lena: TestClient, id: Str, name: Str) -> TesterRow {
+pub fn row_of(lena: TestClient, id: Str, name: Str) -> TesterRow {
   testers = lena.send(Server.progress.of_study(id)).testers
   copy (testers.first_where(it => it.name == name) else panic("not listed"))
 }

@@ -31,7 +31,7 @@ pub fn download(user: User, db: State, study_id: Str) -> http.Response {
 }
 
 // Testers are numbered, since two may have the same name.
-data Line {
+pub data Line {
   tester: Int,
   name: Text,
   order: Int,
@@ -44,7 +44,7 @@ data Line {
   comment: Text,
 }
 
-Line is csv.Csv
+pub Line is csv.Csv
 
 fn lines_of(db: State, led: LedStudy) -> List<Line> {
   claim identical(result, due_lines(db, led.id, led.study))

@@ -5,7 +5,7 @@ import ./main { play }
 import ./progress { finished_study_of_four, study_under_way }
 import ./sessions { Feedback }
 
-fn downloaded(client: TestClient, id: Str) -> List<Line> {
+pub fn downloaded(client: TestClient, id: Str) -> List<Line> {
   csv.decode<Line>(client.get("/downloads/{id}").body, ',')
 }
 

@@ -1,0 +1,242 @@
+// Runs generated steps on the real server and on a plain model of one study, and compares all that
+// people are sent. The model is written from SPEC.md and NOTES.md, and calls none of the app's
+// code.
+import calls { CallError, Seen }
+import server/scenarios { TestClient, kill, start }
+import ../share/scale { Rating, Scores }
+import ./account { joined }
+import ./main { play }
+import ./progress { row_of, Standing }
+import ./results { Scope }
+import ./sessions { order_of, saved_ratings, Feedback }
+import ./spreadsheet { downloaded }
+import ./studies { opened, plan_of_four }
+
+const orders: List<Text> = ["ABDC", "BCAD", "CDBA", "DACB"]
+const goal = 2
+
+// ## The model
+
+data Volunteer { name: Text, order: Int, ratings: List<(Int, Int)> = [], has_left: Bool = false }
+
+// `finishers` has their names, as they came in.
+data Model { people: List<Volunteer> = [], finishers: List<Text> = [], is_open: Bool = true }
+
+fn Model.add(edit self, name: Str) {
+  used = [0, 1, 2, 3].map(order => @people.count(it => it.order == order and not it.has_left))
+  order = used.find_where(count => count == used.min()) else panic("there are four orders")
+  @people.push(Volunteer { name, order })
+}
+
+fn Model.queue(self, order: Int) -> List<Text> {
+  @finishers.filter(
+    name => @people.any(it => it.name == name and it.order == order and not it.has_left)
+  )
+}
+
+fn Model.finished(self) -> List<Int> { [0, 1, 2, 3].map(order => Int(@queue(order).size)) }
+
+fn Model.standing(self, person: Volunteer) -> Standing {
+  if person.has_left { return :withdrawn }
+  place = @queue(person.order).find(person.name) else return :testing
+  if @finished().all(count => count > place) { :counted } else { :waiting }
+}
+
+// A `letter` or a `position` that's none stands for all of them.
+fn Model.ratings(self, scope: Scope, letter: u8?, position: Int?) -> List<(Int, Int)> {
+  var found = List<(Int, Int)>()
+  for person in @people {
+    if person.has_left or (scope is :balanced and @standing(person) is not :counted) { continue }
+    for at, pair in person.ratings {
+      if (letter is none or letter == orders[person.order][at])
+          and (position is none or position == at) {
+        found.push(pair)
+      }
+    }
+  }
+
+  found.sorted()
+}
+
+// ## Taking a step in both
+
+// `who` picks one of those who have joined.
+type Step =
+  | join
+  | answer(who: u8, sharpness: Rating, comfort: Rating)
+  | answer_at(who: u8, position: u8)
+  | finish(who: u8)
+  | leave(who: u8)
+  | send_away(who: u8)
+  | set_open(Bool)
+  | crash
+
+type Steps = List<Step> where it.size <= 20
+
+data Run {
+  lena: TestClient,
+  id: Text,
+  clients: List<TestClient> = [],
+  accounts: Int = 0,
+  model: Model = Model {},
+}
+
+// Any failure but a plain refusal fails the test.
+fn is_accepted(send: fn() fails CallError) -> Bool {
+  send() catch refusal {
+    expect refusal.kind is :invalid | :forbidden
+    return false
+  }
+
+  true
+}
+
+fn Run.join(edit self) {
+  @accounts += 1
+  name = "tester{@accounts}"
+  client = joined(name)
+  expect is_accepted(() => client.send(Server.sessions.join(@id))) == @model.is_open
+  if not @model.is_open { return }
+  @clients.push(client)
+  @model.add(name)
+}
+
+fn Run.answer(edit self, who: Int, position: Int, sharpness: Int, comfort: Int) {
+  person = copy @model.people[who]
+  is_due =
+    @model.is_open and not person.has_left and position == person.ratings.size and position < 4
+  answering = Server.sessions.submit(@id, position, Feedback { sharpness, comfort })
+  expect is_accepted(() => @clients[who].send(answering)) == is_due
+  if not is_due { return }
+  @model.people[who].ratings.push((sharpness, comfort))
+  if position == 3 { @model.finishers.push(person.name) }
+}
+
+fn Run.finish(edit self, who: Int) {
+  for position in @model.people[who].ratings.size..4 {
+    @answer(who, position, (who + position) % 7 + 1, (3 * who + 5 * position) % 7 + 1)
+  }
+}
+
+fn Run.leave(edit self, who: Int) {
+  expect is_accepted(() => @clients[who].send(Server.sessions.withdraw(@id))) == @model.is_open
+  if @model.is_open { @model.people[who].has_left = true }
+}
+
+fn Run.send_away(edit self, who: Int) {
+  person = copy @model.people[who]
+  user_id = copy row_of(@lena, @id, person.name).user_id
+  withdrawing = Server.progress.withdraw_tester(@id, user_id, Seen.of(Int(person.ratings.size)))
+  is_allowed = @model.is_open and person.ratings.size < 4
+  expect is_accepted(() => @lena.send(withdrawing)) == is_allowed
+  if is_allowed { @model.people[who].has_left = true }
+}
+
+fn Run.apply(edit self, step: Step) {
+  size = Int(@clients.size)
+  match step {
+    :join => @join()
+    :answer(who, sharpness, comfort) => {
+      done = @model.people[who % size].ratings.size
+      @answer(who % size, done, sharpness, comfort)
+    }
+    :answer_at(who, position) => @answer(who % size, position % 5, 1, 7)
+    :finish(who) => @finish(who % size)
+    :leave(who) => @leave(who % size)
+    :send_away(who) => @send_away(who % size)
+    :set_open(is_open) => {
+      @lena.send(Server.studies.set_open(@id, is_open))
+      @model.is_open = is_open
+    }
+    :crash => {
+      kill()
+      start([])
+    }
+  }
+}
+
+// ## Comparing them
+
+fn Run.compare_progress(self) {
+  so_far = @lena.send(Server.progress.of_study(@id))
+  expect so_far.testers.map(it => "{it.name} {it.order} {it.answered} {it.standing.name}").sorted()
+    == @model.people
+      .map(it => "{it.name} {it.order} {it.ratings.size} {@model.standing(it).name}")
+      .sorted()
+
+  finished = @model.finished()
+  target = max(goal, finished.max() else 0)
+  expect so_far.orders.map(it => (it.finished, it.needed)) == finished.map(it => (it, target - it))
+  expect so_far.rounds == finished.min()
+}
+
+fn pairs(scores: Scores) -> List<(Int, Int)> {
+  List
+    .filled_by(scores.sharpness.size, i => (Int(scores.sharpness[i]), Int(scores.comfort[i])))
+    .sorted()
+}
+
+fn Run.compare_results(self, scope: Scope) {
+  found = @lena.send(Server.results.of_study(@id, scope))
+  expect found.tester_count == @model.ratings(scope, none, 0).size
+  for position in 0..4 {
+    expect pairs(found.by_position[position]) == @model.ratings(scope, none, position)
+  }
+
+  for i, letter in "ABCD".bytes {
+    about = found.by_prototype[i]
+    expect pairs(about.overall) == @model.ratings(scope, letter, none)
+    for position in 0..4 {
+      expect pairs(about.by_position[position]) == @model.ratings(scope, letter, position)
+    }
+  }
+}
+
+fn Run.compare_file(self) {
+  var due = List<Text>()
+  for person in @model.people {
+    if person.has_left { continue }
+    is_counted = @model.standing(person) is :counted
+    for at, (sharpness, comfort) in person.ratings {
+      letter = orders[person.order][at..at + 1]
+      due.push("{person.name} {at + 1} {letter} {sharpness} {comfort} {is_counted}")
+    }
+  }
+
+  written = downloaded(@lena, @id).map(it => {
+    "{it.name} {it.position} {it.letter} {it.sharpness} {it.comfort} {it.in_balanced_comparison}"
+  })
+
+  expect written.sorted() == due.sorted()
+}
+
+fn Run.compare_all(self) {
+  @compare_progress()
+  for scope in Scope.all { @compare_results(scope) }
+  @compare_file()
+  for who, person in @model.people {
+    expect order_of(@clients[who], @id) == orders[person.order]
+    expect saved_ratings(@clients[who], @id) == person.ratings
+  }
+}
+
+test "the server agrees with a plain model of a study" (steps: Steps) with scenarios {
+  set_time_limit(5m)
+  play(() => {
+    (lena, id) = opened(plan_of_four())
+    var run = Run { lena, id }
+    for _ in 0..6 { run.join() }
+    for step in steps {
+      run.apply(step)
+      run.compare_progress()
+    }
+
+    run.compare_all()
+
+    // Random steps seldom fill a round, so now everyone finishes, starting with the last to join.
+    run.apply(:set_open(true))
+    for _ in 0..2 { run.join() }
+    for who in reverse 0..run.clients.size { run.finish(who) }
+    run.compare_all()
+  })
+}
