@@ -1,8 +1,9 @@
+import tasks
 import test_tabs { css }
 import server/scenarios { TestClient, becomes_true }
 import ./account { signed_in }
 import ./main { play }
-import ./sessions { enrolled, order_of, rate }
+import ./sessions { enrolled, order_of, rate, Feedback }
 import ./studies { opened, plan_of_four }
 
 // Returns Lena and her study, which wants two finishers in each order. It stands like this:
@@ -78,6 +79,35 @@ test "only the lead withdraws a tester, and not one who has finished or moved on
     lena.send(Server.studies.set_open(id, true))
     lena.send(withdrawing)
     expect order_of(enrolled("gus", id), id) == "BCA"
+  })
+}
+
+// ## Acting at the same time
+
+const fair = Feedback { sharpness: 4, comfort: 4 }
+
+test "if the lead withdraws a tester just as they finish, only one of the two happens"
+    with scenarios {
+  play(() => {
+    (lena, id) = opened()
+    ann = enrolled("ann", id)
+    rate(ann, id, [(4, 4), (4, 4)])
+    withdrawing = Server.progress.withdraw_tester(id, row_of(lena, id, "ann").user_id, Seen.of(2))
+    replies = simulate(only: [], () => tasks.map_index(2, i => {
+      if i == 0 {
+        ann.post_call(Server.sessions.submit(id, 2, fair))
+      } else {
+        lena.post_call(withdrawing)
+      }
+    }))
+
+    after = row_of(lena, id, "ann")
+    expect (replies[0].status(), replies[1].status(), after.answered, after.standing) is (
+      200,
+      403,
+      3,
+      :waiting,
+    ) | (400, 200, 2, :withdrawn)
   })
 }
 

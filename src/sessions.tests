@@ -165,6 +165,20 @@ test "an answer is saved once, through a crash, a failing disk or a restart" wit
   })
 }
 
+test "of two forms that are sent at once for one trial, the one that's accepted is kept"
+    with scenarios {
+  play(() => {
+    (_, id) = opened()
+    ann = enrolled("ann", id)
+    statuses = simulate(only: [], () => tasks.map_index(2, i => {
+      ann.post_call(Server.sessions.submit(id, 0, Feedback { ..fair, sharpness: i + 1 })).status()
+    }))
+
+    expect statuses.sorted() == [200, 400]
+    expect saved_ratings(ann, id) == [(if statuses[0] == 200 { 1 } else { 2 }, 4)]
+  })
+}
+
 // ## Withdrawing
 
 test "someone who withdraws frees their order, and a finisher doesn't" with scenarios {
