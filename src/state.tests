@@ -33,7 +33,10 @@ fn force_answer(edit db: State, user_id: Str, position: Int, finish_place: Int? 
 
 // Returns "allowed", or the name of the rule that this edit breaks. Lena and Max are leads.
 fn verdict(user_id: Str, make_edit: fn(edit State)) -> Text {
-  before = sample_state()
+  verdict_from(sample_state(), user_id, make_edit)
+}
+
+fn verdict_from(before: State, user_id: Str, make_edit: fn(edit State)) -> Text {
   role: Role = if user_id == "lena" or user_id == "max" { :lead } else { :tester }
   var after = copy before, tx = saved_state.fake_tx(user_id, Moment.epoch(), role.rank())
   make_edit(edit after)
@@ -69,6 +72,14 @@ test "who joins, and when" {
   expect verdict("lena", db => db.testers.put(key, in_order(1))).contains("join for themselves")
 }
 
+test "answering or withdrawing once a study has closed" {
+  var closed = sample_state()
+  closed.studies.put("open", led_by("lena", :closed))
+  expect verdict_from(closed, "ann", db => force_answer(edit db, "ann", 2, 2)).contains("is open")
+  expect verdict_from(closed, each("ann", "lena"), db => set_withdrawn(edit db, "ann"))
+    .contains("is open")
+}
+
 test "a newcomer's order" {
   (free, not_free) = (each(1, 2), each(0, 3))
   expect verdict("cy", db => db.testers.put(("open", "cy"), in_order(free))) == "allowed"
@@ -88,6 +99,15 @@ test "who answers" {
     .contains("for someone else")
 }
 
+test "saving an answer as another's private row" {
+  found = verdict("ann", db => {
+    force_answer(edit db, "ann", 2, 2)
+    db.answers.put(("open", "ann", 2), Private("di", Answer { sharpness: 4, comfort: 4 }))
+  })
+
+  expect found.contains("for someone else")
+}
+
 test "changing an answer" {
   better = Private("ann", Answer { sharpness: 7, comfort: 7 })
   expect verdict("ann", db => db.answers.put(("open", "ann", 0), better)).contains("never changed")
@@ -99,6 +119,18 @@ test "answering out of turn" {
   expect verdict("bo", db => force_answer(edit db, "bo", 0)).contains("strictly in their order")
   moved = Tester { ..in_order(0), answered: each(1, 3) }
   expect verdict("ann", db => db.testers.put(("open", "ann"), moved)).contains("only by answering")
+}
+
+test "answering without moving on" {
+  given = Private("ann", Answer { sharpness: 4, comfort: 4 })
+  expect verdict("ann", db => db.answers.put(("open", "ann", 2), given))
+    .contains("strictly in their order")
+}
+
+test "changing or giving up a finishing place" {
+  place: Int? = each(some(0), none)
+  moved = Tester { ..in_order(0), answered: 3, finish_place: place }
+  expect verdict("di", db => db.testers.put(("open", "di"), moved)).contains("next finishing place")
 }
 
 test "finishing places" {
@@ -119,4 +151,9 @@ test "withdrawing" {
   expect verdict("lena", db => set_withdrawn(edit db, "di")).contains("never a finisher")
   expect verdict(each("di", "max"), db => set_withdrawn(edit db, "ann")).contains("only the lead")
   expect verdict("bo", db => set_withdrawn(edit db, "bo", false)).contains("is final")
+}
+
+test "a lead who changes more than whether a tester has withdrawn" {
+  edited = Tester { order: 0, active_at: Moment.epoch() + 1h, answered: 2, is_withdrawn: true }
+  expect verdict("lena", db => db.testers.put(("open", "ann"), edited)).contains("only the lead")
 }
