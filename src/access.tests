@@ -57,6 +57,31 @@ test "only the lead can tell what a tester answered" with scenarios {
   })
 }
 
+test "a lead who is a tester in another's study can't tell what was answered there" with scenarios {
+  set_time_limit(5m)
+  two_worlds.run(play, worlds => {
+    plan = sample_plan(["Aurora", "Borealis"])
+    ((lena, id), (max, _)) = (opened(plan), invited("max", :lead))
+    own_id = max.send(Server.studies.create(plan))
+    max.send(Server.studies.set_open(own_id, true))
+    max.send(Server.sessions.join(id))
+
+    // Ann is in both studies, so Max may read some of her answers.
+    ann = enrolled("ann", own_id)
+    rate(ann, own_id, [(4, 4)])
+    ann.send(Server.sessions.join(id))
+    rate(ann, id, [(4, 4)])
+    _ = worlds.secretly_either(
+      owner: lena,
+      outsiders: [copy max],
+      () => ann.post_call(Server.sessions.submit(id, 1, Feedback { sharpness: 7, comfort: 6 })),
+      () => ann.post_call(Server.sessions.submit(id, 1, Feedback { sharpness: 1, comfort: 2 })),
+    )
+    rate(max, id, [(3, 3), (5, 5)])
+    _ = max.send(Server.studies.update(own_id, Edit.of(plan, Plan { ..plan, goal: 1 })))
+  })
+}
+
 test "a blind study's testers can't tell what its prototypes are called" with scenarios {
   set_time_limit(5m)
   two_worlds.run(play, worlds => {
