@@ -1,6 +1,6 @@
 import tasks
 import test_tabs { css }
-import server/scenarios { TestClient, becomes_true }
+import server/scenarios { TestClient, becomes_true, wait }
 import ./account { signed_in }
 import ./main { play }
 import ./sessions { enrolled, order_of, rate, Feedback }
@@ -93,21 +93,19 @@ test "if the lead withdraws a tester just as they finish, only one of the two ha
     ann = enrolled("ann", id)
     rate(ann, id, [(4, 4), (4, 4)])
     withdrawing = Server.progress.withdraw_tester(id, row_of(lena, id, "ann").user_id, Seen.of(2))
+    head_start = each(0ms, 1ms, 20ms)  // With none, Ann always loses.
     replies = simulate(only: [], () => tasks.map_index(2, i => {
       if i == 0 {
         ann.post_call(Server.sessions.submit(id, 2, fair))
       } else {
+        wait(head_start)
         lena.post_call(withdrawing)
       }
     }))
 
     after = row_of(lena, id, "ann")
-    expect (replies[0].status(), replies[1].status(), after.answered, after.standing) is (
-      200,
-      403,
-      3,
-      :waiting,
-    ) | (400, 200, 2, :withdrawn)
+    ending = (replies[0].status(), replies[1].status(), after.answered, after.standing)
+    expect ending is (200, 403, 3, :waiting) | (400, 200, 2, :withdrawn)
   })
 }
 
