@@ -20,10 +20,11 @@
 4. Testers answer strictly in their order, with one form for each trial.
 5. Nobody answers for someone else, and an answer is never changed or removed.
 6. A tester never sees anyone else's scores. So a lead can't be a tester in their own study.
-7. The balanced comparison uses the same number of finished testers from every order, earliest first.
+7. The balanced comparison uses the same number of finished testers from every order, earliest first, and nobody twice.
 8. Only its lead changes a study. Once someone has joined, its prototypes are fixed and it can't be deleted.
 9. Withdrawing is final. A lead can't withdraw someone who has finished, so can't drop a finisher whose scores they dislike.
 10. Nobody joins, answers or withdraws unless the study is open.
+11. A score is saved as it was sent, and is credited to the prototype that its tester was told to try.
 
 ## Other rules that a user would notice
 - A study has 2 to 8 prototypes, with different names. They're lettered A to H in the order that they're listed.

@@ -9,27 +9,51 @@ Open http://127.0.0.1:8081, sign in as that admin, and choose **New study**. Ope
 `stet test` runs the tests and `stet prove` the proofs. The tests and `stet run --watch` need Node 22.15 or later. NOTES.md has the rules, and the questions that the spec leaves open.
 
 ## What's proved
-The proofs take Stet's store on trust.
-- For 2 to 8 prototypes, every prototype takes every position once, and each order has every prototype once.
-- No mutation breaks these rules, which are also checked at every save:
-  - A new tester gets a least-used order, ignoring those who withdrew, and keeps it.
-  - Testers answer strictly in their order, and only for themselves. An answer is never changed or removed.
-  - Only its lead changes a study, and they can't join it. Once someone has joined, its prototypes are fixed.
-  - Withdrawing is final, and nobody else can withdraw a finisher.
-  - Nobody joins, answers or withdraws unless the study is open.
-- Given a study's testers and their finishing places, the balanced comparison takes the same number of finishers from every order, earliest first, as many as it can, and nobody who withdrew.
-- What a tester is sent for a study's page doesn't depend on what anyone else's answers say. The queries for results and progress refuse everyone but the study's lead.
+**Orders.** For 2 to 8 prototypes, every prototype takes every position once, and each order has every prototype once.
+
+**What's saved.** No mutation breaks these rules, which are also checked at every save:
+- A new tester gets a least-used order, ignoring those who withdrew, and keeps it.
+- Testers answer strictly in their order, and only for themselves. An answer is never changed or removed.
+- A tester finishes with their last answer, and is placed after all who had finished that study before.
+- Only its lead changes a study, and they can't join it. Once someone has joined, its prototypes are fixed.
+- Withdrawing is final, and nobody else can withdraw a finisher.
+- Nobody joins, answers or withdraws unless the study is open.
+
+**What's accepted.** While a study is open, anyone but its lead can join it once, and a tester can withdraw. Unless they have, their next answer is taken, and saved with the ratings and the comment that they sent.
+
+**What people are sent.**
+- A tester's trials for a study follow their order, each with what they answered.
+- The balanced comparison takes the same number of the study's finishers from every order, earliest first, and as many as it can. It takes nobody twice, and nobody who withdrew.
+- The balanced results have just those testers' saved scores, and "All answers" has everyone's who hasn't withdrawn. Each score is under its position, and under the prototype that its tester's order has there.
+- In the balanced results, every prototype has the same number of scores at every position. That rests on each finisher's answers all being saved, which is true of a new server and stays true through every change. It isn't checked for data that another release saved.
+- The lead's progress lists every tester, and calls just the balanced comparison's "counted". Each order needs exactly enough finishers to meet the goal and to catch up with every other order.
+- The CSV file is written from one line for each of "All answers", which is marked just if the balanced comparison uses it.
+
+**Privacy.** Only four replies open a saved answer, as the compiler checks: a tester's page for a study, their list of studies, the results and the CSV file.
+- The first two, and their refusals, don't depend on anyone else's answers.
+- The other two, and their refusals, don't depend on the answers in any study that the caller doesn't lead.
+- Results, progress and the CSV file are given to the study's lead, while they have that role, and refused to everyone else.
+
+**Where the proofs stop.** They take on trust Stet's store, and that sign-in names the right person. They end at the value that the server's function returns, and say nothing of timing, or of a call that panics. The privacy proofs don't cover a new route that compares a saved answer with a guess, without opening it.
+
+## What's checked at run time
+Only a lead or an admin can set someone else's name. That's checked at every save, but isn't proved.
 
 ## What's only tested
-- Fetching a study's testers from the store, and numbering its finishers.
-- Matching each answer to its prototype, the means, what each order still needs, and the CSV file.
-- That no other route gives away a score, and that a blind study hides its prototypes' names.
-- Accounts, and everything on the page. The tests include stale screens, lost replies, people joining at once, and crashes.
+- The means, the comments that are listed with the results, testers' names, the prototypes' letters, and turning the CSV file's lines into text.
+- Which studies a person is offered, and that a draft is hidden.
+- That a lead's valid change to a study, or withdrawal of a tester, is accepted.
+- That nothing else gives away a score, and that no route gives away the names of a blind study's prototypes.
+- That with an even number of prototypes, each comes straight after each other one once.
+- Accounts, and the page. Only its choice of prototype for the lead's "Testing headset" label is proved.
+
+The tests include stale screens, lost replies, people acting at once, and crashes. src/model.tests compares the server with a plain model of a study, over generated steps.
 
 ## Reading the code
 - share/square.stet makes the orders, src/tester.stet assigns them, and src/balance.stet chooses who is compared.
 - src/state.stet has the tables and names the rules. src/access.stet says who may see what.
 - src/studies, sessions, progress and results.stet export what the screens in site/src/ call.
+- src/privacy.stet and src/fairness.stet hold only proofs.
 
 The page uses Stet's look, data table, tabs, menus, dialogs, toasts and icons. It leaves out extra/sortable, since the list's order only decides each prototype's letter. Stet has no part for charts, so those are SVG.
 
