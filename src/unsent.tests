@@ -1,8 +1,11 @@
 // What someone has entered and not yet sent waits for them, whatever takes its form off the screen.
+import calls { Edit }
 import test_tabs { BrowserTab, css }
 import server/scenarios { TestClient, wait }
+import ./account { sign_in_by_form }
 import ./main { play }
 import ./people { invited }
+import ./sessions { enrolled }
 import ./studies { opened, sample_plan }
 import ./study { Plan }
 
@@ -79,5 +82,51 @@ test "a study's edits can be saved after any of its tabs and any detour" with sc
     tab.click("Setup")
     after_detour(lena, tab, each(Detour.all)).click("Save changes")
     expect_as_entered(lena.send(Server.studies.setup(id)).plan)
+  })
+}
+
+test "edits to prototypes that have since locked are listed, to copy" with scenarios, test_tabs {
+  play(() => {
+    (lena, id) = opened()
+    tab = lena.open_tab("/studies/{id}/setup")
+    tab.type("Title", "Lenses")
+    tab.type("Prototype A", "Zenith")
+    tab.click("Progress")
+    _ = enrolled("ann", id)
+    tab.click("Setup")
+    expect tab.is_visible("Lenses") and tab.is_visible("Zenith")
+    expect tab.value("Prototype A") == "Aurora"
+  })
+}
+
+test "edits that were kept don't undo what has been saved since" with scenarios, test_tabs {
+  play(() => {
+    (lena, id) = opened()
+    tab = lena.open_tab("/studies/{id}/setup")
+    tab.type("Title", "Lenses")
+    tab.click("Progress")
+    blind = Plan { ..sample_plan(), is_blind: true }
+    _ = lena.send(Server.studies.update(id, Edit.of(sample_plan(), blind)))
+    tab.click("Setup")
+    tab.click("Save changes")
+    expect lena.send(Server.studies.setup(id)).plan == Plan { ..blind, title: "Lenses" }
+  })
+}
+
+test "a new study doesn't come back after Cancel, or a sign-out" with scenarios, test_tabs {
+  play(() => {
+    tab = invited("lena", :lead).0.open_tab("/new-study")
+    enter_plan(tab)
+    wait(2s)
+    if each(true, false) {
+      tab.click("Cancel")
+    } else {
+      tab.set_allowed(:dialogs, true)
+      tab.click("Sign out")
+      sign_in_by_form(tab, "lena", "a-password")
+    }
+
+    tab.click("New study")
+    expect tab.value("Title") == "" and not tab.screen().contains("Lens")
   })
 }

@@ -13,8 +13,8 @@ import ./session_screen
 import ./setup_screens
 import ./welcome { Welcome }
 
-// The page's settings, which an ordinary app leaves as they are.
-const config = site.Config {}
+// A lab's tablet is passed around, so nobody's draft may stay on it once they've signed out.
+const config = site.Config { erase_unsent_at_sign_out: true }
 
 // This takes a screen's place if there's no such address, or if a query that the screen awaits is
 // refused.

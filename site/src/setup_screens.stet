@@ -1,4 +1,5 @@
 // The screens where a lead plans a new study, and edits one.
+import drafts
 import editing { Draft }
 import router
 import widgets/dialog
@@ -27,10 +28,11 @@ view NewStudyScreen() at "/new-study" in Shell {
       router.push("/studies/{id}")
     }
   >
+    <drafts.Autosave name="new study"/>
     <PlanFields plan={edit @draft}/>
     <footer>
       <button class="primary">"Create study"</button>
-      <button type="button" class="ghost" on.click={router.push("/")}>"Cancel"</button>
+      <button type="button" class="ghost" on.click={form.reset(); router.push("/")}>"Cancel"</button>
     </footer>
   </form>
 }
@@ -64,6 +66,7 @@ view SetupScreen(id: Text) at "/studies/{id}/setup" in StudyLayout {
       toasts.show("Your changes are saved.", kind: :success)
     }
   >
+    <drafts.Autosave name="setup"/>
     <PlanFields plan={edit @draft} has_testers={@setup.has_testers}/>
     <footer>
       <button class="primary">"Save changes"</button>
