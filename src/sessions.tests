@@ -209,7 +209,7 @@ test "withdrawing is final, and isn't possible once the study has closed" with s
 
 // ## Through the page
 
-fn choose(tab: BrowserTab, sharpness: Int, comfort: Int) {
+pub fn choose(tab: BrowserTab, sharpness: Int, comfort: Int) {
   tab.click("Sharpness {sharpness}")
   tab.click("Comfort {comfort}")
 }

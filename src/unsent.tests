@@ -5,7 +5,7 @@ import server/scenarios { TestClient, wait }
 import ./account { sign_in_by_form }
 import ./main { play }
 import ./people { invited }
-import ./sessions { enrolled }
+import ./sessions { choose, enrolled }
 import ./studies { opened, sample_plan }
 import ./study { Plan }
 
@@ -128,5 +128,22 @@ test "a new study doesn't come back after Cancel, or a sign-out" with scenarios,
 
     tab.click("New study")
     expect tab.value("Title") == "" and not tab.screen().contains("Lens")
+  })
+}
+
+// ## A tester's form
+
+fn set_open(lena: TestClient, id: Str, is_open: Bool) {
+  lena.send(Server.studies.set_open(id, is_open))
+  wait(3s)
+}
+
+test "ratings are still chosen after the study was closed for a moment" with scenarios, test_tabs {
+  play(() => {
+    (lena, id) = opened()
+    tab = enrolled("ann", id).open_tab("/take-part/{id}")
+    choose(tab, 6, 2)
+    for is_open in [false, true] { set_open(lena, id, is_open) }
+    expect tab.is_checked("Sharpness 6") and tab.is_checked("Comfort 2")
   })
 }
