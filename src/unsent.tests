@@ -5,7 +5,7 @@ import server/scenarios { TestClient, wait }
 import ./account { sign_in_by_form }
 import ./main { play }
 import ./people { invited }
-import ./sessions { choose, enrolled }
+import ./sessions { choose, enrolled, Feedback }
 import ./studies { opened, sample_plan }
 import ./study { Plan }
 
@@ -145,5 +145,32 @@ test "ratings are still chosen after the study was closed for a moment" with sce
     choose(tab, 6, 2)
     for is_open in [false, true] { set_open(lena, id, is_open) }
     expect tab.is_checked("Sharpness 6") and tab.is_checked("Comfort 2")
+  })
+}
+
+type Interruption = closed_for_a_while | nearly_withdrew
+
+test "a form can be sent after any interruption and any detour" with scenarios, test_tabs {
+  play(() => {
+    (lena, id) = opened()
+    ann = enrolled("ann", id)
+    (tab, comment) = (ann.open_tab("/take-part/{id}"), each("", "Glare"))
+    choose(tab, 6, 2)
+    tab.type(css("textarea"), comment)
+    match each(Interruption.all) {
+      :closed_for_a_while => {
+        for is_open in [false, true] { set_open(lena, id, is_open) }
+      }
+      :nearly_withdrew => {
+        tab.click("Withdraw from this study")
+        tab.click("Cancel")
+      }
+    }
+
+    returned = after_detour(ann, tab, each(Detour.all))
+    returned.click("Save and go on")
+    expect ann.send(Server.sessions.one(id)).trials.filter_map(it => it.feedback)
+      == [Feedback { sharpness: 6, comfort: 2, comment }]
+    expect not returned.is_checked("Sharpness 6") and returned.value(css("textarea")) == ""
   })
 }
