@@ -37,6 +37,6 @@
 - The rest between trials, of up to 60 minutes, is only advice. Skipping it or reloading the page ends it.
 - A tester who walks away, or whose account is disabled, holds their order until they or the lead withdraw them.
 - "All answers" and the CSV file include testers who haven't finished. Someone who withdrew can still read their own answers, and the lead can't.
-- A lead's unsaved plan stays on their device until they save it, discard it or sign out.
+- A lead's unsaved plan, or a tester's unsent form, stays on their device until they save it, discard it or sign out.
 - The CSV file's tester numbers only tell people apart within that file.
 - A person is an account. The app can't tell if someone has made two.

@@ -172,5 +172,21 @@ test "a form can be sent after any interruption and any detour" with scenarios, 
     expect ann.send(Server.sessions.one(id)).trials.filter_map(it => it.feedback)
       == [Feedback { sharpness: 6, comfort: 2, comment }]
     expect not returned.is_checked("Sharpness 6") and returned.value(css("textarea")) == ""
+    expect returned.stored_keys(:unsent).is_empty()
+  })
+}
+
+test "unsent scores leave a shared tablet when their tester signs out" with scenarios, test_tabs {
+  play(() => {
+    (_, id) = opened()
+    tablet = enrolled("ann", id).open_tab("/take-part/{id}")
+    choose(tablet, 6, 2)
+    wait(2s)
+    expect not tablet.stored_keys(:unsent).is_empty()
+    tablet.set_allowed(:dialogs, true)
+    tablet.click("Sign out")
+    sign_in_by_form(tablet, "ann", "a-password")
+    tablet.click("Optics")
+    expect tablet.stored_keys(:unsent).is_empty() and not tablet.is_checked("Sharpness 6")
   })
 }

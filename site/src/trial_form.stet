@@ -1,11 +1,17 @@
 // The form that a tester answers after one trial.
-import ../../share/scale { top_rating, Measure }
-import ../../src/sessions { Session, Trial }
+import drafts
+import editing { Draft }
+import ../../share/scale { top_rating, Measure, Rating }
+import ../../src/sessions { Feedback, Session, Trial }
 import ./tiles { Tile }
 
 pub view TrialForm(session: Session, trial: Trial, on.saved) {
+  var draft = Draft<Feedback>.blank()
+
   <form
     class="card full"
+    edits={edit @draft}
+    key={trial.position}
     on.submit={
       await Server.sessions.submit(session.study_id, trial.position, form)
       await on.saved()
@@ -19,12 +25,13 @@ pub view TrialForm(session: Session, trial: Trial, on.saved) {
         <h2>"Try {trial.name}"</h2>
       </hgroup>
     </div>
-    <Scale measure={:sharpness}/>
-    <Scale measure={:comfort}/>
+    <drafts.Autosave name="trial {trial.position}"/>
+    <Scale measure={:sharpness} chosen={edit @draft.sharpness}/>
+    <Scale measure={:comfort} chosen={edit @draft.comfort}/>
     <label>
       "Anything else that you noticed? (optional)"
       <textarea
-        name="comment"
+        value={edit @draft.comment}
         rows="2"
         placeholder="Glare, blur at the edges, pressure, dizziness…"
       ></textarea>
@@ -37,7 +44,7 @@ pub view TrialForm(session: Session, trial: Trial, on.saved) {
 }
 
 // Nothing is chosen at first, since a default would pull the ratings toward itself.
-view Scale(measure: Measure) {
+view Scale(measure: Measure, edit chosen: Draft<Rating>) {
   <fieldset name={measure.name}>
     <legend>{measure.question}</legend>
     <div class="ratings">
@@ -47,6 +54,7 @@ view Scale(measure: Measure) {
             type="radio"
             name={measure.name}
             value="{rating}"
+            checked={edit @chosen}
             aria-label="{measure.label} {rating}"
             required
           />
