@@ -4,6 +4,7 @@ import ./account { joined, signed_in }
 import ./main { play }
 import ./people { invited }
 import ./study { Prototype }
+import ./sessions
 
 // With three prototypes, the orders are ABC, BCA and CAB.
 pub fn sample_plan(names: [Str] = ["Aurora", "Borealis", "Corona"]) -> Plan {
@@ -66,6 +67,7 @@ test "a lead who is made a tester loses sight of their studies" with scenarios {
     signed_in("admin").send(Server.people.set_role(max_id, :tester))
     expect max.send(Server.studies.mine()).is_empty()
     expect max.send(Server.studies.setup(id)) fails e and e.kind is :forbidden
+    expect max.send(Server.sessions.one(id)) fails e and e.kind is :not_found
   })
 }
 
