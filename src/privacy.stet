@@ -1,4 +1,5 @@
-// Proofs that a tester can't learn anyone else's scores. Nothing calls these functions.
+// Proofs that a tester can't learn anyone else's scores, or see a hidden study. Nothing calls these
+// functions.
 import server/backend { User }
 import server/private_rows { Private }
 import ./access
@@ -131,6 +132,13 @@ pub fn only_the_lead_gets_the_file(db: State, user: User, study_id: Text) {
   claim succeeds == leads(db, user, study_id)
 
   _ = spreadsheet.download(user, db, study_id)
+}
+
+pub fn only_the_lead_sees_a_draft(db: State, user: User, study_id: Text) {
+  claim succeeds
+    == (db.studies.row(study_id)?.status is some(:open | :closed) or leads(db, user, study_id))
+
+  _ = sessions.one(user, db, study_id)
 }
 
 // This doesn't call access.stet, or a mistake there would change the rule along with the code.

@@ -32,7 +32,16 @@ view NewStudyScreen() at "/new-study" in Shell {
     <PlanFields plan={edit @draft}/>
     <footer>
       <button class="primary">"Create study"</button>
-      <button type="button" class="ghost" on.click={form.reset(); router.push("/")}>"Cancel"</button>
+      <button
+        type="button"
+        class="ghost"
+        on.click={
+          form.reset()
+          router.push("/")
+        }
+      >
+        "Cancel"
+      </button>
     </footer>
   </form>
 }
