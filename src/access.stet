@@ -27,6 +27,8 @@ pub fn check_may_lead(user: User) {
   }
 }
 
+fn leads(user: User, study: Study) -> Bool { may_lead(user) and study.lead_id == user.id }
+
 // A study, in the hands of its lead. Only this module can make one.
 pub check LedStudy { pub readonly id: Text, pub readonly study: Study }
 
@@ -34,7 +36,7 @@ pub fn led_study(db: State, user: User, id: Str) -> LedStudy {
   claim if succeeds { result.id == id and db.studies.get(id)?.lead_id == user.id }
 
   check_may_lead(user)
-  if db.studies.get(id) is some(study) and study.lead_id == user.id {
+  if db.studies.get(id) is some(study) and leads(user, study) {
     return LedStudy { id, study }
   }
 
@@ -83,7 +85,7 @@ pub check Visit {
 // A study's id can't be guessed, so an unlisted one is only for those who were given its link.
 pub fn visit(db: State, user: User, study_id: Str) -> Visit {
   if db.studies.get(study_id) is some(study)
-      and (study.status is not :draft or study.lead_id == user.id) {
+      and (study.status is not :draft or leads(user, study)) {
     return Visit { study_id, study, user_id: user.id, tester: db.testers.get((study_id, user.id)) }
   }
 
