@@ -81,6 +81,10 @@ test "two prototypes can't share a name, however it's spelled" with scenarios {
   })
 }
 
+test "a doubled space doesn't make a new name" {
+  expect check_names_differ(sample_plan(["Lens A", "Lens  A"])) fails _
+}
+
 // ## Through the page
 
 test "a study is listed for its lead, and for nobody else" with scenarios, test_tabs {
