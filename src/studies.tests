@@ -85,6 +85,15 @@ test "a doubled space doesn't make a new name" {
   expect check_names_differ(sample_plan(["Lens A", "Lens  A"])) fails _
 }
 
+test "names differ just if they look different" {
+  gap = each(" ", "   ", "\t", "\n", "\u{a0}")
+  unseen = each("", "\u{ad}", "\u{200b}", "\u{200e}", "\u{feff}")
+  for name in ["{unseen}{gap}LENS{gap}", "Le{unseen}ns{gap}", "lens{gap}{unseen}{gap}"] {
+    expect check_names_differ(sample_plan(["Lens A", "{name}A{unseen}"])) fails _
+    check_names_differ(sample_plan(["Lens A", "LensA", "Lens Á", "{name}B{unseen}"]))
+  }
+}
+
 // ## Through the page
 
 test "a study is listed for its lead, and for nobody else" with scenarios, test_tabs {
