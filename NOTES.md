@@ -27,7 +27,7 @@
 11. A score is saved as it was sent, and is credited to the prototype that its tester was told to try.
 
 ## Other rules that a user would notice
-- A study has 2 to 8 prototypes, with different names. They're lettered A to H in the order that they're listed.
+- A study has 2 to 8 prototypes, with names that differ in more than case, repeated spaces or invisible characters. They're lettered A to H in the order that they're listed.
 - With an even number of prototypes, each also comes straight after each other one in just one order.
 - Sharpness and comfort are each rated from 1 to 7, where 7 is best. Both are required, and a comment is optional.
 - A new study is a draft, which only its lead can see. An open study can be closed and reopened, and testers then go on from where they were.

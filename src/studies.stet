@@ -42,9 +42,12 @@ export mutation create(user: User, edit db: State, edit tx: Tx, plan: Plan) -> T
 export mutation update(user: User, edit db: State, study_id: Text, change: Edit<Plan>) -> Plan {
   led = access.led_study(db, user, study_id)
   plan = change.over(led.study.plan)
-  check_names_differ(plan)
-  if plan.prototypes != led.study.plan.prototypes and db.has_testers(study_id) {
-    fail calls.invalid("Someone has joined this study, so its prototypes can't change.")
+  if plan.prototypes != led.study.plan.prototypes {
+    if db.has_testers(study_id) {
+      fail calls.invalid("Someone has joined this study, so its prototypes can't change.")
+    }
+
+    check_names_differ(plan)
   }
 
   db.studies.put(study_id, Study { ..led.study, plan })
@@ -70,8 +73,14 @@ export mutation delete(user: User, edit db: State, study_id: Text) {
 }
 
 fn check_names_differ(plan: Plan) {
-  names = Set.of(plan.prototypes.map(prototype => unicode.name_key(prototype.name)))
+  names = Set.of(plan.prototypes.map(prototype => as_it_reads(prototype.name)))
   if names.size < plan.prototypes.size {
     fail calls.invalid("Two prototypes have the same name. Give each its own.")
   }
+}
+
+// A page draws any run of spaces as one, and some characters not at all.
+fn as_it_reads(name: Str) -> Text {
+  visible = unicode.split_where(name, unicode.is_default_ignorable).join("")
+  unicode.name_key(unicode.words(visible).join(" "))
 }
