@@ -129,3 +129,17 @@ test "early results show their gaps, a tie and a comment" with scenarios, test_t
     expect tab.texts(css("#remarks .card")) == ["B Borealis Glare bo, who tried it 1st"]
   })
 }
+
+test "where the orders are uneven, each mean says how many answers it has"
+    with scenarios, test_tabs {
+  play(() => {
+    (lena, id) = study_under_way()
+    tab = lena.open_tab("/studies/{id}/results?scope=everyone")
+    expect tab.texts(css(".card.comfort tbody tr")) == [
+      "A Aurora 6.50 n=2 4.00 n=1 2.00 n=1",
+      "B Borealis 4.50 n=2 4.00 n=2 4.00 n=1",
+      "C Corona 5.00 n=1 3.00 n=1 1.50 n=2",
+      "All 5.40 n=5 3.75 n=4 2.25 n=4",
+    ]
+  })
+}
