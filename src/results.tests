@@ -143,3 +143,15 @@ test "where the orders are uneven, each mean says how many answers it has"
     ]
   })
 }
+
+// A `time` has its exact moment as a title, but also says it in words.
+test "no screen of a study keeps a fact for those who can hover" with scenarios, test_tabs {
+  play(() => {
+    (lena, id) = study_under_way()
+    for screen in ["", "/results", "/results?scope=everyone", "/setup"] {
+      expect lena.open_tab("/studies/{id}{screen}").count(css("main [title]:not(time)")) == 0
+    }
+
+    expect signed_in("ed").open_tab("/take-part/{id}").count(css("main [title]")) == 0
+  })
+}
