@@ -47,6 +47,7 @@ view ResultsScreen(
       <h2>"By position"</h2>
       <p>
         "Mean ratings for whichever headset came first, second and so on. A falling line suggests tired eyes."
+        if @found.scope is :everyone { " Each n is a number of answers." }
       </p>
     </hgroup>
     <div class="columns measures" class.many={@found.by_position.size > 4}>

@@ -9,9 +9,10 @@
   background: color-mix(in oklab, var(--measure) calc((var(--mean) - 1) * 9%), transparent);
   print-color-adjust: exact;
 }
+.count { display: block; width: 3.25rem; margin-inline-start: auto; text-align: center; color: var(--muted-foreground) }
 
 /* On a phone, the letters stand in for the names, which leaves room for the positions. */
 @media (max-width: 40rem) {
-  .shaded { width: 2.6rem }
+  .shaded, .count { width: 2.6rem }
   .tile-name { display: none }
 }

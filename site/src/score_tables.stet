@@ -64,7 +64,11 @@ pub view PositionTable(found: Results, measure: Measure) {
   >
     view cell(row, field) {
       if field.to_int() is some(position) {
-        <Shaded scores={scores_at(found, row, position)} measure={measure}/>
+        scores = scores_at(found, row, position) else return
+        <Shaded mean={scores.mean(measure)} measure={measure}/>
+
+        // In the balanced comparison they're all alike, and the screen gives that number once.
+        if found.scope is :everyone { <small class="count">"n={scores.answer_count()}"</small> }
       } else {
         <span class="named">
           if row.prototype is some(prototype) {
@@ -94,14 +98,6 @@ fn scores_at(found: Results, row: PositionRow, position: Int) -> Scores? {
 }
 
 // A higher mean has a deeper shade.
-view Shaded(scores: Scores?, measure: Measure) {
-  live mean = scores?.mean(measure)
-
-  <span
-    class="shaded {measure.name}"
-    style.--mean="{@mean else 1.0}"
-    title={(scores?.answer_count() else 0).with_noun("answer", "answers")}
-  >
-    {mean_text(@mean)}
-  </span>
+view Shaded(mean: F64?, measure: Measure) {
+  <span class="shaded {measure.name}" style.--mean="{mean else 1.0}">{mean_text(mean)}</span>
 }
