@@ -2,7 +2,9 @@
 import test_tabs { browser_only, css }
 import server/scenarios { TestClient }
 import ./main { play }
+import ./sessions { enrolled, Feedback }
 import ./studies { opened, sample_plan }
+import ./study { Plan }
 
 fn fits_a_phone(client: TestClient, address: Str) -> Bool {
   tab = client.open_tab(address)
@@ -16,5 +18,24 @@ test "a long part number doesn't widen the progress screen" with scenarios, test
     part_number = "pancake_lens_rev7_2027_01_08_engineering_validation_unit_4"
     (lena, id) = opened(sample_plan(["Aurora", part_number]))
     expect fits_a_phone(lena, "/studies/{id}")
+  })
+}
+
+test "every screen of the largest study fits, though none of its texts has a space"
+    with scenarios, test_tabs {
+  browser_only()
+  play(() => {
+    names = List.filled_by(8, i => "{i}".repeat(60))
+    (title, briefing, comment) = ("W".repeat(100), "W".repeat(4_000), "W".repeat(1_000))
+    (lena, id) = opened(Plan { ..sample_plan(names.map(it => it[..])), title, briefing, goal: 50 })
+    ann = enrolled("ann", id)
+    ann.send(Server.sessions.submit(id, 0, Feedback { sharpness: 4, comfort: 4, comment }))
+    for screen in ["", "/results?scope=everyone", "/setup"] {
+      expect fits_a_phone(lena, "/studies/{id}{screen}")
+    }
+
+    for client in [lena, ann] {
+      expect fits_a_phone(client, "/") and fits_a_phone(client, "/take-part/{id}")
+    }
   })
 }
