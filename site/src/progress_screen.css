@@ -12,4 +12,4 @@
 .seats .testing { background: repeating-linear-gradient(120deg, var(--chart-1) 0 2px, var(--selected) 2px 7px) }
 
 .legend { --gap: 0.5rem 1.5rem; padding: 0; list-style: none }
-.legend li { display: flex; align-items: center; gap: 0.5rem; margin: 0 }
+.legend li { display: flex; align-items: center; gap: 0.5rem; margin: 0; overflow-wrap: anywhere }
