@@ -36,9 +36,7 @@ pub fn led_study(db: State, user: User, id: Str) -> LedStudy {
   claim if succeeds { result.id == id and db.studies.get(id)?.lead_id == user.id }
 
   check_may_lead(user)
-  if db.studies.get(id) is some(study) and leads(user, study) {
-    return LedStudy { id, study }
-  }
+  if db.studies.get(id) is some(study) and leads(user, study) { return LedStudy { id, study } }
 
   fail calls.not_found("That isn't one of the studies that you lead.")
 }
