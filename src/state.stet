@@ -9,7 +9,7 @@ import ./balance { Entry }
 import ./roles { Role }
 import ./study { Study }
 import ./study_rules
-import ./tester { Tester }
+import ./tester { uses, Tester }
 
 // A form shows the message that follows each `where`.
 pub type UserName = Text
@@ -46,6 +46,12 @@ pub fn State.entries_of(self, study_id: Str) -> List<Entry> {
 }
 
 pub fn State.testers_of(self, study_id: Str) -> List<Tester> {
+  // A join, its claim and its rule all call this, so only this claim would notice a mistake in it.
+  claim every order: Int {
+    uses(result, order)
+      == @entries_of(study_id).count(it => it.tester.order == order and not it.tester.is_withdrawn)
+  }
+
   @entries_of(study_id).map(it => it.tester)
 }
 
