@@ -34,7 +34,7 @@ Open http://127.0.0.1:8081, sign in as that admin, and choose **New study**. Ope
 - The other two, and their refusals, don't depend on the answers in any study that the caller doesn't lead.
 - Results, progress and the CSV file are given to the study's lead, while they have that role, and refused to everyone else.
 
-**Where the proofs stop.** They take on trust Stet's store, and that sign-in names the right person. They end at the value that the server's function returns, and say nothing of timing, or of a call that panics. The privacy proofs don't cover a new route that compares a saved answer with a guess, without opening it.
+**Where the proofs stop.** They take on trust Stet's store, and that sign-in names the right person. They end at the value that the server's function returns, and say nothing of timing, or of a call that panics. No index can read an answer, and only `sessions.submit` can make one up. But the privacy proofs wouldn't notice if it compared that with a saved answer, or if a new route compared two saved ones.
 
 ## What's checked at run time
 Only a lead or an admin can set someone else's name. That's checked at every save, but isn't proved.

@@ -22,8 +22,12 @@ import ./sessions
 import ./spreadsheet
 import ./state { database }
 
-// No other function can look inside a saved answer.
+// No other function can look inside a saved answer. Nor can an index, which any query could search.
 claim never uses private_rows.read_as except [access.own_answer, access.answer_for_lead]
+claim never uses private_rows.Private.read_for_index
+
+// A guess has to be wrapped before `==` can compare it with a saved answer.
+claim never uses private_rows.Private.new except [sessions.submit]
 
 // Only these four replies use those functions, and privacy.stet has a proof for each.
 claim never uses access.own_answer except [sessions.one, sessions.list]
