@@ -19,7 +19,7 @@ Open http://127.0.0.1:8081, sign in as that admin, and choose **New study**. Ope
 - Withdrawing is final, and nobody else can withdraw a finisher.
 - Nobody joins, answers or withdraws unless the study is open.
 
-**What's accepted.** While a study is open, anyone but its lead can join it once, and a tester can withdraw. Unless they have, their next answer is taken, and saved with the ratings and the comment that they sent.
+**What's accepted.** While a study is open, anyone but its lead can join it once, and a tester can withdraw. Unless they have, their next answer is taken, and saved with the ratings and the comment that they sent. A lead can create a study, edit it, open it and close it, delete it while nobody has joined, and while it's open, withdraw an unfinished tester who hasn't moved on. An edit is saved as it was sent, and never opens or closes the study.
 
 **What people are sent.**
 - A tester's trials for a study follow their order, each with what they answered.
@@ -42,7 +42,7 @@ Only a lead or an admin can set someone else's name. That's checked at every sav
 ## What's only tested
 - The means, the comments that are listed with the results, testers' names, the prototypes' letters, and turning the CSV file's lines into text.
 - Which studies a person is offered, and that a draft is hidden.
-- That a lead's valid change to a study, or withdrawal of a tester, is accepted.
+- Whether two prototypes' names read alike.
 - That nothing else gives away a score, and that no route gives away the names of a blind study's prototypes.
 - That with an even number of prototypes, each comes straight after each other one once.
 - Accounts, and the page. Only its choice of prototype for the lead's "Testing headset" label is proved.

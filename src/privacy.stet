@@ -142,6 +142,6 @@ pub fn only_the_lead_sees_a_draft(db: State, user: User, study_id: Text) {
 }
 
 // This doesn't call access.stet, or a mistake there would change the rule along with the code.
-spec fn leads(db: State, user: User, study_id: Str) -> Bool {
+pub spec fn leads(db: State, user: User, study_id: Str) -> Bool {
   db.studies.row(study_id)?.lead_id == user.id and user.role >= Role.lead.rank()
 }

@@ -8,6 +8,7 @@ import ./access
 import ./account
 import ./balance
 import ./balance { Entry }
+import ./privacy { leads }
 import ./state { State }
 import ./tester { Tester }
 
@@ -133,6 +134,12 @@ export mutation withdraw_tester(
   tester_id: Text,
   answered: Seen<Int>,
 ) {
+  claim succeeds
+    == (leads(old db, user, study_id)
+      and (old db).studies.row(study_id)?.status == :open
+      and (old db).testers.row((study_id, tester_id)) is some(was)
+      and was.finish_place is none
+      and answered.value == was.answered)
   claim if succeeds { db.testers.row((study_id, tester_id))?.is_withdrawn == true }
   claim db.testers.differs_only_at((old db).testers, (study_id, tester_id))
 

@@ -112,6 +112,7 @@ test "once someone has joined, the prototypes are fixed and the study stays" wit
 
     renamed = Plan { ..sample_plan(), title: "Lenses" }
     expect lena.send(Server.studies.update(id, Edit.of(sample_plan(), renamed))) == renamed
+    expect lena.send(Server.studies.setup(id)).status is :open
   })
 }
 

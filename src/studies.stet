@@ -4,6 +4,8 @@ import unicode
 import server/backend { Tx, User }
 import ./access
 import ./balance
+import ./privacy { leads }
+import ./roles { Role }
 import ./state { State }
 import ./study { Plan, Status, Study }
 
@@ -32,6 +34,11 @@ fn setup_of(db: State, led: access.LedStudy) -> Setup {
 }
 
 export mutation create(user: User, edit db: State, edit tx: Tx, plan: Plan) -> Text {
+  claim if user.role >= Role.lead.rank() and names_differ(plan) { succeeds }
+  claim if succeeds {
+    db.studies.row(result) == Study { lead_id: user.id, plan, status: :draft }
+  }
+
   access.check_may_lead(user)
   check_names_differ(plan)
   study_id = tx.new_id()
@@ -40,6 +47,22 @@ export mutation create(user: User, edit db: State, edit tx: Tx, plan: Plan) -> T
 }
 
 export mutation update(user: User, edit db: State, study_id: Text, change: Edit<Plan>) -> Plan {
+  // It saves the plan that it returns, and never opens, closes or hides the study.
+  claim if succeeds {
+    (old db).studies.row(study_id) is some(was)
+      and db.studies.row(study_id) == Study { ..was, plan: result }
+  }
+
+  // Its lead's edit of the saved plan is taken, unless it changes the prototypes and may not.
+  claim if leads(old db, user, study_id) and (old db).studies.row(study_id) is some(was) {
+    every typed: Plan {
+      if identical(change, Edit.of(was.plan, typed)) {
+        may_be_listed = (old db).testers.count_under(study_id) == 0 and names_differ(typed)
+        (succeeds and result == typed) == (typed.prototypes == was.plan.prototypes or may_be_listed)
+      }
+    }
+  }
+
   led = access.led_study(db, user, study_id)
   plan = change.over(led.study.plan)
   if plan.prototypes != led.study.plan.prototypes {
@@ -55,6 +78,17 @@ export mutation update(user: User, edit db: State, study_id: Text, change: Edit<
 }
 
 export mutation set_open(user: User, edit db: State, study_id: Text, is_open: Bool) {
+  claim succeeds
+    == (leads(old db, user, study_id)
+      and (is_open or (old db).studies.row(study_id)?.status != :draft))
+  claim if succeeds {
+    (old db).studies.row(study_id) is some(was)
+      and db.studies.row(study_id) is some(now)
+      and (now.status is :open) == is_open
+      and now.status is not :draft
+      and now.plan == was.plan
+  }
+
   led = access.led_study(db, user, study_id)
   if led.study.status is :draft and not is_open {
     fail calls.invalid("This study hasn't been opened yet.")
@@ -64,6 +98,9 @@ export mutation set_open(user: User, edit db: State, study_id: Text, is_open: Bo
 }
 
 export mutation delete(user: User, edit db: State, study_id: Text) {
+  claim succeeds == (leads(old db, user, study_id) and (old db).testers.count_under(study_id) == 0)
+  claim if succeeds { db.studies.row(study_id) is none }
+
   _ = access.led_study(db, user, study_id)
   if db.has_testers(study_id) {
     fail calls.invalid("Someone has joined this study, so it can't be deleted. Close it instead.")
@@ -72,9 +109,12 @@ export mutation delete(user: User, edit db: State, study_id: Text) {
   db.studies.remove(study_id)
 }
 
+fn names_differ(plan: Plan) -> Bool {
+  Set.of(plan.prototypes.map(it => as_it_reads(it.name))).size == plan.prototypes.size
+}
+
 fn check_names_differ(plan: Plan) {
-  names = Set.of(plan.prototypes.map(prototype => as_it_reads(prototype.name)))
-  if names.size < plan.prototypes.size {
+  if not names_differ(plan) {
     fail calls.invalid("Two prototypes have the same name. Give each its own.")
   }
 }
