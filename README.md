@@ -32,7 +32,9 @@ Open http://127.0.0.1:8081, sign in as that admin, and choose **New study**. Ope
 **Privacy.** Only four replies open a saved answer, as the compiler checks: a tester's page for a study, their list of studies, the results and the CSV file.
 - The first two, and their refusals, don't depend on anyone else's answers.
 - The other two, and their refusals, don't depend on the answers in any study that the caller doesn't lead.
-- Results, progress and the CSV file are given to the study's lead, while they have that role, and refused to everyone else.
+- Results, progress and the CSV file are given to the study's lead, while they have that role, and refused to everyone else. So is a draft's page for testers.
+- A person's list has just the studies that they've joined, and the open, listed ones that others lead.
+- A tester's page for a blind study doesn't depend on what its prototypes are called.
 
 **Where the proofs stop.** They take on trust Stet's store, and that sign-in names the right person. They end at the value that the server's function returns, and say nothing of timing, or of a call that panics. No index can read an answer, and only `sessions.submit` can make one up. But the privacy proofs wouldn't notice if it compared that with a saved answer, or if a new route compared two saved ones.
 
@@ -41,9 +43,9 @@ Only a lead or an admin can set someone else's name. That's checked at every sav
 
 ## What's only tested
 - The means, the comments that are listed with the results, testers' names, the prototypes' letters, and turning the CSV file's lines into text.
-- Which studies a person is offered, and that a draft is hidden.
+- That a person's list of studies isn't refused, and what it says of each.
 - Whether two prototypes' names read alike.
-- That nothing else gives away a score, and that no route gives away the names of a blind study's prototypes.
+- That nothing else gives away a score, and that no other route gives away the names of a blind study's prototypes.
 - That with an even number of prototypes, each comes straight after each other one once.
 - Accounts, and the page. Only its choice of prototype for the lead's "Testing headset" label is proved.
 

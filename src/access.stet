@@ -101,8 +101,17 @@ pub fn own_answer(db: State, visiting: Visit, position: Int) -> Answer? {
   copy stored.read(private_rows.read_as(visiting.user_id))
 }
 
-// The studies that the user has joined, and the listed ones that they could. The newest is first.
+// The user is offered the studies that they've joined, and the listed ones that they could.
+pub spec fn is_offered(db: State, user: User, study_id: Str) -> Bool {
+  saved = db.studies.row(study_id) else return false
+  if db.testers.row((study_id, user.id)) is not none { return true }
+  saved.plan.is_listed and saved.status is :open and saved.lead_id != user.id
+}
+
+// The newest is first.
 pub fn offered_study_ids(db: State, user: User) -> List<Text> {
+  claim every id: Text { result.has(id) == is_offered(db, user, id) }
+
   var ids = List<Text>()
   for row in db.studies.all().reversed() {
     study = row.value()

@@ -12,6 +12,7 @@ import ./sessions
 import ./sessions { Session }
 import ./spreadsheet
 import ./state { State }
+import ./study { Prototypes }
 
 // Whatever someone else answers, the user is sent the same session, or the same refusal.
 pub fn a_session_hides_other_answers(
@@ -107,6 +108,24 @@ proof fn other_studies_are_ignored(was: State, now: State, study_id: Text, key: 
       spreadsheet.due_lines(now, study_id, saved),
     )
   }
+}
+
+// Whatever a blind study's prototypes are called, its testers are sent the same session.
+pub fn a_blind_session_hides_the_names(
+  edit db: State,
+  user: User,
+  study_id: Text,
+  other_names: Prototypes,
+) -> ProofOnly<Bool> fails nothing {
+  claim result
+
+  var renamed = db.studies.get(study_id) else return proof_only(true)
+  if not renamed.plan.is_blind or other_names.size != renamed.side() { return proof_only(true) }
+  before = outcome(() => sessions.one(user, db, study_id))
+  renamed.plan.prototypes = other_names
+  db.studies.put(study_id, renamed)
+  after = outcome(() => sessions.one(user, db, study_id))
+  proof_only(identical(before, after))
 }
 
 type Outcome<T, E> = replied(T) | refused(E)

@@ -34,6 +34,17 @@ pub data Session {
 }
 
 export query list(user: User, db: State) -> List<Session> {
+  // An unlisted study's id is what lets someone in, so it's only given to those who have joined.
+  claim if succeeds {
+    every session in result { access.is_offered(db, user, session.study_id) }
+  }
+
+  claim if succeeds {
+    every study_id: Text {
+      if access.is_offered(db, user, study_id) { result.any(it => it.study_id == study_id) }
+    }
+  }
+
   visits = access.offered_study_ids(db, user).map(id => access.visit(db, user, id))
   visits.map(visit => session_of(db, visit))
 }
