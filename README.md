@@ -24,9 +24,9 @@ Open http://127.0.0.1:8081, sign in as that admin, and choose **New study**. Ope
 **What people are sent.**
 - A tester's trials for a study follow their order, each with what they answered.
 - The balanced comparison takes the same number of the study's finishers from every order, earliest first, and as many as it can. It takes nobody twice, and nobody who withdrew.
-- The balanced results have just those testers' saved scores, and "All answers" has everyone's who hasn't withdrawn. Each score is under its position, and under the prototype that its tester's order has there.
+- The balanced results have just those testers' saved scores, and "All answers" has everyone's who hasn't withdrawn. Each score is under its position, and under the prototype that its tester's order has there. So is each comment, with its tester's name.
 - In the balanced results, every prototype has the same number of scores at every position. That rests on each finisher's answers all being saved, which is true of a new server and stays true through every change. It isn't checked for data that another release saved.
-- The lead's progress lists every tester, and calls just the balanced comparison's "counted". Each order needs exactly enough finishers to meet the goal and to catch up with every other order.
+- The lead's progress lists every tester by their name, and calls just the balanced comparison's "counted". Each order needs exactly enough finishers to meet the goal and to catch up with every other order.
 - The CSV file is written from one line for each of "All answers", which is marked just if the balanced comparison uses it.
 
 **Privacy.** Only four replies open a saved answer, as the compiler checks: a tester's page for a study, their list of studies, the results and the CSV file.
@@ -42,7 +42,7 @@ Open http://127.0.0.1:8081, sign in as that admin, and choose **New study**. Ope
 Only a lead or an admin can set someone else's name. That's checked at every save, but isn't proved.
 
 ## What's only tested
-- The means, the comments that are listed with the results, testers' names, the prototypes' letters, and turning the CSV file's lines into text.
+- The means, the prototypes' letters, and turning the CSV file's lines into text.
 - That a person's list of studies isn't refused, and what it says of each.
 - Whether two prototypes' names read alike.
 - That nothing else gives away a score, and that no other route gives away the names of a blind study's prototypes.

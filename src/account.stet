@@ -9,7 +9,12 @@ import ./state { database, State }
 
 pub type UserName = state.UserName
 
-pub fn name_of(db: State, user_id: Str) -> Text { db.names.get(user_id) else "" }
+pub fn name_of(db: State, user_id: Str) -> Text {
+  // The results' claims call this too, so only this claim would notice a mistake in it.
+  claim if db.names.row(user_id) is some(name) { result == name }
+
+  db.names.get(user_id) else ""
+}
 
 export query my_name(user: User, db: State) -> Text { name_of(db, user.id) }
 

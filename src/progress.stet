@@ -44,6 +44,11 @@ export query of_study(user: User, db: State, study_id: Text) -> Progress {
       and lists_testers(result.testers, db.entries_of(study_id), saved.side())
   }
 
+  // The lead goes by the name to hand over a headset, or to withdraw someone.
+  claim if succeeds {
+    every row in result.testers { row.name == account.name_of(db, row.user_id) }
+  }
+
   // Every order is listed, with its finishers and what it still needs.
   claim if succeeds {
     db.studies.row(study_id) is some(saved)

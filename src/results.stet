@@ -74,7 +74,7 @@ pub spec fn rated_by_one(db: State, study_id: Str, side: Side, entry: Entry) -> 
   })
 }
 
-// Each group of scores has the ratings that belong to it, and no others.
+// Each group of scores has the ratings and the comments that belong to it, and no others.
 spec fn reports(found: Results, saved: Study, rated: [Observation]) -> Bool {
   found.by_prototype.size == saved.side()
     and found.tester_count == rated.count(it => it.position == 0)
@@ -94,6 +94,19 @@ spec fn reports_on(
     and saved.plan.prototypes.get(prototype)?.name == about.name
     and has_ratings(about.overall, own)
     and splits_by_position(about.by_position, saved.side(), own)
+    and has_comments(about.remarks, own)
+}
+
+spec fn has_comments(remarks: [Remark], rated: [Observation]) -> Bool {
+  remarks.size == rated.count(it => not it.given.comment.is_blank())
+    and remarks.all(remark => rated.any(it => quotes(remark, it)))
+    and rated.all(it => it.given.comment.is_blank() or remarks.any(remark => quotes(remark, it)))
+}
+
+spec fn quotes(remark: Remark, source: Observation) -> Bool {
+  remark.text == source.given.comment
+    and remark.tester_name == source.tester_name
+    and remark.position == source.position
 }
 
 spec fn splits_by_position(groups: [Scores], side: Side, rated: [Observation]) -> Bool {
