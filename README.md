@@ -25,7 +25,7 @@ Open http://127.0.0.1:8081, sign in as that admin, and choose **New study**. Ope
 - A tester's trials for a study follow their order, each with what they answered.
 - The balanced comparison takes the same number of the study's finishers from every order, earliest first, and as many as it can. It takes nobody twice, and nobody who withdrew.
 - The balanced results have just those testers' saved scores, and "All answers" has everyone's who hasn't withdrawn. Each score is under its position, and under the prototype that its tester's order has there. So is each comment, with its tester's name.
-- In the balanced results, every prototype has the same number of scores at every position. That rests on each finisher's answers all being saved, which is true of a new server and stays true through every change. It isn't checked for data that another release saved.
+- In the balanced results, every prototype has the same number of scores at every position. That rests on each finisher's answers all being saved, which is true of a new server and stays true through every change.
 - The lead's progress lists every tester by their name, and calls just the balanced comparison's "counted". Each order needs exactly enough finishers to meet the goal and to catch up with every other order.
 - The CSV file is written from one line for each of "All answers", which is marked just if the balanced comparison uses it.
 
@@ -40,6 +40,8 @@ Open http://127.0.0.1:8081, sign in as that admin, and choose **New study**. Ope
 
 ## What's checked at run time
 Only a lead or an admin can set someone else's name. That's checked at every save, but isn't proved.
+
+The server won't start on data from another release in which a tester's answers aren't all saved.
 
 ## What's only tested
 - The means, the prototypes' letters, and turning the CSV file's lines into text.

@@ -186,4 +186,13 @@ pub State is saved_state.Stored {
       proved require if before.has_every_answer() { after.has_every_answer() }
     }
   }
+
+  // This also runs at a start, on all the rows that another release may have saved. The results
+  // would skip a missing answer, and still call themselves balanced.
+  fn invariants(before: State, after: State, edit checks: saved_state.Checks) {
+    checks.guard_rule(
+      "a tester's answers are all saved",
+      study_rules.answers_are_all_saved(before, after),
+    )
+  }
 }

@@ -12,7 +12,8 @@ fn sample_state() -> State {
   db.testers.insert(("open", "ann"), in_order(0))
   for position in 0..2 { force_answer(edit db, "ann", position) }
   db.testers.insert(("open", "bo"), Tester { ..in_order(1), is_withdrawn: true })
-  db.testers.insert(("open", "di"), Tester { ..in_order(0), answered: 3, finish_place: 1 })
+  db.testers.insert(("open", "di"), in_order(0))
+  for position in 0..3 { force_answer(edit db, "di", position, 1) }
   db
 }
 
@@ -156,4 +157,24 @@ test "withdrawing" {
 test "a lead who changes more than whether a tester has withdrawn" {
   edited = Tester { order: 0, active_at: Moment.epoch() + 1h, answered: 2, is_withdrawn: true }
   expect verdict("lena", db => db.testers.put(("open", "ann"), edited)).contains("only the lead")
+}
+
+// Whether a server would start on the sample, after this edit.
+fn is_sound(make_edit: fn(edit State)) -> Bool {
+  var db = sample_state()
+  make_edit(edit db)
+  study_rules.answers_are_all_saved(State {}, db)
+}
+
+test "data from another release, with an answer or a study missing" {
+  expect is_sound(_ => {})
+  expect not is_sound(db => db.answers.remove(("open", each("ann", "di"), each(0, 1))))
+  expect not is_sound(db => force_answer(edit db, "ann", 1, 2))
+  expect not is_sound(db => db.studies.remove("open"))
+}
+
+test "saving a tester who has lost an answer" {
+  var damaged = sample_state()
+  damaged.answers.remove(("open", "di", 1))
+  expect verdict_from(damaged, "di", db => set_withdrawn(edit db, "di")).contains("all saved")
 }

@@ -1,5 +1,5 @@
-// What each rule in `State.rules` tests. Each compares the State before a change with the State
-// after it, and `user_id` is whoever made the change.
+// What each rule in `State.rules` and `State.invariants` tests. Each compares the State before a
+// change with the State after it, and `user_id` is whoever made the change.
 import ../share/square
 import ./roles { Role }
 import ./state { State }
@@ -98,4 +98,28 @@ pub fn others_only_withdraw(before: State, after: State, user_id: Str) -> Bool {
       and unfinished.finish_place is none
       and now == Tester { ..unfinished, is_withdrawn: true }
   })
+}
+
+pub fn answers_are_all_saved(before: State, after: State) -> Bool {
+  // It never refuses a change, or the data that this release saved.
+  claim if after.has_every_answer() { result }
+
+  after.testers.all_changes(before.testers, ((study_id, tester_id), _, now) => {
+    joined = now else return true
+    side = after.studies.get(study_id)?.side() else return false
+    (joined.finish_place is none or joined.answered == side)
+      and has_first_answers(after, study_id, tester_id, joined.answered)
+  })
+}
+
+fn has_first_answers(db: State, study_id: Str, tester_id: Str, count: Int) -> Bool {
+  claim result == every position in 0..count {
+    db.answers.row((study_id, tester_id, position))?.owner == tester_id
+  }
+
+  for position in 0..count {
+    if db.answers.get((study_id, tester_id, position))?.owner != tester_id { return false }
+  }
+
+  true
 }
