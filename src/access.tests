@@ -33,10 +33,11 @@ test "only a lead can tell what a tester's email address is" with scenarios {
     (admin, (bo, _)) = (signed_in("admin"), invited("bo"))
     _ = worlds.secretly_either(
       owner: admin,
-      outsiders: [bo, anonymous()],
+      outsiders: [copy bo, anonymous()],
       () => admin.post_call(Server.people.invite("Ann", "ann@example.com", :tester)),
       () => admin.post_call(Server.people.invite("Ann", "amy@example.com", :tester)),
     )
+    try_to_lead(bo, admin.send(Server.studies.create(sample_plan())), sample_plan())
   })
 }
 
@@ -49,11 +50,14 @@ test "only the lead can tell what a tester answered" with scenarios {
     delighted = Feedback { sharpness: 7, comfort: 6, comment: "Lovely" }
     _ = worlds.secretly_either(
       owner: lena,
-      outsiders: [copy bo, admin, anonymous()],
+      outsiders: [copy bo, copy admin, anonymous()],
       () => ann.post_call(Server.sessions.submit(id, 1, delighted)),
       () => ann.post_call(Server.sessions.submit(id, 1, Feedback { sharpness: 1, comfort: 2 })),
     )
     rate(bo, id, [(3, 3), (5, 5)])
+    for outsider in [bo, admin] {
+      try_to_lead(outsider, id, sample_plan(["Aurora", "Borealis"]))
+    }
   })
 }
 
@@ -100,7 +104,26 @@ test "a blind study's testers can't tell what its prototypes are called" with sc
   })
 }
 
+// two_worlds can't make up a plan, so this sends the calls that need one.
+fn try_to_lead(outsider: TestClient, id: Str, plan: Plan) {
+  _ = outsider.post_call(Server.studies.create(plan))
+  _ = outsider.post_call(Server.studies.update(id, Edit.of(plan, Plan { ..plan, goal: 1 })))
+}
+
 fn blind_plan(names: [Str]) -> Plan { Plan { ..sample_plan(names), is_blind: true } }
+
+test "only its lead can tell that a draft exists" with scenarios {
+  set_time_limit(5m)
+  two_worlds.run(play, worlds => {
+    ((lena, _), (max, _), plan) = (invited("lena", :lead), invited("max", :lead), sample_plan())
+    _ = worlds.secretly(
+      owner: lena,
+      outsiders: [copy max, joined("ann")],
+      () => lena.post_call(Server.studies.create(plan)),
+    )
+    try_to_lead(max, max.send(Server.studies.create(plan)), plan)
+  })
+}
 
 test "no request breaks a rule, or panics" (seed: request_search.Seed) with scenarios {
   set_time_limit(5m)

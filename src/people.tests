@@ -60,3 +60,20 @@ test "an admin can disable another, even the first, but not themselves" with sce
     expect ann.send(Server.people.set_disabled(ann_id, true)) fails e and e.kind is :forbidden
   })
 }
+
+test "canceling an invitation ends its link, and can't remove someone who has accepted"
+    with scenarios {
+  play(() => {
+    ((lena, _), (bo, bo_id), since) = (invited("lena", :lead), invited("bo"), checkpoint())
+    lena.send(Server.people.invite("ann", "ann@example.com", :tester))
+    code = mailed_code("ann", since)
+    lena.send(Server.people.withdraw(id_of(lena, "ann")))
+    expect anonymous().send(Server.reset.set_password(code, "a-password")) fails e
+      and e.kind is :invalid
+    expect lena.send(Server.people.list()).map(it => it.name) == ["Admin", "lena", "bo"]
+
+    expect lena.post_call(Server.people.withdraw(bo_id)).status() == 409
+    expect lena.post_call(Server.people.invite("cy", "bo@example.com", :tester)).status() == 409
+    expect bo.send(Server.account.my_name()) == "bo"
+  })
+}
