@@ -1,6 +1,15 @@
 # Notes
 
 ## Open questions about the spec
+The rules allow each of these harms, so please decide them before a release.
+- **Should a lead be able to withdraw a tester whose scores they've read?** Today they can, until the tester's last answer, and so can steer the balanced comparison. They could be shown only finishers' scores, or be allowed to withdraw only someone who has been idle.
+- **Should strangers be able to take part?** Today anyone who can reach the site can create an account, or several, and finish a listed study without trying a headset. They're counted ahead of later testers, and nobody else can remove them. Accounts could be by invitation (share/joining.stet), or the lead could admit each tester.
+- **Who takes over when a lead is demoted or disabled?** Today nobody. Their open study goes on taking answers, and nobody can read or close it. An admin could be allowed to close it or hand it over.
+- **Should a lead have power over other studies' testers?** Today any lead sees every email address, and can disable a tester partway through another's study. That could be for admins alone.
+- **May a tester withdraw once the study has closed?** Today they can't, so closing it keeps their answers in for good. Allowing it would let final results change.
+- **Will testers share a device?** A sign-in lasts 30 days, so whoever is next at a tablet sees the scores of a tester who didn't sign out. An idle timeout would limit that, but could sign people out during a trial.
+
+These only choose a reading of the spec.
 - **Does "earliest first" mean first to finish, or first to join?** We take it as first to finish, so a slow tester who finishes late never pushes out someone who was already counted.
 - **Which order does a new tester get when several are used least?** The one with the lowest number.
 - **When does an order "still need a finisher"?** When it has fewer finishers than the study's goal, which the lead sets, or fewer than another order has.
@@ -37,6 +46,6 @@
 - The rest between trials, of up to 60 minutes, is only advice. Skipping it or reloading the page ends it.
 - A tester who walks away, or whose account is disabled, holds their order until they or the lead withdraw them.
 - "All answers" and the CSV file include testers who haven't finished. Someone who withdrew can still read their own answers, and the lead can't.
-- A lead's unsaved plan, or a tester's unsent form, stays on their device until they save it, discard it or sign out.
+- A lead's unsaved plan, or a tester's unsent form, stays on their device until they save it, discard it or are signed out.
 - The CSV file's tester numbers only tell people apart within that file.
 - A person is an account. The app can't tell if someone has made two.
