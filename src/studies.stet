@@ -58,7 +58,8 @@ export mutation update(user: User, edit db: State, study_id: Text, change: Edit<
     every typed: Plan {
       if identical(change, Edit.of(was.plan, typed)) {
         may_be_listed = (old db).testers.count_under(study_id) == 0 and names_differ(typed)
-        (succeeds and result == typed) == (typed.prototypes == was.plan.prototypes or may_be_listed)
+        is_allowed = typed.prototypes == was.plan.prototypes or may_be_listed
+        succeeds == is_allowed and (fails or result == typed)
       }
     }
   }
