@@ -1,8 +1,10 @@
 // A lab's tablet is passed around, and people put it down without signing out.
-import test_tabs { css }
-import server/scenarios
+import calls { Seen }
+import test_tabs { BrowserTab, css }
+import server/scenarios { TestClient, wait }
 import ./main { play }
-import ./sessions { choose, enrolled }
+import ./sessions { choose, enrolled, rate, Feedback }
+import ./progress { row_of }
 import ./studies { opened, sample_plan }
 
 test "whoever picks up a finisher's tablet doesn't see their answers" with scenarios, test_tabs {
@@ -17,7 +19,7 @@ test "whoever picks up a finisher's tablet doesn't see their answers" with scena
     for _ in 0..2 {
       expect tablet.is_visible("That's every headset. Thank you!")
       expect tablet.texts(css("#own-order li")) == ["A 1. Aurora", "B 2. Borealis"]
-      expect tablet.texts(css("main .primary")) == ["Sign out"]
+      expect tablet.texts(css("main button.primary")) == ["Sign out"]
       tablet.reload()
     }
 
@@ -38,5 +40,94 @@ test "each trial's form names who is answering" with scenarios, test_tabs {
       choose(tablet, 4, 4)
       tablet.click(button)
     }
+  })
+}
+
+// The ways in which a tester comes to have no trial due.
+type Ending = finished | withdrew | was_withdrawn | closed
+
+fn bring_about(ending: Ending, lena: TestClient, zoe: TestClient, id: Str) {
+  match ending {
+    :finished => rate(zoe, id, [(4, 4), (4, 4)])
+    :withdrew => zoe.send(Server.sessions.withdraw(id))
+    :was_withdrawn => {
+      lena.send(Server.progress.withdraw_tester(id, row_of(lena, id, "Zoe").user_id, Seen.of(1)))
+    }
+    :closed => lena.send(Server.studies.set_open(id, false))
+  }
+
+  wait(3s)
+}
+
+// Zoe has saved an answer for her first trial, and filled in the second's form without sending it.
+fn tablet_in_use(zoe: TestClient, id: Str) -> BrowserTab {
+  zoe.send(Server.sessions.submit(id, 0, Feedback { sharpness: 6, comfort: 2, comment: "Glare" }))
+  tablet = zoe.open_tab("/take-part/{id}")
+  choose(tablet, 5, 3)
+  tablet.type(css("textarea"), "Dizzy")
+  wait(2s)
+  tablet
+}
+
+fn answers_on(tablet: BrowserTab) -> List<Text> {
+  screen = tablet.screen()
+  entered: List<Text> = ["Sharpness 6", "Comfort 2", "Glare", "Sharpness 5", "Comfort 3", "Dizzy"]
+  entered.filter(it => screen.contains(it))
+}
+
+test "with no trial due, nothing that a tester entered shows until they ask"
+    with scenarios, test_tabs {
+  play(() => {
+    (lena, id) = opened()
+    zoe = enrolled("Zoe", id)
+    tablet = tablet_in_use(zoe, id)
+    bring_about(each(Ending.all), lena, zoe, id)
+    expect answers_on(tablet).is_empty()
+      and tablet.texts(css("main button.primary")) == ["Sign out"]
+
+    tablet.click("Show my answers")
+    expect answers_on(tablet).size == 6
+    tablet.click("Hide my answers")
+    expect answers_on(tablet).is_empty()
+
+    tablet.click("Show my answers")
+    tablet.click("Studies")
+    expect answers_on(tablet).is_empty()
+    tablet.back()
+    expect answers_on(tablet).is_empty()
+
+    tablet.click("Show my answers")
+    tablet.reload()
+    expect answers_on(tablet).is_empty()
+  })
+}
+
+test "answers that were shown during one pause are hidden at the next" with scenarios, test_tabs {
+  play(() => {
+    (lena, id) = opened()
+    zoe = enrolled("Zoe", id)
+    tablet = tablet_in_use(zoe, id)
+    bring_about(:closed, lena, zoe, id)
+    tablet.click("Show my answers")
+    lena.send(Server.studies.set_open(id, true))
+    wait(3s)
+    expect tablet.is_visible("Glare") and not tablet.is_visible("Show my answers")
+
+    bring_about(each(Ending.all), lena, zoe, id)
+    expect answers_on(tablet).is_empty()
+  })
+}
+
+test "a form that's refused because it came too late doesn't stay on the screen"
+    with scenarios, test_tabs {
+  play(() => {
+    (lena, id) = opened()
+    zoe = enrolled("Zoe", id)
+    tablet = tablet_in_use(zoe, id)
+    tablet.set_network(:late_request(2s))
+    tablet.click("Save and go on")
+    bring_about(each(Ending.all), lena, zoe, id)
+    wait(10s)
+    expect answers_on(tablet).is_empty()
   })
 }
