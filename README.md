@@ -6,7 +6,9 @@ A comfort questionnaire for headset prototypes. A study lead lists the prototype
 
 Open http://127.0.0.1:8081, sign in as that admin, and choose **New study**. Open the study, and send testers its link. They create their own accounts, with a mailed code that `stet run` prints. On **People**, an admin makes others leads or admins, and any admin can demote or disable another. The server also starts with no settings, but then nobody can lead a study.
 
-`stet test` runs the tests and `stet prove` the proofs. The tests and `stet run --watch` need Node 22.15 or later. src/phones.tests measures the screens, so it only runs with `--browser`. NOTES.md has the rules, and the questions that the spec leaves open.
+A tester's answers are hidden whenever no trial is due, and "Sign out" is then the main button. A sign-in lasts 30 days, so **someone who doesn't sign out of a shared device leaves their answers within reach**: whoever is next can choose "Show my answers".
+
+`stet test` runs the tests and `stet prove` the proofs. The tests and `stet run --watch` need Node 22.15 or later. src/phones.tests measures the screens, so it only runs with `--browser`. NOTES.md has the rules.
 
 ## What's proved
 **Orders.** For 2 to 8 prototypes, every prototype takes every position once, and each order has every prototype once.

@@ -21,6 +21,17 @@ test "a long part number doesn't widen the progress screen" with scenarios, test
   })
 }
 
+test "a trial's form names its tester where a phone shows it" with scenarios, test_tabs {
+  browser_only()
+  play(() => {
+    (_, id) = opened()
+    tab = enrolled("Zoe", id).open_tab("/take-part/{id}")
+    tab.resize(390, 800)
+    name = tab.bounding_box(css("main form strong", text: "Zoe"))
+    expect name.width > 0.0 and name.x + name.width <= 390.0 and 0.0 <= name.y < 400.0
+  })
+}
+
 test "every screen of the largest study fits, though none of its texts has a space"
     with scenarios, test_tabs {
   browser_only()

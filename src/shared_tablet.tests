@@ -2,6 +2,7 @@
 import calls { Seen }
 import test_tabs { BrowserTab, css }
 import server/scenarios { TestClient, wait }
+import ./account { sign_in_by_form }
 import ./main { play }
 import ./sessions { choose, enrolled, rate, Feedback }
 import ./progress { row_of }
@@ -28,6 +29,20 @@ test "whoever picks up a finisher's tablet doesn't see their answers" with scena
       == ["A 1. Aurora Sharpness 6 · Comfort 2", "B 2. Borealis Glare Sharpness 5 · Comfort 3"]
     tablet.reload()
     expect tablet.texts(css("#own-order li")) == ["A 1. Aurora", "B 2. Borealis"]
+  })
+}
+
+test "a finisher who signs out leaves the study ready for the next tester"
+    with scenarios, test_tabs {
+  play(() => {
+    (_, id) = opened()
+    (zoe, _) = (enrolled("Zoe", id), enrolled("bo", id))
+    rate(zoe, id, [(6, 2), (6, 2), (6, 2)])
+    tablet = zoe.open_tab("/take-part/{id}")
+    tablet.click(css("main button.primary"))
+    expect zoe.send(Server.sessions.one(id)) fails e and e.kind is :signed_out
+    sign_in_by_form(tablet, "bo", "a-password")
+    expect tablet.has_text(css("main form"), "Answering as bo")
   })
 }
 
@@ -99,6 +114,23 @@ test "with no trial due, nothing that a tester entered shows until they ask"
     tablet.click("Show my answers")
     tablet.reload()
     expect answers_on(tablet).is_empty()
+  })
+}
+
+test "withdrawing at the tablet hides what was shown, and what was never sent"
+    with scenarios, test_tabs {
+  play(() => {
+    (lena, id) = opened()
+    zoe = enrolled("Zoe", id)
+    tablet = tablet_in_use(zoe, id)
+    if each(true, false) {
+      bring_about(:finished, lena, zoe, id)
+      tablet.click("Show my answers")
+    }
+
+    tablet.click("Withdraw from this study")
+    tablet.click("Withdraw")
+    expect tablet.is_visible("Show my answers") and answers_on(tablet).is_empty()
   })
 }
 

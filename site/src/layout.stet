@@ -59,7 +59,9 @@ pub view Shell(children: view()) in Layout {
     </header>
     <main class="flow">
       children()
-      <drafts.UnsavedDrafts/>
+
+      // A tester's screen draws these itself, since an unsent form has their scores.
+      if @section != "take-part" { <drafts.UnsavedDrafts/> }
     </main>
   </div>
 }

@@ -1,6 +1,8 @@
 // Where a tester joins a study and goes through its trials. This is the link that a lead gives out.
+import drafts
 import icons { Icon }
 import widgets/dialog
+import ../../src/account
 import ../../src/sessions { Session, Trial }
 import ./layout { Shell }
 import ./rest { Rest }
@@ -9,24 +11,51 @@ import ./trial_form { TrialForm }
 
 view SessionScreen(id: Text) at "/take-part/{id}" in Shell {
   live session = await Server.sessions.one(id)
+  live name = await Server.account.my_name()
+
+  // With no trial due, the tester may have put the device down, so their answers wait to be asked
+  // for.
+  var has_asked = false
+  live standing = (@session.stage, @session.status)
+  live is_trial_due = @standing is (some(:testing), :open)
+  live shows_answers = @is_trial_due or @has_asked
+
+  task hide_again {
+    restart on @standing
+
+    @has_asked = false
+  }
 
   <title>{@session.title}</title>
   <hgroup class="reading"><h1>{@session.title}</h1><p>"Led by {@session.lead_name}"</p></hgroup>
   match @session.stage {
     none => <Invitation session={@session}/>
-    some(:testing) => <NextTrial session={@session}/>
-    some(:finished) => <Thanks/>
-    some(:withdrawn) => <p class="alert">
-      "You're no longer in this study, and your answers aren't used."
-    </p>
+    some(:testing) => <NextTrial session={@session} tester_name={@name}/>
+    some(:finished) => <NoTrialDue id={id}><Thanks/></NoTrialDue>
+    some(:withdrawn) => <NoTrialDue id={id}>
+      <p>"You're no longer in this study, and your answers aren't used."</p>
+    </NoTrialDue>
   }
   if @session.stage is not none {
-    <OwnOrder session={@session}/>
+    <section>
+      <header>
+        <h2>"Your order"</h2>
+        if not @is_trial_due {
+          <button on.click={@has_asked = not @has_asked}>
+            if @has_asked { "Hide my answers" } else { "Show my answers" }
+          </button>
+        }
+      </header>
+      <OwnOrder session={@session} shows_answers={@shows_answers}/>
+    </section>
     if not @session.briefing.is_blank() {
       <details><summary>"Briefing"</summary><p class="prose">{@session.briefing}</p></details>
     }
     if @session.status is :open and @session.stage != :withdrawn { <WithdrawButton id={id}/> }
   }
+
+  // If this weren't drawn at all, Stet would quote an unsent comment in a notice.
+  <div hidden={not @shows_answers}><drafts.UnsavedDrafts/></div>
 }
 
 view Invitation(session: Session) {
@@ -59,7 +88,7 @@ view Invitation(session: Session) {
   </div>
 }
 
-view NextTrial(session: Session) {
+view NextTrial(session: Session, tester_name: Str) {
   var rest_ends: Moment? = none
 
   fn start_rest() {
@@ -69,11 +98,13 @@ view NextTrial(session: Session) {
   trial = next_trial(session) else return
 
   if session.status is not :open {
-    <p class="alert">"This study is closed. If it reopens, you can go on from here."</p>
+    <NoTrialDue id={session.study_id}>
+      <p>"This study is closed. If it reopens, you can go on from here."</p>
+    </NoTrialDue>
   } else if @rest_ends is some(ends) {
     <Rest ends={ends} next={trial.name} on.over={@rest_ends = none}/>
   } else {
-    <TrialForm key={trial.position} session={session} trial={trial} on.saved={start_rest()}/>
+    <TrialForm key={trial.position} session={session} trial={trial} tester_name={tester_name} on.saved={start_rest()}/>
   }
 }
 
@@ -82,36 +113,41 @@ fn next_trial(session: Session) -> Trial? {
   copy session.trials.first_where(trial => trial.feedback is none)
 }
 
-view Thanks() {
+// Signing out comes back to the study's link, which the next tester at this device may need.
+view NoTrialDue(id: Str, children: view()) {
   <div class="card stack centered">
-    <Icon name={icons.circle_check_big} class="emblem"/>
-    <h2>"That's every headset. Thank you!"</h2>
-    <p class="muted">"Your answers are saved. Give your eyes a break before you go."</p>
+    children()
+    <button class="primary big" on.click={Server.sign_out("/take-part/{id}")}>"Sign out"</button>
+    <small class="muted">"Until you sign out, whoever uses this device can read your answers."</small>
   </div>
 }
 
-view OwnOrder(session: Session) {
-  <section>
-    <h2>"Your order"</h2>
-    <ol class="list" id="own-order">
-      for trial in session.trials {
-        <li>
-          <Tile prototype={trial.prototype}/>
-          <div>
-            "{trial.position + 1}. {trial.name}"
-            if trial.feedback is some(given) and not given.comment.is_blank() {
-              <small class="prose">{given.comment}</small>
-            }
-          </div>
-          if trial.feedback is some(given) {
-            <span class="muted">"Sharpness {given.sharpness} · Comfort {given.comfort}"</span>
-          } else if next_trial(session)?.position == trial.position {
-            <span class="badge primary">"Now"</span>
+view Thanks() {
+  <Icon name={icons.circle_check_big} class="emblem"/>
+  <h2>"That's every headset. Thank you!"</h2>
+  <p class="muted">"Your answers are saved. Give your eyes a break before you go."</p>
+}
+
+view OwnOrder(session: Session, shows_answers: Bool) {
+  <ol class="list" id="own-order">
+    for trial in session.trials {
+      shown = if shows_answers { trial.feedback } else { none }
+      <li>
+        <Tile prototype={trial.prototype}/>
+        <div>
+          "{trial.position + 1}. {trial.name}"
+          if shown is some(given) and not given.comment.is_blank() {
+            <small class="prose">{given.comment}</small>
           }
-        </li>
-      }
-    </ol>
-  </section>
+        </div>
+        if shown is some(given) {
+          <span class="muted">"Sharpness {given.sharpness} · Comfort {given.comfort}"</span>
+        } else if next_trial(session)?.position == trial.position {
+          <span class="badge primary">"Now"</span>
+        }
+      </li>
+    }
+  </ol>
 }
 
 view WithdrawButton(id: Str) {

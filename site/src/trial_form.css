@@ -1,5 +1,7 @@
 .headset { display: flex; align-items: center; gap: 1rem; outline: none; scroll-margin-top: 6rem }
-.headset h2 { font-size: 1.5rem; overflow-wrap: anywhere }
+.headset hgroup { overflow-wrap: anywhere }
+.headset h2 { font-size: 1.5rem }
+.headset strong { color: var(--foreground) }
 
 fieldset { display: block }
 legend { font-size: 1.05rem; font-weight: 600 }

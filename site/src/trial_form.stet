@@ -5,7 +5,7 @@ import ../../share/scale { top_rating, Measure, Rating }
 import ../../src/sessions { Feedback, Session, Trial }
 import ./tiles { Tile }
 
-pub view TrialForm(session: Session, trial: Trial, on.saved) {
+pub view TrialForm(session: Session, trial: Trial, tester_name: Str, on.saved) {
   var draft = Draft<Feedback>.blank()
 
   <form
@@ -17,12 +17,14 @@ pub view TrialForm(session: Session, trial: Trial, on.saved) {
       await on.saved()
     }
   >
-    // The focus brings this into view, so that nobody rates a headset without seeing which it is.
+    // The focus brings this into view, so that nobody rates a headset without seeing which it is,
+    // and whose form this is.
     <div class="headset" tabindex="-1" autofocus>
       <Tile prototype={trial.prototype} is_large={true}/>
       <hgroup>
         <p>"Trial {trial.position + 1} of {session.side}"</p>
         <h2>"Try {trial.name}"</h2>
+        <p>"Answering as "<strong>{tester_name}</strong></p>
       </hgroup>
     </div>
     <drafts.Autosave name="trial {trial.position}"/>
