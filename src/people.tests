@@ -77,3 +77,26 @@ test "canceling an invitation ends its link, and can't remove someone who has ac
     expect bo.send(Server.account.my_name()) == "bo"
   })
 }
+
+test "a lead can invite a tester, and only an admin can do anything else with accounts"
+    with scenarios {
+  play(() => {
+    ((max, _), (_, cy_id), admin) = (invited("max", :lead), invited("cy"), signed_in("admin"))
+    since = checkpoint()
+    max.send(Server.people.invite("di", "di@example.com", :tester))
+    expect not mailed_code("di", since).is_empty()
+
+    expect max.send(Server.people.list()) fails e and e.kind is :forbidden
+    for change in [
+      Server.people.set_disabled(cy_id, true),
+      Server.people.set_disabled(cy_id, false),
+      Server.people.withdraw(id_of(admin, "di")),
+    ] {
+      before = admin.send(Server.people.list())
+      expect max.send(change) fails e and e.kind is :forbidden
+      expect admin.send(Server.people.list()) == before
+      admin.send(change)
+      expect admin.send(Server.people.list()) != before
+    }
+  })
+}
