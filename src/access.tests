@@ -27,17 +27,18 @@ test "each route keeps users apart" with scenarios {
 // The test above lets a `:shared` route send anything. This one plays a scene twice, changing only
 // a secret, and fails if any route then sends an outsider something different. Copy it for each
 // thing that your app hides, such as a private title or a bid.
-test "only a lead can tell what a tester's email address is" with scenarios {
+test "only an admin can tell what a tester's email address is" with scenarios {
   set_time_limit(5m)
   two_worlds.run(play, worlds => {
-    (admin, (bo, _)) = (signed_in("admin"), invited("bo"))
+    (admin, (bo, _), (max, _)) = (signed_in("admin"), invited("bo"), invited("max", :lead))
     _ = worlds.secretly_either(
       owner: admin,
-      outsiders: [copy bo, anonymous()],
+      outsiders: [copy bo, copy max, anonymous()],
       () => admin.post_call(Server.people.invite("Ann", "ann@example.com", :tester)),
       () => admin.post_call(Server.people.invite("Ann", "amy@example.com", :tester)),
     )
-    try_to_lead(bo, admin.send(Server.studies.create(sample_plan())), sample_plan())
+    id = admin.send(Server.studies.create(sample_plan()))
+    for outsider in [bo, max] { try_to_lead(outsider, id, sample_plan()) }
   })
 }
 
@@ -131,10 +132,7 @@ test "no request breaks a rule, or panics" (seed: request_search.Seed) with scen
 }
 
 // List what a lower role may use after `except`, so that a route that's added later is refused too.
-const only_for_admins = """
-  /_calls/people/* except /_calls/people/list /_calls/people/invite /_calls/people/withdraw
-  /_calls/people/set_disabled
-  """
+const only_for_admins = "/_calls/people/* except /_calls/people/invite"
 
 // This is called for each of two users, on one server. If the test can't make an export work, it
 // prints a line to add here, and a release waits for that.
@@ -145,7 +143,7 @@ fn set_up_users(name: Str) -> Customer {
   run_a_study(name, lead, user, leaver)
   Customer {
     people: [user],
-    staff: [copy admin, copy lead],  // They may see every account.
+    staff: [copy admin, copy lead],
     staff_only: [
       "/_calls/people/*",
       "/_calls/studies/* except /_calls/studies/mine",
