@@ -42,4 +42,5 @@ A study is *stranded* if it's open or closed, and its lead is disabled or has be
 - After a handover, the former lead doesn't get the study back by being restored. Before joining, testers are told that a successor would see their answers too.
 - A lead's unsaved plan, or a tester's unsent form, stays on their device until they save it, discard it or are signed out.
 - The CSV file's tester numbers only tell people apart within that file.
+- Inviting an address that already has an account is refused, so a lead who guesses an address can tell that it's in use, though not by whom.
 - A person is an account. The app can't tell if someone has made two.

@@ -4,7 +4,7 @@ A comfort questionnaire for headset prototypes. A study lead lists the prototype
 
     ADMIN_EMAIL=you@example.com ADMIN_PASSWORD=choose-one stet run --watch
 
-Open http://127.0.0.1:8081, sign in as that admin, and choose **New study**. Open the study, and send testers its link. They create their own accounts, with a mailed code that `stet run` prints. On **People**, an admin makes others leads or admins, and any admin can demote or disable another. The server also starts with no settings, but then nobody can lead a study.
+Open http://127.0.0.1:8081, sign in as that admin, and choose **New study**. Open the study, and send testers its link. They create their own accounts, with a mailed code that `stet run` prints. On **People**, a lead can invite a tester. Only an admin sees the accounts there, disables them, and makes others leads or admins, and any admin can demote or disable another. The server also starts with no settings, but then nobody can lead a study.
 
 A tester's answers are hidden whenever no trial is due, and "Sign out" is then the main button. A sign-in lasts 30 days, so **someone who doesn't sign out of a shared device leaves their answers within reach**: whoever is next can choose "Show my answers".
 

@@ -105,10 +105,11 @@ test "a blind study's testers can't tell what its prototypes are called" with sc
   })
 }
 
-// two_worlds can't make up a plan, so this sends the calls that need one.
+// two_worlds can't make up a plan or a `Seen`, so this sends the calls that need one.
 fn try_to_lead(outsider: TestClient, id: Str, plan: Plan) {
   _ = outsider.post_call(Server.studies.create(plan))
   _ = outsider.post_call(Server.studies.update(id, Edit.of(plan, Plan { ..plan, goal: 1 })))
+  _ = outsider.post_call(Server.progress.withdraw_tester(id, "nobody", Seen.of(0)))
 }
 
 fn blind_plan(names: [Str]) -> Plan { Plan { ..sample_plan(names), is_blind: true } }
@@ -132,7 +133,8 @@ test "no request breaks a rule, or panics" (seed: request_search.Seed) with scen
 }
 
 // List what a lower role may use after `except`, so that a route that's added later is refused too.
-const only_for_admins = "/_calls/people/* except /_calls/people/invite"
+const only_for_admins =
+  "/_calls/people/* except /_calls/people/invite /_calls/people/invitable_roles"
 
 // This is called for each of two users, on one server. If the test can't make an export work, it
 // prints a line to add here, and a release waits for that.

@@ -1,4 +1,4 @@
-import test_tabs { open_tab }
+import test_tabs { css, open_tab }
 import server/scenarios { TestClient, anonymous, checkpoint }
 import ./account { mailed_code, signed_in }
 import ./main { play }
@@ -14,8 +14,8 @@ pub fn invited(name: Str, role: Role = :tester) -> (TestClient, Text) {
   (signed_in(name), id_of(admin, name))
 }
 
-fn id_of(staff: TestClient, name: Str) -> Text {
-  everyone = staff.send(Server.people.list())
+fn id_of(admin: TestClient, name: Str) -> Text {
+  everyone = admin.send(Server.people.list())
   copy (everyone.first_where(it => it.email == "{name}@example.com") else panic("not listed")).id
 }
 
@@ -31,10 +31,11 @@ test "an admin invites someone as a lead, demotes them, and disables them"
     anonymous().send(Server.reset.set_password(mailed_code("ann", since), "a-password"))
 
     ann = signed_in("ann")
-    expect ann.send(Server.people.list()).size == 2
+    expect ann.send(Server.account.is_lead())
     office.click("Change ann@example.com")
     office.click("Make tester")
-    expect ann.send(Server.people.list()) fails e and e.kind is :forbidden
+    expect not ann.send(Server.account.is_lead())
+    expect ann.send(Server.people.invitable_roles()) fails e and e.kind is :forbidden
     office.click("Change ann@example.com")
     office.click("Disable")
     expect ann.send(Server.people.list()) fails e and e.kind is :signed_out
@@ -46,7 +47,7 @@ test "a lead can't give a role, or change their equals or an admin" with scenari
     ((ann, _), _) = (invited("ann", :lead), invited("bo", :lead))
     inviting = Server.people.invite("cy", "cy@example.com", :lead)
     expect ann.send(inviting) fails e and e.kind is :forbidden
-    for person in ann.send(Server.people.list()) {
+    for person in signed_in("admin").send(Server.people.list()) {
       expect ann.send(Server.people.set_disabled(person.id, true)) fails e and e.kind is :forbidden
     }
   })
@@ -65,14 +66,15 @@ test "canceling an invitation ends its link, and can't remove someone who has ac
     with scenarios {
   play(() => {
     ((lena, _), (bo, bo_id), since) = (invited("lena", :lead), invited("bo"), checkpoint())
+    admin = signed_in("admin")
     lena.send(Server.people.invite("ann", "ann@example.com", :tester))
     code = mailed_code("ann", since)
-    lena.send(Server.people.withdraw(id_of(lena, "ann")))
+    admin.send(Server.people.withdraw(id_of(admin, "ann")))
     expect anonymous().send(Server.reset.set_password(code, "a-password")) fails e
       and e.kind is :invalid
-    expect lena.send(Server.people.list()).map(it => it.name) == ["Admin", "lena", "bo"]
+    expect admin.send(Server.people.list()).map(it => it.name) == ["Admin", "lena", "bo"]
 
-    expect lena.post_call(Server.people.withdraw(bo_id)).status() == 409
+    expect admin.post_call(Server.people.withdraw(bo_id)).status() == 409
     expect lena.post_call(Server.people.invite("cy", "bo@example.com", :tester)).status() == 409
     expect bo.send(Server.account.my_name()) == "bo"
   })
@@ -98,5 +100,20 @@ test "a lead can invite a tester, and only an admin can do anything else with ac
       admin.send(change)
       expect admin.send(Server.people.list()) != before
     }
+  })
+}
+
+test "a lead's People screen invites a tester, and shows no account" with scenarios, test_tabs {
+  play(() => {
+    ((max, _), _, since) = (invited("max", :lead), invited("cy"), checkpoint())
+    tab = max.open_tab("/")
+    tab.click("People")
+    expect tab.texts(css("option")) == ["tester"] and tab.count(css("table")) == 0
+    tab.type("Their name", "Di")
+    tab.type("Their email", "di@example.com")
+    tab.click("Invite")
+    expect tab.is_visible("The invitation is on its way.")
+      and not mailed_code("di", since).is_empty()
+    expect not tab.received_text().contains("@example.com")
   })
 }

@@ -1,15 +1,29 @@
-// The leads' list of accounts. For anyone else the query is refused, and they get the error page.
+// Where leads invite testers, and admins look after accounts. For anyone else the first query is
+// refused, and they get the error page.
 import icons { Icon }
 import extra/data_table { DataTable }
 import widgets/menus { Menu, MenuItem }
+import widgets/toasts
 import ../../src/account
 import ../../src/people { Person }
 import ../../src/roles { Role }
 import ./layout { Field, Shell }
 
 view PeopleScreen() at "/people" in Shell {
-  live everyone = await Server.people.list()
+  live invitable = await Server.people.invitable_roles()
   live is_admin = await Server.account.is_admin()
+
+  <title>"People"</title>
+  <hgroup>
+    <h1>"People"</h1>
+    <p>"Testers take part in studies, leads run them, and admins look after accounts and roles."</p>
+  </hgroup>
+  <InviteForm invitable={@invitable}/>
+  if @is_admin { <AccountTable/> }
+}
+
+view AccountTable() {
+  live everyone = Server.people.list()
   live columns = [
     data_table.column("name", "Name"),
     data_table.column("email", "Email"),
@@ -18,16 +32,10 @@ view PeopleScreen() at "/people" in Shell {
   ]
   live table = data_table.table(@everyone, person => person.id, @columns, default_sort: "name")
 
-  <title>"People"</title>
-  <hgroup>
-    <h1>"People"</h1>
-    <p>"Testers take part in studies, leads run them, and admins give out roles."</p>
-  </hgroup>
-  <InviteForm is_admin={@is_admin}/>
   <DataTable table={@table} label="People">
     view cell(person, field) {
       if field == "actions" {
-        if person.may_change { <PersonMenu person={person} is_admin={@is_admin}/> }
+        if person.may_change { <PersonMenu person={person}/> }
       } else {
         "{@table.cell_text(person, field)} "
         if field == "role" and person.is_invited { <span class="badge">"Invited"</span> }
@@ -37,12 +45,13 @@ view PeopleScreen() at "/people" in Shell {
   </DataTable>
 }
 
-view InviteForm(is_admin: Bool) {
+view InviteForm(invitable: [Role]) {
   <form
     class="card full"
     on.submit={
       await Server.people.invite(form)
       form.reset()
+      toasts.show("The invitation is on its way.", kind: :success)
     }
   >
     <h2>"Invite someone"</h2>
@@ -52,7 +61,7 @@ view InviteForm(is_admin: Bool) {
       <label>
         "Their role"
         <select name="role">
-          for role in Role.all.filter(it => is_admin or it is :tester) key role {
+          for role in invitable key role {
             <option value={role}>{role.name}</option>
           }
         </select>
@@ -60,17 +69,17 @@ view InviteForm(is_admin: Bool) {
     </div>
     <div class="row">
       <button class="primary">"Invite"</button>
-      if is_admin {
+      if invitable.has(:admin) {
         <p class="muted">"An admin can demote or disable any other admin, including you."</p>
       }
     </div>
   </form>
 }
 
-view PersonMenu(person: Person, is_admin: Bool) {
+view PersonMenu(person: Person) {
   <Menu class="ghost icon" aria-label="Change {person.email}">
     view label() { <Icon name={icons.ellipsis}/> }
-    for role in Role.all.filter(it => is_admin and it != person.role) key role {
+    for role in Role.all.filter(it => it != person.role) key role {
       <MenuItem on.click={await Server.people.set_role(person.id, role)}>
         "Make {role.name}"
       </MenuItem>
