@@ -1,8 +1,10 @@
 // One account can't fill the server, and the limit on it holds up nobody else.
-import server/scenarios { wait }
+import server/scenarios { Reply, TestClient, checkpoint, wait }
+import ./account { joined, signed_in }
 import ./main { play }
 import ./sessions { enrolled }
-import ./studies { opened }
+import ./studies { opened, sample_plan }
+import ./people
 
 test "an account that repeats a withdrawal as fast as it can is refused" with scenarios {
   play(() => {
@@ -13,5 +15,41 @@ test "an account that repeats a withdrawal as fast as it can is refused" with sc
 
     wait(5s)
     mallory.send(Server.sessions.withdraw(id))
+  })
+}
+
+// Each of these is saved however often it's repeated.
+type Write = withdraw | reopen | create | invite
+
+fn send_write(client: TestClient, write: Write, own_id: Str, joined_id: Str) -> Reply {
+  match write {
+    :withdraw => client.post_call(Server.sessions.withdraw(joined_id))
+    :reopen => client.post_call(Server.studies.set_open(own_id, true))
+    :create => client.post_call(Server.studies.create(sample_plan()))
+    :invite => client.post_call(Server.people.invite("di", "di@example.com", :tester))
+  }
+}
+
+type Writes = List<Write> where 1 <= it.size <= 6
+
+test "whatever one account writes, from however many devices, only its share is saved" (
+  writes: Writes,
+) with scenarios {
+  set_time_limit(2m)
+  play(() => {
+    ((_, joined_id), ann) = (opened(), joined("ann"))
+    devices = List.filled_by(3, _ => signed_in("admin"))
+    own_id = devices[0].send(Server.studies.create(sample_plan()))
+    devices[0].send(Server.sessions.join(joined_id))
+
+    began = checkpoint().at
+    statuses = List.filled_by(120, i => {
+      send_write(devices[i % 3], writes[i % writes.size], own_id, joined_id).status()
+    })
+
+    // README.md gives the limit as 50 at once, and then 10 a second.
+    share = 50 + (checkpoint().at - began).ceil_div(100)
+    expect statuses.count(it => it == 200) <= share and statuses.all(it => it is 200 | 429)
+    ann.send(Server.sessions.join(joined_id))
   })
 }
