@@ -104,7 +104,13 @@ view NextTrial(session: Session, tester_name: Str) {
   } else if @rest_ends is some(ends) {
     <Rest ends={ends} next={trial.name} on.over={@rest_ends = none}/>
   } else {
-    <TrialForm key={trial.position} session={session} trial={trial} tester_name={tester_name} on.saved={start_rest()}/>
+    <TrialForm
+      key={trial.position}
+      session={session}
+      trial={trial}
+      tester_name={tester_name}
+      on.saved={start_rest()}
+    />
   }
 }
 
@@ -118,7 +124,9 @@ view NoTrialDue(id: Str, children: view()) {
   <div class="card stack centered">
     children()
     <button class="primary big" on.click={Server.sign_out("/take-part/{id}")}>"Sign out"</button>
-    <small class="muted">"Until you sign out, whoever uses this device can read your answers."</small>
+    <small class="muted">
+      "Until you sign out, whoever uses this device can read your answers."
+    </small>
   </div>
 }
 
