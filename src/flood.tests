@@ -1,8 +1,10 @@
 // One account can't fill the server, and the limit on it holds up nobody else.
+import tasks
+import test_tabs { css }
 import server/scenarios { Reply, TestClient, checkpoint, wait }
 import ./account { joined, signed_in }
 import ./main { play }
-import ./sessions { enrolled }
+import ./sessions { enrolled, Feedback }
 import ./studies { opened, sample_plan }
 import ./people
 
@@ -51,5 +53,36 @@ test "whatever one account writes, from however many devices, only its share is 
     share = 50 + (checkpoint().at - began).ceil_div(100)
     expect statuses.count(it => it == 200) <= share and statuses.all(it => it is 200 | 429)
     ann.send(Server.sessions.join(joined_id))
+  })
+}
+
+test "a flood holds up neither 30 testers at one address, nor their lead's screen"
+    with scenarios, test_tabs {
+  set_time_limit(5m)
+  play(() => {
+    (lena, id) = opened(sample_plan(["A", "B", "C", "D", "E", "F", "G", "H"]))
+    (mallory, testers) = (enrolled("mallory", id), List.filled_by(30, i => joined("tester{i}")))
+    tab = lena.open_tab("/studies/{id}")
+    _ = tasks.map_index(31, i => {
+      if i == 30 {
+        for _ in 0..1_000 {
+          _ = mallory.post_call(Server.sessions.withdraw(id))
+          wait(35ms)
+        }
+      } else {
+        wait(150ms * i)
+        expect testers[i].post_call(Server.sessions.join(id)).status() == 200
+        for position in 0..8 {
+          wait(5s)
+          answering = Server.sessions.submit(id, position, Feedback { sharpness: 4, comfort: 4 })
+          expect testers[i].post_call(answering).status() == 200
+        }
+      }
+    })
+
+    wait(2s)
+    expect tab.texts(css(".stats dd")) == ["24", "The goal is 16", "30", "0", "1"]
+    tab.click("Close study")
+    expect tab.is_visible("Reopen study")
   })
 }

@@ -2,7 +2,7 @@
 // people are sent. The model is written from SPEC.md and NOTES.md, and calls none of the app's
 // code.
 import calls { CallError, Seen }
-import server/scenarios { TestClient, kill, start }
+import server/scenarios { TestClient, kill, start, wait }
 import ../share/scale { Rating, Scores }
 import ./account { joined }
 import ./main { play }
@@ -229,6 +229,7 @@ test "the server agrees with a plain model of a study" (steps: Steps) with scena
     for step in steps {
       run.apply(step)
       run.compare_progress()
+      wait(300ms)  // so that Lena stays within an account's limit
     }
 
     run.compare_all()

@@ -12,10 +12,13 @@ import ./spreadsheet
 import ./state { database }
 import ./studies
 
-// To keep one user from filling the server, add `calls_per_tenant` (`stet doc OVERLOAD`).
 pub fn config() -> http.Config {
   http.Config {
     logged_params: ["id"],  // The log shows each mutation's id, so it mustn't be a secret.
+
+    // Every write is saved, even a repeat, so this keeps one account from filling the server. It
+    // isn't by address, since a lab's testers share one. A burst can have five seconds' worth.
+    calls_per_tenant_per_second: 10,
   }
 }
 
