@@ -105,6 +105,14 @@ test "a study is listed for its lead, and for nobody else" with scenarios, test_
   })
 }
 
+test "a tester who opens the address for a new study is told whom it's for"
+    with scenarios, test_tabs {
+  play(() => {
+    tab = joined("bo").open_tab("/new-study")
+    expect tab.has_text(css("main"), "only for study leads") and tab.count(css("form")) == 0
+  })
+}
+
 test "a lead lists the prototypes, sees their orders, and opens the study"
     with scenarios, test_tabs {
   play(() => {
