@@ -113,6 +113,28 @@ test "a tester who opens the address for a new study is told whom it's for"
   })
 }
 
+test "no screen that a lead has a link to offers a tester anything to fill in or press"
+    with scenarios, test_tabs {
+  play(() => {
+    (lena, lena_id) = invited("lena", :lead)
+    id = lena.send(Server.studies.create(sample_plan()))
+    tab = lena.open_tab("/")
+    links = tab.texts(css("a")).filter(it => it != "Account")
+    var addresses = List<Text>()
+    for link in links {
+      addresses.push(tab.attribute(css("a", text: link), "href") else panic("a link"))
+    }
+
+    expect addresses.has("/new-study") and addresses.has("/people")
+
+    signed_in("admin").send(Server.people.set_role(lena_id, :tester))
+    for address in addresses + ["/studies/{id}/results", "/studies/{id}/setup"] {
+      tab.visit(address)
+      expect tab.count(css("main :is(form, input, button)")) == 0
+    }
+  })
+}
+
 test "a lead lists the prototypes, sees their orders, and opens the study"
     with scenarios, test_tabs {
   play(() => {
