@@ -4,6 +4,7 @@ import editing { Draft }
 import router
 import widgets/dialog
 import widgets/toasts
+import ../../src/account
 import ../../src/studies
 import ../../src/study { Plan }
 import ./layout { Shell }
@@ -11,6 +12,7 @@ import ./plan_fields { PlanFields }
 import ./study_layout { StudyLayout }
 
 view NewStudyScreen() at "/new-study" in Shell {
+  live is_lead = await Server.account.is_lead()
   var draft = Draft<Plan>.blank().preset((edit plan) => {
     for id in 0..3 { plan.prototypes.add().id.set(id) }
     plan.is_blind.set(true)
@@ -18,6 +20,12 @@ view NewStudyScreen() at "/new-study" in Shell {
   })
 
   <title>"New study"</title>
+  if not @is_lead {
+    <hgroup><h1>"This page is only for study leads"</h1><p>"An admin can make you one."</p></hgroup>
+    <a href="/">"Back to your studies"</a>
+    return
+  }
+
   <hgroup><h1>"New study"</h1><p>"Testers won't see it until you open it."</p></hgroup>
   <form
     class="full"
