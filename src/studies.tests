@@ -163,6 +163,29 @@ test "a lead lists the prototypes, sees their orders, and opens the study"
   })
 }
 
+test "a new study is unlisted, unless its lead turns on the switch that warns of strangers"
+    with scenarios, test_tabs {
+  play(() => {
+    ((lena, _), bo, lists_it) = (invited("lena", :lead), joined("bo"), each(false, true))
+    tab = lena.open_tab("/new-study")
+    expect tab.has_text(
+      css(".card:first-child label:has([role=switch])"),
+      "Anyone who can reach this site can sign up and join a listed study.",
+    )
+
+    tab.type("Title", "Optics")
+    for letter in ["A", "B", "C"] { tab.type("Prototype {letter}", "Lens {letter}") }
+    if lists_it { tab.click(css(".card:first-child [role=switch]")) }
+    tab.click("Create study")
+    tab.click("Open to testers")
+    expect bo.open_tab("/").is_visible("Optics") == lists_it
+
+    by_link = bo.open_tab("/take-part/{lena.send(Server.studies.mine())[0].id}")
+    by_link.click("Join this study")
+    expect by_link.is_visible("Try Headset A")
+  })
+}
+
 test "an edit doesn't overwrite one from the lead's other device" with scenarios, test_tabs {
   play(() => {
     (lena, id) = opened()

@@ -34,7 +34,9 @@ pub view PlanFields(edit plan: Draft<Plan>, has_testers: Bool = false) {
       <label>
         <input type="checkbox" role="switch" checked={edit @plan.is_listed}/>
         "List it for everyone with an account"
-        <small>"Otherwise testers need its link."</small>
+        <small>
+          "Anyone who can reach this site can sign up and join a listed study. Otherwise testers need its link."
+        </small>
       </label>
     </div>
     <PrototypeFields plan={edit @plan} is_fixed={has_testers}/>

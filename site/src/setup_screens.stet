@@ -16,7 +16,7 @@ view NewStudyScreen() at "/new-study" in Shell {
   var draft = Draft<Plan>.blank().preset((edit plan) => {
     for id in 0..3 { plan.prototypes.add().id.set(id) }
     plan.is_blind.set(true)
-    plan.is_listed.set(true)
+    plan.is_listed.set(false)
   })
 
   <title>"New study"</title>
