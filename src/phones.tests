@@ -2,6 +2,7 @@
 import test_tabs { browser_only, css }
 import server/scenarios { TestClient }
 import ./main { play }
+import ./progress { study_under_way }
 import ./sessions { enrolled, Feedback }
 import ./studies { opened, sample_plan }
 import ./study { Plan }
@@ -47,6 +48,24 @@ test "every screen of the largest study fits, though none of its texts has a spa
 
     for client in [lena, ann] {
       expect fits_a_phone(client, "/") and fits_a_phone(client, "/take-part/{id}")
+    }
+  })
+}
+
+test "on a phone of any width, the results' buttons and figures line up at the left"
+    with scenarios, test_tabs {
+  browser_only()
+  play(() => {
+    (lena, id) = study_under_way()
+    tab = lena.open_tab("/studies/{id}/results")
+    for width in [320, 390, 430, 600] {
+      tab.resize(width, 800)
+      (views, download) = (tab.bounding_box(css(".segmented")), tab.bounding_box("Download CSV"))
+      expect download.x == views.x and download.width == views.width
+
+      // Nothing is beside anything else, so no figure seems to belong to another.
+      cells = tab.bounding_boxes(css("#by-prototype tbody td"))
+      expect cells.size >= 9 and cells.all(it => it.x == cells[0].x)
     }
   })
 }

@@ -5,7 +5,7 @@ import ./account { signed_in }
 import ./main { play }
 import ./progress { finished_study_of_four, study_under_way }
 import ./sessions { enrolled, rate, Feedback }
-import ./studies { opened }
+import ./studies { opened, sample_plan }
 
 // The number of answers, and the sums of their sharpness and their comfort.
 fn sums(scores: Scores) -> (Int, Int, Int) {
@@ -70,7 +70,7 @@ test "the page shows the balanced means, in its tables and its drawings" with sc
     (lena, id) = study_under_way()
     tab = lena.open_tab("/studies/{id}")
     tab.click("Results")
-    expect tab.has_text(css("#basis"), "From 3 testers: the first 1 to finish in each order")
+    expect tab.has_text(css("#basis"), "From 3 testers: the first to finish in each order")
     expect tab.texts(css(".stats dd")) == ["Aurora", "Borealis", "−0.67", "−3.67"]
     expect prototype_rows(tab)
       == ["A Aurora 6.67 4.00 3", "B Borealis 4.33 5.33 3", "C Corona 2.33 3.00 3"]
@@ -91,6 +91,16 @@ test "the page shows the balanced means, in its tables and its drawings" with sc
     expect prototype_rows(tab)
       == ["A Aurora 5.75 4.75 4", "B Borealis 3.40 4.20 5", "C Corona 3.25 2.75 4"]
     expect tab.texts(css(".stats dd")) == ["Aurora", "Aurora", "+0.90", "−3.15"]
+  })
+}
+
+test "with two rounds, the page says how many finishers it takes from each order"
+    with scenarios, test_tabs {
+  play(() => {
+    (lena, id) = opened(sample_plan(["Aurora", "Borealis"]))
+    for name in ["ann", "bo", "cy", "di"] { rate(enrolled(name, id), id, [(4, 4), (4, 4)]) }
+    expect lena.open_tab("/studies/{id}/results")
+      .has_text(css("#basis"), "From 4 testers: the first 2 to finish in each order")
   })
 }
 
