@@ -33,3 +33,6 @@ h1, h3 { overflow-wrap: anywhere }
 .sign-in-again > .row { order: -1 }
 .sign-in-again::backdrop { background: var(--background) }
 fieldset[name=code] { display: contents }
+
+/* For a data table's cell, where a phone draws its row as a card. */
+td.own-line { flex-basis: 100% }

@@ -3,3 +3,9 @@
 .stats dd { font-size: 1.6rem; overflow-wrap: anywhere }
 #basis { max-width: none }
 #remarks { --column-width: 20rem }
+
+/* These don't fit side by side on a phone, so each gets a whole line. */
+@media (max-width: 40rem) {
+  .controls > * { width: 100% }
+  .segmented > button { flex: 1 }
+}

@@ -15,7 +15,7 @@ view ResultsScreen(
   live found = await Server.results.of_study(id, @scope)
 
   <section>
-    <div class="row">
+    <div class="row controls">
       <div class="segmented" role="group" aria-label="Whose answers">
         <button aria-pressed={@scope is :balanced} on.click={@scope = :balanced}>
           "Balanced comparison"
@@ -66,13 +66,15 @@ view ResultsScreen(
 // Says whose answers the figures come from.
 view Basis(found: Results) {
   live testers = found.tester_count.with_noun("tester", "testers")
+  live rounds = found.tester_count / found.by_position.size
+  live earliest = if @rounds == 1 { "the first" } else { "the first {@rounds}" }
 
   match (found.scope, found.tester_count) {
     (:balanced, 0) => <p id="basis" class="empty">
       "The balanced comparison starts once every order has a finisher."
     </p>
-    (:balanced, count) => <p id="basis" class="muted">
-      "From {@testers}: the first {count / found.by_position.size} to finish in each order, so every prototype had every position equally often."
+    (:balanced, _) => <p id="basis" class="muted">
+      "From {@testers}: {@earliest} to finish in each order, so every prototype had every position equally often."
     </p>
     (:everyone, 0) => <p id="basis" class="empty">"There are no answers yet."</p>
     (:everyone, _) => <p id="basis" class="alert warning">

@@ -23,9 +23,9 @@ pub view PrototypeTable(found: Results) {
 
   live columns = [
     data_table.column("name", "Prototype"),
-    data_table.column("sharpness", "Sharpness"),
-    data_table.column("comfort", "Comfort"),
-    data_table.column("answers", "Answers"),
+    data_table.column("sharpness", "Sharpness", cell_class: "own-line"),
+    data_table.column("comfort", "Comfort", cell_class: "own-line"),
+    data_table.column("answers", "Answers", cell_class: "own-line"),
   ]
   live table = data_table.table(@rows, row => "{row.prototype}", @columns)
 
