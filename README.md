@@ -21,9 +21,9 @@ A tester's answers are hidden whenever no trial is due, and "Sign out" is then t
 - A tester finishes with their last answer, and is placed after all who had finished that study before.
 - Only its lead changes a study, and they can't join it. Once someone has joined, its prototypes are fixed.
 - Withdrawing is final, and nobody else can withdraw a finisher.
-- Nobody joins, answers or withdraws unless the study is open.
+- Nobody joins, answers or withdraws someone else unless the study is open.
 
-**What's accepted.** While a study is open, anyone but its lead can join it once, and a tester can withdraw. Unless they have, their next answer is taken, and saved with the ratings and the comment that they sent. A lead can create a study, edit it, open it and close it, delete it while nobody has joined, and while it's open, withdraw an unfinished tester who hasn't moved on. An edit is saved as it was sent, and never opens or closes the study.
+**What's accepted.** While a study is open, anyone but its lead can join it once. Unless they've withdrawn, their next answer is then taken, and saved with the ratings and the comment that they sent. A tester can withdraw whether it's open or closed. A lead can create a study, edit it, open it and close it, delete it while nobody has joined, and while it's open, withdraw an unfinished tester who hasn't moved on. An edit is saved as it was sent, and never opens or closes the study.
 
 **What people are sent.**
 - A tester's trials for a study follow their order, each with what they answered.

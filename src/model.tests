@@ -119,8 +119,8 @@ fn Run.finish(edit self, who: Int) {
 }
 
 fn Run.leave(edit self, who: Int) {
-  expect is_accepted(() => @clients[who].send(Server.sessions.withdraw(@id))) == @model.is_open
-  if @model.is_open { @model.people[who].has_left = true }
+  @clients[who].send(Server.sessions.withdraw(@id))
+  @model.people[who].has_left = true
 }
 
 fn Run.send_away(edit self, who: Int) {

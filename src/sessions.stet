@@ -182,13 +182,17 @@ export mutation submit(
 }
 
 export mutation withdraw(user: User, edit db: State, study_id: Text) {
-  // A tester can always leave an open study.
-  claim succeeds == (is_open(old db, study_id) and (old db).testers.has((study_id, user.id)))
-  claim if succeeds { db.testers.row((study_id, user.id))?.is_withdrawn == true }
+  // A tester can always leave, whether the study is open or closed.
+  claim if (old db).studies.row(study_id)?.status is some(:open | :closed) {
+    succeeds == (old db).testers.has((study_id, user.id))
+  }
 
-  visit = access.visit(db, user, study_id)
-  own = visit.own_part()
-  visit.study.check_is_open()
+  claim if succeeds {
+    (old db).testers.row((study_id, user.id)) is some(was)
+      and db.testers.row((study_id, user.id)) == Tester { ..was, is_withdrawn: true }
+  }
+
+  own = access.visit(db, user, study_id).own_part()
   db.testers.put((study_id, user.id), Tester { ..own, is_withdrawn: true })
 }
 

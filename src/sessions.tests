@@ -193,7 +193,7 @@ test "someone who withdraws frees their order, and a finisher doesn't" with scen
   })
 }
 
-test "withdrawing is final, and isn't possible once the study has closed" with scenarios {
+test "withdrawing is final, even from a closed study that then reopens" with scenarios {
   play(() => {
     (lena, id) = opened()
     (ann, bo) = (enrolled("ann", id), enrolled("bo", id))
@@ -204,7 +204,11 @@ test "withdrawing is final, and isn't possible once the study has closed" with s
       and e.message.contains("no longer in this study")
 
     lena.send(Server.studies.set_open(id, false))
-    expect bo.send(Server.sessions.withdraw(id)) fails e and e.message == "This study is closed."
+    bo.send(Server.sessions.withdraw(id))
+    expect joined("cy").send(Server.sessions.withdraw(id)) fails e and e.kind is :forbidden
+    lena.send(Server.studies.set_open(id, true))
+    expect bo.send(Server.sessions.submit(id, 0, fair)) fails e
+      and e.message.contains("no longer in this study")
   })
 }
 
@@ -316,6 +320,26 @@ test "a tester is asked before they withdraw" with scenarios, test_tabs {
     tab.click("Withdraw")
     expect tab.is_visible("You're no longer in this study, and your answers aren't used.")
     expect not tab.is_visible("Try Aurora")
+  })
+}
+
+test "the screens say that a tester can withdraw from a closed study, and let them"
+    with scenarios, test_tabs {
+  play(() => {
+    (lena, id) = opened()
+    ann = joined("ann")
+    tab = ann.open_tab("/take-part/{id}")
+    expect tab.is_visible("You can withdraw at any time, even after the study has closed.")
+    tab.click("Join this study")
+    if each(true, false) { rate(ann, id, [(4, 4), (4, 4), (4, 4)]) }
+    lena.send(Server.studies.set_open(id, false))
+    expect lena.open_tab("/studies/{id}").has_text(css("main"), "Testers can still withdraw.")
+
+    tab.reload()
+    expect tab.has_text(css("main"), "The study is closed, but you can still withdraw.")
+    tab.click("Withdraw from this study")
+    tab.click("Withdraw")
+    expect tab.is_visible("You're no longer in this study, and your answers aren't used.")
   })
 }
 

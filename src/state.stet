@@ -121,8 +121,8 @@ pub State is saved_state.Stored {
     proved require kept_prototypes
 
     kept_open = tx.keeps_rule(
-      "nobody joins, answers or withdraws unless the study is open",
-      study_rules.only_while_open(before, after),
+      "nobody joins, answers or withdraws someone else unless the study is open",
+      study_rules.only_while_open(before, after, tx.user_id),
     )
     proved require kept_open
 

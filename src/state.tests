@@ -77,8 +77,17 @@ test "answering or withdrawing once a study has closed" {
   var closed = sample_state()
   closed.studies.put("open", led_by("lena", :closed))
   expect verdict_from(closed, "ann", db => force_answer(edit db, "ann", 2, 2)).contains("is open")
-  expect verdict_from(closed, each("ann", "lena"), db => set_withdrawn(edit db, "ann"))
-    .contains("is open")
+  expect verdict_from(closed, "lena", db => set_withdrawn(edit db, "ann")).contains("is open")
+  for name in ["ann", "di"] {
+    expect verdict_from(closed, name, db => set_withdrawn(edit db, name)) == "allowed"
+  }
+
+  answering_and_leaving = verdict_from(closed, "ann", db => {
+    force_answer(edit db, "ann", 2, 2)
+    set_withdrawn(edit db, "ann")
+  })
+
+  expect answering_and_leaving.contains("is open")
 }
 
 test "a newcomer's order" {

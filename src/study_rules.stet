@@ -20,9 +20,12 @@ pub fn prototypes_are_fixed(before: State, after: State) -> Bool {
   })
 }
 
-pub fn only_while_open(before: State, after: State) -> Bool {
-  after.testers.all_changes(before.testers, ((study_id, _), _, _) => {
-    before.studies.get(study_id)?.status == :open
+pub fn only_while_open(before: State, after: State, user_id: Str) -> Bool {
+  after.testers.all_changes(before.testers, ((study_id, tester_id), was, now) => {
+    is_leaving = tester_id == user_id
+      and was is some(own)
+      and now == Tester { ..own, is_withdrawn: true }
+    is_leaving or before.studies.get(study_id)?.status == :open
   })
 }
 

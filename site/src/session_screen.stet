@@ -51,7 +51,9 @@ view SessionScreen(id: Text) at "/take-part/{id}" in Shell {
     if not @session.briefing.is_blank() {
       <details><summary>"Briefing"</summary><p class="prose">{@session.briefing}</p></details>
     }
-    if @session.status is :open and @session.stage != :withdrawn { <WithdrawButton id={id}/> }
+    if @session.stage != :withdrawn {
+      <WithdrawButton id={id} is_closed={@session.status is :closed}/>
+    }
   }
 
   // If this weren't drawn at all, Stet would quote an unsent comment in a notice.
@@ -74,7 +76,10 @@ view Invitation(session: Session) {
         <Icon name={icons.lock}/>
         "{session.lead_name} will see your name and your answers. Other testers won't."
       </li>
-      <li><Icon name={icons.door_open}/>"You can withdraw for as long as the study is open."</li>
+      <li>
+        <Icon name={icons.door_open}/>
+        "You can withdraw at any time, even after the study has closed."
+      </li>
     </ul>
     if session.is_lead {
       <p class="alert">"This is what testers see. You lead this study, so you can't join it."</p>
@@ -158,7 +163,7 @@ view OwnOrder(session: Session, shows_answers: Bool) {
   </ol>
 }
 
-view WithdrawButton(id: Str) {
+view WithdrawButton(id: Str, is_closed: Bool) {
   action withdraw() {
     skip if running
 
@@ -171,5 +176,10 @@ view WithdrawButton(id: Str) {
     if is_sure { await Server.sessions.withdraw(id) }
   }
 
-  <div><button class="link" on.click={withdraw()}>"Withdraw from this study"</button></div>
+  <div>
+    if is_closed {
+      <p class="muted">"The study is closed, but you can still withdraw."</p>
+    }
+    <button class="link" on.click={withdraw()}>"Withdraw from this study"</button>
+  </div>
 }

@@ -55,7 +55,7 @@ pub view StudyLayout(id: Text, children: view()) at "/studies/{id}" in Shell {
 table explain(status: Status) -> Str {
   :draft  => "Only you can see this study."
   :open   => "Testers can join and answer."
-  :closed => "Nobody can join or answer."
+  :closed => "Nobody can join or answer. Testers can still withdraw."
 }
 
 pub view StatusBadge(status: Status) {
