@@ -29,6 +29,7 @@ A tester's answers are hidden whenever no trial is due, and "Sign out" is then t
 - A tester's trials for a study follow their order, each with what they answered.
 - The balanced comparison takes the same number of the study's finishers from every order, earliest first, and as many as it can. It takes nobody twice, and nobody who withdrew.
 - The balanced results have just those testers' saved scores, and "All answers" has everyone's who hasn't withdrawn. Each score is under its position, and under the prototype that its tester's order has there. So is each comment, with its tester's name.
+- Both views count the testers who withdrew, or were withdrawn, after at least one answer.
 - In the balanced results, every prototype has the same number of scores at every position. That rests on each finisher's answers all being saved, which is true of a new server and stays true through every change.
 - The lead's progress lists every tester by their name, and calls just the balanced comparison's "counted". Each order needs exactly enough finishers to meet the goal and to catch up with every other order.
 - The CSV file is written from one line for each of "All answers", which is marked just if the balanced comparison uses it.

@@ -179,6 +179,8 @@ fn pairs(scores: Scores) -> List<(Int, Int)> {
 fn Run.compare_results(self, scope: Scope) {
   found = @lena.send(Server.results.of_study(@id, scope))
   expect found.tester_count == @model.ratings(scope, none, 0).size
+  expect found.withdrawn_count
+    == @model.people.count(it => it.has_left and not it.ratings.is_empty())
   for position in 0..4 {
     expect pairs(found.by_position[position]) == @model.ratings(scope, none, position)
   }

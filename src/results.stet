@@ -28,6 +28,7 @@ pub data PrototypeResult {
 pub data Results {
   scope: Scope,
   tester_count: Int,
+  withdrawn_count: Int,  // Those who withdrew, or were withdrawn, after at least one answer.
   by_prototype: List<PrototypeResult>,
   by_position: List<Scores>,
 }
@@ -46,13 +47,23 @@ export query of_study(user: User, db: State, study_id: Text, scope: Scope) -> Re
     }
   }
 
+  // In either scope, everyone who has answered is still in the study, or is counted as withdrawn.
+  claim if succeeds {
+    entries = db.entries_of(study_id)
+    result.withdrawn_count
+      == entries.count(it => it.tester.answered != 0)
+        - entries.count(it => it.tester.answered != 0 and not it.tester.is_withdrawn)
+  }
+
   led = access.led_study(db, user, study_id)
   (entries, side) = (access.entries(db, led), led.study.side())
+  withdrawn_count = entries.count(it => it.tester.is_withdrawn and it.tester.answered > 0)
   chosen = if scope is :balanced { balance.balanced(entries, side) } else { entries }
   seen = all_observations(db, led, chosen)
   Results {
     scope,
     tester_count: seen.count(it => it.position == 0),
+    withdrawn_count,
     by_prototype: square.all(side).map(prototype => prototype_result(led, prototype, seen)),
     by_position: scores_by_position(led, seen),
   }

@@ -1,10 +1,12 @@
 // The figures here are worked out by hand from the ratings in progress.tests.
+import calls { Seen }
 import test_tabs { BrowserTab, css }
-import server/scenarios { anonymous }
+import server/scenarios { TestClient, anonymous }
 import ./account { signed_in }
 import ./main { play }
-import ./progress { finished_study_of_four, study_under_way }
+import ./progress { finished_study_of_four, row_of, study_under_way }
 import ./sessions { enrolled, rate, Feedback }
+import ./spreadsheet { downloaded }
 import ./studies { opened, sample_plan }
 
 // The number of answers, and the sums of their sharpness and their comfort.
@@ -163,5 +165,57 @@ test "no screen of a study keeps a fact for those who can hover" with scenarios,
     }
 
     expect signed_in("ed").open_tab("/take-part/{id}").count(css("main [title]")) == 0
+  })
+}
+
+// ## Withdrawals
+
+// What the balanced comparison and "All answers" each say of them.
+fn withdrawals_shown(lena: TestClient, id: Str) -> List<Text> {
+  Scope.all.flat_map(scope => {
+    tab = lena.open_tab("/studies/{id}/results?scope={scope.name}")
+    tab.texts(css("#withdrawals")).map(it => Text(it.cut(',').0))
+  })
+}
+
+test "a finisher who withdraws from a closed study leaves every result, and is counted"
+    with scenarios, test_tabs {
+  play(() => {
+    (lena, id) = opened(sample_plan(["Aurora", "Borealis"]))
+    (ann, bo, cy, di) =
+      (enrolled("ann", id), enrolled("bo", id), enrolled("cy", id), enrolled("di", id))
+    rate(ann, id, [(6, 1), (4, 1)])
+    rate(bo, id, [(3, 1), (5, 1)])
+    rate(cy, id, [(2, 1), (7, 1)])
+    tab = lena.open_tab("/studies/{id}/results")
+    expect prototype_rows(tab) == ["A Aurora 5.50 1.00 2", "B Borealis 3.50 1.00 2"]
+    expect tab.has_text(css("#basis"), "the first to finish in each order")
+    expect not tab.screen().contains("withdr") and withdrawals_shown(lena, id).is_empty()
+
+    tab.click("Close study")
+    ann.send(Server.sessions.withdraw(id))
+    tab.reload()
+    expect prototype_rows(tab) == ["A Aurora 3.50 1.00 2", "B Borealis 5.00 1.00 2"]
+    expect downloaded(lena, id).map(it => it.name).sorted() == ["bo", "bo", "cy", "cy"]
+    just_ann = List.filled(2, Text("1 tester withdrew after answering"))
+    expect withdrawals_shown(lena, id) == just_ann
+
+    sending_away = Server.progress.withdraw_tester(id, row_of(lena, id, "di").user_id, Seen.of(0))
+    expect lena.send(sending_away) fails e and e.message == "This study is closed."
+    di.send(Server.sessions.withdraw(id))
+    expect withdrawals_shown(lena, id) == just_ann
+  })
+}
+
+test "those whom the lead withdrew are counted too, even with no scores left to show"
+    with scenarios, test_tabs {
+  play(() => {
+    (lena, id) = opened()
+    for name in ["ann", "bo"] {
+      rate(enrolled(name, id), id, [(1, 1)])
+      lena.send(Server.progress.withdraw_tester(id, row_of(lena, id, name).user_id, Seen.of(1)))
+    }
+
+    expect withdrawals_shown(lena, id) == List.filled(2, Text("2 testers withdrew after answering"))
   })
 }

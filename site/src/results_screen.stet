@@ -29,6 +29,11 @@ view ResultsScreen(
       </a>
     </div>
     <Basis found={@found}/>
+    if @found.withdrawn_count > 0 {
+      <p id="withdrawals" class="muted">
+        "{@found.withdrawn_count.with_noun("tester", "testers")} withdrew after answering, by their own choice or the lead's. Their answers are left out."
+      </p>
+    }
   </section>
   if @found.tester_count == 0 { return }
 
