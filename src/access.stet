@@ -6,6 +6,7 @@ import server/private_rows
 import ../share/square { Index }
 import ./answer { Answer }
 import ./balance { Entry }
+import ./privacy { has_led }
 import ./roles { Role }
 import ./state { State }
 import ./study { Study }
@@ -92,6 +93,8 @@ pub fn visit(db: State, user: User, study_id: Str) -> Visit {
 
 pub fn Visit.is_by_lead(self) -> Bool { @study.lead_id == @user_id }
 
+pub fn Visit.is_by_former_lead(self) -> Bool { @study.former_lead_ids.has(@user_id) }
+
 pub fn Visit.own_part(self) -> Tester {
   @tester else fail calls.forbidden("You haven't joined this study.")
 }
@@ -105,7 +108,7 @@ pub fn own_answer(db: State, visiting: Visit, position: Int) -> Answer? {
 pub spec fn is_offered(db: State, user: User, study_id: Str) -> Bool {
   saved = db.studies.row(study_id) else return false
   if db.testers.row((study_id, user.id)) is not none { return true }
-  saved.plan.is_listed and saved.status is :open and saved.lead_id != user.id
+  saved.plan.is_listed and saved.status is :open and not has_led(db, study_id, user.id)
 }
 
 // The newest is first.
@@ -115,7 +118,8 @@ pub fn offered_study_ids(db: State, user: User) -> List<Text> {
   var ids = List<Text>()
   for row in db.studies.all().reversed() {
     study = row.value()
-    is_recruiting = study.status is :open and study.plan.is_listed and study.lead_id != user.id
+    is_recruiting =
+      study.status is :open and study.plan.is_listed and not study.was_ever_led_by(user.id)
     if is_recruiting or db.testers.has((row.key(), user.id)) { ids.push(row.key()) }
   }
 

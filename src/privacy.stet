@@ -164,3 +164,9 @@ pub fn only_the_lead_sees_a_draft(db: State, user: User, study_id: Text) {
 pub spec fn leads(db: State, user: User, study_id: Str) -> Bool {
   db.studies.row(study_id)?.lead_id == user.id and user.role >= Role.lead.rank()
 }
+
+// Whether they lead it now, or ever did.
+pub spec fn has_led(db: State, study_id: Str, user_id: Str) -> Bool {
+  db.studies.row(study_id) is some(saved)
+    and (saved.lead_id == user_id or saved.former_lead_ids.has(user_id))
+}

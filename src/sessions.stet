@@ -9,6 +9,7 @@ import ./access
 import ./access { Visit }
 import ./account
 import ./answer { Answer, Comment }
+import ./privacy { has_led }
 import ./state { State }
 import ./study { Status }
 import ./tester { least_used_order, next_finish_place, Stage, Tester }
@@ -27,6 +28,7 @@ pub data Session {
   side: Side,
   rest_minutes: Int,
   is_lead: Bool,
+  is_former_lead: Bool,
 
   // These are none, or empty, until they've joined.
   stage: Stage?,
@@ -75,6 +77,7 @@ fn session_of(db: State, visit: Visit) -> Session {
     side: visit.study.side(),
     rest_minutes: visit.study.plan.rest_minutes,
     is_lead: visit.is_by_lead(),
+    is_former_lead: visit.is_by_former_lead(),
     stage: visit.tester?.stage(),
     trials: trials_of(db, visit),
   }
@@ -99,10 +102,10 @@ fn feedback_of(saved: Answer) -> Feedback {
 }
 
 export mutation join(user: User, edit db: State, edit tx: Tx, study_id: Text) {
-  // Anyone but its lead can join an open study, once.
+  // Anyone who has never led it can join an open study, once.
   claim succeeds
     == (is_open(old db, study_id)
-      and (old db).studies.row(study_id)?.lead_id != user.id
+      and not has_led(old db, study_id, user.id)
       and (old db).testers.row((study_id, user.id)) is none)
 
   // They start at the first trial of the least-used order.
@@ -117,6 +120,10 @@ export mutation join(user: User, edit db: State, edit tx: Tx, study_id: Text) {
   visit = access.visit(db, user, study_id)
   if visit.is_by_lead() {
     fail calls.forbidden("You see everyone's scores in this study, so you can't be a tester in it.")
+  }
+
+  if visit.is_by_former_lead() {
+    fail calls.forbidden("You used to lead this study, so you can't be a tester in it.")
   }
 
   if visit.tester is not none { fail calls.invalid("You can only join a study once.") }

@@ -127,10 +127,16 @@ pub State is saved_state.Stored {
     proved require kept_open
 
     kept_joining = tx.keeps_rule(
-      "people join for themselves, and never in a study that they lead",
+      "people join for themselves, and never in a study that they have led",
       study_rules.joining_is_voluntary(before, after, tx.user_id),
     )
     proved require kept_joining
+
+    kept_former_leads = tx.keeps_rule(
+      "a study never forgets who has led it",
+      study_rules.leads_are_remembered(before, after),
+    )
+    proved require kept_former_leads
 
     kept_least_used = tx.keeps_rule(
       "a new tester gets the least-used order",

@@ -73,6 +73,15 @@ test "who joins, and when" {
   expect verdict("lena", db => db.testers.put(key, in_order(1))).contains("join for themselves")
 }
 
+test "a former lead" {
+  var inherited = sample_state()
+  inherited.studies.put("open", Study { ..led_by("lena"), former_lead_ids: ["max"] })
+  expect verdict_from(inherited, "max", db => db.testers.put(("open", "max"), in_order(1)))
+    .contains("that they have led")
+  expect verdict_from(inherited, "lena", db => db.studies.put("open", led_by("lena")))
+    .contains("never forgets")
+}
+
 test "answering or withdrawing once a study has closed" {
   var closed = sample_state()
   closed.studies.put("open", led_by("lena", :closed))

@@ -32,7 +32,16 @@ pub data Plan {
 
 pub type Status = draft | open | closed
 
-pub data Study { lead_id: Text, plan: Plan, status: Status = :draft }
+pub data Study {
+  lead_id: Text,
+  plan: Plan,
+  status: Status = :draft,
+  former_lead_ids: List<Text> = [],  // They may have read its scores, so they can never join it.
+}
+
+pub fn Study.was_ever_led_by(self, user_id: Str) -> Bool {
+  @lead_id == user_id or @former_lead_ids.has(user_id)
+}
 
 pub fn Study.side(self) -> Side { @plan.prototypes.size }
 

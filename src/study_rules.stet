@@ -31,7 +31,16 @@ pub fn only_while_open(before: State, after: State, user_id: Str) -> Bool {
 
 pub fn joining_is_voluntary(before: State, after: State, user_id: Str) -> Bool {
   after.testers.all_changes(before.testers, ((study_id, tester_id), was, _) => {
-    was is not none or (tester_id == user_id and before.studies.get(study_id)?.lead_id != user_id)
+    was is not none
+      or (tester_id == user_id and before.studies.get(study_id)?.was_ever_led_by(user_id) != true)
+  })
+}
+
+pub fn leads_are_remembered(before: State, after: State) -> Bool {
+  after.studies.all_changes(before.studies, (_, was, now) => {
+    (some(earlier), some(later)) = (was, now) else return true
+    later.was_ever_led_by(earlier.lead_id)
+      and earlier.former_lead_ids.all(id => later.was_ever_led_by(id))
   })
 }
 

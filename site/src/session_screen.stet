@@ -83,6 +83,8 @@ view Invitation(session: Session) {
     </ul>
     if session.is_lead {
       <p class="alert">"This is what testers see. You lead this study, so you can't join it."</p>
+    } else if session.is_former_lead {
+      <p class="alert">"You used to lead this study, so you can't join it."</p>
     } else if session.status is :open {
       <button class="primary big" on.click={await Server.sessions.join(session.study_id)}>
         "Join this study"
