@@ -2,6 +2,7 @@
 // test the user themselves.
 import calls
 import server/backend { User }
+import server/members { Member, Members }
 import server/private_rows
 import ../share/square { Index }
 import ./answer { Answer }
@@ -69,6 +70,48 @@ pub fn tester_to_withdraw(db: State, led: LedStudy, tester_id: Str) -> Tester {
   }
 
   found
+}
+
+// ## Admins
+
+// Someone who has only been invited has no password, so can't sign in yet.
+fn can_run_a_study(member: Member?) -> Bool {
+  member is some(found)
+    and found.role >= Role.lead.rank()
+    and not found.disabled
+    and not found.invited
+}
+
+fn is_stranded(accounts: Members, study: Study) -> Bool {
+  study.status is not :draft and not can_run_a_study(accounts.get(study.lead_id))
+}
+
+// Each comes with its id, and the newest is first.
+pub fn stranded_studies(db: State, accounts: Members, user: User) -> List<(Text, Study)> {
+  roles.check_at_least(user.role, :admin)
+  db.studies.all().reversed().to_list().filter(((_, study)) => is_stranded(accounts, study))
+}
+
+// The refusal doesn't tell an admin whether it's a draft, or there's no such study.
+pub fn stranded_study(db: State, accounts: Members, user: User, id: Str) -> Study {
+  roles.check_at_least(user.role, :admin)
+  if db.studies.get(id) is some(study) and is_stranded(accounts, study) { return study }
+
+  fail calls.forbidden("That study isn't stranded. Its lead can run it, so they keep it.")
+}
+
+pub fn successors(db: State, accounts: Members, study_id: Str) -> List<Member> {
+  accounts.list().items.filter(it => can_run_a_study(it) and not db.testers.has((study_id, it.id)))
+}
+
+pub fn check_may_succeed(db: State, accounts: Members, study_id: Str, successor_id: Str) {
+  if not can_run_a_study(accounts.get(successor_id)) {
+    fail calls.invalid("A study can only go to a lead or an admin who can sign in.")
+  }
+
+  if db.testers.has((study_id, successor_id)) {
+    fail calls.invalid("They joined this study as a tester, so they can't lead it.")
+  }
 }
 
 // ## Testers

@@ -5,7 +5,8 @@ import server/scenarios { TestClient, anonymous }
 import server/two_worlds
 import ./account { joined, signed_in }
 import ./main { play }
-import ./people { invited }
+import ./handovers
+import ./people { id_of, invited }
 import ./sessions { enrolled, rate, Feedback }
 import ./studies { opened, sample_plan }
 import ./study { Plan }
@@ -110,6 +111,7 @@ fn try_to_lead(outsider: TestClient, id: Str, plan: Plan) {
   _ = outsider.post_call(Server.studies.create(plan))
   _ = outsider.post_call(Server.studies.update(id, Edit.of(plan, Plan { ..plan, goal: 1 })))
   _ = outsider.post_call(Server.progress.withdraw_tester(id, "nobody", Seen.of(0)))
+  _ = outsider.post_call(Server.handovers.hand_over(id, Seen.of(Text("nobody")), "nobody"))
 }
 
 fn blind_plan(names: [Str]) -> Plan { Plan { ..sample_plan(names), is_blind: true } }
@@ -133,8 +135,9 @@ test "no request breaks a rule, or panics" (seed: request_search.Seed) with scen
 }
 
 // List what a lower role may use after `except`, so that a route that's added later is refused too.
-const only_for_admins =
-  "/_calls/people/* except /_calls/people/invite /_calls/people/invitable_roles"
+const only_for_admins = """
+  /_calls/handovers/* /_calls/people/* except /_calls/people/invite /_calls/people/invitable_roles
+  """
 
 // This is called for each of two users, on one server. If the test can't make an export work, it
 // prints a line to add here, and a release waits for that.
@@ -143,11 +146,13 @@ fn set_up_users(name: Str) -> Customer {
   expect signed_out.post("/_calls/sign_out", "").status() == 204
   ((lead, _), (leaver, leaver_id)) = (invited("lead-{name}", :lead), invited("left-{name}", :lead))
   run_a_study(name, lead, user, leaver)
+  strand_studies(name, admin)
   Customer {
     people: [user],
     staff: [copy admin, copy lead],
     staff_only: [
       "/_calls/people/*",
+      "/_calls/handovers/*",
       "/_calls/studies/* except /_calls/studies/mine",
       "/_calls/progress/*",
       "/_calls/results/*",
@@ -173,4 +178,17 @@ fn run_a_study(name: Str, lead: TestClient, tester: TestClient, no_show: TestCli
   tester.send(Server.sessions.join(id))
   feedback = Feedback { sharpness: 5, comfort: 3, comment: "{name} saw glare" }
   tester.send(Server.sessions.submit(id, 0, feedback))
+}
+
+// Hands over one stranded study, and leaves another.
+fn strand_studies(name: Str, admin: TestClient) {
+  (gone, gone_id) = invited("gone-{name}", :lead)
+  plan = Plan { ..sample_plan(), title: "{name}'s old optics", is_listed: false }
+  ids = List.filled_by(2, _ => gone.send(Server.studies.create(plan)))
+  for id in ids { gone.send(Server.studies.set_open(id, true)) }
+  admin.send(Server.people.set_disabled(gone_id, true))
+  newest = copy admin.send(Server.handovers.stranded())[0]
+  admin.send(
+    Server.handovers.hand_over(newest.id, Seen.of(newest.lead_id), id_of(admin, "lead-{name}"))
+  )
 }

@@ -3,6 +3,7 @@ import server/backend
 import server/http
 import ./account
 import ./account_mail
+import ./handovers
 import ./people
 import ./progress
 import ./reset
@@ -25,6 +26,7 @@ pub fn config() -> http.Config {
 // A file's add_routes serves its queries and mutations.
 pub fn add(edit router: backend.Router) {
   account.add_routes(edit router)
+  handovers.add_routes(edit router)
   people.add_routes(edit router)
   progress.add_routes(edit router)
   reset.add_routes(edit router)

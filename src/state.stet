@@ -109,10 +109,16 @@ pub State is saved_state.Stored {
     )
 
     kept_lead = tx.keeps_rule(
-      "only its lead changes a study",
+      "only its lead changes a study, apart from a handover",
       study_rules.only_own_studies(before, after, tx.user_id, tx.role),
     )
     proved require kept_lead
+
+    kept_handovers = tx.keeps_rule(
+      "only an admin hands over a study, when it's stranded, to a lead who never joined it",
+      study_rules.handovers_are_allowed(before, after, tx.role, id => tx.members.get(id)),
+    )
+    proved require kept_handovers
 
     kept_prototypes = tx.keeps_rule(
       "once someone has joined, a study's prototypes are fixed",

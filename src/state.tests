@@ -60,6 +60,42 @@ test "who changes a study" {
   expect verdict("ann", db => db.studies.put("new", led_by("ann"))).contains(rule)
 }
 
+// Lena is disabled, Ed has only been invited, and Flo is a tester. The rest are leads.
+fn sample_account(id: Str) -> members.Member? {
+  role: Role = if id == "flo" { :tester } else { :lead }
+  members.Member { id, name: id, role: role.rank(), disabled: id == "lena", invited: id == "ed" }
+}
+
+fn handed_to(successor_id: Str, study: Study) -> Study {
+  Study { ..study, lead_id: successor_id, former_lead_ids: [study.lead_id] }
+}
+
+fn may_hand_over(role: Role, study: Study, successor_id: Str) -> Bool {
+  var before = sample_state()
+  before.studies.put("open", study)
+  var after = copy before
+  after.studies.put("open", handed_to(successor_id, study))
+  study_rules.handovers_are_allowed(before, after, role.rank(), id => sample_account(id))
+}
+
+test "who hands over which study, and to whom" {
+  expect may_hand_over(:admin, led_by("lena", each(:open, :closed)), "noor")
+  expect not may_hand_over(each(:tester, :lead), led_by("lena"), "noor")
+  expect not may_hand_over(:admin, led_by("lena", :draft), "noor")
+  expect not may_hand_over(:admin, led_by("max"), "noor")
+  expect may_hand_over(:admin, led_by("flo"), "noor")
+  for unfit in ["ann", "bo", "ed", "flo", "lena"] {
+    expect not may_hand_over(:admin, led_by(if unfit == "lena" { "flo" } else { "lena" }), unfit)
+  }
+}
+
+test "a handover by a lead, or one that changes more than the lead" {
+  given = handed_to("max", led_by("lena"))
+  expect verdict(each("lena", "max"), db => db.studies.put("open", given)).contains("only an admin")
+  expect verdict("max", db => db.studies.put("open", Study { ..given, status: :closed }))
+    .contains("only its lead changes a study")
+}
+
 test "changing the prototypes" {
   changed = Study { ..led_by("lena"), plan: sample_plan(["Corona", "Borealis", "Aurora"]) }
   expect verdict("lena", db => db.studies.put("closed", changed)) == "allowed"

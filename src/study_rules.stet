@@ -1,16 +1,47 @@
 // What each rule in `State.rules` and `State.invariants` tests. Each compares the State before a
 // change with the State after it, and `user_id` is whoever made the change.
+import server/members { Member }
 import ../share/square
 import ./roles { Role }
 import ./state { State }
+import ./study { Study }
 import ./tester { next_finish_place, uses, Tester }
 
 pub fn only_own_studies(before: State, after: State, user_id: Str, rank: Int) -> Bool {
   after.studies.all_changes(before.studies, (_, was, now) => {
+    if was is some(earlier) and now is some(later) and is_handover(earlier, later) { return true }
     rank >= Role.lead.rank()
       and (was is none or was?.lead_id == user_id)
       and (now is none or now?.lead_id == user_id)
   })
+}
+
+// The study has a new lead and one more former lead, and is otherwise the same.
+fn is_handover(was: Study, now: Study) -> Bool {
+  former_lead_ids = was.former_lead_ids + [was.lead_id]
+  now.lead_id != was.lead_id and now == Study { ..was, lead_id: now.lead_id, former_lead_ids }
+}
+
+pub fn handovers_are_allowed(
+  before: State,
+  after: State,
+  rank: Int,
+  account: fn(Str) -> Member?,
+) -> Bool {
+  after.studies.all_changes(before.studies, (id, was, now) => {
+    (some(earlier), some(later)) = (was, now) else return true
+    earlier.lead_id == later.lead_id
+      or (rank >= Role.admin.rank()
+        and earlier.status is not :draft
+        and not is_able_to_lead(account(earlier.lead_id))
+        and is_able_to_lead(account(later.lead_id))
+        and not after.testers.has((id, later.lead_id)))
+  })
+}
+
+fn is_able_to_lead(account: Member?) -> Bool {
+  member = account else return false
+  member.role >= Role.lead.rank() and not member.disabled and not member.invited
 }
 
 // Deleting the study would change its prototypes too.

@@ -1,0 +1,161 @@
+import tasks
+import server/scenarios { TestClient, kill, start, wait }
+import ./account { signed_in }
+import ./main { play }
+import ./people { id_of, invited }
+import ./progress { study_under_way }
+import ./results { Scope }
+import ./sessions { enrolled, rate }
+import ./studies { opened, sample_plan }
+
+// The call with which an admin hands on one of Lena's studies.
+fn handing(admin: TestClient, id: Str, name: Str) -> calls.ExportCall<()> {
+  Server.handovers.hand_over(id, Seen.of(id_of(admin, "lena")), id_of(admin, name))
+}
+
+fn disable(admin: TestClient, name: Str, is_disabled: Bool = true) {
+  admin.send(Server.people.set_disabled(id_of(admin, name), is_disabled))
+}
+
+fn stranded_for(admin: TestClient) -> List<Text> {
+  admin.send(Server.handovers.stranded()).map(it => "{it.title} {it.status.name} {it.lead_name}")
+}
+
+// The replies that only a study's lead gets.
+fn leads_replies(client: TestClient, id: Str) -> List<(Int, Text)> {
+  replies = [
+    client.post_call(Server.studies.setup(id)),
+    client.post_call(Server.progress.of_study(id)),
+    client.post_call(Server.results.of_study(id, :balanced)),
+    client.post_call(Server.results.of_study(id, :everyone)),
+    client.get("/downloads/{id}"),
+  ]
+
+  replies.map(it => (Int(it.status()), copy it.body))
+}
+
+test "a stranded study goes only to a lead or an admin who can sign in, and never joined it"
+    with scenarios {
+  play(() => {
+    ((lena, id), admin) = (opened(), signed_in("admin"))
+    draft_id = lena.send(Server.studies.create(sample_plan()))
+    ((max, _), _, _, _) =
+      (invited("max", :lead), invited("bo"), invited("off", :lead), invited("noor", :lead))
+    max.send(Server.sessions.join(id))
+    max.send(Server.sessions.withdraw(id))
+    disable(admin, "off")
+    admin.send(Server.people.invite("new", "new@example.com", :lead))
+    expect stranded_for(admin).is_empty()
+    expect admin.send(handing(admin, id, "noor")) fails e and e.message.contains("isn't stranded")
+
+    disable(admin, "lena")
+    expect stranded_for(admin) == ["Optics open lena"]
+    expect admin.send(Server.handovers.stranded())[0].successors.map(it => it.name)
+      == ["Admin", "noor"]
+    expect admin.send(handing(admin, id, "max")) fails e and e.message.contains("as a tester")
+    for name in ["bo", "off", "new", "lena"] {
+      expect admin.send(handing(admin, id, name)) fails e and e.message.contains("who can sign in")
+    }
+
+    // A draft is refused just as a study that doesn't exist is.
+    for hidden_id in [draft_id, "unknown"] {
+      expect admin.send(handing(admin, hidden_id, "noor")) fails e
+        and e.message.contains("isn't stranded")
+    }
+
+    successor = each("noor", "admin")
+    admin.send(handing(admin, id, successor))
+    expect stranded_for(admin).is_empty()
+    expect signed_in(successor).send(Server.studies.mine()).map(it => it.id) == [id]
+  })
+}
+
+test "a successor gets just what the lead had, and the former lead loses it for good"
+    with scenarios {
+  play(() => {
+    ((lena, id), (noor, _), admin) = (study_under_way(), invited("noor", :lead), signed_in("admin"))
+    draft_id = lena.send(Server.studies.create(sample_plan()))
+    (lenas_replies, ed) = (leads_replies(lena, id), signed_in("ed"))
+    eds_session = ed.send(Server.sessions.one(id))
+    disable(admin, "lena")
+    admin.send(handing(admin, id, "noor"))
+
+    expect leads_replies(noor, id) == lenas_replies and lenas_replies.all(it => it.0 == 200)
+    expect ed.send(Server.sessions.one(id)) == sessions.Session { ..eds_session, lead_name: "noor" }
+    expect leads_replies(admin, id).all(it => it.0 == 404)
+    expect noor.send(Server.sessions.join(id)) fails e and e.kind is :forbidden
+    noor.send(Server.studies.set_open(id, false))
+
+    kill()
+    start([])
+    noor.send(Server.studies.set_open(id, true))
+    disable(admin, "lena", false)
+    restored = signed_in("lena")
+    expect restored.send(Server.studies.mine()).map(it => it.id) == [draft_id]
+    expect leads_replies(restored, id).all(it => it.0 == 404)
+    expect restored.send(Server.studies.set_open(id, false)) fails e and e.kind is :not_found
+    expect restored.send(Server.sessions.list()).is_empty()
+    expect restored.send(Server.sessions.join(id)) fails e and e.message.contains("used to lead")
+  })
+}
+
+test "a study can be stranded again, and none of its leads can ever join it" with scenarios {
+  play(() => {
+    ((_, id), (noor, noor_id), (max, max_id)) =
+      (opened(), invited("noor", :lead), invited("max", :lead))
+    admin = signed_in("admin")
+    disable(admin, "lena")
+    admin.send(handing(admin, id, "noor"))
+    admin.send(Server.people.set_role(noor_id, :tester))
+    expect admin.send(handing(admin, id, "max")) fails e and e.code == "changed_elsewhere"
+    admin.send(Server.handovers.hand_over(id, Seen.of(noor_id), max_id))
+
+    disable(admin, "lena", false)
+    for former in [signed_in("lena"), noor] {
+      expect former.send(Server.sessions.join(id)) fails e and e.message.contains("used to lead")
+    }
+
+    // Lena never joined it, so an admin may choose her like any other lead.
+    admin.send(Server.people.set_role(max_id, :tester))
+    admin.send(Server.handovers.hand_over(id, Seen.of(max_id), id_of(admin, "lena")))
+    expect signed_in("lena").send(Server.studies.mine()).size == 1
+    expect max.send(Server.sessions.join(id)) fails e and e.message.contains("used to lead")
+  })
+}
+
+// ## Acting at the same time
+
+// Sends two calls together, with either of them ahead, and returns their statuses.
+fn race(first: fn() -> scenarios.Reply, second: fn() -> scenarios.Reply) -> (Int, Int) {
+  head_start = each(-20ms, 0ms, 20ms)
+  statuses = simulate(only: [], () => tasks.map_index(2, i => {
+    wait(max(0ms, if i == 0 { 0ms - head_start } else { head_start }))
+    Int(if i == 0 { first().status() } else { second().status() })
+  }))
+
+  (statuses[0], statuses[1])
+}
+
+test "a lead who joins a study just as it's handed to them gets only one of the two"
+    with scenarios {
+  play(() => {
+    ((_, id), (noor, _), admin) = (opened(), invited("noor", :lead), signed_in("admin"))
+    disable(admin, "lena")
+    call = handing(admin, id, "noor")
+    statuses = race(() => admin.post_call(call), () => noor.post_call(Server.sessions.join(id)))
+    session = noor.send(Server.sessions.one(id))
+    expect (statuses, session.is_lead, session.stage) is ((200, 403), true, none)
+      | ((400, 200), false, some(:testing))
+  })
+}
+
+test "of two admins who take a study at once, only one gets it" with scenarios {
+  play(() => {
+    ((_, id), (ada, _), admin) = (opened(), invited("ada", :admin), signed_in("admin"))
+    disable(admin, "lena")
+    (to_admin, to_ada) = (handing(admin, id, "admin"), handing(admin, id, "ada"))
+    statuses = race(() => admin.post_call(to_admin), () => ada.post_call(to_ada))
+    led = (admin.send(Server.studies.mine()).size, ada.send(Server.studies.mine()).size)
+    expect (statuses, led) is ((200, 403), (1, 0)) | ((403, 200), (0, 1))
+  })
+}
