@@ -20,6 +20,13 @@ button.big { width: 100%; min-height: 3rem; font-size: 1.05rem }
 .countdown { font-size: 3.5rem; font-weight: 600; font-variant-numeric: tabular-nums; line-height: 1 }
 .study-panel, .study-panel section { display: grid; grid-template-columns: minmax(0, 1fr); align-content: start; gap: 0.25rem }
 .study-panel { gap: 2rem }
+.cards {
+  display: grid;
+  grid-template-columns: repeat(auto-fill, minmax(min(20rem, 100%), 1fr));
+  gap: 1rem;
+  padding: 0;
+  list-style: none;
+}
 .sharpness { --measure: var(--chart-1) }
 .comfort { --measure: var(--chart-2) }
 .named { display: inline-flex; align-items: center; gap: 0.5rem }

@@ -1,6 +1,7 @@
 import tasks
+import test_tabs { BrowserTab, css }
 import server/scenarios { TestClient, kill, start, wait }
-import ./account { signed_in }
+import ./account { joined, signed_in }
 import ./main { play }
 import ./people { id_of, invited }
 import ./progress { study_under_way }
@@ -157,5 +158,87 @@ test "of two admins who take a study at once, only one gets it" with scenarios {
     statuses = race(() => admin.post_call(to_admin), () => ada.post_call(to_ada))
     led = (admin.send(Server.studies.mine()).size, ada.send(Server.studies.mine()).size)
     expect (statuses, led) is ((200, 403), (1, 0)) | ((403, 200), (0, 1))
+  })
+}
+
+// ## Through the page
+
+fn choose_successor(tab: BrowserTab, name: Str) {
+  tab.type("New lead for Optics", "{name} ({name}@example.com)")
+  tab.click("Hand over Optics")
+}
+
+test "an admin disables a lead, sees their study without its scores, and hands it over"
+    with scenarios, test_tabs {
+  play(() => {
+    ((lena, id), (noor, _), ann) = (opened(), invited("noor", :lead), joined("ann"))
+    _ = lena.send(Server.studies.create(study.Plan { ..sample_plan(), title: "Secret draft" }))
+    anns_tab = ann.open_tab("/take-part/{id}")
+    expect anns_tab.has_text(css("main"), "that successor will see them too")
+    anns_tab.click("Join this study")
+    glare = sessions.Feedback { sharpness: 6, comfort: 2, comment: "Glare" }
+    for position in 0..3 { ann.send(Server.sessions.submit(id, position, glare)) }
+
+    office = signed_in("admin").open_tab("/")
+    expect not office.is_visible("Stranded studies")
+    office.click("People")
+    office.click("Change lena@example.com")
+    office.click("Disable")
+    office.click("Studies")
+    expect office.texts(css("#stranded :is(h3, li > p)")) == ["Optics", "Open Led by lena"]
+    expect office.is_disabled("Hand over Optics")
+
+    choose_successor(office, "noor")
+    office.click("Cancel")
+    expect noor.send(Server.studies.mine()).is_empty()
+    office.click("Hand over Optics")
+    office.click("Hand over study")
+    expect office.is_visible("noor now leads “Optics”.")
+      and not office.is_visible("Stranded studies")
+    expect not ["Glare", "sharpness\":", "Secret draft"].any(
+      it => office.received_text().contains(it)
+    )
+    expect scenarios.becomes_true(5s, () => anns_tab.is_visible("Led by noor"))
+    expect noor.open_tab("/studies/{id}/results?scope=everyone").has_text(css("#remarks"), "Glare")
+
+    disable(signed_in("admin"), "lena", false)
+    lenas_tab = signed_in("lena").open_tab("/")
+    expect lenas_tab.texts(css("main h3")) == ["Secret draft"]
+    lenas_tab.visit("/take-part/{id}")
+    expect lenas_tab.is_visible("You used to lead this study, so you can't join it.")
+    expect not lenas_tab.is_visible("Join this study")
+  })
+}
+
+test "a handover from a screen that's behind is refused once the lead is back"
+    with scenarios, test_tabs {
+  play(() => {
+    ((lena, id), (max, _), (ada, _)) = (opened(), invited("max", :lead), invited("ada", :admin))
+    admin = signed_in("admin")
+    lena.send(Server.studies.set_open(id, false))
+    admin.send(Server.people.set_role(id_of(admin, "lena"), :tester))
+    office = admin.open_tab("/")
+    expect office.texts(css("#stranded :is(h3, li > p)")) == ["Optics", "Closed Led by lena"]
+
+    expect not max.open_tab("/").is_visible("Stranded studies")
+    expect max.send(Server.handovers.stranded()) fails e and e.kind is :forbidden
+    expect max.send(handing(admin, id, "max")) fails e and e.kind is :forbidden
+
+    choose_successor(office, "max")
+    office.set_network(:late_request(each(1s, 5s)))
+    office.click("Hand over study")
+    ada.send(Server.people.set_role(id_of(ada, "lena"), :lead))
+    wait(15s)
+    expect office.has_text(css("body"), "That study isn't stranded.")
+    expect lena.send(Server.studies.mine()).size == 1 and max.send(Server.studies.mine()).is_empty()
+  })
+}
+
+test "an admin is told if nobody can take a study" with scenarios, test_tabs {
+  play(() => {
+    ((_, id), admin) = (opened(), signed_in("admin"))
+    admin.send(Server.sessions.join(id))
+    disable(admin, "lena")
+    expect admin.open_tab("/").has_text(css("#stranded"), "Make someone else a lead first.")
   })
 }

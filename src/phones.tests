@@ -1,7 +1,9 @@
 // These measure the page, so they need a real browser: `stet test --browser src/phones.tests`.
 import test_tabs { browser_only, css }
 import server/scenarios { TestClient }
+import ./account { signed_in }
 import ./main { play }
+import ./people { id_of, invited }
 import ./progress { study_under_way }
 import ./sessions { enrolled, Feedback }
 import ./studies { opened, sample_plan }
@@ -49,6 +51,11 @@ test "every screen of the largest study fits, though none of its texts has a spa
     for client in [lena, ann] {
       expect fits_a_phone(client, "/") and fits_a_phone(client, "/take-part/{id}")
     }
+
+    admin = signed_in("admin")
+    _ = invited("w".repeat(60), :lead)
+    admin.send(Server.people.set_disabled(id_of(admin, "lena"), true))
+    expect fits_a_phone(admin, "/")
   })
 }
 

@@ -1,10 +1,3 @@
-.cards {
-  display: grid;
-  grid-template-columns: repeat(auto-fill, minmax(min(20rem, 100%), 1fr));
-  gap: 1rem;
-  padding: 0;
-  list-style: none;
-}
 .card { --gap: 0.6rem; position: relative; margin: 0 }
 .card:hover { border-color: var(--ring) }
 .card > p { flex: 1; overflow-wrap: anywhere }

@@ -5,11 +5,13 @@ import ../../src/account
 import ../../src/sessions { Session }
 import ../../src/studies { Setup }
 import ./layout { Shell }
+import ./stranded_studies { StrandedStudies }
 import ./study_layout { StatusBadge }
 import ./tiles { TileRow }
 
 view HomeScreen() at "/" in Shell {
   live is_lead = await Server.account.is_lead()
+  live is_admin = await Server.account.is_admin()
   live led = await Server.studies.mine()
   live offered = await Server.sessions.list()
   live joined = @offered.filter(session => session.stage is not none)
@@ -22,6 +24,7 @@ view HomeScreen() at "/" in Shell {
       <a class="button primary" href="/new-study"><Icon name={icons.plus}/>"New study"</a>
     }
   </header>
+  if @is_admin { <StrandedStudies/> }
   if @is_lead {
     <section id="led">
       <h2>"Led by you"</h2>

@@ -74,7 +74,7 @@ view Invitation(session: Session) {
       </li>
       <li>
         <Icon name={icons.lock}/>
-        "{session.lead_name} will see your name and your answers. Other testers won't."
+        "{session.lead_name} will see your name and your answers. If the study is handed to a new lead, that successor will see them too. Other testers won't."
       </li>
       <li>
         <Icon name={icons.door_open}/>
