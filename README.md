@@ -6,11 +6,13 @@ A comfort questionnaire for headset prototypes. A study lead lists the prototype
 
 Open http://127.0.0.1:8081, sign in as that admin, and choose **New study**. Open the study, and send testers its link. They create their own accounts, with a mailed code that `stet run` prints. On **People**, a lead can invite a tester. Only an admin sees the accounts there, disables them, and makes others leads or admins, and any admin can demote or disable another. The server also starts with no settings, but then nobody can lead a study.
 
+If a lead is disabled or made a tester, their open and closed studies are *stranded*. Admins see those on **Studies**, and can hand each to another lead, or take it themselves. So an admin who disables a lead can come to read that lead's results, and testers then see the admin's name as the study's lead.
+
 A tester's answers are hidden whenever no trial is due, and "Sign out" is then the main button. A sign-in lasts 30 days, so **someone who doesn't sign out of a shared device leaves their answers within reach**: whoever is next can choose "Show my answers".
 
 **An account can make 50 calls at once, and then 10 a second,** over all of its devices. Any more are refused with 429, and save nothing. Other accounts aren't affected, even at the same address, and an open screen's live updates are counted apart. Signing in, joining and asking for a password link come before there's an account to count, so they have only Stet's own limits (`stet doc SERVER-DEFAULTS`).
 
-`stet test` runs the tests and `stet prove` the proofs. The tests and `stet run --watch` need Node 22.15 or later. src/phones.tests measures the screens, so it only runs with `--browser`. NOTES.md has the rules.
+`stet test` runs the tests and `stet prove` the proofs. The tests and `stet run --watch` need Node 22.15 or later. src/phones.tests measures the screens, so it only runs with `--browser`. test/flood.py floods the built server, and needs `--scripts` and Python 3. NOTES.md has the rules.
 
 ## What's proved
 **Orders.** For 2 to 8 prototypes, every prototype takes every position once, and each order has every prototype once.
@@ -19,11 +21,15 @@ A tester's answers are hidden whenever no trial is due, and "Sign out" is then t
 - A new tester gets a least-used order, ignoring those who withdrew, and keeps it.
 - Testers answer strictly in their order, and only for themselves. An answer is never changed or removed.
 - A tester finishes with their last answer, and is placed after all who had finished that study before.
-- Only its lead changes a study, and they can't join it. Once someone has joined, its prototypes are fixed.
+- Only its lead changes a study, apart from a handover. Once someone has joined, its prototypes are fixed.
+- A study changes hands only by an admin, only while it's stranded, and only to a lead or an admin who can sign in and has never joined it. Its plan and its status stay as they were.
+- Nobody who has led a study can join it, and its former leads are never forgotten.
 - Withdrawing is final, and nobody else can withdraw a finisher.
 - Nobody joins, answers or withdraws someone else unless the study is open.
 
-**What's accepted.** While a study is open, anyone but its lead can join it once. Unless they've withdrawn, their next answer is then taken, and saved with the ratings and the comment that they sent. A tester can withdraw whether it's open or closed. A lead can create a study, edit it, open it and close it, delete it while nobody has joined, and while it's open, withdraw an unfinished tester who hasn't moved on. An edit is saved as it was sent, and never opens or closes the study.
+So nobody is ever both a lead and a tester of one study, in either order. That's true of a new server, and stays true through every change.
+
+**What's accepted.** While a study is open, anyone who has never led it can join it once. Unless they've withdrawn, their next answer is then taken, and saved with the ratings and the comment that they sent. A tester can withdraw whether it's open or closed. A lead can create a study, edit it, open it and close it, delete it while nobody has joined, and while it's open, withdraw an unfinished tester who hasn't moved on. An edit is saved as it was sent, and never opens or closes the study. An admin's handover is taken whenever those rules allow it and the study still has the lead that they saw. It changes no other study, and no tester, order, answer or name.
 
 **What people are sent.**
 - A tester's trials for a study follow their order, each with what they answered.
@@ -36,12 +42,13 @@ A tester's answers are hidden whenever no trial is due, and "Sign out" is then t
 
 **Privacy.** Only four replies open a saved answer, as the compiler checks: a tester's page for a study, their list of studies, the results and the CSV file.
 - The first two, and their refusals, don't depend on anyone else's answers.
-- The other two, and their refusals, don't depend on the answers in any study that the caller doesn't lead.
+- The other two, and their refusals, don't depend on the answers in any study that the caller doesn't lead. Nor do they depend on what anyone who has withdrawn answered, whether the study is open or closed.
 - Results, progress and the CSV file are given to the study's lead, while they have that role, and refused to everyone else. So is a draft's page for testers.
-- A person's list has just the studies that they've joined, and the open, listed ones that others lead.
+- A person's list has just the studies that they've joined, and the open, listed ones that they've never led.
+- Only an admin gets the list of stranded studies, which has all of those and no others, so no draft.
 - A tester's page for a blind study doesn't depend on what its prototypes are called.
 
-**Where the proofs stop.** They take on trust Stet's store, and that sign-in names the right person. They end at the value that the server's function returns, and say nothing of timing, or of a call that panics. No index can read an answer, and only `sessions.submit` can make one up. But the privacy proofs wouldn't notice if it compared that with a saved answer, or if a new route compared two saved ones.
+**Where the proofs stop.** They take on trust Stet's store, its record of each account's role and standing, and that sign-in names the right person. They end at the value that the server's function returns, and say nothing of timing, or of a call that panics. No index can read an answer, and only `sessions.submit` can make one up. But the privacy proofs wouldn't notice if it compared that with a saved answer, or if a new route compared two saved ones.
 
 ## What's checked at run time
 Only a lead or an admin can set someone else's name. That's checked at every save, but isn't proved.
@@ -54,17 +61,20 @@ The server won't start on data from another release in which a tester's answers 
 - Whether two prototypes' names read alike.
 - That nothing else gives away a score, and that no other route gives away the names of a blind study's prototypes.
 - That with an even number of prototypes, each comes straight after each other one once.
-- Accounts, and the page. Only its choice of prototype for the lead's "Testing headset" label is proved.
+- That a successor gets the very progress, results and CSV file that the lead had. Also what the list of stranded studies says of each, and whom it offers.
+- The limit on an account's calls.
+- Accounts, including what only admins may do with them.
+- The page, including that it hides a tester's answers. Only its choice of prototype for the lead's "Testing headset" label is proved.
 
 The tests include stale screens, lost replies, people acting at once, and crashes. src/model.tests compares the server with a plain model of a study, over generated steps.
 
 ## Reading the code
 - share/square.stet makes the orders, src/tester.stet assigns them, and src/balance.stet chooses who is compared.
 - src/state.stet has the tables and names the rules. src/access.stet says who may see what.
-- src/studies, sessions, progress and results.stet export what the screens in site/src/ call.
+- src/studies, sessions, progress, results and handovers.stet export what the screens in site/src/ call.
 - src/privacy.stet and src/fairness.stet hold only proofs.
 
-The page uses Stet's look, data table, tabs, menus, dialogs, toasts and icons. It leaves out extra/sortable, since the list's order only decides each prototype's letter. Stet has no part for charts, so those are SVG.
+The page uses Stet's look, data table, tabs, menus, dialogs, toasts and icons. It leaves out extra/sortable, since the list's order only decides each prototype's letter, and widgets/combobox, since a team's few leads fit in a select. Stet has no part for charts, so those are SVG.
 
 ## Putting it online
 Stet's pages are experimental, and `stet doc KNOWN.pages` lists their known bugs.

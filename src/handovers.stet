@@ -25,6 +25,14 @@ export query stranded(user: User) -> List<Stranded> {
 }
 
 fn list_stranded(user: User, db: State, accounts: Members) -> List<Stranded> {
+  // Only an admin gets the list, which has just the stranded studies, and so no draft.
+  claim succeeds == (user.role >= Role.admin.rank())
+  claim if succeeds {
+    every study_id: Text {
+      result.any(it => it.id == study_id) == is_stranded(db, accounts, study_id)
+    }
+  }
+
   access.stranded_studies(db, accounts, user).map(((id, study)) => Stranded {
     id,
     title: study.plan.title,
@@ -50,10 +58,8 @@ export mutation hand_over(
 ) {
   claim succeeds
     == (user.role >= Role.admin.rank()
-      and (old db).studies.row(study_id) is some(was)
-      and was.status is not :draft
-      and was.lead_id == lead_id.value
-      and not is_active_lead((old tx).members, was.lead_id)
+      and is_stranded(old db, (old tx).members, study_id)
+      and (old db).studies.row(study_id)?.lead_id == lead_id.value
       and is_active_lead((old tx).members, successor_id)
       and (old db).testers.row((study_id, successor_id)) is none)
 
@@ -74,6 +80,12 @@ export mutation hand_over(
   access.check_may_succeed(db, tx.members, study_id, successor_id)
   former_lead_ids = study.former_lead_ids + [study.lead_id]
   db.studies.put(study_id, Study { ..study, lead_id: successor_id, former_lead_ids })
+}
+
+spec fn is_stranded(db: State, accounts: Members, study_id: Str) -> Bool {
+  db.studies.row(study_id) is some(saved)
+    and saved.status is :open | :closed
+    and not is_active_lead(accounts, saved.lead_id)
 }
 
 spec fn is_active_lead(accounts: Members, id: Str) -> Bool {

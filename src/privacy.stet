@@ -2,6 +2,7 @@
 // functions.
 import server/backend { User }
 import server/private_rows { Private }
+import ../share/square { Side }
 import ./access
 import ./answer { Answer }
 import ./balance { Entry }
@@ -108,6 +109,86 @@ proof fn other_studies_are_ignored(was: State, now: State, study_id: Text, key: 
       spreadsheet.due_lines(now, study_id, saved),
     )
   }
+}
+
+// Whatever someone answered before they withdrew, the lead is sent the same results and the same
+// file, whether the study is open or closed.
+pub fn results_leave_out_withdrawn_testers(
+  edit db: State,
+  user: User,
+  scope: results.Scope,
+  key: (Text, Text, Int),
+  other_answer: Private<Answer>,
+) -> ProofOnly<Bool> fails nothing {
+  claim result
+
+  if db.testers.get((key.0, key.1))?.is_withdrawn != true { return proof_only(true) }
+  before = outcome(() => results.of_study(user, db, key.0, scope))
+  db.answers.put(key, other_answer)
+  after = outcome(() => results.of_study(user, db, key.0, scope))
+  proof withdrawn_testers_are_ignored(old db, db, key)
+  proof_only(identical(before, after))
+}
+
+pub fn the_file_leaves_out_withdrawn_testers(
+  edit db: State,
+  user: User,
+  key: (Text, Text, Int),
+  other_answer: Private<Answer>,
+) -> ProofOnly<Bool> fails nothing {
+  claim result
+
+  if db.testers.get((key.0, key.1))?.is_withdrawn != true { return proof_only(true) }
+  before = outcome(() => spreadsheet.download(user, db, key.0))
+  db.answers.put(key, other_answer)
+  after = outcome(() => spreadsheet.download(user, db, key.0))
+  proof withdrawn_testers_are_ignored(old db, db, key)
+  proof_only(identical(before, after))
+}
+
+proof fn withdrawn_testers_are_ignored(was: State, now: State, key: (Text, Text, Int)) {
+  require identical(was.names, now.names), identical(was.testers, now.testers)
+  require now.answers.differs_only_at(was.answers, key)
+  require now.testers.row((key.0, key.1))?.is_withdrawn == true
+  claim identical(was.entries_of(key.0), now.entries_of(key.0))
+  claim if now.studies.row(key.0) is some(saved) {
+    every entry in now.entries_of(key.0) {
+      identical(
+        results.rated_by_one(was, key.0, saved.side(), entry),
+        results.rated_by_one(now, key.0, saved.side(), entry),
+      )
+    }
+  }
+
+  claim if now.studies.row(key.0) is some(saved) {
+    identical(spreadsheet.due_lines(was, key.0, saved), spreadsheet.due_lines(now, key.0, saved))
+  }
+
+  if now.studies.row(key.0) is some(saved) {
+    prove every entry in now.entries_of(key.0) {
+      identical(
+        results.rated_by_one(was, key.0, saved.side(), entry),
+        results.rated_by_one(now, key.0, saved.side(), entry),
+      )
+    } by {
+      one_tester_is_unaffected(was, now, key, saved.side(), entry)
+    }
+  }
+}
+
+proof fn one_tester_is_unaffected(
+  was: State,
+  now: State,
+  key: (Text, Text, Int),
+  side: Side,
+  entry: Entry,
+) {
+  require identical(was.names, now.names), now.answers.differs_only_at(was.answers, key)
+  require entry.tester.is_withdrawn or entry.user_id != key.1
+  claim identical(
+    results.rated_by_one(was, key.0, side, entry),
+    results.rated_by_one(now, key.0, side, entry),
+  )
 }
 
 // Whatever a blind study's prototypes are called, its testers are sent the same session.

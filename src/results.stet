@@ -47,26 +47,33 @@ export query of_study(user: User, db: State, study_id: Text, scope: Scope) -> Re
     }
   }
 
-  // In either scope, everyone who has answered is still in the study, or is counted as withdrawn.
   claim if succeeds {
-    entries = db.entries_of(study_id)
-    result.withdrawn_count
-      == entries.count(it => it.tester.answered != 0)
-        - entries.count(it => it.tester.answered != 0 and not it.tester.is_withdrawn)
+    result.withdrawn_count == withdrawn_after_answering(db.entries_of(study_id))
   }
 
   led = access.led_study(db, user, study_id)
   (entries, side) = (access.entries(db, led), led.study.side())
-  withdrawn_count = entries.count(it => it.tester.is_withdrawn and it.tester.answered > 0)
+  withdrawn_count = withdrawn_after_answering(entries)
   chosen = if scope is :balanced { balance.balanced(entries, side) } else { entries }
   seen = all_observations(db, led, chosen)
-  Results {
+  found = Results {
     scope,
     tester_count: seen.count(it => it.position == 0),
     withdrawn_count,
     by_prototype: square.all(side).map(prototype => prototype_result(led, prototype, seen)),
     by_position: scores_by_position(led, seen),
   }
+
+  prove reports(found, led.study, seen)
+  found
+}
+
+fn withdrawn_after_answering(entries: [Entry]) -> Int {
+  // Everyone who has answered is either still in the study, or counted here.
+  claim result + entries.count(it => it.tester.answered != 0 and not it.tester.is_withdrawn)
+    == entries.count(it => it.tester.answered != 0)
+
+  entries.count(it => it.tester.is_withdrawn and it.tester.answered > 0)
 }
 
 // Each saved answer of these testers, once, unless they've withdrawn. It's about the prototype that

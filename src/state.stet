@@ -72,6 +72,19 @@ pub spec fn State.has_every_answer(self) -> Bool {
 
 pub proof fn a_new_server_has_every_answer() { claim State {}.has_every_answer() }
 
+// Nobody who has joined a study leads it, or ever did. The rules keep both from being forgotten.
+pub spec fn State.keeps_leads_apart(self) -> Bool {
+  every key: (Text, Text) {
+    if @testers.row(key) is not none {
+      @studies.row(key.0) is some(saved)
+        and saved.lead_id != key.1
+        and not saved.former_lead_ids.has(key.1)
+    }
+  }
+}
+
+pub proof fn a_new_server_keeps_leads_apart() { claim State {}.keeps_leads_apart() }
+
 pub data StudyIndexes { lead: store.Index<Text> }
 
 pub StudyIndexes is store.Indexes<Text, Study> {
@@ -196,6 +209,7 @@ pub State is saved_state.Stored {
 
     if not tx.skips_proof {
       proved require if before.has_every_answer() { after.has_every_answer() }
+      proved require if before.keeps_leads_apart() { after.keeps_leads_apart() }
     }
   }
 
