@@ -4,8 +4,10 @@
 import calls { CallError, Seen }
 import server/scenarios { TestClient, kill, start, wait }
 import ../share/scale { Rating, Scores }
-import ./account { joined }
+import ./account { joined, signed_in }
+import ./handovers
 import ./main { play }
+import ./people { id_of, invited }
 import ./progress { row_of, Standing }
 import ./results { Scope }
 import ./sessions { order_of, saved_ratings, Feedback }
@@ -69,12 +71,15 @@ type Step =
   | leave(who: u8)
   | send_away(who: u8)
   | set_open(Bool)
+  | hand_over
   | crash
 
 type Steps = List<Step> where it.size <= 20
 
 data Run {
-  lena: TestClient,
+  lead: TestClient,
+  lead_name: Text = "lena",
+  former_leads: List<TestClient> = [],
   id: Text,
   clients: List<TestClient> = [],
   accounts: Int = 0,
@@ -125,11 +130,22 @@ fn Run.leave(edit self, who: Int) {
 
 fn Run.send_away(edit self, who: Int) {
   person = copy @model.people[who]
-  user_id = copy row_of(@lena, @id, person.name).user_id
+  user_id = copy row_of(@lead, @id, person.name).user_id
   withdrawing = Server.progress.withdraw_tester(@id, user_id, Seen.of(Int(person.ratings.size)))
   is_allowed = @model.is_open and person.ratings.size < 4
-  expect is_accepted(() => @lena.send(withdrawing)) == is_allowed
+  expect is_accepted(() => @lead.send(withdrawing)) == is_allowed
   if is_allowed { @model.people[who].has_left = true }
+}
+
+// The model stays as it is, since only the lead changes.
+fn Run.hand_over(edit self) {
+  (admin, name) = (signed_in("admin"), Text("lead{@former_leads.size}"))
+  ((successor, successor_id), lead_id) = (invited(name, :lead), id_of(admin, @lead_name))
+  admin.send(Server.people.set_role(lead_id, :tester))
+  admin.send(Server.handovers.hand_over(@id, Seen.of(lead_id), successor_id))
+  admin.send(Server.people.set_role(lead_id, :lead))
+  @former_leads.push(replace(edit @lead, successor))
+  @lead_name = name
 }
 
 fn Run.apply(edit self, step: Step) {
@@ -145,9 +161,10 @@ fn Run.apply(edit self, step: Step) {
     :leave(who) => @leave(who % size)
     :send_away(who) => @send_away(who % size)
     :set_open(is_open) => {
-      @lena.send(Server.studies.set_open(@id, is_open))
+      @lead.send(Server.studies.set_open(@id, is_open))
       @model.is_open = is_open
     }
+    :hand_over => @hand_over()
     :crash => {
       kill()
       start([])
@@ -158,7 +175,7 @@ fn Run.apply(edit self, step: Step) {
 // ## Comparing them
 
 fn Run.compare_progress(self) {
-  so_far = @lena.send(Server.progress.of_study(@id))
+  so_far = @lead.send(Server.progress.of_study(@id))
   expect so_far.testers.map(it => "{it.name} {it.order} {it.answered} {it.standing.name}").sorted()
     == @model.people
       .map(it => "{it.name} {it.order} {it.ratings.size} {@model.standing(it).name}")
@@ -177,7 +194,7 @@ fn pairs(scores: Scores) -> List<(Int, Int)> {
 }
 
 fn Run.compare_results(self, scope: Scope) {
-  found = @lena.send(Server.results.of_study(@id, scope))
+  found = @lead.send(Server.results.of_study(@id, scope))
   expect found.tester_count == @model.ratings(scope, none, 0).size
   expect found.withdrawn_count
     == @model.people.count(it => it.has_left and not it.ratings.is_empty())
@@ -205,7 +222,7 @@ fn Run.compare_file(self) {
     }
   }
 
-  written = downloaded(@lena, @id).map(it => {
+  written = downloaded(@lead, @id).map(it => {
     "{it.name} {it.position} {it.letter} {it.sharpness} {it.comfort} {it.in_balanced_comparison}"
   })
 
@@ -220,18 +237,23 @@ fn Run.compare_all(self) {
     expect order_of(@clients[who], @id) == orders[person.order]
     expect saved_ratings(@clients[who], @id) == person.ratings
   }
+
+  for former in @former_leads {
+    expect former.send(Server.results.of_study(@id, :everyone)) fails e and e.kind is :not_found
+    expect former.send(Server.sessions.join(@id)) fails e and e.kind is :forbidden
+  }
 }
 
 test "the server agrees with a plain model of a study" (steps: Steps) with scenarios {
   set_time_limit(5m)
   play(() => {
     (lena, id) = opened(plan_of_four())
-    var run = Run { lena, id }
+    var run = Run { lead: lena, id }
     for _ in 0..6 { run.join() }
     for step in steps {
       run.apply(step)
       run.compare_progress()
-      wait(300ms)  // so that Lena stays within an account's limit
+      wait(1s)  // so that the lead and the admin stay within an account's limit
     }
 
     run.compare_all()
