@@ -50,6 +50,8 @@ pub fn balanced(entries: [Entry], side: Side) -> List<Entry> {
 
     invariant chosen.size == order * each_order
     invariant every one in chosen { entries.has(one) and one.tester.order < order }
+
+    // Those chosen so far are from earlier orders, so this one can't repeat any of them.
     invariant if entries.all_distinct(it => it.user_id) { chosen.all_distinct(it => it.user_id) }
 
     chosen.extend(earliest(entries, order, each_order))
