@@ -38,7 +38,7 @@ A study is *stranded* if it's open or closed, and its lead is disabled or has be
 - "All answers" and the CSV file include testers who haven't finished. Someone who withdrew can still read their own answers, and the lead can't.
 - A lead sees unfinished testers' scores, and may still withdraw them. So both views of the results say how many testers withdrew, or were withdrawn, after at least one answer. With none, they say nothing.
 - Whenever no trial is due, because a tester has finished or withdrawn or the study is closed, their scores and comments are hidden until they choose "Show my answers", and "Sign out" is the main button. That covers an unsent form too, and signing out there returns to the study's link. Each trial's form names who is answering.
-- An admin sees a stranded study's title, status and lead's name, and no scores. A draft is never stranded: it stays hidden, and its lead has it again if they're restored.
+- An admin sees a stranded study's title, status and lead's name, and no scores. They're offered only those who may take it, so can tell which leads have joined it. A draft is never stranded: it stays hidden, and its lead has it again if they're restored.
 - After a handover, the former lead doesn't get the study back by being restored. An admin may still hand it to them if it's stranded again. Before joining, testers are told that a successor would see their answers too.
 - A lead's unsaved plan, or a tester's unsent form, stays on their device until they save it, discard it or are signed out.
 - The CSV file's tester numbers only tell people apart within that file.
