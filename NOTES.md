@@ -16,13 +16,16 @@ A study is *stranded* if it's open or closed, and its lead is disabled or has be
 5. Nobody answers for someone else, and an answer is never changed or removed.
 6. A tester never sees anyone else's scores. Only a study's lead sees them, and not even an admin.
 7. The balanced comparison uses the same number of finished testers from every order, earliest first, and nobody twice. Earliest means first to finish.
-8. Only its lead changes a study, apart from a handover. Once someone has joined, its prototypes are fixed and it can't be deleted.
+8. Only its lead changes a study, apart from a handover. Once someone has joined, even if they then withdraw, its prototypes and its gap that matters are fixed, and it can't be deleted.
 9. Withdrawing is final. A finisher may withdraw themselves, but a lead can't withdraw one, so can't drop a finisher whose scores they dislike.
 10. Nobody joins, answers or is withdrawn by the lead unless the study is open. A tester may also withdraw themselves from a closed one.
 11. A score is saved as it was sent, and is credited to the prototype that its tester was told to try.
 12. Someone who withdraws is in no result, whether the study is open or closed.
 13. Nobody is ever both a lead and a tester of one study, in either order. That includes its former leads, and testers who withdrew.
 14. A study changes hands only by an admin, only while it's stranded, and with every order, answer and result unchanged. It goes to a lead or an admin who can sign in.
+15. Tiredness and harsh markers never make a winner. Shifting all of one position's scores, or all of one tester's, by the same amount changes no gap, margin or verdict.
+16. Verdicts rest on exactly the balanced comparison's testers, and only the study's lead gets them.
+17. The button that raises the goal never lowers it or changes anything else, even from a screen that's behind.
 
 ## Other rules that a user would notice
 - A study has 2 to 8 prototypes, with names that differ in more than case, repeated spaces or invisible characters. They're lettered A to H in the order that they're listed.
@@ -32,15 +35,20 @@ A study is *stranded* if it's open or closed, and its lead is disabled or has be
 - In a blind study, testers see "Headset A" in place of a name. The lead can switch that at any time.
 - An open study that's listed is offered to everyone with an account. An unlisted one is for anyone with an account who has its link. A new study's form starts unlisted, and warns that strangers can join a listed one.
 - The goal is 1 to 50 finishers in each order. Meeting it doesn't stop more people from joining.
+- The smallest gap that matters is 0.5, 1, 1.5 or 2 points. It starts at 1, also in a study that was saved without one. If someone joins while the lead is changing it, the form locks it and puts the saved one back.
+- Sharpness and comfort each get a headline, and a verdict on every pair of prototypes, by the method in README.md. That takes 3 testers in the balanced comparison, so two prototypes need 2 finishers in each order. "All answers" has no verdict, and names no prototype as highest.
+- Verdicts are "Provisional" while the comparison has fewer finishers in each order than today's goal. So raising the goal can bring that mark back, and lowering it in Setup can remove it.
+- A rating with a pair that's too close to call says how many finishers in each order should settle it, or that 50 wouldn't, which it also says once there are 50 or more. If the number is above the goal, a button raises the goal to it, even in a closed study, which stays closed.
+- The CSV file of verdicts has a line for each rating and pair, with the screen's figures, to two decimals. It names no tester, and with no verdicts it has only its header.
 - An order needs finishers until it has as many as the goal, and as many as the fullest order.
 - The rest between trials, of up to 60 minutes, is only advice. Skipping it or reloading the page ends it.
 - A tester who walks away, or whose account is disabled, holds their order until they or the lead withdraw them.
-- "All answers" and the CSV file include testers who haven't finished. Someone who withdrew can still read their own answers, and the lead can't.
+- "All answers" and the CSV file of answers include testers who haven't finished. Someone who withdrew can still read their own answers, and the lead can't.
 - A lead sees unfinished testers' scores, and may still withdraw them. So both views of the results say how many testers withdrew, or were withdrawn, after at least one answer. With none, they say nothing.
 - Whenever no trial is due, because a tester has finished or withdrawn or the study is closed, their scores and comments are hidden until they choose "Show my answers", and "Sign out" is the main button. That covers an unsent form too, and signing out there returns to the study's link. Each trial's form names who is answering.
 - An admin sees a stranded study's title, status and lead's name, and no scores. They're offered only those who may take it, so can tell which leads have joined it. A draft is never stranded: it stays hidden, and its lead has it again if they're restored.
 - After a handover, the former lead doesn't get the study back by being restored. An admin may still hand it to them if it's stranded again. Before joining, testers are told that a successor would see their answers too.
 - A lead's unsaved plan, or a tester's unsent form, stays on their device until they save it, discard it or are signed out.
-- The CSV file's tester numbers only tell people apart within that file.
+- The tester numbers in the CSV file of answers only tell people apart within that file.
 - Inviting an address that already has an account is refused, so a lead who guesses an address can tell that it's in use, though not by whom.
 - A person is an account. The app can't tell if someone has made two.
