@@ -4,6 +4,17 @@ pub const top_rating = 7
 
 pub type Rating = Int where 1 <= it <= top_rating, "Choose a rating from 1 to 7."
 
+pub type Points = Decimal(1)
+
+pub const smallest_gaps: List<Points> = [0.5, 1.0, 1.5, 2.0]
+
+// The smallest gap between two prototypes' means that matters to a study's lead.
+pub type SmallestGap = Points where smallest_gaps.has(it), "Choose 0.5, 1, 1.5 or 2 points."
+
+pub fn points_text(gap: SmallestGap) -> Text {
+  if gap == 1.0 { "1 point" } else { "{gap.text().replace(".0", "")} points" }
+}
+
 pub table Measure | label: Str  | question: Str                | worst: Str           | best: Str {
   sharpness       | "Sharpness" | "How sharp was the picture?" | "Very blurry"        | "Very sharp"
   comfort         | "Comfort"   | "How comfortable was it?"    | "Very uncomfortable" | "Very comfortable"

@@ -139,6 +139,12 @@ pub State is saved_state.Stored {
     )
     proved require kept_prototypes
 
+    kept_gap = tx.keeps_rule(
+      "once someone has joined, the gap that matters is fixed",
+      study_rules.smallest_gap_is_fixed(before, after),
+    )
+    proved require kept_gap
+
     kept_open = tx.keeps_rule(
       "nobody joins, answers or withdraws someone else unless the study is open",
       study_rules.only_while_open(before, after, tx.user_id),

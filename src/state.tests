@@ -103,6 +103,14 @@ test "changing the prototypes" {
   expect verdict("lena", db => db.studies.remove("open")).contains("are fixed")
 }
 
+test "changing the gap that matters" {
+  var changed = led_by("lena")
+  changed.plan.smallest_gap = 2.0
+  expect verdict("lena", db => db.studies.put("closed", changed)) == "allowed"
+  expect verdict("lena", db => db.studies.put("open", changed))
+    .contains("gap that matters is fixed")
+}
+
 test "who joins, and when" {
   expect verdict("cy", db => db.testers.put(("closed", "cy"), in_order(0))).contains("is open")
   key = (Text("open"), Text(each("cy", "lena")))

@@ -53,12 +53,14 @@ export mutation update(user: User, edit db: State, study_id: Text, change: Edit<
       and db.studies.row(study_id) == Study { ..was, plan: result }
   }
 
-  // Its lead's edit of the saved plan is taken, unless it changes the prototypes and may not.
+  // Its lead's edit of the saved plan is taken, unless it changes something that it may not.
   claim if leads(old db, user, study_id) and (old db).studies.row(study_id) is some(was) {
     every typed: Plan {
       if identical(change, Edit.of(was.plan, typed)) {
-        may_be_listed = (old db).testers.count_under(study_id) == 0 and names_differ(typed)
-        is_allowed = typed.prototypes == was.plan.prototypes or may_be_listed
+        is_unjoined = (old db).testers.count_under(study_id) == 0
+        may_be_listed = is_unjoined and names_differ(typed)
+        is_allowed = (typed.prototypes == was.plan.prototypes or may_be_listed)
+          and (typed.smallest_gap == was.plan.smallest_gap or is_unjoined)
         succeeds == is_allowed and (fails or result == typed)
       }
     }
@@ -72,6 +74,10 @@ export mutation update(user: User, edit db: State, study_id: Text, change: Edit<
     }
 
     check_names_differ(plan)
+  }
+
+  if plan.smallest_gap != led.study.plan.smallest_gap and db.has_testers(study_id) {
+    fail calls.invalid("Someone has joined this study, so the gap that matters can't change.")
   }
 
   db.studies.put(study_id, Study { ..led.study, plan })

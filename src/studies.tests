@@ -1,10 +1,10 @@
 import test_tabs { css }
-import server/scenarios { TestClient, anonymous }
+import server/scenarios { TestClient, anonymous, wait }
 import ./account { joined, signed_in }
 import ./main { play }
 import ./people { invited }
 import ./study { Prototype }
-import ./sessions
+import ./sessions { enrolled }
 
 // With three prototypes, the orders are ABC, BCA and CAB.
 pub fn sample_plan(names: [Str] = ["Aurora", "Borealis", "Corona"]) -> Plan {
@@ -207,5 +207,77 @@ test "a lead deletes a study that nobody has joined" with scenarios, test_tabs {
     tab.click("Delete study")
     tab.click("Delete")
     expect tab.address() == "/" and lena.send(Server.studies.mine()).is_empty()
+  })
+}
+
+// ## The gap that matters
+
+const gap_field = "Smallest gap that matters"
+
+test "only four gaps that matter are taken" with scenarios {
+  play(() => {
+    (lena, _) = invited("lena", :lead)
+    for gap in ["0", "0.7", "3", "-1", "0.55", "0.5", "1", "1.5", "2"] {
+      body = """
+        \{"plan": \{"title": "Optics", "smallest_gap": {gap}, "is_blind": true, "is_listed": true,
+          "prototypes": [\{"id": 0, "name": "A"}, \{"id": 1, "name": "B"}]}}
+        """
+      is_offered = gap is "0.5" | "1" | "1.5" | "2"
+      expect lena.post("/_calls/studies/create", body).status()
+        == if is_offered { 200 } else { 400 }
+    }
+
+    expect lena.send(Server.studies.mine()).map(it => "{it.plan.smallest_gap}")
+      == ["2.0", "1.5", "1.0", "0.5"]
+  })
+}
+
+test "the gap that matters starts at 1, and is fixed once someone has joined, even if they left"
+    with scenarios, test_tabs {
+  play(() => {
+    (lena, id) = opened()
+    tab = lena.open_tab("/new-study")
+    expect tab.value(gap_field) == "1.0"
+    expect tab.texts(css("option")) == ["0.5 points", "1 point", "1.5 points", "2 points"]
+    tab.visit("/studies/{id}/setup")
+    tab.type(gap_field, "2 points")
+    tab.click("Save changes")
+    saved = Plan { ..sample_plan(), smallest_gap: 2.0 }
+    expect lena.send(Server.studies.setup(id)).plan == saved
+
+    enrolled("zoe", id).send(Server.sessions.withdraw(id))
+    refitted = Edit.of(saved, Plan { ..saved, smallest_gap: 0.5 })
+    expect lena.send(Server.studies.update(id, refitted)) fails e
+      and e.message.contains("the gap that matters can't change")
+
+    tab.reload()
+    expect tab.is_disabled(gap_field) and tab.value(gap_field) == "2.0"
+    tab.type("Title", "Lenses")
+    tab.type("Finishers wanted in each order", "5")
+    tab.click("Save changes")
+    expect lena.send(Server.studies.setup(id)).plan == Plan { ..saved, title: "Lenses", goal: 5 }
+  })
+}
+
+test "a form that was opened before someone joined can't change the gap, and still saves the rest"
+    with scenarios, test_tabs {
+  play(() => {
+    ((lena, id), zoe) = (opened(), joined("zoe"))
+    tab = lena.open_tab("/studies/{id}/setup")
+    tab.type("Title", "Lenses")
+    tab.type(gap_field, "2 points")
+    is_behind = each(false, true)
+    if is_behind { tab.set_network(:offline) }
+    zoe.send(Server.sessions.join(id))
+    if is_behind {
+      tab.click("Save changes")
+      tab.set_network(:ok)
+    }
+
+    wait(20s)
+    expect tab.has_text(css("form"), "the gap that matters can't change") == is_behind
+    expect tab.is_disabled(gap_field) and tab.value(gap_field) == "1.0"
+    tab.click("Save changes")
+    expect lena.send(Server.studies.setup(id)).plan == Plan { ..sample_plan(), title: "Lenses" }
   })
 }

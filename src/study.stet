@@ -1,5 +1,6 @@
 // A study, as it's saved. A form shows the message that follows each `where`.
 import calls
+import ../share/scale { SmallestGap }
 import ../share/square { letter, max_prototypes, Index, Side }
 
 pub type Title = Text
@@ -25,6 +26,7 @@ pub data Plan {
   briefing: Briefing = "",
   prototypes: Prototypes,
   goal: Goal = 2,  // How many finishers the lead wants in each order.
+  smallest_gap: SmallestGap = 1.0,
   rest_minutes: RestMinutes = 0,
   is_blind: Bool,   // If so, testers know the prototypes only by their letters.
   is_listed: Bool,  // If not, testers need the study's link to find it.

@@ -51,6 +51,13 @@ pub fn prototypes_are_fixed(before: State, after: State) -> Bool {
   })
 }
 
+// Otherwise a lead could fit it to the scores.
+pub fn smallest_gap_is_fixed(before: State, after: State) -> Bool {
+  after.studies.all_changes(before.studies, (id, was, now) => {
+    was is none or not after.has_testers(id) or was?.plan.smallest_gap == now?.plan.smallest_gap
+  })
+}
+
 pub fn only_while_open(before: State, after: State, user_id: Str) -> Bool {
   after.testers.all_changes(before.testers, ((study_id, tester_id), was, now) => {
     is_leaving = tester_id == user_id

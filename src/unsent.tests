@@ -43,17 +43,21 @@ test "a briefing is still there after a look at the study's progress" with scena
   })
 }
 
-// Changes a text, a number, a switch and the rows, in a blind plan of three prototypes.
+// Changes a text, a number, a choice, a switch and the rows, in a blind plan of three prototypes.
 fn enter_plan(tab: BrowserTab) {
   tab.type("Title", "Lenses")
   tab.type("Finishers wanted in each order", "5")
+  tab.type("Smallest gap that matters", "1.5 points")
   tab.click(css(".card:last-child [role=switch]"))
   tab.click("Add a prototype")
   for letter in ["A", "B", "C", "D"] { tab.type("Prototype {letter}", "Lens {letter}") }
 }
 
 fn expect_as_entered(plan: Plan) {
-  expect plan.title == "Lenses" and plan.goal == 5 and not plan.is_blind
+  expect plan.title == "Lenses"
+    and plan.goal == 5
+    and plan.smallest_gap == 1.5
+    and not plan.is_blind
   expect plan.prototypes.map(it => Text(it.name)) == ["Lens A", "Lens B", "Lens C", "Lens D"]
 }
 

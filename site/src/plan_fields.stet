@@ -1,6 +1,7 @@
 // The fields of a study's plan, for a new study and for one that's being edited.
 import editing { Draft }
 import icons { Icon }
+import ../../share/scale { points_text, smallest_gaps }
 import ../../share/square
 import ../../share/square { max_prototypes, Index, Side }
 import ../../src/study { Plan }
@@ -24,6 +25,24 @@ pub view PlanFields(edit plan: Draft<Plan>, has_testers: Bool = false) {
         value={edit @plan.goal}
         required
       />
+      <label>
+        "Smallest gap that matters"
+        <select
+          aria-label="Smallest gap that matters"
+          value={edit @plan.smallest_gap}
+          disabled={has_testers}
+        >
+          for gap in smallest_gaps { <option value="{gap}">{points_text(gap)}</option> }
+        </select>
+        <small>
+          "Prototypes whose mean ratings are surely closer than this are called alike. "
+          if has_testers {
+            "Someone has joined, so it's fixed."
+          } else {
+            "It's fixed once someone joins."
+          }
+        </small>
+      </label>
       <Field
         label="Minutes of rest between trials"
         hint="Testers get a countdown, which they can skip."

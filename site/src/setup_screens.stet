@@ -58,11 +58,12 @@ view SetupScreen(id: Text) at "/studies/{id}/setup" in StudyLayout {
   live setup = await Server.studies.setup(id)
   var draft = Draft.of(@setup.plan)
 
-  // If someone joins while the prototypes are being edited, those edits can no longer be saved.
-  task restore_prototypes {
+  // If someone joins while these parts are being edited, those edits can no longer be saved.
+  task restore_fixed_parts {
     run while @setup.has_testers
 
     @draft.prototypes.set(@setup.plan.prototypes)
+    @draft.smallest_gap.set(@setup.plan.smallest_gap)
   }
 
   action delete() {
