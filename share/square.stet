@@ -27,6 +27,11 @@ pub fn sequence(side: Side, order: Index) -> List<Index> {
   List.filled_by(side, position => prototype_at(side, order, position))
 }
 
+// Where an order has a prototype.
+pub fn position_of(side: Side, order: Index, prototype: Index) -> Index {
+  sequence(side, order).find(prototype) else panic("each order has every prototype")
+}
+
 pub fn all(side: Side) -> List<Index> { List.filled_by(side, index => index) }
 
 // The letter that's put on a prototype's headset.
