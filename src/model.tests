@@ -1,9 +1,9 @@
 // Runs generated steps on the real server and on a plain model of one study, and compares all that
 // people are sent. The model is written from SPEC.md and NOTES.md, and calls none of the app's
-// code.
+// code but Student's t.
 import calls { CallError, Seen }
 import server/scenarios { TestClient, kill, start, wait }
-import ../share/scale { Rating, Scores }
+import ../share/scale { Measure, Rating, Scores }
 import ./account { joined, signed_in }
 import ./handovers
 import ./main { play }
@@ -13,6 +13,7 @@ import ./results { Scope }
 import ./sessions { order_of, saved_ratings, Feedback }
 import ./spreadsheet { downloaded }
 import ./studies { opened, plan_of_four }
+import ./verdicts { expect_as_the_ticket_says, Mark }
 
 const orders: List<Text> = ["ABDC", "BCAD", "CDBA", "DACB"]
 const goal = 2
@@ -58,6 +59,20 @@ fn Model.ratings(self, scope: Scope, letter: u8?, position: Int?) -> List<(Int, 
   }
 
   found.sorted()
+}
+
+fn Model.marks(self, measure: Measure) -> List<Mark> {
+  var marks = List<Mark>()
+  for tester, person in @people {
+    if @standing(person) is not :counted { continue }
+    for position, (sharpness, comfort) in person.ratings {
+      prototype = Int(orders[person.order][position] - 'A')
+      score = if measure is :sharpness { sharpness } else { comfort }
+      marks.push(Mark { tester, position, prototype, score })
+    }
+  }
+
+  marks
 }
 
 // ## Taking a step in both
@@ -211,6 +226,18 @@ fn Run.compare_results(self, scope: Scope) {
   }
 }
 
+fn Run.compare_verdicts(self) {
+  expect @lead.send(Server.results.of_study(@id, :everyone)).head_to_head is none
+  found = @lead.send(Server.results.of_study(@id, :balanced)).head_to_head
+  expect (found is none) == @model.finished().has(0)
+  judged = found else return
+  expect judged.is_provisional == @model.finished().any(count => count < goal)
+  expect judged.by_measure.map(it => it.0) == [:sharpness, :comfort]
+  for (measure, given) in judged.by_measure {
+    expect_as_the_ticket_says(given, @model.marks(measure), 4, 1.0)
+  }
+}
+
 fn Run.compare_file(self) {
   var due = List<Text>()
   for person in @model.people {
@@ -232,6 +259,7 @@ fn Run.compare_file(self) {
 fn Run.compare_all(self) {
   @compare_progress()
   for scope in Scope.all { @compare_results(scope) }
+  @compare_verdicts()
   @compare_file()
   for who, person in @model.people {
     expect order_of(@clients[who], @id) == orders[person.order]

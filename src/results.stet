@@ -1,16 +1,19 @@
-// A study's scores by prototype and by position, for its lead.
+// A study's scores by prototype and by position, and the verdicts on them, for its lead.
 import server/backend { User }
-import ../share/scale { Scores }
+import ../share/scale { Measure, Scores, SmallestGap }
 import ../share/square
 import ../share/square { Index, Side }
+import ../share/verdict { min_testers }
 import ./access
 import ./access { LedStudy }
 import ./account
 import ./answer { Answer }
 import ./balance
 import ./balance { Entry }
+import ./evidence { evidence_of, Sheet }
 import ./state { State }
 import ./study { Study }
+import ./verdicts { judge, Verdicts }
 
 // `everyone` has the answers of all who haven't withdrawn, whether or not they've finished.
 pub type Scope = balanced | everyone
@@ -25,12 +28,20 @@ pub data PrototypeResult {
   remarks: List<Remark>,
 }
 
+pub data HeadToHead {
+  smallest_gap: SmallestGap,
+  goal: Int,
+  is_provisional: Bool,
+  by_measure: List<(Measure, Verdicts)>,
+}
+
 pub data Results {
   scope: Scope,
   tester_count: Int,
   withdrawn_count: Int,  // Those who withdrew, or were withdrawn, after at least one answer.
   by_prototype: List<PrototypeResult>,
   by_position: List<Scores>,
+  head_to_head: HeadToHead?,  // Only the balanced comparison has one, once it has enough testers.
 }
 
 export query of_study(user: User, db: State, study_id: Text, scope: Scope) -> Results {
@@ -62,10 +73,32 @@ export query of_study(user: User, db: State, study_id: Text, scope: Scope) -> Re
     withdrawn_count,
     by_prototype: square.all(side).map(prototype => prototype_result(led, prototype, seen)),
     by_position: scores_by_position(led, seen),
+    head_to_head: if scope is :balanced { head_to_head(db, led, chosen) } else { none },
   }
 
   prove reports(found, led.study, seen)
   found
+}
+
+fn head_to_head(db: State, led: LedStudy, chosen: [Entry]) -> HeadToHead? {
+  if chosen.size < min_testers { return none }
+  (plan, side) = (led.study.plan, led.study.side())
+  HeadToHead {
+    smallest_gap: plan.smallest_gap,
+    goal: plan.goal,
+    is_provisional: chosen.size < plan.goal * side,
+    by_measure: Measure.all.map(measure => {
+      sheets = chosen.map(entry => sheet_of(db, led, entry, measure))
+      (measure, judge(evidence_of(sheets, side), plan.smallest_gap))
+    }),
+  }
+}
+
+fn sheet_of(db: State, led: LedStudy, entry: Entry, measure: Measure) -> Sheet {
+  Sheet {
+    order: entry.tester.order,
+    scores: observations(db, led, entry).map(it => it.given.rating(measure)),
+  }
 }
 
 fn withdrawn_after_answering(entries: [Entry]) -> Int {
