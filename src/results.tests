@@ -73,7 +73,14 @@ test "the page shows the balanced means, in its tables and its drawings" with sc
     tab = lena.open_tab("/studies/{id}")
     tab.click("Results")
     expect tab.has_text(css("#basis"), "From 3 testers: the first to finish in each order")
-    expect tab.texts(css(".stats dd")) == ["Aurora", "Borealis", "−0.67", "−3.67"]
+    expect tab.texts(css(".stats dd")) == [
+      "No clear best",
+      "Unbeaten: Aurora and Borealis",
+      "No clear best",
+      "Unbeaten: Aurora and Borealis",
+      "−0.67",
+      "−3.67",
+    ]
     expect prototype_rows(tab)
       == ["A Aurora 6.67 4.00 3", "B Borealis 4.33 5.33 3", "C Corona 2.33 3.00 3"]
     expect tab.attribute(css("#by-prototype tr:first-child .spread.sharpness"), "aria-label")
@@ -85,14 +92,14 @@ test "the page shows the balanced means, in its tables and its drawings" with sc
       "All 6.00 4.00 2.33",
     ]
     expect tab.texts(css(".card.sharpness .value")) == ["4.67", "4.67", "4.00"]
-    expect tab.attribute(css(".comfort circle:nth-of-type(1)"), "cy")?.to_float() == 50.0
-    expect tab.attribute(css(".comfort circle:nth-of-type(2)"), "cy")?.to_float() == 100.0
+    expect tab.attribute(css(".chart.comfort circle:nth-of-type(1)"), "cy")?.to_float() == 50.0
+    expect tab.attribute(css(".chart.comfort circle:nth-of-type(2)"), "cy")?.to_float() == 100.0
 
     tab.click("All answers")
     expect tab.has_text(css("#basis"), "From 5 testers, finished or not.")
     expect prototype_rows(tab)
       == ["A Aurora 5.75 4.75 4", "B Borealis 3.40 4.20 5", "C Corona 3.25 2.75 4"]
-    expect tab.texts(css(".stats dd")) == ["Aurora", "Aurora", "+0.90", "−3.15"]
+    expect tab.texts(css(".stats dd")) == ["+0.90", "−3.15"]
   })
 }
 
@@ -124,7 +131,7 @@ test "a bar is as tall as its count, and the table sorts by either mean" with sc
   })
 }
 
-test "early results show their gaps, a tie and a comment" with scenarios, test_tabs {
+test "early results show their gaps and a comment" with scenarios, test_tabs {
   play(() => {
     (lena, id) = opened()
     expect lena.open_tab("/studies/{id}/results?scope=everyone")
@@ -136,7 +143,7 @@ test "early results show their gaps, a tie and a comment" with scenarios, test_t
     tab = lena.open_tab("/studies/{id}/results")
     expect tab.is_visible("The balanced comparison starts once every order has a finisher.")
     tab.click("All answers")
-    expect tab.texts(css(".stats dd")) == ["Aurora and Borealis", "Borealis", "–", "–"]
+    expect tab.texts(css(".stats dd")) == ["–", "–"]
     expect prototype_rows(tab)[2] == "C Corona – – 0"
     expect tab.texts(css("#remarks .card")) == ["B Borealis Glare bo, who tried it 1st"]
   })

@@ -1,5 +1,5 @@
 // The drawings on the results screen.
-import ../../share/scale { top_rating, Measure, Rating, Scores }
+import ../../share/scale { points_text, top_rating, Measure, Rating, Scores, SmallestGap }
 
 pub fn mean_text(mean: F64?) -> Text { mean?.to_fixed(2) else "–" }
 
@@ -74,3 +74,40 @@ pub view PositionChart(by_position: [Scores], measure: Measure) {
 fn x_of(position: Int, side: Int) -> Int { 24 + 208 * (2 * position + 1) / side }
 
 fn y_of(rating: F64) -> F64 { 200.0 - 25.0 * rating }
+
+// A gap with its margin, against zero and the gap that matters. Shapes tell them apart, and not
+// colors. A rating's pairs have the same `widest_gap`, so their drawings have the same scale.
+pub view GapChart(
+  gap: F64,
+  margin: F64,
+  smallest_gap: SmallestGap,
+  widest_gap: F64,
+  measure: Measure,
+) {
+  live span = Span { low: -margin, high: max(widest_gap + margin, F64(smallest_gap)) }
+
+  (from, to) = (@span.x_of(gap - margin), @span.x_of(gap + margin))
+  (zero, matters) = (@span.x_of(0.0), @span.x_of(F64(smallest_gap)))
+
+  <svg
+    class="gap {measure.name}"
+    role="img"
+    aria-label="From {(gap - margin).to_fixed(2)} to {(gap + margin).to_fixed(2)}, where {points_text(smallest_gap)} matters"
+  >
+    <line class="zero" x1="{zero}%" x2="{zero}%" y1="0" y2="40"/>
+    <line class="matters" x1="{matters}%" x2="{matters}%" y1="0" y2="40"/>
+
+    // The labels face away from each other, since a wide margin brings the lines close together.
+    <text class="left" x="{zero}%" dx="-4" y="38">"0"</text>
+    <text class="right" x="{matters}%" dx="4" y="38">"{F64(smallest_gap)}"</text>
+    <line class="margin" x1="{from}%" x2="{to}%" y1="14" y2="14"/>
+    <line class="cap" x1="{from}%" x2="{from}%" y1="8" y2="20"/>
+    <line class="cap" x1="{to}%" x2="{to}%" y1="8" y2="20"/>
+    <circle cx="{@span.x_of(gap)}%" cy="14" r="5"/>
+  </svg>
+}
+
+data Span { low: F64, high: F64 }
+
+// As a percentage of the width, with room at each side for a label.
+fn Span.x_of(self, points: F64) -> F64 { 5.0 + 84.0 * (points - @low) / (@high - @low) }

@@ -1,7 +1,7 @@
 .measures { --column-width: 30rem }
 .measures.many { --column-width: 50rem }
 .stats dd { font-size: 1.6rem; overflow-wrap: anywhere }
-#basis, #withdrawals { max-width: none }
+#basis, #withdrawals, #no-verdicts { max-width: none }
 #remarks { --column-width: 20rem }
 
 /* These don't fit side by side on a phone, so each gets a whole line. */

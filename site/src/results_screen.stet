@@ -1,12 +1,12 @@
-// A study's scores, by prototype and by position.
+// A study's scores, by prototype and by position, and the verdicts on them.
 import icons { Icon }
-import locale
 import ../../share/scale { Measure }
 import ../../src/results { PrototypeResult, Results, Scope }
 import ./charts { ordinal, PositionChart }
 import ./score_tables { PositionTable, PrototypeTable }
 import ./study_layout { StudyLayout }
 import ./tiles { Tile }
+import ./verdict_views { Headlines, HeadToHeadSection }
 
 view ResultsScreen(
   id: Text,
@@ -34,10 +34,18 @@ view ResultsScreen(
         "{@found.withdrawn_count.with_noun("tester", "testers")} withdrew after answering, by their own choice or the lead's. Their answers are left out."
       </p>
     }
+    if @found.scope is :everyone {
+      <p id="no-verdicts" class="muted">
+        "To see whether one prototype is really better, go to "
+        <a href="/studies/{id}/results">"the balanced comparison"</a>
+        "."
+      </p>
+    }
   </section>
+  if @found.tester_count > 0 { <Highlights found={@found}/> }
+  if @found.scope is :balanced { <HeadToHeadSection found={@found}/> }
   if @found.tester_count == 0 { return }
 
-  <Highlights found={@found}/>
   <section id="by-prototype">
     <hgroup>
       <h2>"By prototype"</h2>
@@ -90,21 +98,13 @@ view Basis(found: Results) {
 
 view Highlights(found: Results) {
   <dl class="stats">
-    for measure in Measure.all {
-      <div><dt>"Highest {measure.name}"</dt><dd>{leaders(found, measure)}</dd></div>
-    }
+    <Headlines found={found}/>
     for measure in Measure.all {
       <div>
         <dt>"{measure.label}, first trial to last"</dt><dd>{drift(found, measure) else "–"}</dd>
       </div>
     }
   </dl>
-}
-
-// Names every prototype that has the highest mean, so that a tie isn't hidden.
-fn leaders(found: Results, measure: Measure) -> Text {
-  best = found.by_prototype.filter_map(it => it.overall.mean(measure)).max()
-  locale.list(found.by_prototype.filter(it => it.overall.mean(measure) == best).map(it => it.name))
 }
 
 fn drift(found: Results, measure: Measure) -> Text? {

@@ -1,0 +1,200 @@
+// The verdicts, as a lead sees them. The figures are those of the ticket that asked for them.
+import test_tabs { BrowserTab, css }
+import server/scenarios { TestClient, wait }
+import ../share/scale { Measure, SmallestGap }
+import ./account { signed_in }
+import ./main { play }
+import ./sessions { enrolled, rate }
+import ./studies { opened, sample_plan }
+import ./study { Plan }
+
+// A tester's name, and then their sharpness and their comfort, as a digit for each trial.
+pub type Finisher = (Text, Text, Text)
+
+pub const case_of_two: List<Finisher> = [
+  ("ann", "73", "63"), ("bo", "36", "55"), ("cy", "63", "54"), ("di", "47", "65"),
+]
+
+pub const case_of_three: List<Finisher> = [
+  ("ann", "743", "653"), ("bo", "435", "642"), ("cy", "463", "454"),
+  ("di", "632", "762"), ("ed", "546", "543"), ("flo", "472", "443"),
+]
+
+pub fn finish(id: Str, finishers: [Finisher]) {
+  for (name, sharpness, comfort) in finishers {
+    ratings = List.filled_by(sharpness.size, i => (Int(sharpness[i] - '0'), Int(comfort[i] - '0')))
+    rate(enrolled(name, id), id, ratings)
+  }
+}
+
+// Returns Lena, and a study that these testers have finished. Its goal is 2.
+pub fn finished_by(finishers: [Finisher], smallest_gap: SmallestGap = 1.0) -> (TestClient, Text) {
+  names = ["Aurora", "Borealis", "Corona"][..finishers[0].1.size]
+  (lena, id) = opened(Plan { ..sample_plan(names), smallest_gap })
+  finish(id, finishers)
+  (lena, id)
+}
+
+fn headlines(tab: BrowserTab) -> List<Text> { tab.texts(css(".headline")) }
+
+// Each row's letters, verdict, gap and margin.
+fn pairs(tab: BrowserTab, measure: Measure) -> List<Text> {
+  tiles = tab.texts(css("#verdicts-{measure.name} .tile"))
+  cells = tab.texts(css("#verdicts-{measure.name} tbody td"))
+  List.filled_by(tiles.size / 2, i => {
+    "{tiles[2 * i]}{tiles[2 * i + 1]} {cells[5 * i + 1..5 * i + 4].join(" ")}"
+  })
+}
+
+fn has_no_verdict(tab: BrowserTab) -> Bool {
+  ["lear best", "is ahead", "Alike", "Too close", "Highest", "Margin", "Provisional"].all(
+    it => not tab.screen().contains(it)
+  )
+}
+
+test "two prototypes get their verdicts when the fourth tester finishes" with scenarios, test_tabs {
+  play(() => {
+    (lena, id) = finished_by(case_of_two[..3])
+    tab = lena.open_tab("/studies/{id}/results")
+    expect has_no_verdict(tab)
+    expect tab.has_text(
+      css("#head-to-head"),
+      "3 testers in the balanced comparison, so 2 finishers in each order",
+    )
+
+    finish(id, case_of_two[3..])
+    wait(2s)
+    expect headlines(tab)
+      == ["Sharpness Clear best: Aurora", "Comfort No clear best Unbeaten: Aurora and Borealis"]
+    expect pairs(tab, :sharpness) == ["AB Aurora is ahead 3.25 1.08"]
+    expect pairs(tab, :comfort) == ["AB Too close to call 0.75 2.41"]
+    expect tab.texts(css("#by-prototype strong")) == ["6.50", "5.25", "3.25", "4.50"]
+    expect not tab.screen().contains("rovisional") and not tab.screen().contains("Highest")
+
+    tab.click("All answers")
+    expect has_no_verdict(tab)
+    tab.click("the balanced comparison")
+    expect headlines(tab).size == 2
+  })
+}
+
+test "with no finishers, the screen says what a verdict needs" with scenarios, test_tabs {
+  play(() => {
+    (lena, id) = opened()
+    tab = lena.open_tab("/studies/{id}/results")
+    expect has_no_verdict(tab) and tab.has_text(css("#head-to-head"), "so 1 finisher in each order")
+  })
+}
+
+test "the verdicts follow the balanced comparison as people finish and withdraw"
+    with scenarios, test_tabs {
+  play(() => {
+    (lena, id) = finished_by(case_of_two)
+    tab = lena.open_tab("/studies/{id}/results")
+    before = tab.screen()
+    finish(id, [("ed", "45", "54")])
+    wait(2s)
+    expect tab.screen() == before
+
+    tab.click("Close study")
+    signed_in("ann").send(Server.sessions.withdraw(id))
+    wait(2s)
+    expect pairs(tab, :sharpness) == ["AB Too close to call 2.00 4.30"]
+    expect pairs(tab, :comfort) == ["AB Too close to call 0.25 1.08"]
+
+    signed_in("bo").send(Server.sessions.withdraw(id))
+    wait(2s)
+    expect has_no_verdict(tab)
+  })
+}
+
+fn expect_the_verdicts_on_three(tab: BrowserTab) {
+  expect headlines(tab)
+    == ["Sharpness Clear best: Aurora", "Comfort No clear best Unbeaten: Aurora and Borealis"]
+  expect pairs(tab, :sharpness)
+    == ["AB Aurora is ahead 2.67 0.71", "AC Aurora is ahead 2.83 0.71", "BC Alike 0.17 0.71"]
+  expect pairs(tab, :comfort) == [
+    "AB Too close to call 0.33 1.25",
+    "AC Too close to call 1.00 1.25",
+    "BC Borealis is ahead 1.33 1.25",
+  ]
+}
+
+test "three prototypes' verdicts are provisional until the goal is met" with scenarios, test_tabs {
+  play(() => {
+    (lena, id) = finished_by(case_of_three[..3])
+    tab = lena.open_tab("/studies/{id}/results")
+    expect headlines(tab).count(it => it.contains("Provisional")) == 2
+    expect tab.texts(css("#head-to-head h3")) == ["Sharpness Provisional", "Comfort Provisional"]
+    expect pairs(tab, :sharpness).count(it => it.ends_with(" 1.80")) == 3
+    expect pairs(tab, :comfort).count(it => it.ends_with(" 6.25")) == 3
+
+    finish(id, case_of_three[3..])
+    wait(2s)
+    expect_the_verdicts_on_three(tab)
+    expect not tab.screen().contains("rovisional")
+    expect tab.texts(css("#by-prototype strong"))
+      == ["6.17", "4.50", "3.50", "4.83", "3.33", "3.50"]
+  })
+}
+
+test "tired third trials and a harsh Ann lower the means, and change no verdict"
+    with scenarios, test_tabs {
+  play(() => {
+    (lena, id) = finished_by([
+      ("ann", "631", "541"), ("bo", "434", "641"), ("cy", "462", "453"),
+      ("di", "631", "761"), ("ed", "545", "542"), ("flo", "471", "442"),
+    ])
+    tab = lena.open_tab("/studies/{id}/results")
+    expect_the_verdicts_on_three(tab)
+    expect tab.texts(css("#by-prototype strong"))
+      == ["5.67", "4.00", "3.00", "4.33", "2.83", "3.00"]
+  })
+}
+
+const only_tiredness: List<Finisher> = [
+  ("ann", "753", "753"), ("bo", "753", "753"), ("cy", "753", "753"),
+  ("di", "642", "642"), ("ed", "642", "642"), ("flo", "642", "642"),
+]
+
+test "tiredness alone makes no winner" with scenarios, test_tabs {
+  play(() => {
+    smallest_gap: SmallestGap = each(1.0, 0.5)
+    verdict = if smallest_gap == 1.0 { "Alike" } else { "Too close to call" }
+    (lena, id) = finished_by(only_tiredness, smallest_gap)
+    tab = lena.open_tab("/studies/{id}/results")
+    expect headlines(tab)
+      == Measure.all.map(it => "{it.label} No clear best Unbeaten: Aurora, Borealis, and Corona")
+    for measure in Measure.all {
+      expect pairs(tab, measure) == ["AB", "AC", "BC"].map(it => "{it} {verdict} 0.00 0.50")
+    }
+  })
+}
+
+fn percent_at(tab: BrowserTab, selector: Str, attribute: Str) -> F64 {
+  text = tab.attribute(css(selector), attribute) else panic("it's drawn")
+  text.replace("%", "").to_float() else panic("it's a percentage")
+}
+
+test "each drawing has its gap and margin to scale, between zero and the gap that matters"
+    with scenarios, test_tabs {
+  play(() => {
+    (lena, id) = finished_by(case_of_three, 1.5)
+    tab = lena.open_tab("/studies/{id}/results")
+    for row, gap in [2.67, 2.83, 0.17] {
+      chart = "#verdicts-sharpness tbody tr:nth-child({row + 1}) svg"
+      zero = percent_at(tab, "{chart} .zero", "x1")
+      point = (percent_at(tab, "{chart} .matters", "x1") - zero) / 1.5
+      for (part, attribute, due) in [
+        ("circle", "cx", gap),
+        (".margin", "x1", gap - 0.71),
+        (".margin", "x2", gap + 0.71),
+      ] {
+        x = percent_at(tab, "{chart} {part}", attribute)
+        expect 0.0 < x < 100.0 and ((x - zero) / point).is_near(due, 0.01)
+      }
+
+      expect tab.texts(css("{chart} text")) == ["0", "1.5"]
+    }
+  })
+}
