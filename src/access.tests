@@ -110,6 +110,7 @@ test "a blind study's testers can't tell what its prototypes are called" with sc
 fn try_to_lead(outsider: TestClient, id: Str, plan: Plan) {
   _ = outsider.post_call(Server.studies.create(plan))
   _ = outsider.post_call(Server.studies.update(id, Edit.of(plan, Plan { ..plan, goal: 1 })))
+  _ = outsider.post_call(Server.studies.raise_goal(id, 50))
   _ = outsider.post_call(Server.progress.withdraw_tester(id, "nobody", Seen.of(0)))
   _ = outsider.post_call(Server.handovers.hand_over(id, Seen.of(Text("nobody")), "nobody"))
 }
@@ -169,6 +170,7 @@ fn run_a_study(name: Str, lead: TestClient, tester: TestClient, no_show: TestCli
   lead.send(Server.studies.delete(lead.send(Server.studies.create(plan))))
   id = lead.send(Server.studies.create(plan))
   _ = lead.send(Server.studies.update(id, Edit.of(plan, Plan { ..plan, goal: 1 })))
+  _ = lead.send(Server.studies.raise_goal(id, 3))
   for is_open in [true, false, true] { lead.send(Server.studies.set_open(id, is_open)) }
 
   no_show.send(Server.sessions.join(id))

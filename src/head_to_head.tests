@@ -1,4 +1,6 @@
 // The verdicts, as a lead sees them. The figures are those of the ticket that asked for them.
+import calls { Edit }
+import tasks
 import test_tabs { BrowserTab, css }
 import server/scenarios { TestClient, wait }
 import ../share/scale { Measure, SmallestGap }
@@ -46,8 +48,16 @@ fn pairs(tab: BrowserTab, measure: Measure) -> List<Text> {
   })
 }
 
+fn outlook(tab: BrowserTab, measure: Measure) -> Text {
+  tab.texts(css("#verdicts-{measure.name} .outlook")).join("")
+}
+
+fn wants(rounds: Int) -> Text {
+  "{rounds} finishers in each order should settle what's too close to call. Raise the goal to {rounds}"
+}
+
 fn has_no_verdict(tab: BrowserTab) -> Bool {
-  ["lear best", "is ahead", "Alike", "Too close", "Highest", "Margin", "Provisional"].all(
+  ["lear best", "is ahead", "Alike", "Too close", "Highest", "Margin", "Provisional", "settle"].all(
     it => not tab.screen().contains(it)
   )
 }
@@ -68,6 +78,7 @@ test "two prototypes get their verdicts when the fourth tester finishes" with sc
       == ["Sharpness Clear best: Aurora", "Comfort No clear best Unbeaten: Aurora and Borealis"]
     expect pairs(tab, :sharpness) == ["AB Aurora is ahead 3.25 1.08"]
     expect pairs(tab, :comfort) == ["AB Too close to call 0.75 2.41"]
+    expect outlook(tab, :sharpness) == "" and outlook(tab, :comfort) == wants(11)
     expect tab.texts(css("#by-prototype strong")) == ["6.50", "5.25", "3.25", "4.50"]
     expect not tab.screen().contains("rovisional") and not tab.screen().contains("Highest")
 
@@ -101,6 +112,10 @@ test "the verdicts follow the balanced comparison as people finish and withdraw"
     wait(2s)
     expect pairs(tab, :sharpness) == ["AB Too close to call 2.00 4.30"]
     expect pairs(tab, :comfort) == ["AB Too close to call 0.25 1.08"]
+    expect outlook(tab, :sharpness) == wants(32) and outlook(tab, :comfort) == wants(4)
+    tab.click("Raise the goal to 32")
+    setup = lena.send(Server.studies.setup(id))
+    expect setup.plan.goal == 32 and setup.status is :closed
 
     signed_in("bo").send(Server.sessions.withdraw(id))
     wait(2s)
@@ -118,6 +133,7 @@ fn expect_the_verdicts_on_three(tab: BrowserTab) {
     "AC Too close to call 1.00 1.25",
     "BC Borealis is ahead 1.33 1.25",
   ]
+  expect outlook(tab, :sharpness) == "" and outlook(tab, :comfort) == wants(9)
 }
 
 test "three prototypes' verdicts are provisional until the goal is met" with scenarios, test_tabs {
@@ -167,6 +183,7 @@ test "tiredness alone makes no winner" with scenarios, test_tabs {
       == Measure.all.map(it => "{it.label} No clear best Unbeaten: Aurora, Borealis, and Corona")
     for measure in Measure.all {
       expect pairs(tab, measure) == ["AB", "AC", "BC"].map(it => "{it} {verdict} 0.00 0.50")
+      expect outlook(tab, measure) == if smallest_gap == 1.0 { "" } else { wants(6) }
     }
   })
 }
@@ -196,5 +213,78 @@ test "each drawing has its gap and margin to scale, between zero and the gap tha
 
       expect tab.texts(css("{chart} text")) == ["0", "1.5"]
     }
+  })
+}
+
+// ## How many more testers
+
+fn change_plan(lena: TestClient, id: Str, change: fn(edit Plan)) {
+  was = lena.send(Server.studies.setup(id)).plan
+  var plan = copy was
+  change(edit plan)
+  _ = lena.send(Server.studies.update(id, Edit.of(was, plan)))
+}
+
+// Returns once the press has reached the server, from a screen that hasn't heard of the change.
+fn press_while_behind(tab: BrowserTab, button: Str, change: fn()) {
+  tab.set_network(:offline)
+  change()
+  tab.click(button)
+  tab.set_network(:ok)
+  wait(20s)
+}
+
+test "the button raises the goal, and keeps a new title that its screen hadn't heard of"
+    with scenarios, test_tabs {
+  play(() => {
+    (lena, id) = finished_by(case_of_two)
+    tab = lena.open_tab("/studies/{id}/results")
+    (plan, figures) =
+      (lena.send(Server.studies.setup(id)).plan, Measure.all.map(it => pairs(tab, it)))
+    press_while_behind(tab, "Raise the goal to 11", () => {
+      change_plan(lena, id, it => { it.title = "Lenses" })
+    })
+
+    expect lena.send(Server.studies.setup(id)).plan == Plan { ..plan, title: "Lenses", goal: 11 }
+    expect headlines(tab).count(it => it.contains("Provisional")) == 2
+    expect Measure.all.map(it => pairs(tab, it)) == figures
+    expect outlook(tab, :comfort)
+      == "11 finishers in each order should settle what's too close to call."
+    tab.click("Progress")
+    expect tab.texts(css(".need")) == ["Needs 9 finishers", "Needs 9 finishers"]
+  })
+}
+
+test "the button never lowers the goal, from a screen that's behind" with scenarios, test_tabs {
+  play(() => {
+    (lena, id) = finished_by(case_of_two)
+    tab = lena.open_tab("/studies/{id}/results")
+    press_while_behind(tab, "Raise the goal to 11", () => change_plan(lena, id, it => {
+      it.goal = 20
+    }))
+
+    expect lena.send(Server.studies.setup(id)).plan.goal == 20
+    expect lena.send(Server.studies.raise_goal(id, 11)) == 20
+  })
+}
+
+test "of several raises at once, the highest stands" with scenarios {
+  play(() => {
+    ((lena, id), goals) = (opened(), [11, 32, 4, 9])
+    simulate(only: [], () => {
+      _ = tasks.map_index(goals.size, i => lena.post_call(Server.studies.raise_goal(id, goals[i])))
+    })
+
+    expect lena.send(Server.studies.setup(id)).plan == Plan { ..sample_plan(), goal: 32 }
+  })
+}
+
+test "if 50 in each order wouldn't do, the screen says so, and has no button"
+    with scenarios, test_tabs {
+  play(() => {
+    (lena, id) = finished_by(case_of_two + [("ed", "45", "54")], 0.5)
+    signed_in("ann").send(Server.sessions.withdraw(id))
+    expect outlook(lena.open_tab("/studies/{id}/results"), :sharpness)
+      == "Even 50 finishers in each order wouldn't be enough to settle what's too close to call."
   })
 }

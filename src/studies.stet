@@ -7,7 +7,7 @@ import ./balance
 import ./privacy { leads }
 import ./roles { Role }
 import ./state { State }
-import ./study { Plan, Status, Study }
+import ./study { Goal, Plan, Status, Study }
 
 // `counted` is how many testers the balanced comparison uses.
 pub data Setup { key id: Text, plan: Plan, status: Status, has_testers: Bool, counted: Int }
@@ -82,6 +82,26 @@ export mutation update(user: User, edit db: State, study_id: Text, change: Edit<
 
   db.studies.put(study_id, Study { ..led.study, plan })
   plan
+}
+
+// Returns the goal as it now stands, which is higher than `wanted` if the screen was behind.
+export mutation raise_goal(user: User, edit db: State, study_id: Text, wanted: Goal) -> Int {
+  claim succeeds == leads(old db, user, study_id)
+
+  // It never lowers the goal, and changes nothing else.
+  claim if succeeds {
+    (old db).studies.row(study_id) is some(was)
+      and result == max(was.plan.goal, wanted)
+      and db.studies.row(study_id) == Study { ..was, plan: Plan { ..was.plan, goal: result } }
+  }
+
+  claim db.studies.differs_only_at((old db).studies, study_id)
+  claim identical(db, State { ..old db, studies: db.studies })
+
+  led = access.led_study(db, user, study_id)
+  goal = max(led.study.plan.goal, wanted)
+  db.studies.put(study_id, Study { ..led.study, plan: Plan { ..led.study.plan, goal } })
+  goal
 }
 
 export mutation set_open(user: User, edit db: State, study_id: Text, is_open: Bool) {

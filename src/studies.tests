@@ -54,6 +54,7 @@ test "another lead, or an admin, can't see or change a study's setup" with scena
       expect other.send(Server.studies.mine()).is_empty()
       expect other.send(Server.studies.setup(id)) fails e and e.kind is :not_found
       expect other.send(Server.studies.update(id, change)) fails e and e.kind is :not_found
+      expect other.send(Server.studies.raise_goal(id, 9)) fails e and e.kind is :not_found
       expect other.send(Server.studies.set_open(id, false)) fails e and e.kind is :not_found
       expect other.send(Server.studies.delete(id)) fails e and e.kind is :not_found
     }

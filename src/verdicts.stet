@@ -5,6 +5,7 @@ import ../share/square { Index, Side }
 import ../share/verdict { min_testers, Verdict }
 import ./evidence { Evidence }
 import ./student
+import ./study { Goal }
 
 // The chance of a false winner, which all of a rating's pairs share.
 const risk = 0.05
@@ -18,14 +19,23 @@ pub data Pair { first: Index, second: Index, gap: F64, verdict: Verdict }
 // Without a clear best, it lists those that no other is ahead of.
 pub type Headline = clear_best(Index) | no_clear_best(List<Index>)
 
-pub data Verdicts { margin: F64, pairs: List<Pair>, headline: Headline }
+// How many finishers in each order should settle the pairs that are too close to call.
+pub type Outlook = settled | wants(Goal) | beyond_any_goal
+
+pub data Verdicts { margin: F64, pairs: List<Pair>, headline: Headline, outlook: Outlook }
 
 pub fn judge(found: Evidence, smallest_gap: SmallestGap) -> Verdicts {
   require found.tester_count >= min_testers
 
   margin = margin_for(noise_of(found), found.tester_count, found.side)
   pairs = pairs_of(found, margin, F64(smallest_gap))
-  Verdicts { margin, pairs, headline: headline_of(pairs, found.side) }
+  is_unsettled = pairs.any(it => it.verdict is :too_close)
+  Verdicts {
+    margin,
+    pairs,
+    headline: headline_of(pairs, found.side),
+    outlook: if is_unsettled { outlook_of(found, F64(smallest_gap)) } else { :settled },
+  }
 }
 
 fn degrees_of_freedom(tester_count: Int, side: Side) -> Int { (tester_count - 2) * (side - 1) }
@@ -73,6 +83,18 @@ fn headline_of(pairs: [Pair], side: Side) -> Headline {
   }
 
   :no_clear_best(square.all(side).filter(prototype => not pairs.any(it => it.beats(prototype))))
+}
+
+// With a margin of under half the gap that matters, no pair can be too close to call.
+fn outlook_of(found: Evidence, smallest_gap: F64) -> Outlook {
+  noise = noise_of(found)
+  var rounds = found.tester_count / found.side + 1
+  while Goal.of(rounds) is some(goal) {
+    if margin_for(noise, goal * found.side, found.side) < smallest_gap / 2.0 { return :wants(goal) }
+    rounds += 1
+  }
+
+  :beyond_any_goal
 }
 
 fn Pair.has(self, prototype: Index) -> Bool { @first == prototype or @second == prototype }

@@ -60,6 +60,23 @@ test "a gap that's sure, but too small to matter, makes no winner" {
   expect told(b_is_one_better, 1.5) == ["among AB, margin 0.46", "AB 1.00 Alike"]
 }
 
+// Two prototypes that score alike on the whole, with this much noise.
+fn outlook_with(rounds: Int, noise: F64) -> Outlook {
+  n = 2 * rounds
+  squares = (noise * F64(4 * n * n * (n - 2))).to_int() else panic("it's small")
+  judge(Evidence { side: 2, tester_count: n, advantages: [0, 0], squares }, 0.5).outlook
+}
+
+// With 50 in each order t is 1.9845, so the margin is 0.25 at a noise of 0.7935.
+test outlook_with {
+  5, 0.79  => :wants(50)
+  5, 0.80  => :beyond_any_goal
+  49, 3.5  => :beyond_any_goal
+  50, 3.5  => :beyond_any_goal
+  60, 4.0  => :beyond_any_goal
+  60, 0.79 => :settled
+}
+
 // ## Generated studies
 
 type Rounds = Int where 1 <= it <= 12
@@ -85,6 +102,11 @@ fn mean_of(marks: [Mark], is_in: fn(Mark) -> Bool) -> F64 {
   F64(marks.filter(is_in).sum(it => it.score)) / F64(marks.count(is_in))
 }
 
+fn plain_margin(noise: F64, n: Int, k: Int) -> F64 {
+  t = student.critical_value((n - 2) * (k - 1), 0.05 / F64(k * (k - 1) / 2))
+  t * (2.0 * noise / F64(n)).sqrt()
+}
+
 // The ticket's words, done plainly. It shares only t with the app, and student.tests checks that.
 pub fn expect_as_the_ticket_says(found: Verdicts, marks: [Mark], k: Int, smallest_gap: F64) {
   (n, overall) = (marks.size / k, mean_of(marks, _ => true))
@@ -99,8 +121,7 @@ pub fn expect_as_the_ticket_says(found: Verdicts, marks: [Mark], k: Int, smalles
   }
 
   noise = max(squares / F64((n - 2) * (k - 1)), 1.0 / 12.0)
-  t = student.critical_value((n - 2) * (k - 1), 0.05 / F64(k * (k - 1) / 2))
-  margin = t * (2.0 * noise / F64(n)).sqrt()
+  margin = plain_margin(noise, n, k)
   expect found.margin.is_near(margin, 1e-9) and found.pairs.size == k * (k - 1) / 2
 
   means = List.filled_by(k, prototype => mean_of(marks, it => it.prototype == prototype))
@@ -127,6 +148,17 @@ pub fn expect_as_the_ticket_says(found: Verdicts, marks: [Mark], k: Int, smalles
     some(best) => Headline.clear_best(best)
     none => Headline.no_clear_best(square.all(k).filter(it => losses[it] == 0))
   }
+
+  if not found.pairs.any(it => it.verdict is :too_close) {
+    expect found.outlook is :settled
+    return
+  }
+
+  enough = List.filled_by(50, i => i + 1).first_where(rounds => {
+    rounds * k > n and plain_margin(noise, rounds * k, k) < smallest_gap / 2.0
+  })
+
+  expect found.outlook == if enough is some(rounds) { :wants(rounds) } else { :beyond_any_goal }
 }
 
 test "the verdicts are those of the ticket's formulas" (

@@ -43,7 +43,7 @@ view ResultsScreen(
     }
   </section>
   if @found.tester_count > 0 { <Highlights found={@found}/> }
-  if @found.scope is :balanced { <HeadToHeadSection found={@found}/> }
+  if @found.scope is :balanced { <HeadToHeadSection study_id={id} found={@found}/> }
   if @found.tester_count == 0 { return }
 
   <section id="by-prototype">

@@ -2,11 +2,13 @@
 import fields
 import locale
 import extra/data_table
+import widgets/toasts
 import ../../share/scale { points_text, Measure, SmallestGap }
 import ../../share/square { max_prototypes, Index }
 import ../../share/verdict { min_testers }
 import ../../src/results { HeadToHead, Results }
-import ../../src/verdicts { Pair, Verdicts }
+import ../../src/studies
+import ../../src/verdicts { Outlook, Pair, Verdicts }
 import ./charts { mean_text, GapChart }
 import ./tiles { Tile }
 
@@ -35,7 +37,7 @@ view Provisional(judged: HeadToHead) {
   if judged.is_provisional { <span class="badge warning">"Provisional"</span> }
 }
 
-pub view HeadToHeadSection(found: Results) {
+pub view HeadToHeadSection(study_id: Text, found: Results) {
   <section id="head-to-head">
     <h2>"Head to head"</h2>
     if found.head_to_head is some(judged) {
@@ -52,6 +54,7 @@ pub view HeadToHeadSection(found: Results) {
       for (measure, given) in judged.by_measure key measure {
         <div id="verdicts-{measure.name}" class="stack rating">
           <h3>"{measure.label} "<Provisional judged={judged}/></h3>
+          <MoreTesters study_id={study_id} outlook={given.outlook} goal={judged.goal}/>
           <PairTable
             found={found}
             measure={measure}
@@ -67,6 +70,28 @@ pub view HeadToHeadSection(found: Results) {
       </p>
     }
   </section>
+}
+
+view MoreTesters(study_id: Text, outlook: Outlook, goal: Int) {
+  match outlook {
+    :settled => {}
+    :beyond_any_goal => <p class="outlook">
+      "Even 50 finishers in each order wouldn't be enough to settle what's too close to call."
+    </p>
+    :wants(wanted) => <div class="outlook row">
+      <p>"{wanted} finishers in each order should settle what's too close to call."</p>
+      if wanted > goal {
+        <button
+          on.click={
+            raised = await Server.studies.raise_goal(study_id, wanted)
+            toasts.show("The goal is {raised} finishers in each order.", kind: :success)
+          }
+        >
+          "Raise the goal to {wanted}"
+        </button>
+      }
+    </div>
+  }
 }
 
 data PairRow { name: Text, place: Int, verdict: Text, gap: F64 }
