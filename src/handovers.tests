@@ -30,6 +30,7 @@ fn leads_replies(client: TestClient, id: Str) -> List<(Int, Text)> {
     client.post_call(Server.results.of_study(id, :balanced)),
     client.post_call(Server.results.of_study(id, :everyone)),
     client.get("/downloads/{id}"),
+    client.get("/downloads/{id}/verdicts"),
   ]
 
   replies.map(it => (Int(it.status()), copy it.body))

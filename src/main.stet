@@ -16,6 +16,7 @@ import ./access
 import ./fairness  // so that its proofs are part of each release
 import ./people
 import ./privacy  // likewise
+import ./report
 import ./results
 import ./routes
 import ./sessions
@@ -29,9 +30,14 @@ claim never uses private_rows.Private.read_for_index
 // A guess has to be wrapped before `==` can compare it with a saved answer.
 claim never uses private_rows.Private.new except [sessions.submit]
 
-// Only these four replies use those functions, and privacy.stet has a proof for each.
+// Only these five replies use those functions, and privacy.stet has a proof for each.
 claim never uses access.own_answer except [sessions.one, sessions.list]
-claim never uses access.answer_for_lead except [results.of_study, spreadsheet.download]
+
+claim never uses access.answer_for_lead except [
+  results.of_study,
+  spreadsheet.download,
+  report.download,
+]
 
 fn main() {
   system.private_file_modes()  // so that this machine's other users can't read what it saves

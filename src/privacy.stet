@@ -7,6 +7,7 @@ import ./access
 import ./answer { Answer }
 import ./balance { Entry }
 import ./progress
+import ./report
 import ./results
 import ./roles { Role }
 import ./sessions
@@ -89,6 +90,23 @@ pub fn the_file_hides_other_studies(
   proof_only(identical(before, after))
 }
 
+pub fn the_report_hides_other_studies(
+  edit db: State,
+  user: User,
+  study_id: Text,
+  key: (Text, Text, Int),
+  other_answer: Private<Answer>,
+) -> ProofOnly<Bool> fails nothing {
+  claim result
+
+  if db.studies.get(key.0)?.lead_id == user.id { return proof_only(true) }
+  before = outcome(() => report.download(user, db, study_id))
+  db.answers.put(key, other_answer)
+  after = outcome(() => report.download(user, db, study_id))
+  proof other_studies_are_ignored(old db, db, study_id, key)
+  proof_only(identical(before, after))
+}
+
 // An answer in another study changes nothing that a lead's results or file are made from.
 proof fn other_studies_are_ignored(was: State, now: State, study_id: Text, key: (Text, Text, Int)) {
   require identical(was.names, now.names), identical(was.testers, now.testers)
@@ -142,6 +160,22 @@ pub fn the_file_leaves_out_withdrawn_testers(
   before = outcome(() => spreadsheet.download(user, db, key.0))
   db.answers.put(key, other_answer)
   after = outcome(() => spreadsheet.download(user, db, key.0))
+  proof withdrawn_testers_are_ignored(old db, db, key)
+  proof_only(identical(before, after))
+}
+
+pub fn the_report_leaves_out_withdrawn_testers(
+  edit db: State,
+  user: User,
+  key: (Text, Text, Int),
+  other_answer: Private<Answer>,
+) -> ProofOnly<Bool> fails nothing {
+  claim result
+
+  if db.testers.get((key.0, key.1))?.is_withdrawn != true { return proof_only(true) }
+  before = outcome(() => report.download(user, db, key.0))
+  db.answers.put(key, other_answer)
+  after = outcome(() => report.download(user, db, key.0))
   proof withdrawn_testers_are_ignored(old db, db, key)
   proof_only(identical(before, after))
 }
@@ -232,6 +266,12 @@ pub fn only_the_lead_gets_the_file(db: State, user: User, study_id: Text) {
   claim succeeds == leads(db, user, study_id)
 
   _ = spreadsheet.download(user, db, study_id)
+}
+
+pub fn only_the_lead_gets_the_report(db: State, user: User, study_id: Text) {
+  claim succeeds == leads(db, user, study_id)
+
+  _ = report.download(user, db, study_id)
 }
 
 pub fn only_the_lead_sees_a_draft(db: State, user: User, study_id: Text) {

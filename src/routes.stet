@@ -6,6 +6,7 @@ import ./account_mail
 import ./handovers
 import ./people
 import ./progress
+import ./report
 import ./reset
 import ./results
 import ./sessions
@@ -29,6 +30,7 @@ pub fn add(edit router: backend.Router) {
   handovers.add_routes(edit router)
   people.add_routes(edit router)
   progress.add_routes(edit router)
+  report.add_route(edit router)
   reset.add_routes(edit router)
   results.add_routes(edit router)
   sessions.add_routes(edit router)

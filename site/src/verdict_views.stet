@@ -1,5 +1,6 @@
 // The balanced comparison's verdicts, on the results screen.
 import fields
+import icons { Icon }
 import locale
 import extra/data_table
 import widgets/toasts
@@ -39,7 +40,12 @@ view Provisional(judged: HeadToHead) {
 
 pub view HeadToHeadSection(study_id: Text, found: Results) {
   <section id="head-to-head">
-    <h2>"Head to head"</h2>
+    <div class="row">
+      <h2>"Head to head"</h2>
+      <a class="button end" href="/downloads/{study_id}/verdicts" download="">
+        <Icon name={icons.download}/>"Download verdicts"
+      </a>
+    </div>
     if found.head_to_head is some(judged) {
       <p class="muted">
         "The margin is how far a gap could be from the true one, just by chance. "
