@@ -1,11 +1,15 @@
 // The verdicts, as a lead sees them. The figures are those of the ticket that asked for them.
-import calls { Edit }
+import calls { Edit, Seen }
+import random
 import tasks
 import test_tabs { BrowserTab, css }
 import server/scenarios { TestClient, wait }
 import ../share/scale { Measure, SmallestGap }
+import ../share/square
 import ./account { signed_in }
+import ./handovers
 import ./main { play }
+import ./people { id_of, invited }
 import ./sessions { enrolled, rate }
 import ./studies { opened, sample_plan }
 import ./study { Plan }
@@ -286,5 +290,41 @@ test "if 50 in each order wouldn't do, the screen says so, and has no button"
     signed_in("ann").send(Server.sessions.withdraw(id))
     expect outlook(lena.open_tab("/studies/{id}/results"), :sharpness)
       == "Even 50 finishers in each order wouldn't be enough to settle what's too close to call."
+  })
+}
+
+// ## The largest study
+
+// Eight prototypes with the longest names. A later letter is sharper, and comfort is all chance.
+pub fn study_of_eight(rounds: Int) -> (TestClient, Text) {
+  names = List.filled_by(8, i => "{i}".repeat(60))
+  (lena, id) = opened(Plan { ..sample_plan(names.map(it => it[..])), goal: 50 })
+  var rng = random.new(1)
+  for i in 0..8 * rounds {
+    ratings = square.sequence(8, i % 8).map(it => (1 + it / 2 + rng.below(4), 1 + rng.below(7)))
+    rate(enrolled("tester{i}", id), id, ratings)
+  }
+
+  (lena, id)
+}
+
+test "eight prototypes have all 28 pairs on the screen, and a successor gets the same"
+    with scenarios, test_tabs {
+  set_time_limit(2m)
+  play(() => {
+    (lena, id) = study_of_eight(2)
+    tab = lena.open_tab("/studies/{id}/results")
+    shown = Measure.all.map(it => pairs(tab, it))
+    expect shown.all(it => it.size == 28 and it[27].starts_with("GH"))
+
+    (admin, (noor, noor_id)) = (signed_in("admin"), invited("noor", :lead))
+    lena_id = id_of(admin, "lena")
+    admin.send(Server.people.set_role(lena_id, :tester))
+    admin.send(Server.handovers.hand_over(id, Seen.of(lena_id), noor_id))
+    admin.send(Server.people.set_role(lena_id, :lead))
+    successors = noor.open_tab("/studies/{id}/results")
+    expect Measure.all.map(it => pairs(successors, it)) == shown
+    wait(2s)
+    expect has_no_verdict(tab) and lena.get("/downloads/{id}/verdicts").status() == 404
   })
 }

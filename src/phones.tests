@@ -2,6 +2,7 @@
 import test_tabs { browser_only, css }
 import server/scenarios { TestClient }
 import ./account { signed_in }
+import ./head_to_head { study_of_eight }
 import ./main { play }
 import ./people { id_of, invited }
 import ./progress { study_under_way }
@@ -73,6 +74,22 @@ test "on a phone of any width, the results' buttons and figures line up at the l
       // Nothing is beside anything else, so no figure seems to belong to another.
       cells = tab.bounding_boxes(css("#by-prototype tbody td"))
       expect cells.size >= 9 and cells.all(it => it.x == cells[0].x)
+    }
+  })
+}
+
+test "the largest study's 28 pairs for each rating can be read without scrolling sideways"
+    with scenarios, test_tabs {
+  browser_only()
+  set_time_limit(10m)
+  play(() => {
+    (lena, id) = study_of_eight(50)
+    tab = lena.open_tab("/studies/{id}/results")
+    tab.resize(390, 800)
+    expect not tab.overflows_horizontally(css("html"))
+    for part in [".pair", ".verdict", "svg.gap"] {
+      boxes = tab.bounding_boxes(css("#head-to-head {part}"))
+      expect boxes.size == 56 and boxes.all(it => it.x >= 0.0 and it.x + it.width <= 390.0)
     }
   })
 }

@@ -2,55 +2,11 @@
 # One account repeats a withdrawal 20,000 times against the built server, as fast as it can.
 # Meanwhile 30 testers at the same address answer a study of 8 prototypes, one form every 5 seconds,
 # and its lead reads the progress. It takes about 45 seconds.
-import collections, http.client, json, os, pathlib, re, subprocess, time, uuid
+import collections, time
 from concurrent.futures import ThreadPoolExecutor
+from built_server import admin, joined, running
 
-PORT = int(os.environ["PORT"])
 CALLS_PER_SECOND, BURST = 10, 50  # as README.md gives them
-
-
-class Client:
-    def __init__(self):
-        self.cookie = ""
-        self.connection = http.client.HTTPConnection("127.0.0.1", PORT, timeout=30)
-
-    def post(self, export, **arguments):
-        headers = {
-            "content-type": "application/json",
-            "cookie": self.cookie,
-            "idempotency-key": str(uuid.uuid4()),
-            "origin": f"http://127.0.0.1:{PORT}",
-        }
-        self.connection.request("POST", f"/_calls/{export}", json.dumps(arguments), headers)
-        reply = self.connection.getresponse()
-        self.cookie = reply.getheader("set-cookie", self.cookie).split(";")[0]
-        return reply.status, reply.read()
-
-    def send(self, export, **arguments):
-        status, body = self.post(export, **arguments)
-        assert status == 200, f"{export} got {status}: {body}"
-        return json.loads(body or "null")
-
-
-def wait_for(find):
-    for _ in range(600):
-        if found := find():
-            return found
-        time.sleep(0.05)
-    raise TimeoutError(pathlib.Path("server.log").read_text()[-2000:])
-
-
-def logged(pattern):
-    return re.search(pattern, pathlib.Path("server.log").read_text())
-
-
-def joined(name):
-    client = Client()
-    details = dict(name=name, email=f"{name}@example.com", password="a-password")
-    client.send("account/join", **details, code=None)
-    code = wait_for(lambda: logged(rf'to "{name}@example.com".*\n.*mail: +(\S+)\n'))[1]
-    client.send("account/join", **details, code=code)
-    return client
 
 
 def take_part(tester, study_id):
@@ -70,9 +26,7 @@ def flood(mallory, study_id):
 
 
 def main():
-    wait_for(lambda: logged("listening"))
-    lead = Client()
-    lead.send("account/sign_in", email="admin@example.com", password="a-password")
+    lead = admin()
     prototypes = [dict(id=i, name=f"Lens {i}") for i in range(8)]
     plan = dict(title="Optics", prototypes=prototypes, is_blind=False, is_listed=False)
     study_id = lead.send("studies/create", plan=plan)
@@ -95,11 +49,5 @@ def main():
     assert sum(order["finished"] for order in orders) == 30
 
 
-settings = dict(ADMIN_EMAIL="admin@example.com", ADMIN_PASSWORD="a-password", SMTP="log", DATA="data")
-with open("server.log", "w") as log:
-    server = subprocess.Popen([os.environ["PROGRAM"]], env=os.environ | settings, stdout=log, stderr=log)
-try:
+with running():
     main()
-finally:
-    server.terminate()
-    server.wait()
