@@ -1,3 +1,5 @@
+import bytes { Bytes }
+import format
 import test_tabs { css }
 import server/scenarios { TestClient, anonymous, wait }
 import ./account { joined, signed_in }
@@ -214,6 +216,32 @@ test "a lead deletes a study that nobody has joined" with scenarios, test_tabs {
 // ## The gap that matters
 
 const gap_field = "Smallest gap that matters"
+
+// A plan as it was saved before it had a gap that matters.
+data EarlierPlan {
+  title: Text,
+  prototypes: List<Prototype>,
+  goal: Int,
+  is_blind: Bool,
+  is_listed: Bool,
+}
+
+data Saved<T> { plan: T }
+
+Saved<T: format.Coded<bytes.Format<For>>> is Bytes
+
+test "a plan that was saved without a gap that matters opens with 1" {
+  plan = Plan { ..sample_plan(), goal: 5, smallest_gap: 1.0 }
+  earlier = EarlierPlan {
+    title: "Optics",
+    prototypes: plan.prototypes,
+    goal: 5,
+    is_blind: false,
+    is_listed: true,
+  }
+
+  expect bytes.try_decode<Saved<Plan>>(bytes.encode(Saved { plan: earlier }))?.plan == plan
+}
 
 test "only four gaps that matter are taken" with scenarios {
   play(() => {

@@ -4,6 +4,9 @@
 #basis, #withdrawals, #no-verdicts { max-width: none }
 #remarks { --column-width: 20rem }
 
+/* The largest study has 3,200 comments, and laying them all out would hold up its verdicts. */
+#remarks li { content-visibility: auto; contain-intrinsic-block-size: auto 4rem }
+
 /* These don't fit side by side on a phone, so each gets a whole line. */
 @media (max-width: 40rem) {
   .controls > * { width: 100% }
