@@ -29,7 +29,11 @@ pub fn sequence(side: Side, order: Index) -> List<Index> {
 
 // Where an order has a prototype.
 pub fn position_of(side: Side, order: Index, prototype: Index) -> Index {
-  sequence(side, order).find(prototype) else panic("each order has every prototype")
+  claim result < side
+  claim if prototype < side { prototype_at(side, order, result) == prototype }
+
+  step = (prototype - order).floor_mod(side)
+  if step == 0 { 0 } else if 2 * step <= side { 2 * step - 1 } else { 2 * (side - step) }
 }
 
 pub fn all(side: Side) -> List<Index> { List.filled_by(side, index => index) }

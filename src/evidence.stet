@@ -11,9 +11,17 @@ pub data Evidence {
   tester_count: Size,
   advantages: List<Int>,  // Each prototype's total score, less the first prototype's.
   squares: i128,  // The sum of the squared leftovers, each taken times the number of scores.
-}
+} where advantages.size == side
 
 pub fn evidence_of(sheets: [Sheet], side: Side) -> Evidence {
+  claim result.side == side and result.tester_count == sheets.size
+  claim every prototype in 0..side {
+    result.advantages[prototype]
+      == prototype_total(sheets, side, prototype) - prototype_total(sheets, side, 0)
+  }
+
+  claim result.squares == sheets.sum(sheet => exact_squares(sheets, side, sheet))
+
   totals = totals_of(sheets, side)
   Evidence {
     side,
@@ -32,6 +40,8 @@ data Totals {
 }
 
 fn totals_of(sheets: [Sheet], side: Side) -> Totals {
+  claim are_totals(result, sheets, side)
+
   Totals {
     side,
     tester_count: sheets.size,
@@ -44,6 +54,12 @@ fn totals_of(sheets: [Sheet], side: Side) -> Totals {
 }
 
 fn squares_of(sheet: Sheet, totals: Totals) -> i128 {
+  claim every sheets: List<Sheet> {
+    if are_totals(totals, sheets, totals.side) {
+      result == exact_squares(sheets, totals.side, sheet)
+    }
+  }
+
   square.all(totals.side).sum(position => {
     left = i128(leftover(sheet, position, totals))
     left * left
@@ -60,4 +76,45 @@ fn leftover(sheet: Sheet, position: Index, totals: Totals) -> Int {
     - k * totals.by_position[position]
     - k * totals.by_prototype[prototype]
     + 2 * totals.overall
+}
+
+// ## The same in numbers that can't overflow, for the proofs
+
+pub spec fn score_at(sheet: Sheet, position: Int) -> Int { sheet.scores.get(position) else 0 }
+
+pub spec fn position_total(sheets: [Sheet], position: Int) -> Int {
+  sheets.sum(it => score_at(it, position))
+}
+
+pub spec fn prototype_total(sheets: [Sheet], side: Side, prototype: Index) -> Int {
+  sheets.sum(it => score_at(it, square.position_of(side, it.order, prototype)))
+}
+
+pub spec fn overall_total(sheets: [Sheet]) -> Int { sheets.sum(it => it.scores.sum()) }
+
+pub spec fn exact_leftover(sheets: [Sheet], side: Side, sheet: Sheet, position: Index) -> Int {
+  sheets.size * side * score_at(sheet, position)
+    - sheets.size * sheet.scores.sum()
+    - side * position_total(sheets, position)
+    - side * prototype_total(sheets, side, square.prototype_at(side, sheet.order, position))
+    + 2 * overall_total(sheets)
+}
+
+pub spec fn exact_squares(sheets: [Sheet], side: Side, sheet: Sheet) -> Int {
+  square.all(side).sum(position => {
+    left = exact_leftover(sheets, side, sheet, position)
+    left * left
+  })
+}
+
+spec fn are_totals(totals: Totals, sheets: [Sheet], side: Side) -> Bool {
+  totals.side == side
+    and totals.tester_count == sheets.size
+    and totals.overall == overall_total(sheets)
+    and totals.by_position.size == side
+    and totals.by_prototype.size == side
+    and every i in 0..side {
+      totals.by_position[i] == position_total(sheets, i)
+        and totals.by_prototype[i] == prototype_total(sheets, side, i)
+    }
 }

@@ -20,6 +20,7 @@ import ./report
 import ./results
 import ./routes
 import ./sessions
+import ./shifts  // so that its proofs are part of each release
 import ./spreadsheet
 import ./state { database }
 

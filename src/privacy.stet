@@ -2,9 +2,11 @@
 // functions.
 import server/backend { User }
 import server/private_rows { Private }
+import ../share/scale { Measure }
 import ../share/square { Side }
 import ./access
 import ./answer { Answer }
+import ./balance
 import ./balance { Entry }
 import ./progress
 import ./report
@@ -127,6 +129,57 @@ proof fn other_studies_are_ignored(was: State, now: State, study_id: Text, key: 
       spreadsheet.due_lines(now, study_id, saved),
     )
   }
+
+  claim if key.0 != study_id and now.studies.row(study_id) is some(saved) {
+    give_the_same_scores(was, now, study_id, saved.side())
+  }
+
+  if key.0 != study_id and now.studies.row(study_id) is some(saved) {
+    prove every entry: Entry {
+      identical(
+        results.rated_by_one(was, study_id, saved.side(), entry),
+        results.rated_by_one(now, study_id, saved.side(), entry),
+      )
+    } by {
+      one_tester_is_unaffected(was, now, study_id, key, saved.side(), entry)
+    }
+
+    counted = balance.balanced(now.entries_of(study_id), saved.side())
+    same_for_all_of(was, now, study_id, saved.side(), counted)
+  }
+}
+
+proof fn same_for_all_of(was: State, now: State, study_id: Str, side: Side, entries: [Entry]) {
+  require every entry in entries {
+    identical(
+      results.rated_by_one(was, study_id, side, entry),
+      results.rated_by_one(now, study_id, side, entry),
+    )
+  }
+
+  claim identical(
+    results.rated_by(was, study_id, side, entries),
+    results.rated_by(now, study_id, side, entries),
+  )
+}
+
+spec fn give_the_same_scores(was: State, now: State, study_id: Str, side: Side) -> Bool {
+  entries = now.entries_of(study_id)
+  counted = balance.balanced(entries, side)
+  identical(
+    results.rated_by(was, study_id, side, entries),
+    results.rated_by(now, study_id, side, entries),
+  )
+    and identical(
+      results.rated_by(was, study_id, side, counted),
+      results.rated_by(now, study_id, side, counted),
+    )
+    and every measure: Measure {
+      identical(
+        results.due_sheets(was, study_id, side, counted, measure),
+        results.due_sheets(now, study_id, side, counted, measure),
+      )
+    }
 }
 
 // Whatever someone answered before they withdrew, the lead is sent the same results and the same
@@ -198,6 +251,10 @@ proof fn withdrawn_testers_are_ignored(was: State, now: State, key: (Text, Text,
     identical(spreadsheet.due_lines(was, key.0, saved), spreadsheet.due_lines(now, key.0, saved))
   }
 
+  claim if now.studies.row(key.0) is some(saved) {
+    give_the_same_scores(was, now, key.0, saved.side())
+  }
+
   if now.studies.row(key.0) is some(saved) {
     prove every entry in now.entries_of(key.0) {
       identical(
@@ -205,23 +262,27 @@ proof fn withdrawn_testers_are_ignored(was: State, now: State, key: (Text, Text,
         results.rated_by_one(now, key.0, saved.side(), entry),
       )
     } by {
-      one_tester_is_unaffected(was, now, key, saved.side(), entry)
+      one_tester_is_unaffected(was, now, key.0, key, saved.side(), entry)
     }
+
+    counted = balance.balanced(now.entries_of(key.0), saved.side())
+    same_for_all_of(was, now, key.0, saved.side(), counted)
   }
 }
 
 proof fn one_tester_is_unaffected(
   was: State,
   now: State,
+  study_id: Text,
   key: (Text, Text, Int),
   side: Side,
   entry: Entry,
 ) {
   require identical(was.names, now.names), now.answers.differs_only_at(was.answers, key)
-  require entry.tester.is_withdrawn or entry.user_id != key.1
+  require study_id != key.0 or entry.tester.is_withdrawn or entry.user_id != key.1
   claim identical(
-    results.rated_by_one(was, key.0, side, entry),
-    results.rated_by_one(now, key.0, side, entry),
+    results.rated_by_one(was, study_id, side, entry),
+    results.rated_by_one(now, study_id, side, entry),
   )
 }
 

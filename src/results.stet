@@ -62,43 +62,120 @@ export query of_study(user: User, db: State, study_id: Text, scope: Scope) -> Re
     result.withdrawn_count == withdrawn_after_answering(db.entries_of(study_id))
   }
 
+  // It depends on no other answers. Only the balanced comparison has verdicts, from the same
+  // testers.
+  claim if succeeds {
+    identical(result, due_results(db, access.led_study(db, user, study_id), scope))
+  }
+
   led = access.led_study(db, user, study_id)
   (entries, side) = (access.entries(db, led), led.study.side())
   withdrawn_count = withdrawn_after_answering(entries)
   chosen = if scope is :balanced { balance.balanced(entries, side) } else { entries }
   seen = all_observations(db, led, chosen)
-  found = Results {
+  judged = if scope is :balanced {
+    head_to_head(
+      led.study,
+      sheets_of(db, led, chosen, :sharpness),
+      sheets_of(db, led, chosen, :comfort),
+    )
+  } else {
+    none
+  }
+
+  results_of(led, scope, withdrawn_count, seen, judged)
+}
+
+pub spec fn due_results(db: State, led: LedStudy, scope: Scope) -> Results {
+  (entries, side) = (db.entries_of(led.id), led.study.side())
+  withdrawn_count = withdrawn_after_answering(entries)
+  if scope is :everyone {
+    return results_of(led, scope, withdrawn_count, rated_by(db, led.id, side, entries), none)
+  }
+
+  counted = balance.balanced(entries, side)
+  judged = head_to_head(
+    led.study,
+    due_sheets(db, led.id, side, counted, :sharpness),
+    due_sheets(db, led.id, side, counted, :comfort),
+  )
+  results_of(led, scope, withdrawn_count, rated_by(db, led.id, side, counted), judged)
+}
+
+fn results_of(
+  led: LedStudy,
+  scope: Scope,
+  withdrawn_count: Int,
+  seen: [Observation],
+  judged: HeadToHead?,
+) -> Results {
+  claim reports(result, led.study, seen)
+  claim result.withdrawn_count == withdrawn_count and identical(result.head_to_head, judged)
+
+  Results {
     scope,
     tester_count: seen.count(it => it.position == 0),
     withdrawn_count,
-    by_prototype: square.all(side).map(prototype => prototype_result(led, prototype, seen)),
+    by_prototype: square.all(led.study.side())
+      .map(prototype => prototype_result(led, prototype, seen)),
     by_position: scores_by_position(led, seen),
-    head_to_head: if scope is :balanced { head_to_head(db, led, chosen) } else { none },
+    head_to_head: judged,
   }
-
-  prove reports(found, led.study, seen)
-  found
 }
 
-fn head_to_head(db: State, led: LedStudy, chosen: [Entry]) -> HeadToHead? {
-  if chosen.size < min_testers { return none }
-  (plan, side) = (led.study.plan, led.study.side())
+fn head_to_head(saved: Study, sharpness: [Sheet], comfort: [Sheet]) -> HeadToHead? {
+  claim (result is none) == (sharpness.size < 3)
+  claim if result is some(judged) {
+    judged.is_provisional == (sharpness.size / saved.side() < saved.plan.goal)
+  }
+
+  // Each rating is judged on all of its own sheets.
+  claim if result is some(judged) {
+    judged.by_measure.size == 2 and every i, (measure, given) in judged.by_measure {
+      sheets = if measure is :comfort { comfort } else { sharpness }
+      Int(measure) == i
+        and identical(given, judge(evidence_of(sheets, saved.side()), saved.plan.smallest_gap))
+    }
+  }
+
+  if sharpness.size < min_testers { return none }
+  (plan, side) = (saved.plan, saved.side())
   HeadToHead {
     smallest_gap: plan.smallest_gap,
     goal: plan.goal,
-    is_provisional: chosen.size < plan.goal * side,
-    by_measure: Measure.all.map(measure => {
-      sheets = chosen.map(entry => sheet_of(db, led, entry, measure))
-      (measure, judge(evidence_of(sheets, side), plan.smallest_gap))
-    }),
+    is_provisional: sharpness.size < plan.goal * side,
+    by_measure: [
+      (:sharpness, judge(evidence_of(sharpness, side), plan.smallest_gap)),
+      (:comfort, judge(evidence_of(comfort, side), plan.smallest_gap)),
+    ],
   }
 }
 
-fn sheet_of(db: State, led: LedStudy, entry: Entry, measure: Measure) -> Sheet {
-  Sheet {
-    order: entry.tester.order,
-    scores: observations(db, led, entry).map(it => it.given.rating(measure)),
+fn sheets_of(db: State, led: LedStudy, entries: [Entry], measure: Measure) -> List<Sheet> {
+  proved require every entry in entries { db.testers.row((led.id, entry.user_id)) == entry.tester }
+  claim identical(result, due_sheets(db, led.id, led.study.side(), entries, measure))
+
+  entries.map(entry => sheet_of(entry, observations(db, led, entry), measure))
+}
+
+fn sheet_of(entry: Entry, own: [Observation], measure: Measure) -> Sheet {
+  claim result.order == entry.tester.order and result.scores.size == own.size
+  claim every i, it in own {
+    result.scores[i] == if measure is :comfort { it.given.comfort } else { it.given.sharpness }
   }
+
+  Sheet { order: entry.tester.order, scores: own.map(it => it.given.rating(measure)) }
+}
+
+// One sheet for each of these testers, with their saved ratings.
+pub spec fn due_sheets(
+  db: State,
+  study_id: Str,
+  side: Side,
+  entries: [Entry],
+  measure: Measure,
+) -> [Sheet] {
+  entries.map(entry => sheet_of(entry, rated_by_one(db, study_id, side, entry), measure))
 }
 
 fn withdrawn_after_answering(entries: [Entry]) -> Int {

@@ -27,6 +27,32 @@ pub data Verdicts { margin: F64, pairs: List<Pair>, headline: Headline, outlook:
 pub fn judge(found: Evidence, smallest_gap: SmallestGap) -> Verdicts {
   require found.tester_count >= min_testers
 
+  // Every pair of prototypes is judged, with the margin that's shown.
+  claim every second in 0..found.side {
+    every first in 0..second {
+      result.pairs.any(it => it.first == first and it.second == second)
+    }
+  }
+
+  claim every pair in result.pairs {
+    pair.first < pair.second < found.side
+      and follows_the_rule(pair, result.margin, F64(smallest_gap))
+  }
+
+  claim sums_up(result.headline, result.pairs, found.side)
+
+  // Nobody is told that the prototype with the lower scores is ahead, or is the clear best.
+  claim every pair in result.pairs { favors_the_higher(pair, found.advantages) }
+  claim if result.headline is :clear_best(best) {
+    every other in 0..found.side {
+      best < found.side and found.advantages[best] >= found.advantages[other]
+    }
+  }
+
+  // More testers are asked for just if a pair is too close to call, and never fewer than today's.
+  claim (result.outlook is :settled) == result.pairs.all(it => it.verdict is not :too_close)
+  claim if result.outlook is :wants(rounds) { rounds * found.side > found.tester_count }
+
   margin = margin_for(noise_of(found), found.tester_count, found.side)
   pairs = pairs_of(found, margin, F64(smallest_gap))
   is_unsettled = pairs.any(it => it.verdict is :too_close)
@@ -36,6 +62,27 @@ pub fn judge(found: Evidence, smallest_gap: SmallestGap) -> Verdicts {
     headline: headline_of(pairs, found.side),
     outlook: if is_unsettled { outlook_of(found, F64(smallest_gap)) } else { :settled },
   }
+}
+
+spec fn is_fair(pair: Pair, found: Evidence, margin: F64, smallest_gap: F64) -> Bool {
+  pair.first < pair.second < found.side
+    and follows_the_rule(pair, margin, smallest_gap)
+    and favors_the_higher(pair, found.advantages)
+}
+
+spec fn follows_the_rule(pair: Pair, margin: F64, smallest_gap: F64) -> Bool {
+  (is_small, is_sure) = (pair.gap + margin < smallest_gap, pair.gap > margin)
+  match pair.verdict {
+    :alike => is_small
+    :ahead(_) => not is_small and is_sure
+    :too_close => not is_small and not is_sure
+  }
+}
+
+spec fn favors_the_higher(pair: Pair, totals: [Int]) -> Bool {
+  :ahead(winner) = pair.verdict else return true
+  (some(first), some(second)) = (totals.get(pair.first), totals.get(pair.second)) else return false
+  (winner == pair.first and first >= second) or (winner == pair.second and second >= first)
 }
 
 fn degrees_of_freedom(tester_count: Int, side: Side) -> Int { (tester_count - 2) * (side - 1) }
@@ -53,9 +100,29 @@ fn margin_for(noise: F64, tester_count: Int, side: Side) -> F64 {
 }
 
 fn pairs_of(found: Evidence, margin: F64, smallest_gap: F64) -> List<Pair> {
+  claim every second in 0..found.side {
+    every first in 0..second { result.any(it => it.first == first and it.second == second) }
+  }
+
+  claim every pair in result { is_fair(pair, found, margin, smallest_gap) }
+
   var pairs = List<Pair>()
   for first in 0..found.side {
+    invariant every pair in pairs { is_fair(pair, found, margin, smallest_gap) }
+    invariant every a in 0..first {
+      every b in a + 1..found.side { pairs.any(it => it.first == a and it.second == b) }
+    }
+
     for second in first + 1..found.side {
+      invariant every pair in pairs { is_fair(pair, found, margin, smallest_gap) }
+      invariant every a in 0..first {
+        every b in a + 1..found.side { pairs.any(it => it.first == a and it.second == b) }
+      }
+
+      invariant every b in first + 1..second {
+        pairs.any(it => it.first == first and it.second == b)
+      }
+
       pairs.push(pair_of(found, first, second, margin, smallest_gap))
     }
   }
@@ -64,6 +131,10 @@ fn pairs_of(found: Evidence, margin: F64, smallest_gap: F64) -> List<Pair> {
 }
 
 fn pair_of(found: Evidence, first: Index, second: Index, margin: F64, smallest_gap: F64) -> Pair {
+  require first < second < found.side
+  claim result.first == first and result.second == second
+  claim is_fair(result, found, margin, smallest_gap)
+
   difference = found.advantages[first] - found.advantages[second]
   gap = F64(difference.abs()) / F64(found.tester_count)
   verdict: Verdict = if gap + margin < smallest_gap {
@@ -78,6 +149,8 @@ fn pair_of(found: Evidence, first: Index, second: Index, margin: F64, smallest_g
 }
 
 fn headline_of(pairs: [Pair], side: Side) -> Headline {
+  claim sums_up(result, pairs, side)
+
   for best in square.all(side) {
     if pairs.all(it => not it.has(best) or it.verdict == :ahead(best)) { return :clear_best(best) }
   }
@@ -85,11 +158,40 @@ fn headline_of(pairs: [Pair], side: Side) -> Headline {
   :no_clear_best(square.all(side).filter(prototype => not pairs.any(it => it.beats(prototype))))
 }
 
+spec fn sums_up(headline: Headline, pairs: [Pair], side: Side) -> Bool {
+  match headline {
+    :clear_best(best) => best < side and is_ahead_of_all(pairs, best)
+    :no_clear_best(unbeaten) => every prototype in 0..side {
+      not is_ahead_of_all(pairs, prototype)
+        and unbeaten.has(prototype) != is_behind_any(pairs, prototype)
+    }
+  }
+}
+
+spec fn is_ahead_of_all(pairs: [Pair], best: Index) -> Bool {
+  every pair in pairs {
+    if pair.first == best or pair.second == best { pair.verdict == :ahead(best) }
+  }
+}
+
+spec fn is_behind_any(pairs: [Pair], prototype: Index) -> Bool {
+  any pair in pairs {
+    (pair.first == prototype or pair.second == prototype)
+      and pair.verdict is :ahead(_)
+      and pair.verdict != :ahead(prototype)
+  }
+}
+
 // With a margin of under half the gap that matters, no pair can be too close to call.
 fn outlook_of(found: Evidence, smallest_gap: F64) -> Outlook {
+  claim result is not :settled
+  claim if result is :wants(goal) { goal * found.side > found.tester_count }
+
   noise = noise_of(found)
   var rounds = found.tester_count / found.side + 1
   while Goal.of(rounds) is some(goal) {
+    invariant rounds * found.side > found.tester_count
+
     if margin_for(noise, goal * found.side, found.side) < smallest_gap / 2.0 { return :wants(goal) }
     rounds += 1
   }
