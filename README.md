@@ -1,6 +1,6 @@
 # Headset Trials in Turn
 
-A comfort questionnaire for headset prototypes. A study lead lists the prototypes, and each tester gets an order from a Latin square, so tired eyes don't always count against the same one. Testers rate sharpness and comfort after each trial. The lead sees which orders still need a finisher, and the scores by prototype and by position, and can download the answers as CSV.
+A comfort questionnaire for headset prototypes. A study lead lists the prototypes, and each tester gets an order from a Latin square, so tired eyes don't always count against the same one. Testers rate sharpness and comfort after each trial. The lead sees which orders still need a finisher, the scores by prototype and by position, and a verdict on every pair of prototypes. They can download the answers and the verdicts as CSV.
 
     ADMIN_EMAIL=you@example.com ADMIN_PASSWORD=choose-one stet run --watch
 
@@ -12,7 +12,20 @@ A tester's answers are hidden whenever no trial is due, and "Sign out" is then t
 
 **An account can make 50 calls at once, and then 10 a second,** over all of its devices. Any more are refused with 429, and save nothing. Other accounts aren't affected, even at the same address, and an open screen's live updates are counted apart. Signing in, joining and asking for a password link come before there's an account to count, so they have only Stet's own limits (`stet doc SERVER-DEFAULTS`).
 
-`stet test` runs the tests and `stet prove` the proofs. The tests and `stet run --watch` need Node 22.15 or later. src/phones.tests measures the screens, so it only runs with `--browser`. test/flood.py floods the built server, and needs `--scripts` and Python 3. NOTES.md has the rules.
+`stet test` runs the tests and `stet prove` the proofs. The tests and `stet run --watch` need Node 22.15 or later. src/phones.tests measures the screens, so it only runs with `--browser`. test/flood.py floods the built server, and test/largest_study.py times its verdicts on 400 testers. Both need `--scripts` and Python 3. NOTES.md has the rules.
+
+## How the verdicts are reached
+Sharpness and comfort are judged separately, from the balanced comparison alone. With N testers and k prototypes:
+1. A score's **leftover** is the score, minus its tester's mean, its position's mean and its prototype's mean, plus twice the overall mean. So harsh markers and tired eyes drop out.
+2. The **noise** is the sum of the squared leftovers, divided by (N − 2)(k − 1). Ratings are whole numbers, so it's taken as at least 1/12.
+3. The **margin** is t × √(2 × noise / N). Here t is Student's two-sided critical value, with (N − 2)(k − 1) degrees of freedom, at 5% divided by the number of pairs. With N under 3 there's no margin, and no verdict.
+4. A pair's **gap** is the higher mean minus the lower. The pair is **alike** if gap plus margin is less than the study's "Smallest gap that matters". Otherwise the higher is **ahead** if the gap is more than the margin. Otherwise it's **too close to call**. That's judged before rounding.
+
+A prototype that's ahead of every other is the **clear best**. Failing that, the headline names those that no other is ahead of. Where a pair is too close to call, the screen suggests the smallest number of finishers in each order, above today's and up to 50, whose margin would be less than half the gap that matters. That's an estimate, since it takes the noise to stay as it is.
+
+**The method has limits.**
+- It ignores one headset's after-effect on the next. One that strains the eyes can lower the scores of whichever follows it.
+- Stopping as soon as a winner shows makes false winners likelier. The 5% is for one look at one rating, so choose the goal first, and wait until the verdicts are no longer "Provisional".
 
 ## What's proved
 **Orders.** For 2 to 8 prototypes, every prototype takes every position once, and each order has every prototype once.
@@ -21,7 +34,7 @@ A tester's answers are hidden whenever no trial is due, and "Sign out" is then t
 - A new tester gets a least-used order, ignoring those who withdrew, and keeps it.
 - Testers answer strictly in their order, and only for themselves. An answer is never changed or removed.
 - A tester finishes with their last answer, and is placed after all who had finished that study before.
-- Only its lead changes a study, apart from a handover. Once someone has joined, its prototypes are fixed.
+- Only its lead changes a study, apart from a handover. Once someone has joined, its prototypes and its gap that matters are fixed.
 - A study changes hands only by an admin, only while it's stranded, and only to a lead or an admin who can sign in and has never joined it. Its plan and its status stay as they were.
 - Nobody who has led a study can join it, and its former leads are never forgotten.
 - Withdrawing is final, and nobody else can withdraw a finisher.
@@ -29,7 +42,7 @@ A tester's answers are hidden whenever no trial is due, and "Sign out" is then t
 
 So nobody is ever both a lead and a tester of one study, in either order. That's true of a new server, and stays true through every change.
 
-**What's accepted.** While a study is open, anyone who has never led it can join it once. Unless they've withdrawn, their next answer is then taken, and saved with the ratings and the comment that they sent. A tester can withdraw whether it's open or closed. A lead can create a study, edit it, open it and close it, delete it while nobody has joined, and while it's open, withdraw an unfinished tester who hasn't moved on. An edit is saved as it was sent, and never opens or closes the study. An admin's handover is taken whenever those rules allow it and the study still has the lead that they saw. It changes no other study, and no tester, order, answer or name.
+**What's accepted.** While a study is open, anyone who has never led it can join it once. Unless they've withdrawn, their next answer is then taken, and saved with the ratings and the comment that they sent. A tester can withdraw whether it's open or closed. A lead can create a study, edit it, open it and close it, delete it while nobody has joined, and while it's open, withdraw an unfinished tester who hasn't moved on. An edit is saved as it was sent, and never opens or closes the study. A raise of the goal is taken from just the study's lead, leaves the higher of the two goals, and changes nothing else. An admin's handover is taken whenever those rules allow it and the study still has the lead that they saw. It changes no other study, and no tester, order, answer or name.
 
 **What people are sent.**
 - A tester's trials for a study follow their order, each with what they answered.
@@ -38,12 +51,19 @@ So nobody is ever both a lead and a tester of one study, in either order. That's
 - Both views count the testers who withdrew, or were withdrawn, after at least one answer.
 - In the balanced results, every prototype has the same number of scores at every position. That rests on each finisher's answers all being saved, which is true of a new server and stays true through every change.
 - The lead's progress lists every tester by their name, and calls just the balanced comparison's "counted". Each order needs exactly enough finishers to meet the goal and to catch up with every other order.
-- The CSV file is written from one line for each of "All answers", which is marked just if the balanced comparison uses it.
+- The CSV file of answers is written from one line for each of "All answers", which is marked just if the balanced comparison uses it.
 
-**Privacy.** Only four replies open a saved answer, as the compiler checks: a tester's page for a study, their list of studies, the results and the CSV file.
+**Verdicts.**
+- They're worked out from just the balanced comparison's testers' saved scores, whenever it has 3 or more. "All answers" has none. They're provisional just while it has fewer in each order than the goal.
+- Shifting any testers' scores and any positions' scores, each by its own amount, changes no gap, margin, verdict, headline or suggested number. That's proved of any full sets of scores with the same number from every order, as the balanced comparison has.
+- Every pair gets the verdict that its gap and the margin call for, and the headline follows from those verdicts. Working out the gap and the margin is only tested.
+- A prototype is never called ahead of one with a higher mean, or the clear best while another has a higher mean.
+- More testers are brought up just if a pair is too close to call, and a suggested number is above today's.
+
+**Privacy.** Only five replies open a saved answer, as the compiler checks: a tester's page for a study, their list of studies, the results with their verdicts, and the two CSV files.
 - The first two, and their refusals, don't depend on anyone else's answers.
-- The other two, and their refusals, don't depend on the answers in any study that the caller doesn't lead. Nor do they depend on what anyone who has withdrawn answered, whether the study is open or closed.
-- Results, progress and the CSV file are given to the study's lead, while they have that role, and refused to everyone else. So is a draft's page for testers.
+- The other three, and their refusals, don't depend on the answers in any study that the caller doesn't lead. Nor do they depend on what anyone who has withdrawn answered, whether the study is open or closed.
+- Results, verdicts, progress and both CSV files are given to the study's lead, while they have that role, and refused to everyone else. So is a draft's page for testers.
 - A person's list has just the studies that they've joined, and the open, listed ones that they've never led.
 - Only an admin gets the list of stranded studies, which has all of those and no others, so no draft.
 - A tester's page for a blind study doesn't depend on what its prototypes are called.
@@ -56,12 +76,14 @@ Only a lead or an admin can set someone else's name. That's checked at every sav
 The server won't start on data from another release in which a tester's answers aren't all saved.
 
 ## What's only tested
-- The means, the prototypes' letters, and turning the CSV file's lines into text.
+- The means, the prototypes' letters, and turning the answers' lines into CSV.
+- The gap, the noise, t and the margin, and that a suggested number is the smallest that would do. They're compared with a plain version of the method on generated studies. t is checked to five decimals, by another way of working it out, for every size of study up to 50 in each order and a few beyond.
+- What the file of verdicts says, and that it names no tester.
 - That a person's list of studies isn't refused, and what it says of each.
 - Whether two prototypes' names read alike.
 - That nothing else gives away a score, and that no other route gives away the names of a blind study's prototypes.
 - That with an even number of prototypes, each comes straight after each other one once.
-- That a successor gets the very progress, results and CSV file that the lead had. Also what the list of stranded studies says of each, and whom it offers.
+- That a successor gets the very progress, results, verdicts and CSV files that the lead had. Also what the list of stranded studies says of each, and whom it offers.
 - The limit on an account's calls.
 - Accounts, including what only admins may do with them.
 - The page, including that it hides a tester's answers. Only its choice of prototype for the lead's "Testing headset" label is proved.
@@ -72,9 +94,10 @@ The tests include stale screens, lost replies, people acting at once, and crashe
 - share/square.stet makes the orders, src/tester.stet assigns them, and src/balance.stet chooses who is compared.
 - src/state.stet has the tables and names the rules. src/access.stet says who may see what.
 - src/studies, sessions, progress, results and handovers.stet export what the screens in site/src/ call.
-- src/privacy.stet and src/fairness.stet hold only proofs.
+- src/evidence.stet sums up a rating's scores, src/verdicts.stet judges them, and src/student.stet works out t. src/spreadsheet.stet and src/report.stet write the answers' and the verdicts' CSV files.
+- src/privacy.stet, src/fairness.stet and src/shifts.stet hold only proofs.
 
-The page uses Stet's look, data table, tabs, menus, dialogs, toasts and icons. It leaves out extra/sortable, since the list's order only decides each prototype's letter, and widgets/combobox, since a team's few leads fit in a select. Stet has no part for charts, so those are SVG.
+The page uses Stet's look, data table, tabs, menus, dialogs, toasts and icons. It leaves out extra/sortable, since the list's order only decides each prototype's letter, and widgets/combobox, since a team's few leads, and the four gaps that matter, fit in a select. Stet has no part for charts, so those are SVG.
 
 ## Putting it online
 Stet's pages are experimental, and `stet doc KNOWN.pages` lists their known bugs.
