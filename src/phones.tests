@@ -93,3 +93,21 @@ test "the largest study's 28 pairs for each rating can be read without scrolling
     }
   })
 }
+
+test "the last of a long list of comments can be read, once it's scrolled to"
+    with scenarios, test_tabs {
+  browser_only()
+  play(() => {
+    (lena, id) = opened(sample_plan(["Aurora", "Borealis"]))
+    for i in 0..42 {
+      remark = Feedback { sharpness: 4, comfort: 4, comment: "Glare {i}" }
+      enrolled("tester{i}", id).send(Server.sessions.submit(id, 0, remark))
+    }
+
+    tab = lena.open_tab("/studies/{id}/results?scope=everyone")
+    tab.resize(390, 800)
+    last = css("#remarks .card:last-child .long > li:last-child")
+    tab.hover(last)
+    expect tab.has_text(last, "Glare 41") and not tab.overflows_horizontally(css("html"))
+  })
+}

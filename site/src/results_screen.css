@@ -5,7 +5,7 @@
 #remarks { --column-width: 20rem }
 
 /* The largest study has 3,200 comments, and laying them all out would hold up its verdicts. */
-#remarks li { content-visibility: auto; contain-intrinsic-block-size: auto 4rem }
+.long > li { content-visibility: auto; contain-intrinsic-block-size: auto 4rem }
 
 /* These don't fit side by side on a phone, so each gets a whole line. */
 @media (max-width: 40rem) {

@@ -123,7 +123,7 @@ view Remarks(prototypes: [PrototypeResult]) {
       for about in prototypes {
         <div class="card stack">
           <h3 class="named"><Tile prototype={about.prototype}/>{about.name}</h3>
-          <ul class="list">
+          <ul class="list" class.long={about.remarks.size > 20}>
             for i, remark in about.remarks key i {
               <li>
                 <div class="prose">
