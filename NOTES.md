@@ -1,5 +1,8 @@
 # Notes
 
+## Open question
+**What should a closing's line say once a tester in its comparison has withdrawn?** The ticket wants the headlines and margins "that the results gave then", and doesn't mention withdrawing. Those figures rest on that tester's scores, and rule 12 and the page both promise that they won't be used. So rule 12 wins: the line keeps its number, time, goal, number of testers and "Provisional", and says why its headlines and margins are gone. The cost is that one withdrawal can take them off every line. They could instead be worked out again without that tester, but would then be figures that the results never gave at that closing.
+
 ## Who may see and do what
 - **A visitor** can create an account and sign in, and sees no study. Anyone who can reach the site may.
 - **A tester** is anyone with an account. They can join an open study, answer its forms, read their own answers, and withdraw.
@@ -20,12 +23,14 @@ A study is *stranded* if it's open or closed, and its lead is disabled or has be
 9. Withdrawing is final. A finisher may withdraw themselves, but a lead can't withdraw one, so can't drop a finisher whose scores they dislike.
 10. Nobody joins, answers or is withdrawn by the lead unless the study is open. A tester may also withdraw themselves from a closed one.
 11. A score is saved as it was sent, and is credited to the prototype that its tester was told to try.
-12. Someone who withdraws is in no result, whether the study is open or closed.
+12. Someone who withdraws is in no result, whether the study is open or closed. That includes the headlines and margins of earlier closings.
 13. Nobody is ever both a lead and a tester of one study, in either order. That includes its former leads, and testers who withdrew.
 14. A study changes hands only by an admin, only while it's stranded, and with every order, answer and result unchanged. It goes to a lead or an admin who can sign in.
 15. Tiredness and harsh markers never make a winner. Shifting all of one position's scores, or all of one tester's, by the same amount changes no gap, margin or verdict.
 16. Verdicts rest on exactly the balanced comparison's testers, and only the study's lead gets them.
 17. The button that raises the goal never lowers it or changes anything else, even from a screen that's behind.
+18. Closing an open study adds one line to "At each closing", and nothing else does. Reopening, later finishers and a change of goal never alter an earlier line, and a lead can't edit or remove one, short of deleting a study that nobody has joined.
+19. Only the study's lead gets that list.
 
 ## Other rules that a user would notice
 - A study has 2 to 8 prototypes, with names that differ in more than case, repeated spaces or invisible characters. They're lettered A to H in the order that they're listed.
@@ -39,6 +44,9 @@ A study is *stranded* if it's open or closed, and its lead is disabled or has be
 - Sharpness and comfort each get a headline, and a verdict on every pair of prototypes, by the method in README.md. That takes 3 testers in the balanced comparison, so two prototypes need 2 finishers in each order. "All answers" has no verdict, and names no prototype as highest.
 - Verdicts are "Provisional" while the comparison has fewer finishers in each order than today's goal. So raising the goal can bring that mark back, and lowering it in Setup can remove it.
 - A rating with a pair that's too close to call says how many finishers in each order should settle it, or that 50 wouldn't, which it also says once there are 50 or more. If the number is above the goal, a button raises the goal to it, even in a closed study, which stays closed.
+- "At each closing" is under the verdicts, in the balanced view alone. It lists the latest 10 closings, newest first and numbered from 1, and isn't there without any. Closings from before the app kept them aren't counted.
+- A closing's line has its date and time, in the reader's time zone, and the goal and the comparison's number of testers at that moment. It then has each rating's headline and margin, and "Provisional" if they were, or with fewer than 3 testers, "No verdict".
+- If a tester in a closing's comparison withdraws, a line that had headlines and margins loses them for good, and says why. Anyone else's withdrawal leaves it as it was.
 - The CSV file of verdicts has a line for each rating and pair, with the screen's figures, to two decimals. It names no tester, and with no verdicts it has only its header.
 - An order needs finishers until it has as many as the goal, and as many as the fullest order.
 - The rest between trials, of up to 60 minutes, is only advice. Skipping it or reloading the page ends it.
