@@ -5,7 +5,9 @@ import server/private_rows { Private }
 import server/saved_state
 import server/store
 import ./answer { Answer }
+import ./balance
 import ./balance { Entry }
+import ./closing { Closing }
 import ./roles { Role }
 import ./study { Study }
 import ./study_rules
@@ -25,6 +27,9 @@ pub type State {
 
   // By the study's id, the user's, and the position. Only access.stet can look inside these.
   pub answers: store.Table<(Text, Text, Int), Private<Answer>> = store.Table(),
+
+  // By the study's id, and the closing's number, from 1.
+  pub closings: store.Table<(Text, Int), Closing> = store.Table(),
 }
 
 pub State is store.Tables
@@ -56,6 +61,14 @@ pub fn State.testers_of(self, study_id: Str) -> List<Tester> {
 }
 
 pub fn State.has_testers(self, study_id: Str) -> Bool { @testers.count_under(study_id) > 0 }
+
+pub fn State.next_closing_number(self, study_id: Str) -> Int { @closings.count_under(study_id) + 1 }
+
+// What there is to remember, if this study is closed now.
+pub fn State.closing_now(self, study_id: Str, study: Study, now: Moment) -> Closing {
+  counted = balance.balanced(@entries_of(study_id), study.side())
+  Closing { at: now, goal: study.plan.goal, counted_ids: counted.map(it => it.user_id) }
+}
 
 // Each trial that a tester has got past has their answer, and a finisher has got past them all.
 pub spec fn State.has_every_answer(self) -> Bool {
@@ -113,7 +126,7 @@ pub State is saved_state.Stored {
   // nothing is saved. `stet prove` shows that no mutation breaks one that says `proved require`.
   fn rules(before: State, after: State, edit tx: saved_state.Tx) {
     // A new table won't compile until it's listed here. study_rules.stet tests all but the names.
-    State { names, studies: _, testers: _, answers: _ } = after
+    State { names, studies: _, testers: _, answers: _, closings: _ } = after
 
     only_own_name = names.all_changes(before.names, (member_id, _, _) => member_id == tx.user_id)
     tx.guard_rule(
@@ -212,6 +225,18 @@ pub State is saved_state.Stored {
       study_rules.others_only_withdraw(before, after, tx.user_id),
     )
     proved require kept_finishers
+
+    kept_closings = tx.keeps_rule(
+      "a closing is never changed, and goes only with its study",
+      study_rules.closings_are_kept(before, after),
+    )
+    proved require kept_closings
+
+    kept_record = tx.keeps_rule(
+      "closing an open study is recorded as it happened, and nothing else is",
+      study_rules.closings_are_recorded(before, after, tx.now),
+    )
+    proved require kept_record
 
     if not tx.skips_proof {
       proved require if before.has_every_answer() { after.has_every_answer() }

@@ -221,6 +221,48 @@ test "a lead who changes more than whether a tester has withdrawn" {
   expect verdict("lena", db => db.testers.put(("open", "ann"), edited)).contains("only the lead")
 }
 
+// Closes the study "open", and saves a closing for it, with none of the mutation's checks.
+fn force_close(edit db: State, number: Int, made: Closing) {
+  db.studies.put("open", led_by("lena", :closed))
+  db.closings.put(("open", number), made)
+}
+
+// Only Di has finished, so the balanced comparison has nobody.
+const true_closing = Closing { at: Moment.epoch(), goal: 2, counted_ids: [] }
+
+test "recording a closing" {
+  rule = "recorded as it happened"
+  expect verdict("lena", db => force_close(edit db, 1, true_closing)) == "allowed"
+  expect verdict("lena", db => db.studies.put("open", led_by("lena", :closed))).contains(rule)
+  expect verdict("lena", db => force_close(edit db, 2, true_closing)).contains(rule)
+  for untrue in [
+    Closing { ..true_closing, at: Moment.epoch() + 1h },
+    Closing { ..true_closing, goal: 1 },
+    Closing { ..true_closing, counted_ids: ["di"] },
+  ] {
+    expect verdict("lena", db => force_close(edit db, 1, untrue)).contains(rule)
+  }
+
+  for study_id in ["open", "closed", "unknown"] {
+    expect verdict("lena", db => db.closings.put((study_id, 1), true_closing)).contains(rule)
+  }
+}
+
+test "changing or removing a closing" {
+  var before = sample_state()
+  before.closings.insert(("closed", 1), true_closing)
+  lowered = Closing { ..true_closing, goal: 1 }
+  rule = "a closing is never changed"
+  expect verdict_from(before, "lena", db => db.closings.put(("closed", 1), lowered)).contains(rule)
+  expect verdict_from(before, "lena", db => db.closings.remove(("closed", 1))).contains(rule)
+  with_its_study = verdict_from(before, "lena", db => {
+    db.studies.remove("closed")
+    db.closings.remove(("closed", 1))
+  })
+
+  expect with_its_study == "allowed"
+}
+
 // Whether a server would start on the sample, after this edit.
 fn is_sound(make_edit: fn(edit State)) -> Bool {
   var db = sample_state()

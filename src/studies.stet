@@ -104,7 +104,7 @@ export mutation raise_goal(user: User, edit db: State, study_id: Text, wanted: G
   goal
 }
 
-export mutation set_open(user: User, edit db: State, study_id: Text, is_open: Bool) {
+export mutation set_open(user: User, edit db: State, edit tx: Tx, study_id: Text, is_open: Bool) {
   claim succeeds
     == (leads(old db, user, study_id)
       and (is_open or (old db).studies.row(study_id)?.status != :draft))
@@ -121,12 +121,20 @@ export mutation set_open(user: User, edit db: State, study_id: Text, is_open: Bo
     fail calls.invalid("This study hasn't been opened yet.")
   }
 
+  if led.study.status is :open and not is_open {
+    number = db.next_closing_number(study_id)
+    db.closings.insert((study_id, number), db.closing_now(study_id, led.study, tx.now))
+  }
+
   db.studies.put(study_id, Study { ..led.study, status: if is_open { :open } else { :closed } })
 }
 
 export mutation delete(user: User, edit db: State, study_id: Text) {
   claim succeeds == (leads(old db, user, study_id) and (old db).testers.count_under(study_id) == 0)
   claim if succeeds { db.studies.row(study_id) is none }
+  claim if succeeds {
+    every number: Int { db.closings.row((study_id, number)) is none }
+  }
 
   _ = access.led_study(db, user, study_id)
   if db.has_testers(study_id) {
@@ -134,6 +142,7 @@ export mutation delete(user: User, edit db: State, study_id: Text) {
   }
 
   db.studies.remove(study_id)
+  _ = db.closings.remove_range(:under(study_id))
 }
 
 fn names_differ(plan: Plan) -> Bool {

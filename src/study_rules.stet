@@ -150,6 +150,30 @@ pub fn others_only_withdraw(before: State, after: State, user_id: Str) -> Bool {
   })
 }
 
+pub fn closings_are_kept(before: State, after: State) -> Bool {
+  after.closings.all_changes(before.closings, ((study_id, _), was, now) => {
+    was is none or (now is none and not after.studies.has(study_id))
+  })
+}
+
+pub fn closings_are_recorded(before: State, after: State, time: Moment) -> Bool {
+  none_is_missed = after.studies.all_changes(before.studies, (id, was, now) => {
+    not is_closing(was, now) or after.closings.has((id, before.next_closing_number(id)))
+  })
+
+  none_is_made_up = after.closings.all_changes(before.closings, ((study_id, number), _, now) => {
+    added = now else return true
+    study = before.studies.get(study_id) else return false
+    is_closing(study, after.studies.get(study_id))
+      and number == before.next_closing_number(study_id)
+      and added == before.closing_now(study_id, study, time)
+  })
+
+  none_is_missed and none_is_made_up
+}
+
+fn is_closing(was: Study?, now: Study?) -> Bool { was?.status == :open and now?.status == :closed }
+
 pub fn answers_are_all_saved(before: State, after: State) -> Bool {
   // It never refuses a change, or the data that this release saved.
   claim if after.has_every_answer() { result }
