@@ -157,6 +157,7 @@ fn set_up_users(name: Str) -> Customer {
       "/_calls/studies/* except /_calls/studies/mine",
       "/_calls/progress/*",
       "/_calls/results/*",
+      "/_calls/closings/*",
       "/downloads/*",
     ],
     refused: [(signed_out, "/_calls/account/my_name"), (lead, only_for_admins)],

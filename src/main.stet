@@ -13,6 +13,7 @@ import server/http
 import server/private_rows
 import server/saved_state
 import ./access
+import ./closings
 import ./fairness  // so that its proofs are part of each release
 import ./people
 import ./privacy  // likewise
@@ -31,11 +32,12 @@ claim never uses private_rows.Private.read_for_index
 // A guess has to be wrapped before `==` can compare it with a saved answer.
 claim never uses private_rows.Private.new except [sessions.submit]
 
-// Only these five replies use those functions, and privacy.stet has a proof for each.
+// Only these six replies use those functions, and privacy.stet has a proof for each.
 claim never uses access.own_answer except [sessions.one, sessions.list]
 
 claim never uses access.answer_for_lead except [
   results.of_study,
+  closings.of_study,
   spreadsheet.download,
   report.download,
 ]

@@ -5,6 +5,7 @@ import calls { CallError, Seen }
 import server/scenarios { TestClient, kill, start, wait }
 import ../share/scale { Measure, Rating, Scores }
 import ./account { joined, signed_in }
+import ./closings { Finding }
 import ./handovers
 import ./main { play }
 import ./people { id_of, invited }
@@ -22,8 +23,16 @@ const goal = 2
 
 data Volunteer { name: Text, order: Int, ratings: List<(Int, Int)> = [], has_left: Bool = false }
 
+// A lead's notes of the results at a closing. `findings` is what the server then sent.
+data Note { counted: List<Text>, is_provisional: Bool, findings: List<Finding> }
+
 // `finishers` has their names, as they came in.
-data Model { people: List<Volunteer> = [], finishers: List<Text> = [], is_open: Bool = true }
+data Model {
+  people: List<Volunteer> = [],
+  finishers: List<Text> = [],
+  is_open: Bool = true,
+  notes: List<Note> = [],
+}
 
 fn Model.add(edit self, name: Str) {
   used = [0, 1, 2, 3].map(order => @people.count(it => it.order == order and not it.has_left))
@@ -152,6 +161,23 @@ fn Run.send_away(edit self, who: Int) {
   if is_allowed { @model.people[who].has_left = true }
 }
 
+fn Run.set_open(edit self, is_open: Bool) {
+  if @model.is_open and not is_open { @take_notes() }
+  @lead.send(Server.studies.set_open(@id, is_open))
+  @model.is_open = is_open
+}
+
+fn Run.take_notes(edit self) {
+  @compare_verdicts()
+  counted = @model.people.filter(it => @model.standing(it) is :counted).map(it => it.name)
+  judged = @lead.send(Server.results.of_study(@id, :balanced)).head_to_head
+  findings = (judged?.by_measure else []).map(((measure, given)) => {
+    Finding { measure, headline: given.headline, margin: given.margin }
+  })
+
+  @model.notes.push(Note { counted, is_provisional: judged?.is_provisional == true, findings })
+}
+
 // The model stays as it is, since only the lead changes.
 fn Run.hand_over(edit self) {
   (admin, name) = (signed_in("admin"), Text("lead{@former_leads.size}"))
@@ -175,10 +201,7 @@ fn Run.apply(edit self, step: Step) {
     :finish(who) => @finish(who % size)
     :leave(who) => @leave(who % size)
     :send_away(who) => @send_away(who % size)
-    :set_open(is_open) => {
-      @lead.send(Server.studies.set_open(@id, is_open))
-      @model.is_open = is_open
-    }
+    :set_open(is_open) => @set_open(is_open)
     :hand_over => @hand_over()
     :crash => {
       kill()
@@ -238,6 +261,24 @@ fn Run.compare_verdicts(self) {
   }
 }
 
+fn Run.compare_closings(self) {
+  lines = @lead.send(Server.closings.of_study(@id))
+  expect lines.size == min(@model.notes.size, 10)
+  for i, line in lines {
+    expect line.number == @model.notes.size - i
+    note = @model.notes[line.number - 1]
+    expect line.goal == goal and line.tester_count == note.counted.size
+    expect line.is_provisional == note.is_provisional
+    if note.findings.is_empty() {
+      expect line.outcome is :no_verdict
+    } else if @model.people.any(it => it.has_left and note.counted.has(it.name)) {
+      expect line.outcome is :withheld
+    } else {
+      expect line.outcome == :found(note.findings)
+    }
+  }
+}
+
 fn Run.compare_file(self) {
   var due = List<Text>()
   for person in @model.people {
@@ -260,6 +301,7 @@ fn Run.compare_all(self) {
   @compare_progress()
   for scope in Scope.all { @compare_results(scope) }
   @compare_verdicts()
+  @compare_closings()
   @compare_file()
   for who, person in @model.people {
     expect order_of(@clients[who], @id) == orders[person.order]
@@ -289,7 +331,16 @@ test "the server agrees with a plain model of a study" (steps: Steps) with scena
     // Random steps seldom fill a round, so now everyone finishes, starting with the last to join.
     run.apply(:set_open(true))
     for _ in 0..2 { run.join() }
-    for who in reverse 0..run.clients.size { run.finish(who) }
+    for who in reverse 0..run.clients.size {
+      run.finish(who)
+      for is_open in [false, true] { run.set_open(is_open) }
+      wait(1s)
+    }
+
     run.compare_all()
+
+    // Some of those closings counted this tester, and some didn't.
+    run.leave(steps.size % run.clients.size)
+    run.compare_closings()
   })
 }

@@ -151,7 +151,7 @@ fn head_to_head(saved: Study, sharpness: [Sheet], comfort: [Sheet]) -> HeadToHea
   }
 }
 
-fn sheets_of(db: State, led: LedStudy, entries: [Entry], measure: Measure) -> List<Sheet> {
+pub fn sheets_of(db: State, led: LedStudy, entries: [Entry], measure: Measure) -> List<Sheet> {
   proved require every entry in entries { db.testers.row((led.id, entry.user_id)) == entry.tester }
   claim identical(result, due_sheets(db, led.id, led.study.side(), entries, measure))
 
