@@ -1,9 +1,12 @@
 // The figures are those of the ticket that asked for the list.
 import calls { Seen }
 import tasks
+import test_tabs { BrowserTab, css }
 import server/scenarios { TestClient, anonymous, kill, start, wait }
 import ./account { signed_in }
-import ./head_to_head { case_of_two, finish, finished_by, Finisher }
+import ./head_to_head {
+  case_of_three, case_of_two, change_plan, finish, finished_by, press_while_behind, Finisher,
+}
 import ./main { play }
 import ./people { id_of, invited }
 import ./sessions
@@ -132,5 +135,119 @@ test "only the lead gets the lines, and after a handover, only the successor" wi
     admin.send(Server.people.set_role(lena_id, :lead))
     expect listed(noor, id) == lines
     expect lena.send(asking) fails e and e.kind is :not_found
+  })
+}
+
+// ## Through the page
+
+fn cells(tab: BrowserTab, column: Int) -> List<Text> {
+  tab.texts(css("#closings tbody td:nth-child({column})"))
+}
+
+// Each line's number, goal, testers and verdicts.
+fn shown(tab: BrowserTab) -> List<Text> {
+  columns = [1, 3, 4, 5].map(it => cells(tab, it))
+  List.filled_by(columns[0].size, row => columns.map(it => it[row]).join(" | "))
+}
+
+fn times(tab: BrowserTab) -> List<Text> { cells(tab, 2).map(it => it.replace("\u{202f}", " ")) }
+
+fn has_no_list(tab: BrowserTab) -> Bool { not tab.screen().contains("At each closing") }
+
+const first_line = "Closing 1 | 2 | 2 | No verdict"
+
+const second_line = "Closing 2 | 2 | 4 | Sharpness Clear best: Aurora Margin 1.08 "
+  + "Comfort No clear best Unbeaten: Aurora and Borealis Margin 2.41"
+
+const third_line = "Closing 3 | 11 | 8 | Sharpness No clear best Unbeaten: Aurora and Borealis "
+  + "Margin 1.87 Comfort Clear best: Aurora Margin 1.48 Provisional"
+
+test "a study that's closed three times keeps each line as it was" with scenarios, test_tabs {
+  play(() => {
+    (lena, id) = finished_by(case_of_two[..3] + [("di", "4", "6")])
+    tab = lena.open_tab("/studies/{id}/results")
+    expect has_no_list(tab)
+    tab.click("Close study")
+    expect shown(tab) == [first_line] and times(tab) == ["Mar 1, 2027, 9:00 AM"]
+
+    // This screen hears of the second closing only after it has sent one of its own.
+    wait(1h)
+    tab.click("Reopen study")
+    sessions.rate(signed_in("di"), id, [(7, 5)])
+    press_while_behind(tab, "Close study", () => {
+      set_open(lena, id, false)
+      wait(10m)
+    })
+
+    expect shown(tab) == [second_line, first_line]
+    expect times(tab) == ["Mar 1, 2027, 10:00 AM", "Mar 1, 2027, 9:00 AM"]
+
+    tab.click("Raise the goal to 11")
+    tab.click("Reopen study")
+    finish(id, second_four)
+    wait(2s)
+    expect shown(tab) == [second_line, first_line]
+    set_open(lena, id, false)
+    wait(2s)
+    expect shown(tab) == [third_line, second_line, first_line]
+    expect tab.has_text(css("#head-to-head"), "Provisional")
+
+    lines = listed(lena, id)
+    change_plan(lena, id, it => { it.goal = 4 })
+    wait(2s)
+    expect not tab.has_text(css("#head-to-head"), "Provisional")
+    expect shown(tab) == [third_line, second_line, first_line]
+
+    kill()
+    start([])
+    tab.reload()
+    expect shown(tab) == [third_line, second_line, first_line] and listed(lena, id) == lines
+  })
+}
+
+test "three prototypes' provisional closing is listed in the balanced view alone"
+    with scenarios, test_tabs {
+  play(() => {
+    (lena, id) = finished_by(case_of_three[..4])
+    tab = lena.open_tab("/studies/{id}/results")
+    files = ["", "/verdicts"].map(it => lena.get("/downloads/{id}{it}").body)
+    tab.click("Close study")
+    expect shown(tab) == [
+      "Closing 1 | 2 | 3 | Sharpness Clear best: Aurora Margin 1.80 "
+        + "Comfort No clear best Unbeaten: Aurora, Borealis, and Corona Margin 6.25 Provisional",
+    ]
+    expect tab.texts(css("main h2"))[..3] == ["Head to head", "At each closing", "By prototype"]
+    expect ["", "/verdicts"].map(it => lena.get("/downloads/{id}{it}").body) == files
+    tab.click("All answers")
+    expect has_no_list(tab)
+  })
+}
+
+test "of 12 closings with no testers, the latest 10 are listed, and the study can be deleted"
+    with scenarios, test_tabs {
+  play(() => {
+    (lena, id) = opened()
+    for _ in 0..12 { close_and_reopen(lena, id) }
+    tab = lena.open_tab("/studies/{id}/results")
+    expect shown(tab) == List.filled_by(10, i => "Closing {12 - i} | 2 | 0 | No verdict")
+    tab.click("Setup")
+    tab.click("Delete study")
+    tab.click("Delete")
+    expect lena.send(Server.studies.mine()).is_empty()
+  })
+}
+
+test "a line says why its figures are gone, as soon as one of its testers withdraws"
+    with scenarios, test_tabs {
+  play(() => {
+    (lena, id) = finished_by(case_of_three[..3])
+    tab = lena.open_tab("/studies/{id}/results")
+    tab.click("Close study")
+    signed_in("bo").send(Server.sessions.withdraw(id))
+    wait(2s)
+    expect shown(tab) == [
+      "Closing 1 | 2 | 3 | No longer shown, because a tester in this comparison has since "
+        + "withdrawn. Provisional",
+    ]
   })
 }

@@ -222,7 +222,7 @@ test "each drawing has its gap and margin to scale, between zero and the gap tha
 
 // ## How many more testers
 
-fn change_plan(lena: TestClient, id: Str, change: fn(edit Plan)) {
+pub fn change_plan(lena: TestClient, id: Str, change: fn(edit Plan)) {
   was = lena.send(Server.studies.setup(id)).plan
   var plan = copy was
   change(edit plan)
@@ -230,7 +230,7 @@ fn change_plan(lena: TestClient, id: Str, change: fn(edit Plan)) {
 }
 
 // Returns once the press has reached the server, from a screen that hasn't heard of the change.
-fn press_while_behind(tab: BrowserTab, button: Str, change: fn()) {
+pub fn press_while_behind(tab: BrowserTab, button: Str, change: fn()) {
   tab.set_network(:offline)
   change()
   tab.click(button)

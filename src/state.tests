@@ -248,6 +248,20 @@ test "recording a closing" {
   }
 }
 
+// An earlier release left such a study closed, with no row among the closings.
+test "a study that was closed before closings were kept starts at number 1" {
+  var reopened = sample_state()
+  expect verdict("lena", db => db.studies.put("closed", led_by("lena"))) == "allowed"
+  reopened.studies.put("closed", led_by("lena"))
+  number = each(0, 1, 2)
+  found = verdict_from(reopened, "lena", db => {
+    db.studies.put("closed", led_by("lena", :closed))
+    db.closings.put(("closed", number), true_closing)
+  })
+
+  expect (found == "allowed") == (number == 1)
+}
+
 test "changing or removing a closing" {
   var before = sample_state()
   before.closings.insert(("closed", 1), true_closing)

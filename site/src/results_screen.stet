@@ -3,6 +3,7 @@ import icons { Icon }
 import ../../share/scale { Measure }
 import ../../src/results { PrototypeResult, Results, Scope }
 import ./charts { ordinal, PositionChart }
+import ./closing_list { ClosingsSection }
 import ./score_tables { PositionTable, PrototypeTable }
 import ./study_layout { StudyLayout }
 import ./tiles { Tile }
@@ -43,7 +44,10 @@ view ResultsScreen(
     }
   </section>
   if @found.tester_count > 0 { <Highlights found={@found}/> }
-  if @found.scope is :balanced { <HeadToHeadSection study_id={id} found={@found}/> }
+  if @found.scope is :balanced {
+    <HeadToHeadSection study_id={id} found={@found}/>
+    <ClosingsSection study_id={id} found={@found}/>
+  }
   if @found.tester_count == 0 { return }
 
   <section id="by-prototype">

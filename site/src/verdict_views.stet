@@ -7,13 +7,22 @@ import widgets/toasts
 import ../../share/scale { points_text, Measure, SmallestGap }
 import ../../share/square { max_prototypes, Index }
 import ../../share/verdict { min_testers }
-import ../../src/results { HeadToHead, Results }
+import ../../src/results { Results }
 import ../../src/studies
-import ../../src/verdicts { Outlook, Pair, Verdicts }
+import ../../src/verdicts { Headline, Outlook, Pair, Verdicts }
 import ./charts { mean_text, GapChart }
 import ./tiles { Tile }
 
-fn names_of(found: Results) -> List<Text> { found.by_prototype.map(it => it.name) }
+pub fn names_of(found: Results) -> List<Text> { found.by_prototype.map(it => it.name) }
+
+pub fn headline_text(headline: Headline, names: [Text]) -> Text {
+  if headline is :clear_best(best) { "Clear best: {names[best]}" } else { "No clear best" }
+}
+
+pub fn unbeaten_text(headline: Headline, names: [Text]) -> Text? {
+  :no_clear_best(unbeaten) = headline else return none
+  "Unbeaten: {locale.list(unbeaten.map(it => names[it]))}"
+}
 
 // These go in a list of stats.
 pub view Headlines(found: Results) {
@@ -22,20 +31,15 @@ pub view Headlines(found: Results) {
 
   for (measure, given) in judged.by_measure key measure {
     <div class="headline">
-      <dt>"{measure.label} "<Provisional judged={judged}/></dt>
-      match given.headline {
-        :clear_best(best) => <dd class="answer">"Clear best: {names[best]}"</dd>
-        :no_clear_best(unbeaten) => {
-          <dd class="answer">"No clear best"</dd>
-          <dd>"Unbeaten: {locale.list(unbeaten.map(it => names[it]))}"</dd>
-        }
-      }
+      <dt>"{measure.label} "<Provisional is_provisional={judged.is_provisional}/></dt>
+      <dd class="answer">{headline_text(given.headline, names)}</dd>
+      if unbeaten_text(given.headline, names) is some(unbeaten) { <dd>{unbeaten}</dd> }
     </div>
   }
 }
 
-view Provisional(judged: HeadToHead) {
-  if judged.is_provisional { <span class="badge warning">"Provisional"</span> }
+pub view Provisional(is_provisional: Bool) {
+  if is_provisional { <span class="badge warning">"Provisional"</span> }
 }
 
 pub view HeadToHeadSection(study_id: Text, found: Results) {
@@ -59,7 +63,7 @@ pub view HeadToHeadSection(study_id: Text, found: Results) {
       }
       for (measure, given) in judged.by_measure key measure {
         <div id="verdicts-{measure.name}" class="stack rating">
-          <h3>"{measure.label} "<Provisional judged={judged}/></h3>
+          <h3>"{measure.label} "<Provisional is_provisional={judged.is_provisional}/></h3>
           <MoreTesters study_id={study_id} outlook={given.outlook} goal={judged.goal}/>
           <PairTable
             found={found}
