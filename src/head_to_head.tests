@@ -296,6 +296,7 @@ test "if 50 in each order wouldn't do, the screen says so, and has no button"
 // ## The largest study
 
 // Eight prototypes with the longest names. A later letter is sharper, and comfort is all chance.
+// It's closed and reopened after every fifth round.
 pub fn study_of_eight(rounds: Int) -> (TestClient, Text) {
   names = List.filled_by(8, i => "{i}".repeat(60))
   (lena, id) = opened(Plan { ..sample_plan(names.map(it => it[..])), goal: 50 })
@@ -303,6 +304,9 @@ pub fn study_of_eight(rounds: Int) -> (TestClient, Text) {
   for i in 0..8 * rounds {
     ratings = square.sequence(8, i % 8).map(it => (1 + it / 2 + rng.below(4), 1 + rng.below(7)))
     rate(enrolled("tester{i}", id), id, ratings)
+    if (i + 1) % (8 * 5) == 0 {
+      for is_open in [false, true] { lena.send(Server.studies.set_open(id, is_open)) }
+    }
   }
 
   (lena, id)

@@ -94,6 +94,23 @@ test "the largest study's 28 pairs for each rating can be read without scrolling
   })
 }
 
+test "the largest study's 10 closings can be read without scrolling sideways"
+    with scenarios, test_tabs {
+  browser_only()
+  set_time_limit(10m)
+  play(() => {
+    (lena, id) = study_of_eight(50)
+    tab = lena.open_tab("/studies/{id}/results")
+    for width in [390, 700, 1280] {
+      tab.resize(width, 800)
+      expect not tab.overflows_horizontally(css("html"))
+      expect tab.count(css("#closings .findings p")) == 20
+      boxes = tab.bounding_boxes(css("#closings :is(tbody td, .findings p > *)"))
+      expect boxes.all(it => it.x >= 0.0 and it.x + it.width <= F64(width))
+    }
+  })
+}
+
 test "the last of a long list of comments can be read, once it's scrolled to"
     with scenarios, test_tabs {
   browser_only()

@@ -1,6 +1,7 @@
 #!/usr/bin/env python3
 # A study of 8 prototypes gets 50 finishers in each order, on the built server. Its results and its
-# verdicts' file have to come within a second, with the margins that t = 3.1268 gives.
+# verdicts' file have to come within a second, with the margins that t = 3.1268 gives. So does the
+# list of the 10 closings on its way there, each with what the results then said.
 import csv, json, random, statistics, time
 from concurrent.futures import ThreadPoolExecutor
 from built_server import admin, joined, running
@@ -42,14 +43,31 @@ def within_a_second(what, call):
     return body.decode("utf-8-sig")
 
 
+# Closes the study and reopens it. Returns what the results said while it was closed.
+def close_for_a_moment(study_id):
+    lead = admin()
+    lead.send("studies/set_open", study_id=study_id, is_open=False)
+    results = lead.send("results/of_study", study_id=study_id, scope="balanced")
+    lead.send("studies/set_open", study_id=study_id, is_open=True)
+    findings = [
+        dict(measure=measure, headline=given["headline"], margin=given["margin"])
+        for measure, given in results["head_to_head"]["by_measure"]
+    ]
+    return results["tester_count"], results["head_to_head"]["is_provisional"], dict(found=findings)
+
+
 def main():
     lead = admin()
     prototypes = [dict(id=i, name=str(i) * 60) for i in range(SIDE)]
     plan = dict(title="Optics", prototypes=prototypes, goal=50, is_blind=False, is_listed=False)
     study_id = lead.send("studies/create", plan=plan)
     lead.send("studies/set_open", study_id=study_id, is_open=True)
+    answers, said = [], []
     with ThreadPoolExecutor(8) as pool:
-        answers = sum(pool.map(lambda number: take_part(number, study_id), range(TESTERS)), [])
+        for first in range(0, TESTERS, TESTERS // 10):
+            batch = range(first, first + TESTERS // 10)
+            answers += sum(pool.map(lambda number: take_part(number, study_id), batch), [])
+            said.append(close_for_a_moment(study_id))
 
     lead = admin()  # The first connection has been idle for too long.
     results = within_a_second(
@@ -63,6 +81,11 @@ def main():
     lines = list(csv.DictReader(report.splitlines()))
     assert len(lines) == 56
     assert all(line["testers"] == "400" and line["provisional"] == "false" for line in lines)
+
+    closings = json.loads(
+        within_a_second("The closings", lambda: lead.post("closings/of_study", study_id=study_id))
+    )
+    assert [(it["tester_count"], it["is_provisional"], it["outcome"]) for it in closings] == said[::-1]
 
 
 with running():

@@ -9,7 +9,7 @@
   overflow-wrap: anywhere;
 }
 
-/* On a phone, a row is a card, which has its own spacing. */
-@media (min-width: 40rem) {
+/* On a narrow screen, a row is a card, which has its own spacing. */
+@media (min-width: 48rem) {
   .findings { padding-block: 0.4rem }
 }
