@@ -15,6 +15,7 @@ import server/saved_state
 import ./access
 import ./closings
 import ./fairness  // so that its proofs are part of each release
+import ./history   // likewise
 import ./people
 import ./privacy  // likewise
 import ./report

@@ -8,6 +8,9 @@ import ./access
 import ./answer { Answer }
 import ./balance
 import ./balance { Entry }
+import ./closing { Closing }
+import ./closings
+import ./history
 import ./progress
 import ./report
 import ./results
@@ -106,6 +109,23 @@ pub fn the_report_hides_other_studies(
   db.answers.put(key, other_answer)
   after = outcome(() => report.download(user, db, study_id))
   proof other_studies_are_ignored(old db, db, study_id, key)
+  proof_only(identical(before, after))
+}
+
+pub fn closings_hide_other_studies(
+  edit db: State,
+  user: User,
+  study_id: Text,
+  key: (Text, Text, Int),
+  other_answer: Private<Answer>,
+) -> ProofOnly<Bool> fails nothing {
+  claim result
+
+  if db.studies.get(key.0)?.lead_id == user.id { return proof_only(true) }
+  before = outcome(() => closings.of_study(user, db, study_id))
+  db.answers.put(key, other_answer)
+  after = outcome(() => closings.of_study(user, db, study_id))
+  proof closings_are_unaffected(old db, db, study_id, key)
   proof_only(identical(before, after))
 }
 
@@ -233,6 +253,23 @@ pub fn the_report_leaves_out_withdrawn_testers(
   proof_only(identical(before, after))
 }
 
+// That includes the closings from before they withdrew.
+pub fn closings_leave_out_withdrawn_testers(
+  edit db: State,
+  user: User,
+  key: (Text, Text, Int),
+  other_answer: Private<Answer>,
+) -> ProofOnly<Bool> fails nothing {
+  claim result
+
+  if db.testers.get((key.0, key.1))?.is_withdrawn != true { return proof_only(true) }
+  before = outcome(() => closings.of_study(user, db, key.0))
+  db.answers.put(key, other_answer)
+  after = outcome(() => closings.of_study(user, db, key.0))
+  proof closings_are_unaffected(old db, db, key.0, key)
+  proof_only(identical(before, after))
+}
+
 proof fn withdrawn_testers_are_ignored(was: State, now: State, key: (Text, Text, Int)) {
   require identical(was.names, now.names), identical(was.testers, now.testers)
   require now.answers.differs_only_at(was.answers, key)
@@ -286,6 +323,31 @@ proof fn one_tester_is_unaffected(
   )
 }
 
+proof fn closings_are_unaffected(was: State, now: State, study_id: Text, key: (Text, Text, Int)) {
+  require identical(was.testers, now.testers), now.answers.differs_only_at(was.answers, key)
+
+  spec is_unread = key.0 != study_id or now.testers.row((key.0, key.1))?.is_withdrawn == true
+  claim if is_unread and now.studies.row(study_id) is some(study) {
+    every saved: Closing {
+      identical(
+        closings.due_outcome(was, study_id, study, saved),
+        closings.due_outcome(now, study_id, study, saved),
+      )
+    }
+  }
+
+  if is_unread and now.studies.row(study_id) is some(study) {
+    prove every saved: Closing {
+      identical(
+        closings.due_outcome(was, study_id, study, saved),
+        closings.due_outcome(now, study_id, study, saved),
+      )
+    } by {
+      history.same_outcome(was, now, study_id, study, saved)
+    }
+  }
+}
+
 // Whatever a blind study's prototypes are called, its testers are sent the same session.
 pub fn a_blind_session_hides_the_names(
   edit db: State,
@@ -315,6 +377,12 @@ pub fn only_the_lead_gets_results(db: State, user: User, study_id: Text, scope: 
   claim succeeds == leads(db, user, study_id)
 
   _ = results.of_study(user, db, study_id, scope)
+}
+
+pub fn only_the_lead_gets_closings(db: State, user: User, study_id: Text) {
+  claim succeeds == leads(db, user, study_id)
+
+  _ = closings.of_study(user, db, study_id)
 }
 
 pub fn only_the_lead_gets_progress(db: State, user: User, study_id: Text) {

@@ -123,7 +123,7 @@ fn results_of(
   }
 }
 
-fn head_to_head(saved: Study, sharpness: [Sheet], comfort: [Sheet]) -> HeadToHead? {
+pub fn head_to_head(saved: Study, sharpness: [Sheet], comfort: [Sheet]) -> HeadToHead? {
   claim (result is none) == (sharpness.size < 3)
   claim if result is some(judged) {
     judged.is_provisional == (sharpness.size / saved.side() < saved.plan.goal)
@@ -158,7 +158,7 @@ pub fn sheets_of(db: State, led: LedStudy, entries: [Entry], measure: Measure) -
   entries.map(entry => sheet_of(entry, observations(db, led, entry), measure))
 }
 
-fn sheet_of(entry: Entry, own: [Observation], measure: Measure) -> Sheet {
+pub fn sheet_of(entry: Entry, own: [Observation], measure: Measure) -> Sheet {
   claim result.order == entry.tester.order and result.scores.size == own.size
   claim every i, it in own {
     result.scores[i] == if measure is :comfort { it.given.comfort } else { it.given.sharpness }
@@ -200,6 +200,32 @@ pub spec fn rated_by_one(db: State, study_id: Str, side: Side, entry: Entry) -> 
     prototype: square.sequence(side, entry.tester.order)[position],
     given: try access.saved_answer(db, study_id, entry.user_id, position),
   })
+}
+
+// This is about the first `count` positions, and at `side` that's all of `rated_by_one`.
+pub proof fn observes_the_saved_answers(
+  db: State,
+  study_id: Str,
+  side: Side,
+  entry: Entry,
+  count: Int,
+) {
+  require 0 <= count <= side
+
+  spec observed = range_list(0, count).filter_map(position => Observation {
+    tester_name: account.name_of(db, entry.user_id),
+    position,
+    prototype: square.sequence(side, entry.tester.order)[position],
+    given: try access.saved_answer(db, study_id, entry.user_id, position),
+  })
+
+  claim observed.map(it => it.given)
+    == range_list(0, count).filter_map(at => access.saved_answer(db, study_id, entry.user_id, at))
+
+  if count > 0 {
+    observes_the_saved_answers(db, study_id, side, entry, count - 1)
+    prove range_list(0, count) == range_list(0, count - 1) + [count - 1]
+  }
 }
 
 // Each group of scores has the ratings and the comments that belong to it, and no others.

@@ -66,6 +66,11 @@ pub fn State.next_closing_number(self, study_id: Str) -> Int { @closings.count_u
 
 // What there is to remember, if this study is closed now.
 pub fn State.closing_now(self, study_id: Str, study: Study, now: Moment) -> Closing {
+  // A closing and its rule both call this, so only this claim would notice a mistake in it.
+  claim result.at == now and result.goal == study.plan.goal
+  claim result.counted_ids
+    == balance.balanced(@entries_of(study_id), study.side()).map(it => it.user_id)
+
   counted = balance.balanced(@entries_of(study_id), study.side())
   Closing { at: now, goal: study.plan.goal, counted_ids: counted.map(it => it.user_id) }
 }
@@ -97,6 +102,39 @@ pub spec fn State.keeps_leads_apart(self) -> Bool {
 }
 
 pub proof fn a_new_server_keeps_leads_apart() { claim State {}.keeps_leads_apart() }
+
+// So all of the answers that a closing rests on were saved before it.
+pub spec fn State.closings_count_finishers(self) -> Bool {
+  every key: (Text, Int) {
+    if @closings.row(key) is some(saved) {
+      every id in saved.counted_ids { @testers.row((key.0, id))?.finish_place is not none }
+    }
+  }
+}
+
+pub proof fn a_new_servers_closings_count_finishers() { claim State {}.closings_count_finishers() }
+
+// A change leaves alone all that a closing's line is made from, apart from who has withdrawn.
+pub spec fn keeps_history(before: State, after: State) -> Bool {
+  closings_stay = every key: (Text, Int) {
+    if before.closings.row(key) is some(saved) and after.studies.row(key.0) is not none {
+      after.closings.row(key) == saved
+    }
+  }
+
+  answers_stay = every key: (Text, Text, Int) {
+    before.answers.row(key) is none or identical(after.answers.row(key), before.answers.row(key))
+  }
+
+  closings_stay and answers_stay and every key: (Text, Text) {
+    if before.testers.row(key) is some(joined) and before.studies.row(key.0) is some(was) {
+      after.testers.row(key)?.order == joined.order
+        and after.studies.row(key.0) is some(now)
+        and now.plan.prototypes == was.plan.prototypes
+        and now.plan.smallest_gap == was.plan.smallest_gap
+    }
+  }
+}
 
 pub data StudyIndexes { lead: store.Index<Text> }
 
@@ -241,6 +279,8 @@ pub State is saved_state.Stored {
     if not tx.skips_proof {
       proved require if before.has_every_answer() { after.has_every_answer() }
       proved require if before.keeps_leads_apart() { after.keeps_leads_apart() }
+      proved require if before.closings_count_finishers() { after.closings_count_finishers() }
+      proved require keeps_history(before, after)
     }
   }
 

@@ -116,6 +116,12 @@ export mutation set_open(user: User, edit db: State, edit tx: Tx, study_id: Text
       and now.plan == was.plan
   }
 
+  // Only closing an open study adds a closing.
+  claim if succeeds {
+    db.closings.count_under(study_id) - (old db).closings.count_under(study_id)
+      == Int(not is_open and (old db).studies.row(study_id)?.status == :open)
+  }
+
   led = access.led_study(db, user, study_id)
   if led.study.status is :draft and not is_open {
     fail calls.invalid("This study hasn't been opened yet.")

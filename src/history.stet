@@ -1,0 +1,208 @@
+// Proves that a closing's line says what the results said then, and goes on saying it. None of this
+// is run.
+import server/backend { User }
+import ../share/scale { Measure }
+import ../share/square { Side }
+import ./access
+import ./balance
+import ./balance { Entry }
+import ./closing { Closing }
+import ./closings { due_line, due_outcome, saved_sheet, saved_sheets, ClosingLine }
+import ./results
+import ./results { due_sheets, rated_by_one, sheet_of, HeadToHead }
+import ./state { keeps_history, State }
+import ./study { Study }
+
+// ## It says what the results said
+
+// `closing_now` is what a closing saves, by `State.rules`.
+pub fn a_new_line_says_what_the_results_say(
+  db: State,
+  user: User,
+  study_id: Text,
+  number: Int,
+  now: Moment,
+) -> ProofOnly<Bool> {
+  claim if succeeds { result }
+
+  found = results.of_study(user, db, study_id, :balanced)
+  study = db.studies.get(study_id) else return proof_only(false)
+  saved = db.closing_now(study_id, study, now)
+  chosen = balance.balanced(db.entries_of(study_id), study.side())
+  proof repeats_the_verdicts(db, study_id, study, chosen, number, saved)
+  spec line = due_line(db, study_id, study, number, saved)
+  proof_only(
+    line.at == now
+      and line.goal == study.plan.goal
+      and line.tester_count == chosen.size
+      and repeats(line, found.head_to_head)
+  )
+}
+
+proof fn repeats_the_verdicts(
+  db: State,
+  study_id: Str,
+  study: Study,
+  chosen: [Entry],
+  number: Int,
+  saved: Closing,
+) {
+  require saved.goal == study.plan.goal, saved.counted_ids == chosen.map(it => it.user_id)
+  require every entry in chosen {
+    db.testers.row((study_id, entry.user_id)) == entry.tester and not entry.tester.is_withdrawn
+  }
+
+  spec sharpness = due_sheets(db, study_id, study.side(), chosen, :sharpness)
+  spec comfort = due_sheets(db, study_id, study.side(), chosen, :comfort)
+  claim if results.head_to_head(study, sharpness, comfort) returns shown {
+    repeats(due_line(db, study_id, study, number, saved), shown)
+  }
+
+  sheets_are_as_saved(db, study_id, study.side(), chosen, saved.counted_ids, :sharpness)
+  sheets_are_as_saved(db, study_id, study.side(), chosen, saved.counted_ids, :comfort)
+  prove every id in saved.counted_ids { db.testers.row((study_id, id))?.is_withdrawn == false }
+}
+
+spec fn repeats(line: ClosingLine, shown: HeadToHead?) -> Bool {
+  judged = shown else return line.outcome is :no_verdict and not line.is_provisional
+  line.is_provisional == judged.is_provisional
+    and line.outcome is :found(findings)
+    and findings.size == judged.by_measure.size
+    and every i, (measure, given) in judged.by_measure {
+      findings[i].measure == measure
+        and identical(findings[i].headline, given.headline)
+        and identical(findings[i].margin, given.margin)
+    }
+}
+
+pub proof fn sheets_are_as_saved(
+  db: State,
+  study_id: Str,
+  side: Side,
+  entries: [Entry],
+  ids: [Text],
+  measure: Measure,
+) {
+  require entries.size == ids.size
+  require every i, entry in entries {
+    entry.user_id == ids[i]
+      and db.testers.row((study_id, ids[i])) == entry.tester
+      and not entry.tester.is_withdrawn
+  }
+
+  claim identical(
+    due_sheets(db, study_id, side, entries, measure),
+    saved_sheets(db, study_id, side, ids, measure),
+  )
+
+  prove every i in 0..ids.size {
+    identical(
+      sheet_of(entries[i], rated_by_one(db, study_id, side, entries[i]), measure),
+      saved_sheet(db, study_id, side, ids[i], measure),
+    )
+  } by {
+    sheet_is_as_saved(db, study_id, side, entries[i], measure)
+  }
+}
+
+proof fn sheet_is_as_saved(db: State, study_id: Str, side: Side, entry: Entry, measure: Measure) {
+  require db.testers.row((study_id, entry.user_id)) == entry.tester, not entry.tester.is_withdrawn
+  claim identical(
+    sheet_of(entry, rated_by_one(db, study_id, side, entry), measure),
+    saved_sheet(db, study_id, side, entry.user_id, measure),
+  )
+
+  results.observes_the_saved_answers(db, study_id, side, entry, side)
+}
+
+// ## It goes on saying it
+
+// `State.rules` proves what this requires of every change. So nothing alters a line, such as a
+// reopening, a later finisher or a new goal, apart from the withdrawal of a tester that it counted.
+pub proof fn a_line_never_changes(before: State, after: State, study_id: Text, number: Int) {
+  require before.has_every_answer(), before.closings_count_finishers()
+  require keeps_history(before, after)
+  claim if before.closings.row((study_id, number)) is some(saved)
+      and before.studies.row(study_id) is some(was)
+      and after.studies.row(study_id) is some(now)
+      and nobody_withdraws(before, after, study_id, saved) {
+    after.closings.row((study_id, number)) == saved
+      and identical(
+        due_line(before, study_id, was, number, saved),
+        due_line(after, study_id, now, number, saved),
+      )
+  }
+
+  if before.closings.row((study_id, number)) is some(saved)
+      and before.studies.row(study_id) is some(was)
+      and after.studies.row(study_id) is some(now)
+      and nobody_withdraws(before, after, study_id, saved) {
+    prove after.closings.row((study_id, number)) == saved
+    if saved.counted_ids.first() is some(first) {
+      prove after.testers.row((study_id, first)) is not none
+      prove was.side() == now.side() and was.plan.smallest_gap == now.plan.smallest_gap
+      prove every id in saved.counted_ids {
+        counts_the_same(before, after, study_id, was.side(), id)
+      }
+
+      same_outcome(before, after, study_id, was, saved)
+    }
+  }
+}
+
+spec fn nobody_withdraws(before: State, after: State, study_id: Str, saved: Closing) -> Bool {
+  every id in saved.counted_ids {
+    before.testers.row((study_id, id))?.is_withdrawn
+      == after.testers.row((study_id, id))?.is_withdrawn
+  }
+}
+
+// A tester has withdrawn in both States, or has the same order and answers in both.
+spec fn counts_the_same(was: State, now: State, study_id: Str, side: Side, id: Str) -> Bool {
+  (earlier, later) = (was.testers.row((study_id, id)), now.testers.row((study_id, id)))
+  earlier?.is_withdrawn == later?.is_withdrawn
+    and if earlier?.is_withdrawn == false {
+      earlier?.order == later?.order and every at in 0..side {
+        access.saved_answer(was, study_id, id, at) == access.saved_answer(now, study_id, id, at)
+      }
+    }
+}
+
+pub proof fn same_outcome(was: State, now: State, study_id: Str, study: Study, saved: Closing) {
+  require every id in saved.counted_ids { counts_the_same(was, now, study_id, study.side(), id) }
+  claim identical(
+    due_outcome(was, study_id, study, saved),
+    due_outcome(now, study_id, study, saved),
+  )
+
+  if saved.counted_ids.all(id => was.testers.row((study_id, id))?.is_withdrawn == false) {
+    same_sheets(was, now, study_id, study.side(), saved.counted_ids, :sharpness)
+    same_sheets(was, now, study_id, study.side(), saved.counted_ids, :comfort)
+  }
+}
+
+proof fn same_sheets(
+  was: State,
+  now: State,
+  study_id: Str,
+  side: Side,
+  ids: [Text],
+  measure: Measure,
+) {
+  require every id in ids {
+    counts_the_same(was, now, study_id, side, id)
+      and was.testers.row((study_id, id))?.is_withdrawn == false
+  }
+
+  claim identical(
+    saved_sheets(was, study_id, side, ids, measure),
+    saved_sheets(now, study_id, side, ids, measure),
+  )
+
+  prove every id in ids {
+    identical(
+      saved_sheet(was, study_id, side, id, measure),
+      saved_sheet(now, study_id, side, id, measure),
+    )
+  }
+}
