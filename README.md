@@ -1,6 +1,6 @@
 # Headset Trials in Turn
 
-A comfort questionnaire for headset prototypes. A study lead lists the prototypes, and each tester gets an order from a Latin square, so tired eyes don't always count against the same one. Testers rate sharpness and comfort after each trial. The lead sees which orders still need a finisher, the scores by prototype and by position, and a verdict on every pair of prototypes. They can download the answers and the verdicts as CSV.
+A comfort questionnaire for headset prototypes. A study lead lists the prototypes, and each tester gets an order from a Latin square, so tired eyes don't always count against the same one. Testers rate sharpness and comfort after each trial. The lead sees which orders still need a finisher, the scores by prototype and by position, a verdict on every pair of prototypes, and what the results said each time that they closed the study. They can download the answers and the verdicts as CSV.
 
     ADMIN_EMAIL=you@example.com ADMIN_PASSWORD=choose-one stet run --watch
 
@@ -12,7 +12,7 @@ A tester's answers are hidden whenever no trial is due, and "Sign out" is then t
 
 **An account can make 50 calls at once, and then 10 a second,** over all of its devices. Any more are refused with 429, and save nothing. Other accounts aren't affected, even at the same address, and an open screen's live updates are counted apart. Signing in, joining and asking for a password link come before there's an account to count, so they have only Stet's own limits (`stet doc SERVER-DEFAULTS`).
 
-`stet test` runs the tests and `stet prove` the proofs. The tests and `stet run --watch` need Node 22.15 or later. src/phones.tests measures the screens, so it only runs with `--browser`. test/flood.py floods the built server, and test/largest_study.py times its verdicts on 400 testers. Both need `--scripts` and Python 3. NOTES.md has the rules.
+`stet test` runs the tests and `stet prove` the proofs. The tests and `stet run --watch` need Node 22.15 or later. src/phones.tests measures the screens, so it only runs with `--browser`. test/flood.py floods the built server, and test/largest_study.py times its verdicts and closings on 400 testers. Both need `--scripts` and Python 3. NOTES.md has the rules.
 
 ## How the verdicts are reached
 Sharpness and comfort are judged separately, from the balanced comparison alone. With N testers and k prototypes:
@@ -27,6 +27,8 @@ A prototype that's ahead of every other is the **clear best**. Failing that, the
 - It ignores one headset's after-effect on the next. One that strains the eyes can lower the scores of whichever follows it.
 - Stopping as soon as a winner shows makes false winners likelier. The 5% is for one look at one rating, so choose the goal first, and wait until the verdicts are no longer "Provisional".
 
+**"At each closing"** shows how often a lead stopped and went on. A closing saves its time, its goal and who was in the balanced comparison, and its headlines and margins are worked out again from those testers' answers. If one of them withdraws, the line no longer shows those figures.
+
 ## What's proved
 **Orders.** For 2 to 8 prototypes, every prototype takes every position once, and each order has every prototype once.
 
@@ -39,6 +41,7 @@ A prototype that's ahead of every other is the **clear best**. Failing that, the
 - Nobody who has led a study can join it, and its former leads are never forgotten.
 - Withdrawing is final, and nobody else can withdraw a finisher.
 - Nobody joins, answers or withdraws someone else unless the study is open.
+- Closing an open study saves one closing, with the next number, that moment's time and goal, and just the balanced comparison's testers. Nothing else saves one. It's never changed, and goes only with its study.
 
 So nobody is ever both a lead and a tester of one study, in either order. That's true of a new server, and stays true through every change.
 
@@ -60,10 +63,16 @@ So nobody is ever both a lead and a tester of one study, in either order. That's
 - A prototype is never called ahead of one with a higher mean, or the clear best while another has a higher mean.
 - More testers are brought up just if a pair is too close to call, and a suggested number is above today's.
 
-**Privacy.** Only five replies open a saved answer, as the compiler checks: a tester's page for a study, their list of studies, the results with their verdicts, and the two CSV files.
+**Closings.**
+- The lead's list has the study's latest 10 closings, newest first, each with its number.
+- A new line has the goal, the number of testers, the headlines, the margins and the "Provisional" that the balanced results have at that moment, or no verdict if they have none.
+- No change alters a line, such as a reopening, a later finisher, a new goal or a handover, unless a tester that it counted withdraws. That rests on a closing counting only finishers, which is true of a new server and stays true through every change.
+- A line has no headline or margin once a tester that it counted has withdrawn.
+
+**Privacy.** Only six replies open a saved answer, as the compiler checks: a tester's page for a study, their list of studies, the results with their verdicts, the list of closings, and the two CSV files.
 - The first two, and their refusals, don't depend on anyone else's answers.
-- The other three, and their refusals, don't depend on the answers in any study that the caller doesn't lead. Nor do they depend on what anyone who has withdrawn answered, whether the study is open or closed.
-- Results, verdicts, progress and both CSV files are given to the study's lead, while they have that role, and refused to everyone else. So is a draft's page for testers.
+- The other four, and their refusals, don't depend on the answers in any study that the caller doesn't lead. Nor do they depend on what anyone who has withdrawn answered, whether the study is open or closed.
+- Results, verdicts, closings, progress and both CSV files are given to the study's lead, while they have that role, and refused to everyone else. So is a draft's page for testers.
 - A person's list has just the studies that they've joined, and the open, listed ones that they've never led.
 - Only an admin gets the list of stranded studies, which has all of those and no others, so no draft.
 - A tester's page for a blind study doesn't depend on what its prototypes are called.
@@ -78,12 +87,13 @@ The server won't start on data from another release in which a tester's answers 
 ## What's only tested
 - The means, the prototypes' letters, and turning the answers' lines into CSV.
 - The gap, the noise, t and the margin, and that a suggested number is the smallest that would do. They're compared with a plain version of the method on generated studies. t is checked to five decimals, by another way of working it out, for every size of study up to 50 in each order and a few beyond.
+- How a closing's line is worded and rounded, and that a withdrawal leaves the rest of it as it was.
 - What the file of verdicts says, and that it names no tester.
 - That a person's list of studies isn't refused, and what it says of each.
 - Whether two prototypes' names read alike.
 - That nothing else gives away a score, and that no other route gives away the names of a blind study's prototypes.
 - That with an even number of prototypes, each comes straight after each other one once.
-- That a successor gets the very progress, results, verdicts and CSV files that the lead had. Also what the list of stranded studies says of each, and whom it offers.
+- That a successor gets the very progress, results, verdicts, closings and CSV files that the lead had. Also what the list of stranded studies says of each, and whom it offers.
 - The limit on an account's calls.
 - Accounts, including what only admins may do with them.
 - The page, including that it hides a tester's answers. Only its choice of prototype for the lead's "Testing headset" label is proved.
@@ -93,9 +103,9 @@ The tests include stale screens, lost replies, people acting at once, and crashe
 ## Reading the code
 - share/square.stet makes the orders, src/tester.stet assigns them, and src/balance.stet chooses who is compared.
 - src/state.stet has the tables and names the rules. src/access.stet says who may see what.
-- src/studies, sessions, progress, results and handovers.stet export what the screens in site/src/ call.
+- src/studies, sessions, progress, results, closings and handovers.stet export what the screens in site/src/ call.
 - src/evidence.stet sums up a rating's scores, src/verdicts.stet judges them, and src/student.stet works out t. src/spreadsheet.stet and src/report.stet write the answers' and the verdicts' CSV files.
-- src/privacy.stet, src/fairness.stet and src/shifts.stet hold only proofs.
+- src/privacy.stet, src/fairness.stet, src/history.stet and src/shifts.stet hold only proofs.
 
 The page uses Stet's look, data table, tabs, menus, dialogs, toasts and icons. It leaves out extra/sortable, since the list's order only decides each prototype's letter, and widgets/combobox, since a team's few leads, and the four gaps that matter, fit in a select. Stet has no part for charts, so those are SVG.
 
