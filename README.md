@@ -21,7 +21,7 @@ Sharpness and comfort are judged separately, from the balanced comparison alone.
 3. The **margin** is t × √(2 × noise / N). Here t is Student's two-sided critical value, with (N − 2)(k − 1) degrees of freedom, at 5% divided by the number of pairs. With N under 3 there's no margin, and no verdict.
 4. A pair's **gap** is the higher mean minus the lower. The pair is **alike** if gap plus margin is less than the study's "Smallest gap that matters". Otherwise the higher is **ahead** if the gap is more than the margin. Otherwise it's **too close to call**. That's judged before rounding.
 
-A prototype that's ahead of every other is the **clear best**. Failing that, the headline names those that no other is ahead of. Where a pair is too close to call, the screen suggests the smallest number of finishers in each order, above today's and up to 50, whose margin would be less than half the gap that matters. That's an estimate, since it takes the noise to stay as it is.
+A prototype that's ahead of every other is the **clear best**. Failing that, the headline names those that no other is ahead of. Where a pair is too close to call, the screen suggests the smallest number of finishers in each order, above today's and up to 50, whose margin would be less than half the gap that matters. That's an estimate, since it takes the noise to stay as it is. It also ignores today's gap, so a wide gap may be settled much sooner, even where the screen says that 50 wouldn't be enough.
 
 **The method has limits.**
 - It ignores one headset's after-effect on the next. One that strains the eyes can lower the scores of whichever follows it.
@@ -41,43 +41,53 @@ A prototype that's ahead of every other is the **clear best**. Failing that, the
 - Nobody who has led a study can join it, and its former leads are never forgotten.
 - Withdrawing is final, and nobody else can withdraw a finisher.
 - Nobody joins, answers or withdraws someone else unless the study is open.
-- Closing an open study saves one closing, with the next number, that moment's time and goal, and just the balanced comparison's testers. Nothing else saves one. It's never changed, and goes only with its study.
+- Closing an open study saves one closing, with the next number, that moment's time and goal, and who was in the balanced comparison. Nothing else saves one. It's never changed, and is removed only if its study is deleted.
 
-So nobody is ever both a lead and a tester of one study, in either order. That's true of a new server, and stays true through every change.
+So nobody is ever both a lead and a tester of one study, in either order.
 
-**What's accepted.** While a study is open, anyone who has never led it can join it once. Unless they've withdrawn, their next answer is then taken, and saved with the ratings and the comment that they sent. A tester can withdraw whether it's open or closed. A lead can create a study, edit it, open it and close it, delete it while nobody has joined, and while it's open, withdraw an unfinished tester who hasn't moved on. An edit is saved as it was sent, and never opens or closes the study. A raise of the goal is taken from just the study's lead, leaves the higher of the two goals, and changes nothing else. An admin's handover is taken whenever those rules allow it and the study still has the lead that they saw. It changes no other study, and no tester, order, answer or name.
+**What's accepted.**
+- While a study is open, anyone who has never led it can join it once. Unless they've withdrawn, their next answer is then taken, and saved with the ratings and the comment that they sent.
+- A tester can withdraw whether the study is open or closed. While it's open, its lead can withdraw an unfinished tester, unless they've answered again since the lead looked.
+- A lead can create a study whose prototypes' names differ, open it, close it, and delete it while nobody has joined.
+- A lead's edit of the latest plan is saved as it was sent, if the rules allow it. No edit opens or closes the study. Merging an edit from a screen that's behind isn't proved.
+- Only the study's lead can raise its goal. Doing so never lowers it, and changes nothing else.
+- An admin's handover is taken whenever the rules allow it and the study still has the lead that they saw. It changes no other study, and no tester, order, answer or name.
 
 **What people are sent.**
 - A tester's trials for a study follow their order, each with what they answered.
 - The balanced comparison takes the same number of the study's finishers from every order, earliest first, and as many as it can. It takes nobody twice, and nobody who withdrew.
 - The balanced results have just those testers' saved scores, and "All answers" has everyone's who hasn't withdrawn. Each score is under its position, and under the prototype that its tester's order has there. So is each comment, with its tester's name.
 - Both views count the testers who withdrew, or were withdrawn, after at least one answer.
-- In the balanced results, every prototype has the same number of scores at every position. That rests on each finisher's answers all being saved, which is true of a new server and stays true through every change.
-- The lead's progress lists every tester by their name, and calls just the balanced comparison's "counted". Each order needs exactly enough finishers to meet the goal and to catch up with every other order.
-- The CSV file of answers is written from one line for each of "All answers", which is marked just if the balanced comparison uses it.
+- In the balanced results, every prototype has the same number of scores at every position.
+- The lead's progress lists every tester by their name, and marks as "Counted" just those in the balanced comparison. Each order needs exactly enough finishers to meet the goal and to catch up with every other order.
+- The CSV file of answers has a line for each answer in "All answers", which says whether the balanced comparison uses it. Writing those lines as CSV is only tested.
 
 **Verdicts.**
 - They're worked out from just the balanced comparison's testers' saved scores, whenever it has 3 or more. "All answers" has none. They're provisional just while it has fewer in each order than the goal.
-- Shifting any testers' scores and any positions' scores, each by its own amount, changes no gap, margin, verdict, headline or suggested number. That's proved of any full sets of scores with the same number from every order, as the balanced comparison has.
+- Moving all of one tester's scores, or all of one position's, by the same amount changes no gap, margin, verdict, headline or suggested number. Nor does any mix of such moves. Tiredness that affects testers unequally isn't covered.
 - Every pair gets the verdict that its gap and the margin call for, and the headline follows from those verdicts. Working out the gap and the margin is only tested.
 - A prototype is never called ahead of one with a higher mean, or the clear best while another has a higher mean.
-- More testers are brought up just if a pair is too close to call, and a suggested number is above today's.
+- Advice on more testers is given just when a pair is too close to call, and any number that it suggests is above today's. Whether that many would settle it, or 50 wouldn't, isn't proved.
 
 **Closings.**
 - The lead's list has the study's latest 10 closings, newest first, each with its number.
 - A new line has the goal, the number of testers, the headlines, the margins and the "Provisional" that the balanced results have at that moment, or no verdict if they have none.
-- No change alters a line, such as a reopening, a later finisher, a new goal or a handover, unless a tester that it counted withdraws. That rests on a closing counting only finishers, which is true of a new server and stays true through every change.
+- Nothing that anyone does in the app alters a line, unless a tester that it counted withdraws. That covers a reopening, a later finisher, a new goal and a handover. But its headlines and margins aren't saved, so a release that changed the method would change them.
 - A line has no headline or margin once a tester that it counted has withdrawn.
 
-**Privacy.** Only six replies open a saved answer, as the compiler checks: a tester's page for a study, their list of studies, the results with their verdicts, the list of closings, and the two CSV files.
-- The first two, and their refusals, don't depend on anyone else's answers.
-- The other four, and their refusals, don't depend on the answers in any study that the caller doesn't lead. Nor do they depend on what anyone who has withdrawn answered, whether the study is open or closed.
-- Results, verdicts, closings, progress and both CSV files are given to the study's lead, while they have that role, and refused to everyone else. So is a draft's page for testers.
+**Privacy.** Saved answers can be read only through six replies, as the compiler checks. A tester gets two: their page for a study, and their list of studies. A lead gets four: the results with their verdicts, the list of closings, and the two CSV files.
+- A tester's two, and their refusals, don't depend on anyone else's answers.
+- A lead's four, and their refusals, don't depend on the answers in any study that the caller doesn't lead. Nor do they depend on what anyone who has withdrawn answered, whether the study is open or closed.
+- Results, verdicts, closings, progress and both CSV files are given to the study's lead, while they have that role, and refused to everyone else. So is a draft's page for testers. But an admin can become that lead, by stranding the study and taking it.
 - A person's list has just the studies that they've joined, and the open, listed ones that they've never led.
-- Only an admin gets the list of stranded studies, which has all of those and no others, so no draft.
+- Only an admin gets the list of stranded studies. It has every one of them, and no draft or other study.
 - A tester's page for a blind study doesn't depend on what its prototypes are called.
 
-**Where the proofs stop.** They take on trust Stet's store, its record of each account's role and standing, and that sign-in names the right person. They end at the value that the server's function returns, and say nothing of timing, or of a call that panics. No index can read an answer, and only `sessions.submit` can make one up. But the privacy proofs wouldn't notice if it compared that with a saved answer, or if a new route compared two saved ones.
+**Where the proofs stop.**
+- They take on trust Stet's store, its record of each account's role and standing, and that sign-in names the right person.
+- They cover data that began on a new server, and every change to it since. Data from another release gets only the check below.
+- They end at the value that the server's function returns. They say nothing of timing, or of a call that panics.
+- The privacy proofs cover what those six replies return. They wouldn't notice other code that called one of the six and passed its answers on, such as by copying a comment into the briefing. Nor would they notice a new route that compared two saved answers, or `sessions.submit` comparing a guess with one. No code does any of that today.
 
 ## What's checked at run time
 Only a lead or an admin can set someone else's name. That's checked at every save, but isn't proved.
@@ -85,7 +95,7 @@ Only a lead or an admin can set someone else's name. That's checked at every sav
 The server won't start on data from another release in which a tester's answers aren't all saved.
 
 ## What's only tested
-- The means, the prototypes' letters, and turning the answers' lines into CSV.
+- The means and the prototypes' letters.
 - The gap, the noise, t and the margin, and that a suggested number is the smallest that would do. They're compared with a plain version of the method on generated studies. t is checked to five decimals, by another way of working it out, for every size of study up to 50 in each order and a few beyond.
 - How a closing's line is worded and rounded, and that a withdrawal leaves the rest of it as it was.
 - What the file of verdicts says, and that it names no tester.
