@@ -1,5 +1,34 @@
 # Reviews
 
+## 2027-01-08, second review, of f2fbf0d
+**I found one small bug.** I looked where the first review, below, didn't.
+
+### The bug
+**A second "Save changes" can do nothing, while the screen says "Your changes are saved."**
+- **Input:** in Chromium at 1366 × 768, a lead opens Setup for a study that isn't blind, and that someone has joined. They change the title, scroll to the end, and press "Save changes". Within five seconds, they turn on "Hide these names from testers", and press the middle of "Save changes" again.
+- **The right answer:** the study becomes blind, or else the lead is told that it wasn't saved. The button's label was in sight, and they pressed it.
+- **What it did:** the press was ignored, with the switch on and the first save's "Your changes are saved." just under the pointer. The tester was still sent "Aurora" and "Borealis". Going on to Progress gave no warning. Only on coming back to Setup was the lead told that the edit hadn't been saved, and it was still there. A press after the notice had gone worked.
+- **Where:** a second edit of the title went the same way at 820 × 1100, 1200 × 900, 1366 × 650 and 1440 × 790. It was saved at 390 × 750 and 1920 × 950, and in a study that nobody had joined.
+
+### What else I tried
+All of it was on the built server, with the page in Chromium.
+- **An upgrade** from 229ebcb, with the old pages still open and three forms unsent. The file of answers was the same, no typing was lost, and the first closing was number 1. The old build then refused to start, and so didn't drop that closing.
+- **Mail, through a relay of my own:** refused, delayed and hanging addresses among good ones, and a restart while the relay was down. Every good mail arrived.
+- **Accounts:** an invited person who tries to create an account, unusual addresses, two admins who demote each other at once, and restarts with ADMIN_EMAIL naming a tester or a disabled admin.
+- **The browser:** plain HTTP under a local name, four other languages and time zones, high contrast, eight windows at once, double clicks and taps, unsent forms in two studies, and Back after the next tester has signed in.
+- **Live screens:** Progress and both views of the results, while the last 30 of 400 testers answered for 8 prototypes. They kept up, a second or two behind, and no answer took over 14 ms. Also a row that leaves the table's page while "Withdraw" is asking.
+
+I couldn't try `stet deploy docker`, out/backup or the release's `--verify`, whose tools aren't in this copy of Stet.
+
+### For the owner to decide
+I saw each of these, and none is in the first review. The worst is first.
+
+1. **The headset that strains the eyes can be named the clear best for comfort.** Four testers gave every trial 5, except that whatever came after Aurora got 3. The screen said "Clear best: Aurora" for both ratings, and not "Provisional". With three prototypes, it put Borealis behind the other two. README.md names this limit, but a lead sees only the screen, which doesn't. Should it?
+2. **A stranded study goes on recruiting.** With Lena disabled, her study was still "Open to join", and told a newcomer that she would see their answers. They joined and answered. An admin can't close it without taking it, and so getting its scores.
+3. **A lead can't tell two testers of the same name apart,** except by their order and progress. Two rows said "Sam Lee", and withdrawing the wrong one can't be undone. Nobody can change an account's name, so the first admin's studies always say "Led by Admin".
+4. **A lead can push a closing off the list for good,** by reopening and closing the study 10 times. The ticket asks for only the latest 10, but also says that a lead can't remove a line. The numbers do show that some are missing.
+5. **An invitation doesn't say who sent it, or what it's for.** Its subject is "You're invited", and it has only a link to choose a password, with advice to ignore it if it wasn't expected. Ignoring it leads to item 8 of the first review.
+
 ## 2027-01-08, of 58e26f2
 **I found no bug.**
 
