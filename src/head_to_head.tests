@@ -293,6 +293,56 @@ test "if 50 in each order wouldn't do, the screen says so, and has no button"
   })
 }
 
+// Testers `from` up to `to`, who give these scores for both ratings, over and over.
+fn giving(scores: [Str], from: Int, to: Int) -> List<Finisher> {
+  List.filled_by(to - from, i => {
+    given = scores[(from + i) % scores.size]
+    (Text("tester{from + i}"), Text(given), Text(given))
+  })
+}
+
+fn expect_of_both_ratings(tab: BrowserTab, pair: Str, advice: Str) {
+  wait(2s)
+  for measure in Measure.all {
+    expect pairs(tab, measure) == [pair] and outlook(tab, measure) == advice
+  }
+}
+
+const could_take_more = "It could take more than 50 finishers in each order to settle what's too close to call, or far fewer if the true gap is wide."
+
+test "a lead isn't told to give up on a study that four more testers settle"
+    with scenarios, test_tabs {
+  play(() => {
+    scores: [Str] = ["73", "36", "45", "47"]
+    (lena, id) = finished_by(giving(scores, 0, 4), 0.5)
+    tab = lena.open_tab("/studies/{id}/results")
+    expect_of_both_ratings(tab, "AB Too close to call 2.25 5.38", could_take_more)
+    finish(id, giving(scores, 4, 8))
+    expect_of_both_ratings(tab, "AB Aurora is ahead 2.25 1.77", "")
+  })
+}
+
+test "from 50 in each order, the advice says how many haven't been enough"
+    with scenarios, test_tabs {
+  set_time_limit(3m)
+  play(() => {
+    scores: [Str] = ["71", "71", "17", "17"]
+    (lena, id) = finished_by(giving(scores, 0, 98), 0.5)
+    tab = lena.open_tab("/studies/{id}/results")
+    expect_of_both_ratings(tab, "AB Too close to call 0.00 1.22", could_take_more)
+
+    // The 105th finisher isn't in the comparison.
+    for (from, to, margin, rounds) in [(98, 100, "1.20", 50), (100, 105, "1.18", 52)] {
+      finish(id, giving(scores, from, to))
+      expect_of_both_ratings(
+        tab,
+        "AB Too close to call 0.00 {margin}",
+        "Even {rounds} finishers in each order haven't settled what's too close to call.",
+      )
+    }
+  })
+}
+
 // ## The largest study
 
 // Eight prototypes with the longest names. A later letter is sharper, and comfort is all chance.
