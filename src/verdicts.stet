@@ -53,6 +53,9 @@ pub fn judge(found: Evidence, smallest_gap: SmallestGap) -> Verdicts {
   claim (result.outlook is :settled) == result.pairs.all(it => it.verdict is not :too_close)
   claim if result.outlook is :wants(rounds) { rounds * found.side > found.tester_count }
 
+  // A lead is only told that 50 in each order aren't enough once that many have finished.
+  claim if result.outlook is :beyond_any_goal { found.tester_count >= 50 * found.side }
+
   margin = margin_for(noise_of(found), found.tester_count, found.side)
   pairs = pairs_of(found, margin, F64(smallest_gap))
   is_unsettled = pairs.any(it => it.verdict is :too_close)
