@@ -43,7 +43,7 @@ A study is *stranded* if it's open or closed, and its lead is disabled or has be
 - The smallest gap that matters is 0.5, 1, 1.5 or 2 points. It starts at 1, also in a study that was saved without one. If someone joins while the lead is changing it, the form locks it and puts the saved one back.
 - Sharpness and comfort each get a headline, and a verdict on every pair of prototypes, by the method in README.md. That takes 3 testers in the balanced comparison, so two prototypes need 2 finishers in each order. "All answers" has no verdict, and names no prototype as highest.
 - Verdicts are "Provisional" while the comparison has fewer finishers in each order than today's goal. So raising the goal can bring that mark back, and lowering it in Setup can remove it.
-- A rating with a pair that's too close to call says how many finishers in each order should settle it, or that 50 wouldn't, which it also says once there are 50 or more. If the number is above the goal, a button raises the goal to it, even in a closed study, which stays closed.
+- A rating with a pair that's too close to call says how many finishers in each order should settle it, or that it could take more than 50, or far fewer. With 50 or more in each order, it says that so many haven't settled it. If it suggests a number above the goal, a button raises the goal to it, even in a closed study, which stays closed.
 - "At each closing" is under the verdicts, in the balanced view alone. It lists the latest 10 closings, newest first and numbered from 1, and isn't there without any. Closings from before the app kept them aren't counted.
 - A closing's line has its date and time, in the reader's time zone, and the goal and the comparison's number of testers at that moment. It then has each rating's headline and margin, and "Provisional" if they were, or with fewer than 3 testers, "No verdict".
 - If a tester in a closing's comparison withdraws, a line that had headlines and margins loses them for good, and says why. Anyone else's withdrawal leaves it as it was.

@@ -21,9 +21,10 @@ Sharpness and comfort are judged separately, from the balanced comparison alone.
 3. The **margin** is t × √(2 × noise / N). Here t is Student's two-sided critical value, with (N − 2)(k − 1) degrees of freedom, at 5% divided by the number of pairs. With N under 3 there's no margin, and no verdict.
 4. A pair's **gap** is the higher mean minus the lower. The pair is **alike** if gap plus margin is less than the study's "Smallest gap that matters". Otherwise the higher is **ahead** if the gap is more than the margin. Otherwise it's **too close to call**. That's judged before rounding.
 
-A prototype that's ahead of every other is the **clear best**. Failing that, the headline names those that no other is ahead of. Where a pair is too close to call, the screen suggests the smallest number of finishers in each order, above today's and up to 50, whose margin would be less than half the gap that matters. That's an estimate, since it takes the noise to stay as it is. It also ignores today's gap, so a wide gap may be settled much sooner, even where the screen says that 50 wouldn't be enough.
+A prototype that's ahead of every other is the **clear best**. Failing that, the headline names those that no other is ahead of. Where a pair is too close to call, the screen suggests the smallest number of finishers in each order, above today's and up to 50, whose margin would be less than half the gap that matters. If there's none, it says that it could take more than 50, or far fewer. Once there are 50 or more in each order, it only says how many haven't settled it.
 
 **The method has limits.**
+- Nobody can know how many finishers it will take. The advice takes the noise to stay as it is, and ignores today's gap, so a wide gap may be settled much sooner. The highest goal is 50 in each order, so the advice stops there, though more can finish and be counted.
 - It ignores one headset's after-effect on the next. One that strains the eyes can lower the scores of whichever follows it.
 - Stopping as soon as a winner shows makes false winners likelier. The 5% is for one look at one rating, so choose the goal first, and wait until the verdicts are no longer "Provisional".
 
@@ -67,7 +68,8 @@ So nobody is ever both a lead and a tester of one study, in either order.
 - Moving all of one tester's scores, or all of one position's, by the same amount changes no gap, margin, verdict, headline or suggested number. Nor does any mix of such moves. Tiredness that affects testers unequally isn't covered.
 - Every pair gets the verdict that its gap and the margin call for, and the headline follows from those verdicts. Working out the gap and the margin is only tested.
 - A prototype is never called ahead of one with a higher mean, or the clear best while another has a higher mean.
-- Advice on more testers is given just when a pair is too close to call, and any number that it suggests is above today's. Whether that many would settle it, or 50 wouldn't, isn't proved.
+- Advice on more testers is given just when a pair is too close to call, and any number that it suggests is above today's. Whether that many would settle it isn't proved.
+- The advice that it could take more than 50 in each order comes only while there are fewer. The advice that some number haven't settled it comes only from 50 on, and has the comparison's own number.
 
 **Closings.**
 - The lead's list has the study's latest 10 closings, newest first, each with its number.

@@ -283,13 +283,12 @@ test "of several raises at once, the highest stands" with scenarios {
   })
 }
 
-test "if 50 in each order wouldn't do, the screen says so, and has no button"
+test "if 50 in each order might not do, the screen says so, and has no button"
     with scenarios, test_tabs {
   play(() => {
     (lena, id) = finished_by(case_of_two + [("ed", "45", "54")], 0.5)
     signed_in("ann").send(Server.sessions.withdraw(id))
-    expect outlook(lena.open_tab("/studies/{id}/results"), :sharpness)
-      == "Even 50 finishers in each order wouldn't be enough to settle what's too close to call."
+    expect outlook(lena.open_tab("/studies/{id}/results"), :sharpness) == could_take_more
   })
 }
 

@@ -19,8 +19,12 @@ pub data Pair { first: Index, second: Index, gap: F64, verdict: Verdict }
 // Without a clear best, it lists those that no other is ahead of.
 pub type Headline = clear_best(Index) | no_clear_best(List<Index>)
 
-// How many finishers in each order should settle the pairs that are too close to call.
-pub type Outlook = settled | wants(Goal) | beyond_any_goal
+// What it takes to settle the pairs that are too close to call, in finishers in each order.
+pub type Outlook =
+  | settled
+  | wants(Goal)
+  | may_exceed_any_goal  // That goes by the noise alone, and a wide gap would be settled sooner.
+  | unsettled_by(Int)    // The comparison has this many, which meets any goal.
 
 pub data Verdicts { margin: F64, pairs: List<Pair>, headline: Headline, outlook: Outlook }
 
@@ -53,8 +57,12 @@ pub fn judge(found: Evidence, smallest_gap: SmallestGap) -> Verdicts {
   claim (result.outlook is :settled) == result.pairs.all(it => it.verdict is not :too_close)
   claim if result.outlook is :wants(rounds) { rounds * found.side > found.tester_count }
 
-  // A lead is only told that 50 in each order aren't enough once that many have finished.
-  claim if result.outlook is :beyond_any_goal { found.tester_count >= 50 * found.side }
+  // A lead is only told that some number in each order aren't enough once that many have finished.
+  claim if result.outlook is :unsettled_by(rounds) {
+    rounds >= 50 and rounds == found.tester_count / found.side
+  }
+
+  claim if result.outlook is :may_exceed_any_goal { found.tester_count < 50 * found.side }
 
   margin = margin_for(noise_of(found), found.tester_count, found.side)
   pairs = pairs_of(found, margin, F64(smallest_gap))
@@ -189,9 +197,17 @@ spec fn is_behind_any(pairs: [Pair], prototype: Index) -> Bool {
 fn outlook_of(found: Evidence, smallest_gap: F64) -> Outlook {
   claim result is not :settled
   claim if result is :wants(goal) { goal * found.side > found.tester_count }
+  claim if result is :unsettled_by(reached) {
+    reached >= 50 and reached == found.tester_count / found.side
+  }
+
+  claim if result is :may_exceed_any_goal { found.tester_count < 50 * found.side }
+
+  finished = found.tester_count / found.side
+  if Goal.of(finished + 1) is none { return :unsettled_by(finished) }
 
   noise = noise_of(found)
-  var rounds = found.tester_count / found.side + 1
+  var rounds = finished + 1
   while Goal.of(rounds) is some(goal) {
     invariant rounds * found.side > found.tester_count
 
@@ -199,7 +215,7 @@ fn outlook_of(found: Evidence, smallest_gap: F64) -> Outlook {
     rounds += 1
   }
 
-  :beyond_any_goal
+  :may_exceed_any_goal
 }
 
 fn Pair.has(self, prototype: Index) -> Bool { @first == prototype or @second == prototype }

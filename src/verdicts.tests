@@ -70,10 +70,10 @@ fn outlook_with(rounds: Int, noise: F64) -> Outlook {
 // With 50 in each order t is 1.9845, so the margin is 0.25 at a noise of 0.7935.
 test outlook_with {
   5, 0.79  => :wants(50)
-  5, 0.80  => :beyond_any_goal
-  49, 3.5  => :beyond_any_goal
-  50, 3.5  => :beyond_any_goal
-  60, 4.0  => :beyond_any_goal
+  5, 0.80  => :may_exceed_any_goal
+  49, 3.5  => :may_exceed_any_goal
+  50, 3.5  => :unsettled_by(50)
+  60, 4.0  => :unsettled_by(60)
   60, 0.79 => :settled
 }
 
@@ -158,7 +158,10 @@ pub fn expect_as_the_ticket_says(found: Verdicts, marks: [Mark], k: Int, smalles
     rounds * k > n and plain_margin(noise, rounds * k, k) < smallest_gap / 2.0
   })
 
-  expect found.outlook == if enough is some(rounds) { :wants(rounds) } else { :beyond_any_goal }
+  expect found.outlook == match enough {
+    some(rounds) => Outlook.wants(rounds)
+    none => if n < 50 * k { Outlook.may_exceed_any_goal } else { Outlook.unsettled_by(n / k) }
+  }
 }
 
 test "the verdicts are those of the ticket's formulas" (

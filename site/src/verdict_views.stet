@@ -85,8 +85,11 @@ pub view HeadToHeadSection(study_id: Text, found: Results) {
 view MoreTesters(study_id: Text, outlook: Outlook, goal: Int) {
   match outlook {
     :settled => {}
-    :beyond_any_goal => <p class="outlook">
-      "Even 50 finishers in each order wouldn't be enough to settle what's too close to call."
+    :may_exceed_any_goal => <p class="outlook">
+      "It could take more than 50 finishers in each order to settle what's too close to call, or far fewer if the true gap is wide."
+    </p>
+    :unsettled_by(rounds) => <p class="outlook">
+      "Even {rounds} finishers in each order haven't settled what's too close to call."
     </p>
     :wants(wanted) => <div class="outlook row">
       <p>"{wanted} finishers in each order should settle what's too close to call."</p>
