@@ -2,11 +2,13 @@
 import calls { Seen }
 import test_tabs { BrowserTab, css }
 import server/scenarios { TestClient, wait }
-import ./account { sign_in_by_form }
+import ./account { sign_in_by_form, signed_in }
+import ./head_to_head { case_of_two, finished_by }
 import ./main { play }
 import ./sessions { choose, enrolled, rate, Feedback }
 import ./progress { row_of }
 import ./studies { opened, sample_plan }
+import ./results
 
 test "whoever picks up a finisher's tablet doesn't see their answers" with scenarios, test_tabs {
   play(() => {
@@ -161,5 +163,30 @@ test "a form that's refused because it came too late doesn't stay on the screen"
     bring_about(each(Ending.all), lena, zoe, id)
     wait(10s)
     expect answers_on(tablet).is_empty()
+  })
+}
+
+// ## Withdrawing someone else
+
+fn expect_four_testers_and_their_closing(lena: TestClient, id: Str) {
+  expect lena.send(Server.results.of_study(id, :balanced)).tester_count == 4
+  expect lena.open_tab("/studies/{id}/results").texts(css("#closings .findings p"))[0]
+    == "Sharpness Clear best: Aurora Margin 1.08"
+}
+
+test "whoever picks up a finisher's tablet can't withdraw them" with scenarios, test_tabs {
+  play(() => {
+    (lena, id) = finished_by(case_of_two)
+    lena.send(Server.studies.set_open(id, false))
+    ann = signed_in("ann")
+    if each(true, false) {
+      tablet = ann.open_tab("/take-part/{id}")
+      tablet.click("Withdraw from this study")
+      tablet.click("Withdraw")
+    } else {
+      _ = ann.post("/_calls/sessions/withdraw", `{"study_id": "` + id + `"}`)
+    }
+
+    expect_four_testers_and_their_closing(lena, id)
   })
 }
