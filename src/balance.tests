@@ -1,5 +1,7 @@
+import ./tester { in_order }
+
 fn entry(user_id: Str, order: Int, finish_place: Int?, is_withdrawn: Bool = false) -> Entry {
-  Entry { user_id, tester: Tester { order, active_at: Moment.epoch(), finish_place, is_withdrawn } }
+  Entry { user_id, tester: in_order(order, finish_place: finish_place, is_withdrawn: is_withdrawn) }
 }
 
 fn chosen_ids(entries: [Entry], side: Side) -> List<Text> {

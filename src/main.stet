@@ -18,6 +18,7 @@ import ./fairness  // so that its proofs are part of each release
 import ./history   // likewise
 import ./people
 import ./privacy  // likewise
+import ./progress
 import ./report
 import ./results
 import ./routes
@@ -25,6 +26,7 @@ import ./sessions
 import ./shifts  // so that its proofs are part of each release
 import ./spreadsheet
 import ./state { database }
+import ./tester
 
 // No other function can look inside a saved answer. Nor can an index, which any query could search.
 claim never uses private_rows.read_as except [access.own_answer, access.answer_for_lead]
@@ -41,6 +43,13 @@ claim never uses access.answer_for_lead except [
   closings.of_study,
   spreadsheet.download,
   report.download,
+]
+
+// Only a tester who gives their password, or the lead of one who hasn't finished, withdraws them.
+claim never uses tester.Tester.withdrawn except [
+  sessions.withdraw,
+  progress.withdraw_tester,
+  state.State.rules,
 ]
 
 fn main() {

@@ -10,7 +10,6 @@ import ./balance
 import ./balance { Entry }
 import ./privacy { leads }
 import ./state { State }
-import ./tester { Tester }
 
 // A finisher is `counted` in the balanced comparison, or is `waiting` for other orders to catch up.
 pub type Standing = counted | waiting | testing | withdrawn
@@ -152,5 +151,5 @@ export mutation withdraw_tester(
   led.study.check_is_open()
   leaver = access.tester_to_withdraw(db, led, tester_id)
   answered.check_unchanged(leaver.answered)
-  db.testers.put((study_id, tester_id), Tester { ..leaver, is_withdrawn: true })
+  db.testers.put((study_id, tester_id), leaver.withdrawn())
 }

@@ -5,6 +5,7 @@ import ./account { signed_in }
 import ./main { play }
 import ./sessions { enrolled, order_of, rate, Feedback }
 import ./studies { opened, plan_of_four }
+import ./tester { in_order }
 
 // Returns Lena and her study, which wants two finishers in each order. It stands like this:
 //
@@ -43,10 +44,8 @@ pub fn row_of(lena: TestClient, id: Str, name: Str) -> TesterRow {
 }
 
 test "an order that has met the goal still needs to catch up with one that's ahead" {
-  entries = [0, 0, 0, 1].map(order => Entry {
-    user_id: "",
-    tester: Tester { order, active_at: Moment.epoch(), finish_place: 1 },
-  })
+  entries =
+    [0, 0, 0, 1].map(order => Entry { user_id: "", tester: in_order(order, finish_place: 1) })
 
   expect order_rows(entries, 3, 1).map(it => it.needed) == [0, 2, 3]
   expect order_rows(entries, 3, 5).map(it => it.needed) == [2, 4, 5]

@@ -1,5 +1,6 @@
 // What a tester sees and does. A session is one person's view of one study.
 import calls
+import server/backend
 import server/backend { Tx, User }
 import server/private_rows { Private }
 import ../share/scale { Rating }
@@ -111,10 +112,10 @@ export mutation join(user: User, edit db: State, edit tx: Tx, study_id: Text) {
   // They start at the first trial of the least-used order.
   claim if succeeds {
     (old db).studies.row(study_id) is some(joined)
-      and db.testers.row((study_id, user.id)) == Tester {
-        order: least_used_order((old db).testers_of(study_id), joined.side()),
-        active_at: tx.now,
-      }
+      and db.testers.row((study_id, user.id)) is some(added)
+      and added.order == least_used_order((old db).testers_of(study_id), joined.side())
+      and (added.active_at, added.answered) == (tx.now, 0)
+      and added.stage() is :testing
   }
 
   visit = access.visit(db, user, study_id)
@@ -130,7 +131,7 @@ export mutation join(user: User, edit db: State, edit tx: Tx, study_id: Text) {
   visit.study.check_is_open()
 
   order = least_used_order(db.testers_of(study_id), visit.study.side())
-  db.testers.insert((study_id, user.id), Tester { order, active_at: tx.now })
+  db.testers.insert((study_id, user.id), Tester(order, tx.now))
 }
 
 // `position` is the trial that the form was shown for. Without it, a form on a screen that's behind
@@ -189,6 +190,9 @@ export mutation submit(
 }
 
 export mutation withdraw(user: User, edit db: State, study_id: Text) {
+  // A session isn't enough, since a tester may have walked off and left it signed in.
+  claim if succeeds { backend.confirm_password(user: user) returned _ }
+
   // A tester can always leave, whether the study is open or closed.
   claim if (old db).studies.row(study_id)?.status is some(:open | :closed) {
     succeeds == (old db).testers.has((study_id, user.id))
@@ -196,11 +200,11 @@ export mutation withdraw(user: User, edit db: State, study_id: Text) {
 
   claim if succeeds {
     (old db).testers.row((study_id, user.id)) is some(was)
-      and db.testers.row((study_id, user.id)) == Tester { ..was, is_withdrawn: true }
+      and db.testers.row((study_id, user.id)) == was.withdrawn()
   }
 
   own = access.visit(db, user, study_id).own_part()
-  db.testers.put((study_id, user.id), Tester { ..own, is_withdrawn: true })
+  db.testers.put((study_id, user.id), own.withdrawn())
 }
 
 spec fn is_open(db: State, study_id: Str) -> Bool { db.studies.row(study_id)?.status == :open }

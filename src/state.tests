@@ -2,6 +2,7 @@
 // would notice if a rule were weakened or removed.
 import ./studies { sample_plan }
 import ./study { Status }
+import ./tester { in_order }
 
 // Lena leads two studies. In "open", Ann has order 0 and has answered two of her three trials.
 // Bo had order 1, but withdrew. Di has order 0, and has finished.
@@ -11,7 +12,7 @@ fn sample_state() -> State {
   db.studies.insert("closed", led_by("lena", :closed))
   db.testers.insert(("open", "ann"), in_order(0))
   for position in 0..2 { force_answer(edit db, "ann", position) }
-  db.testers.insert(("open", "bo"), Tester { ..in_order(1), is_withdrawn: true })
+  db.testers.insert(("open", "bo"), in_order(1).withdrawn())
   db.testers.insert(("open", "di"), in_order(0))
   for position in 0..3 { force_answer(edit db, "di", position, 1) }
   db
@@ -20,8 +21,6 @@ fn sample_state() -> State {
 fn led_by(lead_id: Str, status: Status = :open) -> Study {
   Study { lead_id, plan: sample_plan(), status }
 }
-
-fn in_order(order: Int) -> Tester { Tester { order, active_at: Moment.epoch() } }
 
 // Saves an answer and moves its tester on, with none of the mutation's checks.
 fn force_answer(edit db: State, user_id: Str, position: Int, finish_place: Int? = none) {
@@ -180,7 +179,7 @@ test "changing an answer" {
 test "answering out of turn" {
   expect verdict("ann", db => force_answer(edit db, "ann", 3)).contains("strictly in their order")
   expect verdict("bo", db => force_answer(edit db, "bo", 0)).contains("strictly in their order")
-  moved = Tester { ..in_order(0), answered: each(1, 3) }
+  moved = in_order(0, answered: each(1, 3))
   expect verdict("ann", db => db.testers.put(("open", "ann"), moved)).contains("only by answering")
 }
 
@@ -192,20 +191,22 @@ test "answering without moving on" {
 
 test "changing or giving up a finishing place" {
   place: Int? = each(some(0), none)
-  moved = Tester { ..in_order(0), answered: 3, finish_place: place }
+  moved = in_order(0, answered: 3, finish_place: place)
   expect verdict("di", db => db.testers.put(("open", "di"), moved)).contains("next finishing place")
 }
 
 test "finishing places" {
   expect verdict("ann", db => force_answer(edit db, "ann", 2)).contains("next finishing place")
   expect verdict("ann", db => force_answer(edit db, "ann", 2, 1)).contains("next finishing place")
-  early = Tester { ..in_order(0), answered: 2, finish_place: 2 }
+  early = in_order(0, answered: 2, finish_place: 2)
   expect verdict("ann", db => db.testers.put(("open", "ann"), early))
     .contains("next finishing place")
 }
 
 fn set_withdrawn(edit db: State, user_id: Str, is_withdrawn: Bool = true) {
-  _ = db.testers.update(("open", user_id), row => { row.is_withdrawn = is_withdrawn })
+  _ = db.testers.update(("open", user_id), row => {
+    row = in_order(row.order, row.answered, row.finish_place, is_withdrawn)
+  })
 }
 
 test "withdrawing" {
@@ -217,7 +218,8 @@ test "withdrawing" {
 }
 
 test "a lead who changes more than whether a tester has withdrawn" {
-  edited = Tester { order: 0, active_at: Moment.epoch() + 1h, answered: 2, is_withdrawn: true }
+  var edited = in_order(0, answered: 2).withdrawn()
+  edited.active_at += 1h
   expect verdict("lena", db => db.testers.put(("open", "ann"), edited)).contains("only the lead")
 }
 

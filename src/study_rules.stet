@@ -5,7 +5,7 @@ import ../share/square
 import ./roles { Role }
 import ./state { State }
 import ./study { Study }
-import ./tester { next_finish_place, uses, Tester }
+import ./tester { next_finish_place, uses }
 
 pub fn only_own_studies(before: State, after: State, user_id: Str, rank: Int) -> Bool {
   after.studies.all_changes(before.studies, (_, was, now) => {
@@ -60,9 +60,7 @@ pub fn smallest_gap_is_fixed(before: State, after: State) -> Bool {
 
 pub fn only_while_open(before: State, after: State, user_id: Str) -> Bool {
   after.testers.all_changes(before.testers, ((study_id, tester_id), was, now) => {
-    is_leaving = tester_id == user_id
-      and was is some(own)
-      and now == Tester { ..own, is_withdrawn: true }
+    is_leaving = tester_id == user_id and was is some(own) and now == own.withdrawn()
     is_leaving or before.studies.get(study_id)?.status == :open
   })
 }
@@ -146,7 +144,7 @@ pub fn others_only_withdraw(before: State, after: State, user_id: Str) -> Bool {
     before.studies.get(study_id)?.lead_id == user_id
       and was is some(unfinished)
       and unfinished.finish_place is none
-      and now == Tester { ..unfinished, is_withdrawn: true }
+      and now == unfinished.withdrawn()
   })
 }
 

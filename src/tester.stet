@@ -1,17 +1,32 @@
 // Someone's part in one study, as it's saved, and how they're given an order.
 import calls
+import server/store
 import ../share/square { max_prototypes, Index, Side }
 
 pub type TrialCount = Int where 0 <= it <= max_prototypes
 
-pub data Tester {
-  order: Index,
-  active_at: Moment,  // When they joined, or last answered.
-  answered: TrialCount = 0,
+pub type Tester {
+  pub order: Index,
+  pub active_at: Moment,  // When they joined, or last answered.
+  pub answered: TrialCount = 0,
 
   // This is 1 for the study's first finisher. It isn't a time, which could tie or be set back.
-  finish_place: Int? = none,
-  is_withdrawn: Bool = false,
+  pub finish_place: Int? = none,
+  pub readonly is_withdrawn: Bool = false,
+}
+
+pub Tester is store.Row
+
+pub fn Tester.new(order: Index, active_at: Moment) -> Tester { Tester { order, active_at } }
+
+// No other function withdraws anyone, and main.stet lists those that may call this one.
+pub fn Tester.withdrawn(self) -> Tester {
+  // The rules and the code both call this, so only this claim would notice a mistake in it.
+  claim result.is_withdrawn
+    and (result.order, result.active_at, result.answered, result.finish_place)
+      == (@order, @active_at, @answered, @finish_place)
+
+  Tester { ..self, is_withdrawn: true }
 }
 
 pub type Stage = testing | finished | withdrawn

@@ -1,3 +1,13 @@
+// For other modules' tests, which can't set every field.
+pub fn in_order(
+  order: Index,
+  answered: TrialCount = 0,
+  finish_place: Int? = none,
+  is_withdrawn: Bool = false,
+) -> Tester {
+  Tester { order, active_at: Moment.epoch(), answered, finish_place, is_withdrawn }
+}
+
 test "a finishing place isn't given again after its holder withdraws" {
   testing = Tester { order: 0, active_at: Moment.epoch() }
   first = Tester { ..testing, finish_place: 1, is_withdrawn: true }
