@@ -1,8 +1,5 @@
 # Notes
 
-## Open question
-**What should a closing's line say once a tester in its comparison has withdrawn?** The ticket wants the headlines and margins "that the results gave then", and doesn't mention withdrawing. Those figures rest on that tester's scores, and rule 12 and the page both promise that they won't be used. So rule 12 wins: the line keeps its number, time, goal, number of testers and "Provisional", and says why its headlines and margins are gone. The cost is that one withdrawal can take them off every line. They could instead be worked out again without that tester, but would then be figures that the results never gave at that closing.
-
 ## Who may see and do what
 - **A visitor** can create an account and sign in, and sees no study. Anyone who can reach the site may.
 - **A tester** is anyone with an account. They can join an open study, answer its forms, read their own answers, and withdraw.
@@ -31,6 +28,7 @@ A study is *stranded* if it's open or closed, and its lead is disabled or has be
 17. The button that raises the goal never lowers it or changes anything else, even from a screen that's behind.
 18. Closing an open study adds one line to "At each closing", and nothing else does. Reopening, later finishers and a change of goal never alter an earlier line, and a lead can't edit or remove one, short of deleting a study that nobody has joined.
 19. Only the study's lead gets that list.
+20. Nobody can withdraw a finisher without that finisher's password. With it, a tester can always withdraw.
 
 ## Other rules that a user would notice
 - A study has 2 to 8 prototypes, with names that differ in more than case, repeated spaces or invisible characters. They're lettered A to H in the order that they're listed.
@@ -50,6 +48,7 @@ A study is *stranded* if it's open or closed, and its lead is disabled or has be
 - The CSV file of verdicts has a line for each rating and pair, with the screen's figures, to two decimals. It names no tester, and with no verdicts it has only its header.
 - An order needs finishers until it has as many as the goal, and as many as the fullest order.
 - The rest between trials, of up to 60 minutes, is only advice. Skipping it or reloading the page ends it.
+- Withdrawing yourself takes your password, whether or not you've finished, and the question names who is withdrawing. After five wrong guesses, a try that comes too soon is refused, even if it's right. The page never keeps the password. A lead needs none to withdraw an unfinished tester.
 - A tester who walks away, or whose account is disabled, holds their order until they or the lead withdraw them.
 - "All answers" and the CSV file of answers include testers who haven't finished. Someone who withdrew can still read their own answers, and the lead can't.
 - A lead sees unfinished testers' scores, and may still withdraw them. So both views of the results say how many testers withdrew, or were withdrawn, after at least one answer. With none, they say nothing.

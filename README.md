@@ -8,7 +8,7 @@ Open http://127.0.0.1:8081, sign in as that admin, and choose **New study**. Ope
 
 If a lead is disabled or made a tester, their open and closed studies are *stranded*. Admins see those on **Studies**, and can hand each to another lead, or take it themselves. So an admin who disables a lead can come to read that lead's results, and testers then see the admin's name as the study's lead.
 
-A tester's answers are hidden whenever no trial is due, and "Sign out" is then the main button. A sign-in lasts 30 days, so **someone who doesn't sign out of a shared device leaves their answers within reach**: whoever is next can choose "Show my answers".
+A tester's answers are hidden whenever no trial is due, and "Sign out" is then the main button. A sign-in lasts 30 days, so **someone who doesn't sign out of a shared device leaves their answers within reach**: whoever is next can choose "Show my answers". They can't withdraw that tester, which takes the tester's password. The page never stores it, but don't let a shared device's browser save passwords.
 
 **An account can make 50 calls at once, and then 10 a second,** over all of its devices. Any more are refused with 429, and save nothing. Other accounts aren't affected, even at the same address, and an open screen's live updates are counted apart. Signing in, joining and asking for a password link come before there's an account to count, so they have only Stet's own limits (`stet doc SERVER-DEFAULTS`).
 
@@ -46,9 +46,11 @@ A prototype that's ahead of every other is the **clear best**. Failing that, the
 
 So nobody is ever both a lead and a tester of one study, in either order.
 
+**Withdrawing.** Only two mutations can withdraw anyone, as the compiler checks. A tester's own goes ahead only once Stet has accepted the password that they sent. The lead's refuses a finisher.
+
 **What's accepted.**
 - While a study is open, anyone who has never led it can join it once. Unless they've withdrawn, their next answer is then taken, and saved with the ratings and the comment that they sent.
-- A tester can withdraw whether the study is open or closed. While it's open, its lead can withdraw an unfinished tester, unless they've answered again since the lead looked.
+- A tester whose password is accepted can withdraw, whether the study is open or closed. While it's open, its lead can withdraw an unfinished tester, unless they've answered again since the lead looked.
 - A lead can create a study whose prototypes' names differ, open it, close it, and delete it while nobody has joined.
 - A lead's edit of the latest plan is saved as it was sent, if the rules allow it. No edit opens or closes the study. Merging an edit from a screen that's behind isn't proved.
 - Only the study's lead can raise its goal. Doing so never lowers it, and changes nothing else.
@@ -86,7 +88,7 @@ So nobody is ever both a lead and a tester of one study, in either order.
 - A tester's page for a blind study doesn't depend on what its prototypes are called.
 
 **Where the proofs stop.**
-- They take on trust Stet's store, its record of each account's role and standing, and that sign-in names the right person.
+- They take on trust Stet's store, its record of each account's role and standing, that sign-in names the right person, and its check of a password.
 - They cover data that began on a new server, and every change to it since. Data from another release gets only the check below.
 - They end at the value that the server's function returns. They say nothing of timing, or of a call that panics.
 - The privacy proofs cover what those six replies return. They wouldn't notice other code that called one of the six and passed its answers on, such as by copying a comment into the briefing. Nor would they notice a new route that compared two saved answers, or `sessions.submit` comparing a guess with one. No code does any of that today.
@@ -106,9 +108,9 @@ The server won't start on data from another release in which a tester's answers 
 - That nothing else gives away a score, and that no other route gives away the names of a blind study's prototypes.
 - That with an even number of prototypes, each comes straight after each other one once.
 - That a successor gets the very progress, results, verdicts, closings and CSV files that the lead had. Also what the list of stranded studies says of each, and whom it offers.
-- The limit on an account's calls.
+- The limit on an account's calls, and on guesses at a password.
 - Accounts, including what only admins may do with them.
-- The page, including that it hides a tester's answers. Only its choice of prototype for the lead's "Testing headset" label is proved.
+- The page, including that it hides a tester's answers and keeps no password. Only its choice of prototype for the lead's "Testing headset" label is proved.
 
 The tests include stale screens, lost replies, people acting at once, and crashes. src/model.tests compares the server with a plain model of a study, over generated steps.
 

@@ -1,7 +1,8 @@
 // Who may see and do what. Queries and mutations get their rows from these functions, and don't
 // test the user themselves.
 import calls
-import server/backend { User }
+import server/backend
+import server/backend { Password, Request, User }
 import server/members { Member, Members }
 import server/private_rows
 import ../share/square { Index }
@@ -9,7 +10,7 @@ import ./answer { Answer }
 import ./balance { Entry }
 import ./privacy { has_led }
 import ./roles { Role }
-import ./state { State }
+import ./state { database, State }
 import ./study { Study }
 import ./tester { Tester }
 
@@ -145,6 +146,16 @@ pub fn Visit.own_part(self) -> Tester {
 pub fn own_answer(db: State, visiting: Visit, position: Int) -> Answer? {
   stored = try db.answers.get((visiting.study_id, visiting.user_id, position))
   copy stored.read(private_rows.read_as(visiting.user_id))
+}
+
+// The user is there in person, and hasn't just left a device signed in. Only this module can make
+// one.
+pub type PasswordGiven {}
+
+// Stet slows down repeated guesses.
+pub fn confirm_password(request: Request, user: User, password: Password) -> PasswordGiven {
+  backend.confirm_password(request, user, password, database)
+  PasswordGiven {}
 }
 
 // The user is offered the studies that they've joined, and the listed ones that they could.

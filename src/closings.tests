@@ -94,11 +94,11 @@ test "a withdrawal takes the figures off just the lines that counted that tester
     lines = listed(lena, id)
     expect lines.map(it => margins(it)) == [["1.87", "1.48"], ["1.08", "2.41"], []]
 
-    signed_in("ed").send(Server.sessions.withdraw(id))
+    signed_in("ed").send(Server.sessions.withdraw(id, "a-password"))
     third = ClosingLine { ..lines[0], outcome: :withheld }
     expect listed(lena, id) == [third, lines[1], lines[2]]
 
-    signed_in("ann").send(Server.sessions.withdraw(id))
+    signed_in("ann").send(Server.sessions.withdraw(id, "a-password"))
     kill()
     start([])
     second = ClosingLine { ..lines[1], outcome: :withheld }
@@ -109,7 +109,7 @@ test "a withdrawal takes the figures off just the lines that counted that tester
 test "someone who withdrew before a closing isn't in it, and costs it nothing" with scenarios {
   play(() => {
     (lena, id) = finished_by(case_of_two + [("ed", "45", "54")])
-    signed_in("ann").send(Server.sessions.withdraw(id))
+    signed_in("ann").send(Server.sessions.withdraw(id, "a-password"))
     set_open(lena, id, false)
     expect listed(lena, id).map(it => margins(it)) == [["4.30", "1.08"]]
   })
@@ -243,7 +243,7 @@ test "a line says why its figures are gone, as soon as one of its testers withdr
     (lena, id) = finished_by(case_of_three[..3])
     tab = lena.open_tab("/studies/{id}/results")
     tab.click("Close study")
-    signed_in("bo").send(Server.sessions.withdraw(id))
+    signed_in("bo").send(Server.sessions.withdraw(id, "a-password"))
     wait(2s)
     expect shown(tab) == [
       "Closing 1 | 2 | 3 | No longer shown, because a tester in this comparison has since "

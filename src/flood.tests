@@ -12,11 +12,14 @@ test "an account that repeats a withdrawal as fast as it can is refused" with sc
   play(() => {
     (_, id) = opened()
     mallory = enrolled("mallory", id)
-    statuses = List.filled_by(300, _ => mallory.post_call(Server.sessions.withdraw(id)).status())
+    statuses = List.filled_by(
+      300,
+      _ => mallory.post_call(Server.sessions.withdraw(id, "a-password")).status(),
+    )
     expect statuses.count(it => it == 200) < 100 and statuses.all(it => it is 200 | 429)
 
     wait(5s)
-    mallory.send(Server.sessions.withdraw(id))
+    mallory.send(Server.sessions.withdraw(id, "a-password"))
   })
 }
 
@@ -25,7 +28,7 @@ type Write = withdraw | reopen | create | invite
 
 fn send_write(client: TestClient, write: Write, own_id: Str, joined_id: Str) -> Reply {
   match write {
-    :withdraw => client.post_call(Server.sessions.withdraw(joined_id))
+    :withdraw => client.post_call(Server.sessions.withdraw(joined_id, "a-password"))
     :reopen => client.post_call(Server.studies.set_open(own_id, true))
     :create => client.post_call(Server.studies.create(sample_plan()))
     :invite => client.post_call(Server.people.invite("di", "di@example.com", :tester))
@@ -66,7 +69,7 @@ test "a flood holds up neither 30 testers at one address, nor their lead's scree
     _ = tasks.map_index(31, i => {
       if i == 30 {
         for _ in 0..1_000 {
-          _ = mallory.post_call(Server.sessions.withdraw(id))
+          _ = mallory.post_call(Server.sessions.withdraw(id, "a-password"))
           wait(35ms)
         }
       } else {

@@ -44,7 +44,7 @@ test "a stranded study goes only to a lead or an admin who can sign in, and neve
     ((max, _), _, _, _) =
       (invited("max", :lead), invited("bo"), invited("off", :lead), invited("noor", :lead))
     max.send(Server.sessions.join(id))
-    max.send(Server.sessions.withdraw(id))
+    max.send(Server.sessions.withdraw(id, "a-password"))
     disable(admin, "off")
     admin.send(Server.people.invite("new", "new@example.com", :lead))
     expect stranded_for(admin).is_empty()

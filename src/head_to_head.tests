@@ -112,7 +112,7 @@ test "the verdicts follow the balanced comparison as people finish and withdraw"
     expect tab.screen() == before
 
     tab.click("Close study")
-    signed_in("ann").send(Server.sessions.withdraw(id))
+    signed_in("ann").send(Server.sessions.withdraw(id, "a-password"))
     wait(2s)
     expect pairs(tab, :sharpness) == ["AB Too close to call 2.00 4.30"]
     expect pairs(tab, :comfort) == ["AB Too close to call 0.25 1.08"]
@@ -121,7 +121,7 @@ test "the verdicts follow the balanced comparison as people finish and withdraw"
     setup = lena.send(Server.studies.setup(id))
     expect setup.plan.goal == 32 and setup.status is :closed
 
-    signed_in("bo").send(Server.sessions.withdraw(id))
+    signed_in("bo").send(Server.sessions.withdraw(id, "a-password"))
     wait(2s)
     expect has_no_verdict(tab)
   })
@@ -287,7 +287,7 @@ test "if 50 in each order might not do, the screen says so, and has no button"
     with scenarios, test_tabs {
   play(() => {
     (lena, id) = finished_by(case_of_two + [("ed", "45", "54")], 0.5)
-    signed_in("ann").send(Server.sessions.withdraw(id))
+    signed_in("ann").send(Server.sessions.withdraw(id, "a-password"))
     expect outlook(lena.open_tab("/studies/{id}/results"), :sharpness) == could_take_more
   })
 }

@@ -47,7 +47,7 @@ claim never uses access.answer_for_lead except [
 
 // Only a tester who gives their password, or the lead of one who hasn't finished, withdraws them.
 claim never uses tester.Tester.withdrawn except [
-  sessions.withdraw,
+  sessions.Withdrawal.save,
   progress.withdraw_tester,
   state.State.rules,
 ]

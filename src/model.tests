@@ -148,7 +148,7 @@ fn Run.finish(edit self, who: Int) {
 }
 
 fn Run.leave(edit self, who: Int) {
-  @clients[who].send(Server.sessions.withdraw(@id))
+  @clients[who].send(Server.sessions.withdraw(@id, "a-password"))
   @model.people[who].has_left = true
 }
 

@@ -22,7 +22,7 @@ pub fn study_under_way() -> (TestClient, Text) {
   rate(cy, id, [(1, 1), (1, 1), (1, 1)])
   rate(flo, id, [(2, 5), (7, 4), (4, 4)])
   rate(ed, id, [(1, 2)])
-  cy.send(Server.sessions.withdraw(id))
+  cy.send(Server.sessions.withdraw(id, "a-password"))
   (lena, id)
 }
 
@@ -55,7 +55,7 @@ test "when a counted finisher withdraws, the next in their order is counted" wit
   play(() => {
     (lena, id) = study_under_way()
     expect row_of(lena, id, "ann").standing is :waiting
-    signed_in("di").send(Server.sessions.withdraw(id))
+    signed_in("di").send(Server.sessions.withdraw(id, "a-password"))
     expect row_of(lena, id, "ann").standing is :counted
   })
 }

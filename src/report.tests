@@ -49,13 +49,13 @@ test "the file follows the balanced comparison, and with no verdicts has only it
     ]
 
     lena.send(Server.studies.set_open(id, false))
-    signed_in("ann").send(Server.sessions.withdraw(id))
+    signed_in("ann").send(Server.sessions.withdraw(id, "a-password"))
     expect lines(lena, id) == [
       "sharpness,A,Aurora,B,Borealis,5.75,3.75,2.00,4.30,Too close to call,4,false",
       "comfort,A,Aurora,B,Borealis,5.00,4.75,0.25,1.08,Too close to call,4,false",
     ]
 
-    signed_in("bo").send(Server.sessions.withdraw(id))
+    signed_in("bo").send(Server.sessions.withdraw(id, "a-password"))
     expect lines(lena, id).is_empty()
   })
 }

@@ -200,7 +200,7 @@ test "a finisher who withdraws from a closed study leaves every result, and is c
     expect not tab.screen().contains("withdr") and withdrawals_shown(lena, id).is_empty()
 
     tab.click("Close study")
-    ann.send(Server.sessions.withdraw(id))
+    ann.send(Server.sessions.withdraw(id, "a-password"))
     tab.reload()
     expect prototype_rows(tab) == ["A Aurora 3.50 1.00 2", "B Borealis 5.00 1.00 2"]
     expect downloaded(lena, id).map(it => it.name).sorted() == ["bo", "bo", "cy", "cy"]
@@ -209,7 +209,7 @@ test "a finisher who withdraws from a closed study leaves every result, and is c
 
     sending_away = Server.progress.withdraw_tester(id, row_of(lena, id, "di").user_id, Seen.of(0))
     expect lena.send(sending_away) fails e and e.message == "This study is closed."
-    di.send(Server.sessions.withdraw(id))
+    di.send(Server.sessions.withdraw(id, "a-password"))
     expect withdrawals_shown(lena, id) == just_ann
   })
 }

@@ -1,7 +1,7 @@
 // What a tester sees and does. A session is one person's view of one study.
 import calls
 import server/backend
-import server/backend { Tx, User }
+import server/backend { After, Password, Request, Tx, User }
 import server/private_rows { Private }
 import ../share/scale { Rating }
 import ../share/square
@@ -189,22 +189,36 @@ export mutation submit(
   db.testers.put((study_id, user.id), own)
 }
 
-export mutation withdraw(user: User, edit db: State, study_id: Text) {
-  // A session isn't enough, since a tester may have walked off and left it signed in.
-  claim if succeeds { backend.confirm_password(user: user) returned _ }
+// A session isn't enough, since a tester may have walked off and left it signed in. Checking the
+// password needs a port, which a transaction can't use, so Withdrawal's `save` is the transaction.
+export mutation withdraw(
+  request: Request,
+  user: User,
+  study_id: Text,
+  password: Password,
+) -> After<Withdrawal, ()> {
+  claim succeeds == (backend.confirm_password(user: user) returned _)
 
-  // A tester can always leave, whether the study is open or closed.
-  claim if (old db).studies.row(study_id)?.status is some(:open | :closed) {
-    succeeds == (old db).testers.has((study_id, user.id))
+  After(Withdrawal { study_id, confirmed: access.confirm_password(request, user, password) })
+}
+
+data Withdrawal { study_id: Text, confirmed: access.PasswordGiven }
+
+Withdrawal is backend.Change {
+  fn save(self, user: User, edit db: State, edit _tx: Tx) {
+    // A tester can always leave, whether the study is open or closed.
+    claim if (old db).studies.row(@study_id)?.status is some(:open | :closed) {
+      succeeds == (old db).testers.has((@study_id, user.id))
+    }
+
+    claim if succeeds {
+      (old db).testers.row((@study_id, user.id)) is some(was)
+        and db.testers.row((@study_id, user.id)) == was.withdrawn()
+    }
+
+    own = access.visit(db, user, @study_id).own_part()
+    db.testers.put((@study_id, user.id), own.withdrawn())
   }
-
-  claim if succeeds {
-    (old db).testers.row((study_id, user.id)) is some(was)
-      and db.testers.row((study_id, user.id)) == was.withdrawn()
-  }
-
-  own = access.visit(db, user, study_id).own_part()
-  db.testers.put((study_id, user.id), own.withdrawn())
 }
 
 spec fn is_open(db: State, study_id: Str) -> Bool { db.studies.row(study_id)?.status == :open }

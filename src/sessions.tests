@@ -187,7 +187,7 @@ test "someone who withdraws frees their order, and a finisher doesn't" with scen
     (_, id) = opened()
     (ann, bo, _) = (enrolled("ann", id), enrolled("bo", id), enrolled("cy", id))
     rate(ann, id, [(4, 4), (4, 4), (4, 4)])
-    bo.send(Server.sessions.withdraw(id))
+    bo.send(Server.sessions.withdraw(id, "a-password"))
     expect ["di", "ed", "flo"].map(name => order_of(enrolled(name, id), id))
       == ["BCA", "ABC", "BCA"]
   })
@@ -197,15 +197,16 @@ test "withdrawing is final, even from a closed study that then reopens" with sce
   play(() => {
     (lena, id) = opened()
     (ann, bo) = (enrolled("ann", id), enrolled("bo", id))
-    for _ in 0..2 { ann.send(Server.sessions.withdraw(id)) }
+    for _ in 0..2 { ann.send(Server.sessions.withdraw(id, "a-password")) }
     expect ann.send(Server.sessions.join(id)) fails e
       and e.message.contains("only join a study once")
     expect ann.send(Server.sessions.submit(id, 0, fair)) fails e
       and e.message.contains("no longer in this study")
 
     lena.send(Server.studies.set_open(id, false))
-    bo.send(Server.sessions.withdraw(id))
-    expect joined("cy").send(Server.sessions.withdraw(id)) fails e and e.kind is :forbidden
+    bo.send(Server.sessions.withdraw(id, "a-password"))
+    expect joined("cy").send(Server.sessions.withdraw(id, "a-password")) fails e
+      and e.kind is :forbidden
     lena.send(Server.studies.set_open(id, true))
     expect bo.send(Server.sessions.submit(id, 0, fair)) fails e
       and e.message.contains("no longer in this study")
@@ -309,6 +310,11 @@ test "a form from a screen that's behind isn't saved against the next prototype"
   })
 }
 
+pub fn confirm_withdrawal(tab: BrowserTab, password: Str) {
+  tab.type("Your password", password)
+  tab.click("Withdraw")
+}
+
 test "a tester is asked before they withdraw" with scenarios, test_tabs {
   play(() => {
     (_, id) = opened()
@@ -317,7 +323,7 @@ test "a tester is asked before they withdraw" with scenarios, test_tabs {
     tab.click("Cancel")
     expect tab.is_visible("Try Aurora")
     tab.click("Withdraw from this study")
-    tab.click("Withdraw")
+    confirm_withdrawal(tab, "a-password")
     expect tab.is_visible("You're no longer in this study, and your answers aren't used.")
     expect not tab.is_visible("Try Aurora")
   })
@@ -338,7 +344,7 @@ test "the screens say that a tester can withdraw from a closed study, and let th
     tab.reload()
     expect tab.has_text(css("main"), "The study is closed, but you can still withdraw.")
     tab.click("Withdraw from this study")
-    tab.click("Withdraw")
+    confirm_withdrawal(tab, "a-password")
     expect tab.is_visible("You're no longer in this study, and your answers aren't used.")
   })
 }

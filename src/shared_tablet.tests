@@ -1,11 +1,12 @@
 // A lab's tablet is passed around, and people put it down without signing out.
 import calls { Seen }
-import test_tabs { BrowserTab, css }
+import tasks
+import test_tabs { BrowserTab, css, TabStorageArea }
 import server/scenarios { TestClient, wait }
 import ./account { sign_in_by_form, signed_in }
 import ./head_to_head { case_of_two, finished_by }
 import ./main { play }
-import ./sessions { choose, enrolled, rate, Feedback }
+import ./sessions { choose, confirm_withdrawal, enrolled, rate, Feedback }
 import ./progress { row_of }
 import ./studies { opened, sample_plan }
 import ./results
@@ -66,7 +67,7 @@ type Ending = finished | withdrew | was_withdrawn | closed
 fn bring_about(ending: Ending, lena: TestClient, zoe: TestClient, id: Str) {
   match ending {
     :finished => rate(zoe, id, [(4, 4), (4, 4)])
-    :withdrew => zoe.send(Server.sessions.withdraw(id))
+    :withdrew => zoe.send(Server.sessions.withdraw(id, "a-password"))
     :was_withdrawn => {
       lena.send(Server.progress.withdraw_tester(id, row_of(lena, id, "Zoe").user_id, Seen.of(1)))
     }
@@ -131,7 +132,7 @@ test "withdrawing at the tablet hides what was shown, and what was never sent"
     }
 
     tablet.click("Withdraw from this study")
-    tablet.click("Withdraw")
+    confirm_withdrawal(tablet, "a-password")
     expect tablet.is_visible("Show my answers") and answers_on(tablet).is_empty()
   })
 }
@@ -174,19 +175,112 @@ fn expect_four_testers_and_their_closing(lena: TestClient, id: Str) {
     == "Sharpness Clear best: Aurora Margin 1.08"
 }
 
-test "whoever picks up a finisher's tablet can't withdraw them" with scenarios, test_tabs {
+test "whoever picks up a finisher's tablet can't withdraw them, and they themselves can"
+    with scenarios, test_tabs {
   play(() => {
     (lena, id) = finished_by(case_of_two)
     lena.send(Server.studies.set_open(id, false))
+    signed_in("bo").send(Server.account.change_password("a-password", "bos-own-password"))
     ann = signed_in("ann")
-    if each(true, false) {
-      tablet = ann.open_tab("/take-part/{id}")
-      tablet.click("Withdraw from this study")
-      tablet.click("Withdraw")
-    } else {
-      _ = ann.post("/_calls/sessions/withdraw", `{"study_id": "` + id + `"}`)
+    tablet = ann.open_tab("/take-part/{id}")
+    tablet.click("Withdraw from this study")
+    expect tablet.name_of(css("dialog")) == "Withdraw ann from this study?"
+    tablet.click("Withdraw")
+    expect tablet.texts(css("dialog .field-error")) == ["This is required."]
+    for guess in ["a-wrong-one", "bos-own-password"] {
+      confirm_withdrawal(tablet, guess)
+      expect tablet.texts(css("dialog .field-error")) == ["That isn't your password."]
     }
 
+    refusal = ann.post("/_calls/sessions/withdraw", `{"study_id": "` + id + `"}`)
+    expect refusal.status() == 400 and refusal.text_at("message") == "password: is needed"
     expect_four_testers_and_their_closing(lena, id)
+
+    confirm_withdrawal(tablet, "a-password")
+    expect tablet.is_visible("You're no longer in this study, and your answers aren't used.")
+    expect tablet.count(css("dialog")) == 0
+    expect lena.send(Server.results.of_study(id, :balanced)).tester_count == 2
+    expect lena.open_tab("/studies/{id}/results").texts(css("#closings .findings p"))
+      == ["No longer shown, because a tester in this comparison has since withdrawn."]
+  })
+}
+
+test "withdrawing takes the password at every stage, in an open study or a closed one"
+    with scenarios {
+  play(() => {
+    (lena, id) = opened(sample_plan(["Aurora", "Borealis"]))
+    zoe = enrolled("Zoe", id)
+    rate(zoe, id, List.filled(each(0, 1, 2), (4, 4)))
+    lena.send(Server.studies.set_open(id, each(true, false)))
+    before = row_of(lena, id, "Zoe")
+    for guess in ["", "A-password", "a-passwor"] {
+      expect zoe.send(Server.sessions.withdraw(id, guess)) fails e
+        and e.message == "That isn't your password."
+    }
+
+    expect row_of(lena, id, "Zoe") == before
+    zoe.send(Server.sessions.withdraw(id, "a-password"))
+    expect row_of(lena, id, "Zoe").standing is :withdrawn
+  })
+}
+
+test "guesses are slowed, even from several devices at once, and the tester can still withdraw"
+    with scenarios {
+  play(() => {
+    (lena, id) = opened()
+    zoe = enrolled("Zoe", id)
+    devices = List.filled_by(3, _ => signed_in("Zoe"))
+    replies = simulate(only: [], () => tasks.map_index(30, i => {
+      devices[i % 3].post_call(Server.sessions.withdraw(id, "guess-number-{i}"))
+    }))
+
+    expect replies.count(it => it.contains("That isn't your password.")) == 5
+    expect replies.count(it => it.contains("too many attempts")) == 25
+    expect row_of(lena, id, "Zoe").standing is :testing
+
+    wait(30s)
+    zoe.send(Server.sessions.withdraw(id, "a-password"))
+    expect row_of(lena, id, "Zoe").standing is :withdrawn
+  })
+}
+
+fn stored_on(tablet: BrowserTab) -> Text {
+  TabStorageArea.all
+    .flat_map(
+      area => tablet.stored_keys(area).map(key => "{key} {tablet.stored(area, key) else ""}")
+    )
+    .join("\n")
+}
+
+type Abandoning = cancel | escape | reload | sent_offline
+
+test "a password that was typed to withdraw doesn't stay on the tablet" with scenarios, test_tabs {
+  play(() => {
+    (lena, id) = opened()
+    tablet = tablet_in_use(enrolled("Zoe", id), id)
+    tablet.click("Withdraw from this study")
+    tablet.type("Your password", "a-password")
+    wait(2s)
+    expect stored_on(tablet).contains("Dizzy") and not stored_on(tablet).contains("a-password")
+    match each(Abandoning.all) {
+      :cancel => tablet.click("Cancel")
+      :escape => tablet.press("escape")
+      :reload => tablet.reload()
+      :sent_offline => {
+        tablet.set_network(:offline)
+        tablet.click("Withdraw")
+        wait(5s)
+        expect not stored_on(tablet).contains("a-password")
+        wait(1m)
+        tablet.set_network(:ok)
+        tablet.click("Cancel")
+      }
+    }
+
+    wait(10s)
+    tablet.click("Withdraw from this study")
+    expect tablet.value("Your password") == "" and not tablet.screen().contains("a-password")
+    expect not stored_on(tablet).contains("a-password")
+    expect row_of(lena, id, "Zoe").standing is :testing
   })
 }

@@ -274,7 +274,7 @@ test "the gap that matters starts at 1, and is fixed once someone has joined, ev
     saved = Plan { ..sample_plan(), smallest_gap: 2.0 }
     expect lena.send(Server.studies.setup(id)).plan == saved
 
-    enrolled("zoe", id).send(Server.sessions.withdraw(id))
+    enrolled("zoe", id).send(Server.sessions.withdraw(id, "a-password"))
     refitted = Edit.of(saved, Plan { ..saved, smallest_gap: 0.5 })
     expect lena.send(Server.studies.update(id, refitted)) fails e
       and e.message.contains("the gap that matters can't change")

@@ -21,7 +21,8 @@ def take_part(tester, study_id):
 def flood(mallory, study_id):
     mallory.send("sessions/join", study_id=study_id)
     began = time.monotonic()
-    replies = (mallory.post("sessions/withdraw", study_id=study_id) for _ in range(20_000))
+    withdrawal = dict(study_id=study_id, password="a-password")
+    replies = (mallory.post("sessions/withdraw", **withdrawal) for _ in range(20_000))
     return collections.Counter(status for status, _ in replies), time.monotonic() - began
 
 

@@ -4,7 +4,7 @@ import icons { Icon }
 import widgets/dialog
 import ../../src/account
 import ../../src/sessions { Session, Trial }
-import ./layout { Shell }
+import ./layout { Field, Shell }
 import ./rest { Rest }
 import ./tiles { Tile }
 import ./trial_form { TrialForm }
@@ -52,7 +52,7 @@ view SessionScreen(id: Text) at "/take-part/{id}" in Shell {
       <details><summary>"Briefing"</summary><p class="prose">{@session.briefing}</p></details>
     }
     if @session.stage != :withdrawn {
-      <WithdrawButton id={id} is_closed={@session.status is :closed}/>
+      <WithdrawButton id={id} tester_name={@name} is_closed={@session.status is :closed}/>
     }
   }
 
@@ -165,23 +165,33 @@ view OwnOrder(session: Session, shows_answers: Bool) {
   </ol>
 }
 
-view WithdrawButton(id: Str, is_closed: Bool) {
-  action withdraw() {
-    skip if running
-
-    is_sure = await dialog.confirm(
-      "Withdraw from this study?",
-      detail: "Your answers will be left out of the results, and you won't be able to join again.",
-      accept: "Withdraw",
-      is_destructive: true,
-    )
-    if is_sure { await Server.sessions.withdraw(id) }
-  }
+view WithdrawButton(id: Str, tester_name: Str, is_closed: Bool) {
+  var is_asking = false
 
   <div>
     if is_closed {
       <p class="muted">"The study is closed, but you can still withdraw."</p>
     }
-    <button class="link" on.click={withdraw()}>"Withdraw from this study"</button>
+    <button class="link" on.click={@is_asking = true}>"Withdraw from this study"</button>
   </div>
+  if @is_asking {
+    <WithdrawDialog id={id} tester_name={tester_name} on.close={@is_asking = false}/>
+  }
+}
+
+// Whoever has picked up the device may not be the tester who is signed in on it.
+view WithdrawDialog(id: Str, tester_name: Str, on.close) {
+  <dialog.AlertDialog aria-labelledby="withdraw-question" on.close={on.close()}>
+    <form on.submit={await Server.sessions.withdraw(id, form)}>
+      <hgroup>
+        <h2 id="withdraw-question">"Withdraw {tester_name} from this study?"</h2>
+        <p>"Your answers will be left out of the results, and you won't be able to join again."</p>
+      </hgroup>
+      <Field label="Your password" name="password" type="password" required autocomplete="off" autofocus/>
+      <footer>
+        <button type="button" on.click={on.close()}>"Cancel"</button>
+        <button class="danger">"Withdraw"</button>
+      </footer>
+    </form>
+  </dialog.AlertDialog>
 }
