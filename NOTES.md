@@ -29,6 +29,7 @@ A study is *stranded* if it's open or closed, and its lead is disabled or has be
 18. Closing an open study adds one line to "At each closing", and nothing else does. Reopening, later finishers and a change of goal never alter an earlier line, and a lead can't edit or remove one, short of deleting a study that nobody has joined.
 19. Only the study's lead gets that list.
 20. Nobody can withdraw a finisher without that finisher's password. With it, a tester can always withdraw.
+21. Setup never says that changes are saved while it shows unsaved ones.
 
 ## Other rules that a user would notice
 - A study has 2 to 8 prototypes, with names that differ in more than case, repeated spaces or invisible characters. They're lettered A to H in the order that they're listed.
@@ -56,6 +57,8 @@ A study is *stranded* if it's open or closed, and its lead is disabled or has be
 - An admin sees a stranded study's title, status and lead's name, and no scores. They're offered only those who may take it, so can tell which leads have joined it. A draft is never stranded: it stays hidden, and its lead has it again if they're restored.
 - After a handover, the former lead doesn't get the study back by being restored. An admin may still hand it to them if it's stranded again. Before joining, testers are told that a successor would see their answers too.
 - A lead's unsaved plan, or a tester's unsent form, stays on their device until they save it, discard it or are signed out.
+- "Your changes are saved." goes as soon as Setup's form is edited or left. If Setup lists other edits, such as another tab's, a save says that those weren't saved.
+- On a screen that's scrolled to its end, no notice covers a button or takes its presses. So only the newest toast shows, and a long notice scrolls.
 - The tester numbers in the CSV file of answers only tell people apart within that file.
 - Inviting an address that already has an account is refused, so a lead who guesses an address can tell that it's in use, though not by whom.
 - A person is an account. The app can't tell if someone has made two.

@@ -12,7 +12,7 @@ A tester's answers are hidden whenever no trial is due, and "Sign out" is then t
 
 **An account can make 50 calls at once, and then 10 a second,** over all of its devices. Any more are refused with 429, and save nothing. Other accounts aren't affected, even at the same address, and an open screen's live updates are counted apart. Signing in, joining and asking for a password link come before there's an account to count, so they have only Stet's own limits (`stet doc SERVER-DEFAULTS`).
 
-`stet test` runs the tests and `stet prove` the proofs. The tests and `stet run --watch` need Node 22.15 or later. src/phones.tests measures the screens, so it only runs with `--browser`. test/flood.py floods the built server, and test/largest_study.py times its verdicts and closings on 400 testers. Both need `--scripts` and Python 3. NOTES.md has the rules.
+`stet test` runs the tests and `stet prove` the proofs. The tests and `stet run --watch` need Node 22.15 or later. src/notices.tests needs Chromium too. src/phones.tests measures the screens, and only runs with `--browser`. test/flood.py floods the built server, and test/largest_study.py times its verdicts and closings on 400 testers. Both need `--scripts` and Python 3. NOTES.md has the rules.
 
 ## How the verdicts are reached
 Sharpness and comfort are judged separately, from the balanced comparison alone. With N testers and k prototypes:
@@ -110,7 +110,7 @@ The server won't start on data from another release in which a tester's answers 
 - That a successor gets the very progress, results, verdicts, closings and CSV files that the lead had. Also what the list of stranded studies says of each, and whom it offers.
 - The limit on an account's calls, and on guesses at a password.
 - Accounts, including what only admins may do with them.
-- The page, including that it hides a tester's answers and keeps no password. Only its choice of prototype for the lead's "Testing headset" label is proved.
+- The page, including that it hides a tester's answers, keeps no password, leaves room for its notices, and only says that changes are saved when they are. Only its choice of prototype for the lead's "Testing headset" label is proved.
 
 The tests include stale screens, lost replies, people acting at once, and crashes. src/model.tests compares the server with a plain model of a study, over generated steps.
 

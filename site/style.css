@@ -43,3 +43,18 @@ fieldset[name=code] { display: contents }
 
 /* For a data table's cell, where a phone draws its row as a card. */
 td.own-line { flex-basis: 100% }
+
+/* Notices float at the foot of the window, above a phone's links. A screen ends with room for
+   them, so that they cover none of its controls. There's always room for one short one, since it
+   may appear when the screen has already been scrolled to its end. */
+:root { --notice-foot: 1rem; --toast-height: 6.5rem; --notices-height: 30dvh }
+@media (max-width: 48rem) {
+  :root:has(.shell) { --notice-foot: calc(4rem + env(safe-area-inset-bottom)) }
+}
+.shell > main { padding-bottom: calc(var(--toast-height) + 2rem) }
+body:has(#notices:popover-open) { padding-bottom: calc(var(--notices-height) + 1rem) }
+.toasts { --toasts-inset: auto 1rem var(--notice-foot) auto }
+.toast { max-height: var(--toast-height); overflow-y: auto; align-items: safe center }
+.toast:not(:first-child) { display: none }
+#notices { bottom: var(--notice-foot); max-height: var(--notices-height); overflow-y: auto }
+body:has(.toast) #notices { margin-bottom: calc(var(--toast-height) + 0.75rem) }

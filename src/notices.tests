@@ -40,7 +40,9 @@ test "a second save straight after the first is taken, wherever its button is pr
     tab.click("Save changes")
     for i, (across, down) in [(0.5, 0.5), (0.03, 0.5), (0.97, 0.5), (0.5, 0.05), (0.5, 0.95)] {
       expect tab.is_visible(saved)
+      expect not tab.bounding_box(css(".toasts")).overlaps(tab.bounding_box("Save changes"))
       tab.click(css(hide_names))
+      expect not tab.screen().contains(saved)
       scroll_to_end(tab)
       press_at(tab, "Save changes", across, down)
       expect tab.is_visible(saved)
@@ -60,6 +62,30 @@ test "Setup stops saying that changes are saved once the names are hidden"
     expect tab.is_visible(saved)
     tab.click(css(hide_names))
     expect not tab.screen().contains(saved)
+  })
+}
+
+test "Setup doesn't say that changes are saved while it lists some that aren't"
+    with scenarios, test_tabs {
+  play(() => {
+    (lena, id) = opened()
+    first = lena.open_tab("/studies/{id}/setup")
+    first.type("Prototype A", "Zenith")
+    wait(2s)
+    tab = if each(true, false) {
+      lena.open_tab("/studies/{id}/setup")
+    } else {
+      first.click("Progress")
+      _ = enrolled("ann", id)
+      first.click("Setup")
+      first
+    }
+
+    tab.type("Title", "Lenses")
+    tab.click("Save changes")
+    expect tab.is_visible("Zenith") and not tab.screen().contains(saved)
+    expect tab.is_visible("The form is saved, but not the edits that are listed above it.")
+    expect lena.send(Server.studies.setup(id)).plan == Plan { ..sample_plan(), title: "Lenses" }
   })
 }
 

@@ -187,7 +187,14 @@ view WithdrawDialog(id: Str, tester_name: Str, on.close) {
         <h2 id="withdraw-question">"Withdraw {tester_name} from this study?"</h2>
         <p>"Your answers will be left out of the results, and you won't be able to join again."</p>
       </hgroup>
-      <Field label="Your password" name="password" type="password" required autocomplete="off" autofocus/>
+      <Field
+        label="Your password"
+        name="password"
+        type="password"
+        required
+        autocomplete="off"
+        autofocus
+      />
       <footer>
         <button type="button" on.click={on.close()}>"Cancel"</button>
         <button class="danger">"Withdraw"</button>

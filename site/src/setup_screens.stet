@@ -57,6 +57,30 @@ view NewStudyScreen() at "/new-study" in Shell {
 view SetupScreen(id: Text) at "/studies/{id}/setup" in StudyLayout {
   live setup = await Server.studies.setup(id)
   var draft = Draft.of(@setup.plan)
+  var is_just_saved = false
+  live has_edits = @draft.value() != @setup.plan
+
+  // Autosave lists another tab's edits, and any that it couldn't put back.
+  live lists_edits =
+    drafts.all.any(it => it.path == "/studies/{id}/setup" and it.status is not :editing | :sending)
+
+  // This toast has a button because only such a toast goes when its task is stopped.
+  task say_saved {
+    run while @is_just_saved
+    restart on @has_edits, @lists_edits
+
+    text = if @lists_edits {
+      "The form is saved, but not the edits that are listed above it."
+    } else {
+      "Your changes are saved."
+    }
+
+    if not @has_edits {
+      _ = await toasts.show_with_button(text, "OK", kind: :success, duration: 5s)
+    }
+
+    @is_just_saved = false
+  }
 
   // If someone joins while these parts are being edited, those edits can no longer be saved.
   task restore_fixed_parts {
@@ -80,8 +104,9 @@ view SetupScreen(id: Text) at "/studies/{id}/setup" in StudyLayout {
     edits={edit @draft}
     key={id}
     on.submit={
+      @is_just_saved = false
       await Server.studies.update(id, form)
-      toasts.show("Your changes are saved.", kind: :success)
+      @is_just_saved = true
     }
   >
     <drafts.Autosave name="setup"/>
