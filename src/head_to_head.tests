@@ -220,6 +220,29 @@ test "each drawing has its gap and margin to scale, between zero and the gap tha
   })
 }
 
+// ## After-effects
+
+const after_effects = "The verdicts allow for position, but not for after-effects. A headset that strains the eyes can lower the next one's scores, and so look better than it is."
+
+fn warning_count(tab: BrowserTab) -> Int { tab.screen().split_text(after_effects).list().size - 1 }
+
+test "a headset that spoils the next trial is still the clear best, but with a warning"
+    with scenarios, test_tabs {
+  play(() => {
+    (lena, id) = finished_by(giving(["53", "55"], 0, 2))
+    tab = lena.open_tab("/studies/{id}/results")
+    expect warning_count(tab) == 0
+
+    finish(id, giving(["53", "55"], 2, 4))
+    expect_of_both_ratings(tab, "AB Aurora is ahead 1.00 0.88", "")
+    expect headlines(tab) == ["Sharpness Clear best: Aurora", "Comfort Clear best: Aurora"]
+    expect warning_count(tab) == 1
+
+    tab.click("All answers")
+    expect warning_count(tab) == 0
+  })
+}
+
 // ## How many more testers
 
 pub fn change_plan(lena: TestClient, id: Str, change: fn(edit Plan)) {
