@@ -243,6 +243,33 @@ test "a headset that spoils the next trial is still the clear best, but with a w
   })
 }
 
+type Finishers = Int where 0 <= it <= 7
+
+test "whatever the scores, a screen has one warning if it has verdicts, and otherwise none" (
+  seed: Int,
+  count: Finishers,
+  has_three: Bool,
+  is_closed: Bool,
+) with scenarios, test_tabs {
+  set_time_limit(3m)
+  play(() => {
+    names = ["Aurora", "Borealis", "Corona"][..if has_three { 3 } else { 2 }]
+    (lena, id) = opened(sample_plan(names))
+    var rng = random.new(seed)
+    for i in 0..count {
+      ratings = List.filled_by(names.size, _ => (1 + rng.below(7), 1 + rng.below(7)))
+      rate(enrolled("tester{i}", id), id, ratings)
+    }
+
+    lena.send(Server.studies.set_open(id, not is_closed))
+    tab = lena.open_tab("/studies/{id}/results")
+    for view_name in ["Balanced comparison", "All answers"] {
+      tab.click(view_name)
+      expect warning_count(tab) == if has_no_verdict(tab) { 0 } else { 1 }
+    }
+  })
+}
+
 // ## How many more testers
 
 pub fn change_plan(lena: TestClient, id: Str, change: fn(edit Plan)) {
