@@ -41,6 +41,7 @@ A study is *stranded* if it's open or closed, and its lead is disabled or has be
 - The goal is 1 to 50 finishers in each order. Meeting it doesn't stop more people from joining.
 - The smallest gap that matters is 0.5, 1, 1.5 or 2 points. It starts at 1, also in a study that was saved without one. If someone joins while the lead is changing it, the form locks it and puts the saved one back.
 - Sharpness and comfort each get a headline, and a verdict on every pair of prototypes, by the method in README.md. That takes 3 testers in the balanced comparison, so two prototypes need 2 finishers in each order. "All answers" has no verdict, and names no prototype as highest.
+- Whenever the balanced view has verdicts, it warns once, next to the headlines, that they don't allow for after-effects.
 - Verdicts are "Provisional" while the comparison has fewer finishers in each order than today's goal. So raising the goal can bring that mark back, and lowering it in Setup can remove it.
 - A rating with a pair that's too close to call says how many finishers in each order should settle it, or that it could take more than 50, or far fewer. With 50 or more in each order, it says that so many haven't settled it. If it suggests a number above the goal, a button raises the goal to it, even in a closed study, which stays closed.
 - "At each closing" is under the verdicts, in the balanced view alone. It lists the latest 10 closings, newest first and numbered from 1, and isn't there without any. Closings from before the app kept them aren't counted.

@@ -25,7 +25,7 @@ A prototype that's ahead of every other is the **clear best**. Failing that, the
 
 **The method has limits.**
 - Nobody can know how many finishers it will take. The advice takes the noise to stay as it is, and ignores today's gap, so a wide gap may be settled much sooner. The highest goal is 50 in each order, so the advice stops there, though more can finish and be counted.
-- It ignores one headset's after-effect on the next. One that strains the eyes can lower the scores of whichever follows it.
+- It ignores one headset's after-effect on the next. One that strains the eyes can lower the scores of whichever follows it, and so look better than it is. The screen says so next to the headlines.
 - Stopping as soon as a winner shows makes false winners likelier. The 5% is for one look at one rating, so choose the goal first, and wait until the verdicts are no longer "Provisional".
 
 **"At each closing"** shows how often a lead stopped and went on. A closing saves its time, its goal and who was in the balanced comparison, and its headlines and margins are worked out again from those testers' answers. If one of them withdraws, the line no longer shows those figures.

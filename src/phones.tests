@@ -2,7 +2,7 @@
 import test_tabs { browser_only, css }
 import server/scenarios { TestClient }
 import ./account { signed_in }
-import ./head_to_head { study_of_eight }
+import ./head_to_head { case_of_two, finished_by, study_of_eight }
 import ./main { play }
 import ./people { id_of, invited }
 import ./progress { study_under_way }
@@ -74,6 +74,21 @@ test "on a phone of any width, the results' buttons and figures line up at the l
       // Nothing is beside anything else, so no figure seems to belong to another.
       cells = tab.bounding_boxes(css("#by-prototype tbody td"))
       expect cells.size >= 9 and cells.all(it => it.x == cells[0].x)
+    }
+  })
+}
+
+test "the warning about after-effects is next to the headlines, at any width"
+    with scenarios, test_tabs {
+  browser_only()
+  play(() => {
+    (lena, id) = finished_by(case_of_two)
+    tab = lena.open_tab("/studies/{id}/results")
+    for width in [320, 390, 820, 1366] {
+      tab.resize(width, 800)
+      warning = tab.bounding_box(css("#after-effects"))
+      expect 0.0 <= tab.bounding_boxes(css(".headline"))[0].y - (warning.y + warning.height) < 32.0
+      expect not tab.overflows_horizontally(css("html"))
     }
   })
 }

@@ -1,7 +1,7 @@
 .measures { --column-width: 30rem }
 .measures.many { --column-width: 50rem }
 .stats dd { font-size: 1.6rem; overflow-wrap: anywhere }
-#basis, #withdrawals, #no-verdicts { max-width: none }
+#basis, #withdrawals, #no-verdicts, #after-effects { max-width: none }
 #remarks { --column-width: 20rem }
 
 /* The largest study has 3,200 comments, and laying them all out would hold up its verdicts. */

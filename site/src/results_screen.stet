@@ -101,14 +101,22 @@ view Basis(found: Results) {
 }
 
 view Highlights(found: Results) {
-  <dl class="stats">
-    <Headlines found={found}/>
-    for measure in Measure.all {
-      <div>
-        <dt>"{measure.label}, first trial to last"</dt><dd>{drift(found, measure) else "–"}</dd>
-      </div>
+  <div class="stack">
+    // This comes first, since on a phone the other figures would part it from the headlines.
+    if found.head_to_head is not none {
+      <p id="after-effects" class="alert warning">
+        "The verdicts allow for position, but not for after-effects. A headset that strains the eyes can lower the next one's scores, and so look better than it is."
+      </p>
     }
-  </dl>
+    <dl class="stats">
+      <Headlines found={found}/>
+      for measure in Measure.all {
+        <div>
+          <dt>"{measure.label}, first trial to last"</dt><dd>{drift(found, measure) else "–"}</dd>
+        </div>
+      }
+    </dl>
+  </div>
 }
 
 fn drift(found: Results, measure: Measure) -> Text? {
