@@ -1,5 +1,5 @@
 import tasks
-import test_tabs { css }
+import test_tabs { BrowserTab, css }
 import server/scenarios { TestClient, becomes_true, wait }
 import ./account { signed_in }
 import ./main { play }
@@ -201,5 +201,45 @@ test "the prototypes lock if someone joins while they're being edited" with scen
     expect tab.value("Prototype A") == "Aurora" and not tab.is_visible("Delete study")
     tab.press_in("Title", "enter")
     expect tab.texts(css("h1")) == ["Lenses"]
+  })
+}
+
+// ## Withdrawing from a screen that has been open for a while
+
+const answered_again = "They've answered again, so they haven't been withdrawn."
+
+fn row_says(tab: BrowserTab, name: Str, text: Str) -> Bool {
+  tab.texts(css("tbody tr")).any(it => it.starts_with(name) and it.contains(text))
+}
+
+test "a lead's first Withdraw works, unless the tester answers while the question is open"
+    with scenarios, test_tabs {
+  set_time_limit(2m)
+  play(() => {
+    (lena, id) = opened()
+    ann = enrolled("ann", id)
+    tab = lena.open_tab("/studies/{id}")
+    rate(ann, id, [(4, 4)])
+    expect becomes_true(5s, () => row_says(tab, "ann", "1 of 3"))
+    wait(each(1s, 1h))
+    tab.click("Withdraw ann")
+    tab.click("Withdraw tester")
+    expect row_says(tab, "ann", "Withdrawn")
+
+    bo = enrolled("bo", id)
+    rate(bo, id, [(4, 4)])
+    wait(3s)
+    expect row_says(tab, "bo", "1 of 3")
+    tab.click("Withdraw bo")
+    rate(bo, id, [(4, 4)])
+    expect becomes_true(5s, () => row_says(tab, "bo", "2 of 3"))
+    tab.click("Withdraw tester")
+    expect tab.has_text(css("#notices"), answered_again)
+    expect row_of(lena, id, "bo").standing is :testing
+
+    wait(1s)
+    tab.click("Withdraw bo")
+    tab.click("Withdraw tester")
+    expect row_says(tab, "bo", "Withdrawn") and not tab.screen().contains(answered_again)
   })
 }
