@@ -4,7 +4,7 @@ import server/scenarios { TestClient, becomes_true, wait }
 import ./account { signed_in }
 import ./main { play }
 import ./sessions { enrolled, order_of, rate, Feedback }
-import ./studies { opened, plan_of_four }
+import ./studies { opened, plan_of_four, sample_plan }
 import ./tester { in_order }
 
 // Returns Lena and her study, which wants two finishers in each order. It stands like this:
@@ -241,5 +241,62 @@ test "a lead's first Withdraw works, unless the tester answers while the questio
     tab.click("Withdraw bo")
     tab.click("Withdraw tester")
     expect row_says(tab, "bo", "Withdrawn") and not tab.screen().contains(answered_again)
+  })
+}
+
+type Answers = Int where 0 <= it <= 2
+
+// How many trials Zoe answers at each point.
+data Timing {
+  before_opening: Answers,
+  while_open: Answers,
+  unheard: Answers,
+  while_asking: Answers,
+}
+
+test "a lead's Withdraw is refused just if the tester has an answer that its row didn't show" (
+  timing: Timing,
+  is_long_after: Bool,
+) with scenarios, test_tabs {
+  set_time_limit(5m)
+  play(() => {
+    (lena, id) = opened(sample_plan(["A", "B", "C", "D", "E", "F", "G", "H"]))
+    (zoe, _) = (enrolled("zoe", id), enrolled("bo", id))
+    rate(zoe, id, List.filled(timing.before_opening, (4, 4)))
+    tab = lena.open_tab("/studies/{id}")
+    rate(zoe, id, List.filled(timing.while_open, (4, 4)))
+    wait(if is_long_after { 11m } else { 3s })
+    if timing.unheard > 0 { tab.set_network(:offline) }
+    rate(zoe, id, List.filled(timing.unheard, (4, 4)))
+
+    shown = timing.before_opening + timing.while_open
+    expect row_says(tab, "zoe", "{shown} of 8")
+    tab.click("Withdraw zoe")
+    tab.set_network(:ok)
+    rate(zoe, id, List.filled(timing.while_asking, (4, 4)))
+    rate(signed_in("bo"), id, [(4, 4)])
+    wait(3s)
+    tab.click("Withdraw tester")
+
+    after = row_of(lena, id, "zoe")
+    expect (after.standing is :withdrawn) == (after.answered == shown)
+    expect tab.screen().contains(answered_again) == (shown < after.answered < 8)
+    expect tab.screen().contains("They've finished") == (after.answered == 8)
+  })
+}
+
+test "the question is about the same tester after their row has left the table's page"
+    with scenarios, test_tabs {
+  play(() => {
+    (lena, id) = opened()
+    for i in 0..24 { _ = enrolled("tester{i}", id) }
+    _ = enrolled("zoe", id)
+    tab = lena.open_tab("/studies/{id}")
+    tab.click("Withdraw zoe")
+    _ = enrolled("ann", id)
+    expect becomes_true(5s, () => not row_says(tab, "zoe", ""))
+    tab.click("Withdraw tester")
+    rows = lena.send(Server.progress.of_study(id)).testers
+    expect rows.filter(it => it.standing is :withdrawn).map(it => it.name) == ["zoe"]
   })
 }
