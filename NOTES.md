@@ -30,6 +30,7 @@ A study is *stranded* if it's open or closed, and its lead is disabled or has be
 19. Only the study's lead gets that list.
 20. Nobody can withdraw a finisher without that finisher's password. With it, a tester can always withdraw.
 21. Setup never says that changes are saved while it shows unsaved ones.
+22. A lead never withdraws a tester on a count of answers that's out of date.
 
 ## Other rules that a user would notice
 - A study has 2 to 8 prototypes, with names that differ in more than case, repeated spaces or invisible characters. They're lettered A to H in the order that they're listed.
@@ -51,6 +52,7 @@ A study is *stranded* if it's open or closed, and its lead is disabled or has be
 - An order needs finishers until it has as many as the goal, and as many as the fullest order.
 - The rest between trials, of up to 60 minutes, is only advice. Skipping it or reloading the page ends it.
 - Withdrawing yourself takes your password, whether or not you've finished, and the question names who is withdrawing. After five wrong guesses, a try that comes too soon is refused, even if it's right. The page never keeps the password. A lead needs none to withdraw an unfinished tester.
+- A lead's "Withdraw" goes by the count of answers that its row showed when it was pressed, however long Progress has been open. If the tester has another by the time it's confirmed, the lead is told that they've answered again, or that they've finished.
 - A tester who walks away, or whose account is disabled, holds their order until they or the lead withdraw them.
 - "All answers" and the CSV file of answers include testers who haven't finished. Someone who withdrew can still read their own answers, and the lead can't.
 - A lead sees unfinished testers' scores, and may still withdraw them. So both views of the results say how many testers withdrew, or were withdrawn, after at least one answer. With none, they say nothing.

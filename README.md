@@ -50,7 +50,7 @@ So nobody is ever both a lead and a tester of one study, in either order.
 
 **What's accepted.**
 - While a study is open, anyone who has never led it can join it once. Unless they've withdrawn, their next answer is then taken, and saved with the ratings and the comment that they sent.
-- A tester whose password is accepted can withdraw, whether the study is open or closed. While it's open, its lead can withdraw an unfinished tester, unless they've answered again since the lead looked.
+- A tester whose password is accepted can withdraw, whether the study is open or closed. While it's open, its lead can withdraw an unfinished tester, just if the count of answers that's sent is still theirs. That the page sends the count that the lead saw is only tested.
 - A lead can create a study whose prototypes' names differ, open it, close it, and delete it while nobody has joined.
 - A lead's edit of the latest plan is saved as it was sent, if the rules allow it. No edit opens or closes the study. Merging an edit from a screen that's behind isn't proved.
 - Only the study's lead can raise its goal. Doing so never lowers it, and changes nothing else.

@@ -150,6 +150,9 @@ export mutation withdraw_tester(
   led = access.led_study(db, user, study_id)
   led.study.check_is_open()
   leaver = access.tester_to_withdraw(db, led, tester_id)
-  answered.check_unchanged(leaver.answered)
+  answered.check_unchanged(
+    leaver.answered,
+    message: "They've answered again, so they haven't been withdrawn.",
+  )
   db.testers.put((study_id, tester_id), leaver.withdrawn())
 }

@@ -137,6 +137,10 @@ test "the lead sees the totals, what each order needs, and where each tester is"
     ]
 
     tab.click("Withdraw ed")
+    tab.click("Cancel")
+    expect tab.count(css("dialog")) == 0 and tab.is_visible("Testing headset C")
+    wait(1s)
+    tab.click("Withdraw ed")
     tab.click("Withdraw tester")
     expect tab.texts(css(".stats dd")) == ["3", "The goal is 6", "4", "0", "2"]
   })

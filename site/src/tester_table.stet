@@ -1,5 +1,5 @@
 // Everyone who has joined a study, for its lead.
-import calls
+import calls { Seen }
 import extra/data_table
 import extra/data_table { DataTable }
 import widgets/dialog
@@ -19,6 +19,18 @@ pub view TesterTable(study_id: Str, so_far: Progress) {
   ]
   live table = data_table.table(so_far.testers, row => row.user_id, @columns, default_sort: "name")
 
+  // The row whose "Withdraw" was pressed, as it was shown then.
+  var asked_about: TesterRow? = none
+
+  action withdraw(row: TesterRow) {
+    overlap if running
+
+    @asked_about = none
+
+    // allow(unchecked-edit): the count keeps changing as the lead watches, and this is its value at the press
+    await Server.progress.withdraw_tester(study_id, row.user_id, Seen.of(row.answered))
+  }
+
   <DataTable table={@table} label="Testers">
     view cell(row, field) {
       match field {
@@ -27,10 +39,36 @@ pub view TesterTable(study_id: Str, so_far: Progress) {
         "answered" => "{row.answered} of {so_far.side}"
         "standing" => <StandingBadge row={row} side={so_far.side}/>
         "active_at" => <RelativeTime at={row.active_at} is_past={true}/>
-        else => <WithdrawButton study_id={study_id} row={row}/>
+        else => if row.may_withdraw {
+          <button
+            class="ghost small"
+            aria-label="Withdraw {row.name}"
+            on.click={@asked_about = row}
+          >
+            "Withdraw"
+          </button>
+        }
       }
     }
   </DataTable>
+
+  // `dialog.confirm` would drop its question if the tester finished, or their row left the page.
+  if @asked_about is some(row) {
+    <dialog.AlertDialog
+      class="confirm"
+      aria-label="Withdraw {row.name}?"
+      on.close={@asked_about = none}
+    >
+      <h2>"Withdraw {row.name}?"</h2>
+      <p>
+        "That frees their order for a new tester. Their answers won't be used, and they can't come back."
+      </p>
+      <div class="confirm-buttons">
+        <button on.click={@asked_about = none}>"Cancel"</button>
+        <button class="danger" on.click={withdraw(row)}>"Withdraw tester"</button>
+      </div>
+    </dialog.AlertDialog>
+  }
 }
 
 // For someone who is testing, this says which headset to hand them.
@@ -51,28 +89,4 @@ fn prototype_due(row: TesterRow, side: Side) -> Index? {
   claim if 0 <= row.answered < side { result == square.sequence(side, row.order)[row.answered] }
 
   square.prototype_at(side, row.order, try Index.of(row.answered))
-}
-
-view WithdrawButton(study_id: Str, row: TesterRow) {
-  live decision = calls.deciding_on(row.answered)
-
-  action withdraw() {
-    skip if running
-
-    is_sure = await dialog.confirm(
-      "Withdraw {row.name}?",
-      detail: "That frees their order for a new tester. Their answers won't be used, and they can't come back.",
-      accept: "Withdraw tester",
-      is_destructive: true,
-    )
-    if is_sure {
-      await Server.progress.withdraw_tester(study_id, row.user_id, @decision.seen)
-    }
-  }
-
-  if row.may_withdraw {
-    <button class="ghost small" aria-label="Withdraw {row.name}" on.click={withdraw()}>
-      "Withdraw"
-    </button>
-  }
 }
