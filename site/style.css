@@ -31,7 +31,7 @@ button.big { width: 100%; min-height: 3rem; font-size: 1.05rem }
 .comfort { --measure: var(--chart-2) }
 .named { display: inline-flex; align-items: center; gap: 0.5rem }
 .prose { white-space: pre-line; overflow-wrap: anywhere }
-h1, h3 { overflow-wrap: anywhere }
+h1, h3, dialog h2 { overflow-wrap: anywhere }
 
 .sign-in { width: 100%; max-width: 24rem; margin-inline: auto }
 .signed-out { visibility: hidden }

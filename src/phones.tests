@@ -36,6 +36,23 @@ test "a trial's form names its tester where a phone shows it" with scenarios, te
   })
 }
 
+test "both questions about withdrawing fit a phone, though the name is long and has no space"
+    with scenarios, test_tabs {
+  browser_only()
+  play(() => {
+    ((lena, id), name) = (opened(), "W".repeat(60))
+    tester = enrolled(name, id)
+    for (tab, button) in [
+      (tester.open_tab("/take-part/{id}"), Text("Withdraw from this study")),
+      (lena.open_tab("/studies/{id}"), Text("Withdraw {name}")),
+    ] {
+      tab.resize(320, 570)
+      tab.click(button)
+      expect tab.has_text(css("dialog"), name) and not tab.overflows_horizontally(css("dialog"))
+    }
+  })
+}
+
 test "every screen of the largest study fits, though none of its texts has a space"
     with scenarios, test_tabs {
   browser_only()
