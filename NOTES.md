@@ -51,7 +51,7 @@ A study is *stranded* if it's open or closed, and its lead is disabled or has be
 - The CSV file of verdicts has a line for each rating and pair, with the screen's figures, to two decimals. It names no tester, and with no verdicts it has only its header.
 - An order needs finishers until it has as many as the goal, and as many as the fullest order.
 - The rest between trials, of up to 60 minutes, is only advice. Skipping it or reloading the page ends it.
-- Withdrawing yourself takes your password, whether or not you've finished, and the question names who is withdrawing. After five wrong guesses, a try that comes too soon is refused, even if it's right. The page never keeps the password. A lead needs none to withdraw an unfinished tester.
+- Withdrawing yourself takes your password, whether or not you've finished, and the question names who is withdrawing. After five wrong guesses, a try that comes too soon is refused, even if it's right, so a tester may have to wait half a minute after the guessing stops. The page never keeps the password. A lead needs none to withdraw an unfinished tester.
 - A lead's "Withdraw" goes by the count of answers that its row showed when it was pressed, however long Progress has been open. If the tester has another by the time it's confirmed, the lead is told that they've answered again, or that they've finished.
 - A tester who walks away, or whose account is disabled, holds their order until they or the lead withdraw them.
 - "All answers" and the CSV file of answers include testers who haven't finished. Someone who withdrew can still read their own answers, and the lead can't.

@@ -46,7 +46,7 @@ A prototype that's ahead of every other is the **clear best**. Failing that, the
 
 So nobody is ever both a lead and a tester of one study, in either order.
 
-**Withdrawing.** Only two mutations can withdraw anyone, as the compiler checks. A tester's own goes ahead only once Stet has accepted the password that they sent. The lead's refuses a finisher.
+**Withdrawing.** Only two mutations can call the function that withdraws a tester, as the compiler checks. A tester's own goes ahead just if Stet's check of their password passes. That the check is given what they typed is only tested. The lead's refuses a finisher.
 
 **What's accepted.**
 - While a study is open, anyone who has never led it can join it once. Unless they've withdrawn, their next answer is then taken, and saved with the ratings and the comment that they sent.

@@ -198,10 +198,12 @@ export mutation withdraw(
   password: Password,
 ) -> After<Withdrawal, ()> {
   claim succeeds == (backend.confirm_password(user: user) returned _)
+  claim if succeeds { result.value.study_id == study_id }
 
   After(Withdrawal { study_id, confirmed: access.confirm_password(request, user, password) })
 }
 
+// Nothing reads `confirmed`, which is here so that no Withdrawal can be made without the password.
 data Withdrawal { study_id: Text, confirmed: access.PasswordGiven }
 
 Withdrawal is backend.Change {
