@@ -57,4 +57,5 @@ body:has(#notices:popover-open) { padding-bottom: calc(var(--notices-height) + 1
 .toast { max-height: var(--toast-height); overflow-y: auto; align-items: safe center }
 .toast:not(:first-child) { display: none }
 #notices { bottom: var(--notice-foot); max-height: var(--notices-height); overflow-y: auto }
-body:has(.toast) #notices { margin-bottom: calc(var(--toast-height) + 0.75rem) }
+body:has(.toast) { --toast-room: calc(var(--toast-height) + 0.75rem) }
+#notices { margin-bottom: var(--toast-room, 0) }
