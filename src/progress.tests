@@ -1,9 +1,11 @@
 import tasks
 import test_tabs { BrowserTab, css }
 import server/scenarios { TestClient, becomes_true, wait }
-import ./account { signed_in }
+import ./account { joined, signed_in }
 import ./main { play }
+import ./people { id_of }
 import ./sessions { enrolled, order_of, rate, Feedback }
+import ./spreadsheet { downloaded }
 import ./studies { opened, plan_of_four, sample_plan }
 import ./tester { in_order }
 
@@ -179,6 +181,46 @@ test "an order that's short of the goal isn't named while others are further beh
     tab = lena.open_tab("/studies/{id}")
     expect tab.has_text(css("#next-step"), "Orders 2 and 3 each need a finisher")
     expect tab.texts(css(".need")) == ["Needs 1 finisher", "Needs 2 finishers", "Needs 2 finishers"]
+  })
+}
+
+test "a tester who is disabled keeps their order, and a finisher who is stays counted"
+    with scenarios, test_tabs {
+  play(() => {
+    ((lena, id), admin) = (opened(sample_plan(["Aurora", "Borealis"])), signed_in("admin"))
+    rate(enrolled("ann", id), id, [(4, 4), (4, 4)])
+    rate(enrolled("bo", id), id, [(4, 4)])
+    admin.send(Server.people.set_disabled(id_of(admin, "bo"), true))
+    expect order_of(enrolled("cy", id), id) == "AB"
+
+    admin.send(Server.people.set_disabled(id_of(admin, "ann"), true))
+    lena.send(Server.progress.withdraw_tester(id, row_of(lena, id, "bo").user_id, Seen.of(1)))
+    di = enrolled("di", id)
+    expect order_of(di, id) == "BA"
+    rate(di, id, [(4, 4), (4, 4)])
+    expect lena.open_tab("/studies/{id}").texts(css("tbody tr")) == [
+      "ann 1 2 of 2 Counted now",
+      "bo 2 1 of 2 Withdrawn now",
+      "cy 1 0 of 2 Testing headset A now Withdraw",
+      "di 2 2 of 2 Counted now",
+    ]
+  })
+}
+
+test "two testers with the same name are two rows, and two numbers in the file of answers"
+    with scenarios, test_tabs {
+  play(() => {
+    (lena, id) = opened(sample_plan(["Aurora", "Borealis"]))
+    for name in ["sam", "samuel"] {
+      sam = joined(name, shown_as: "Sam Lee")
+      sam.send(Server.sessions.join(id))
+      rate(sam, id, [(4, 4), (4, 4)])
+    }
+
+    expect lena.open_tab("/studies/{id}").texts(css("tbody tr")).sorted()
+      == ["Sam Lee 1 2 of 2 Counted now", "Sam Lee 2 2 of 2 Counted now"]
+    expect downloaded(lena, id).map(it => "{it.tester} {it.name}")
+      == ["1 Sam Lee", "1 Sam Lee", "2 Sam Lee", "2 Sam Lee"]
   })
 }
 

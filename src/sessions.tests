@@ -51,6 +51,14 @@ test "with four prototypes, each tester's trials are a row of the square" with s
   })
 }
 
+test "with five prototypes, the sixth tester starts the square again" with scenarios {
+  play(() => {
+    (_, id) = opened(sample_plan(["Aurora", "Borealis", "Corona", "Dawn", "Ember"]))
+    expect ["ann", "bo", "cy", "di", "ed", "flo"].map(name => order_of(enrolled(name, id), id))
+      == ["ABECD", "BCADE", "CDBEA", "DECAB", "EADBC", "ABECD"]
+  })
+}
+
 test "another study's testers don't use up an order" with scenarios {
   play(() => {
     (lena, id) = opened()
@@ -264,6 +272,31 @@ test "a blind study shows letters, and a form needs both ratings" with scenarios
   })
 }
 
+test "a comment has up to 1,000 characters, and one of only spaces isn't listed"
+    with scenarios, test_tabs {
+  play(() => {
+    (lena, id) = opened(sample_plan(["Aurora", "Borealis"]))
+    (ann, longest) = (enrolled("ann", id), "眩".repeat(1_000))
+    tab = ann.open_tab("/take-part/{id}")
+    choose(tab, 4, 4)
+    tab.type(css("textarea"), "{longest}眩")
+    tab.click("Save and go on")
+    expect tab.is_visible("Keep the comment to 1,000 characters.")
+    expect tab.is_visible("Try Aurora") and saved_ratings(ann, id).is_empty()
+
+    tab.type(css("textarea"), longest)
+    tab.click("Save and go on")
+    choose(tab, 5, 5)
+    tab.type(css("textarea"), "   ")
+    tab.click("Save and finish")
+    expect saved_ratings(ann, id) == [(4, 4), (5, 5)]
+
+    results = lena.open_tab("/studies/{id}/results?scope=everyone")
+    expect results.is_visible("What testers noticed")
+    expect results.texts(css("#remarks .card")) == ["A Aurora {longest} ann, who tried it 1st"]
+  })
+}
+
 test "a rest counts down between trials, and can be skipped" with scenarios, test_tabs {
   play(() => {
     (_, id) = opened(Plan { ..sample_plan(), rest_minutes: 2 })
@@ -278,6 +311,22 @@ test "a rest counts down between trials, and can be skipped" with scenarios, tes
     tab.click("Save and go on")
     tab.click("Skip this break")
     expect tab.is_visible("Try Corona")
+  })
+}
+
+test "a reload ends a rest, and there's none after the last trial" with scenarios, test_tabs {
+  play(() => {
+    (_, id) = opened(Plan { ..sample_plan(["Aurora", "Borealis"]), rest_minutes: 2 })
+    tab = enrolled("ann", id).open_tab("/take-part/{id}")
+    choose(tab, 4, 4)
+    tab.click("Save and go on")
+    expect tab.is_visible("Rest your eyes") and tab.is_visible("2:00")
+    tab.reload()
+    expect tab.is_visible("Try Borealis") and not tab.is_visible("Rest your eyes")
+    choose(tab, 4, 4)
+    tab.click("Save and finish")
+    expect tab.is_visible("That's every headset. Thank you!")
+      and not tab.is_visible("Rest your eyes")
   })
 }
 

@@ -3,7 +3,9 @@ import server/scenarios { TestClient, anonymous }
 import ./account { signed_in }
 import ./main { play }
 import ./progress { finished_study_of_four, study_under_way }
-import ./sessions { Feedback }
+import ./results
+import ./sessions { enrolled, Feedback }
+import ./studies { opened, sample_plan }
 
 pub fn downloaded(client: TestClient, id: Str) -> List<Line> {
   csv.decode<Line>(client.get("/downloads/{id}").body, ',')
@@ -40,6 +42,20 @@ test "a comment can't run as a formula" with scenarios {
     formula = Feedback { sharpness: 1, comfort: 1, comment: "=1+1" }
     signed_in("ed").send(Server.sessions.submit(id, 1, formula))
     expect downloaded(lena, id).any(it => it.comment == "'=1+1")
+  })
+}
+
+test "text that a spreadsheet might misread is marked in the file, and not in the results"
+    with scenarios {
+  play(() => {
+    ((lena, id), comment) = (opened(sample_plan(["007", "Borealis"])), "- Glare\n- Blur")
+    listing = Feedback { sharpness: 4, comfort: 4, comment }
+    enrolled("ann", id).send(Server.sessions.submit(id, 0, listing))
+    expect downloaded(lena, id).map(it => (it.prototype, it.comment))
+      == [("'007", "'- Glare\n'- Blur")]
+
+    about = copy lena.send(Server.results.of_study(id, :everyone)).by_prototype[0]
+    expect about.name == "007" and about.remarks.map(it => it.text) == [comment]
   })
 }
 
