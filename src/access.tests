@@ -3,14 +3,16 @@ import server/access_test { Customer }
 import server/request_search
 import server/scenarios { TestClient, anonymous }
 import server/two_worlds
-import ./account { joined, signed_in }
-import ./main { play }
 import ./handovers
-import ./people { id_of, invited }
-import ./sessions { enrolled, rate, Feedback }
-import ./studies { opened, sample_plan }
-import ./study { Plan }
+import ./helpers/accounts { id_of, invited, joined, signed_in }
+import ./helpers/leads { opened, sample_plan }
+import ./helpers/testers { enrolled, rate }
+import ./main { play }
+import ./people
 import ./progress
+import ./sessions { Feedback }
+import ./studies
+import ./study { Plan }
 
 // This fails if a user can see or change what's another's, or use what's only for staff. It finds
 // each export by itself. If the app is meant to share something, list that here.

@@ -3,15 +3,16 @@ import calls { Seen }
 import tasks
 import test_tabs { BrowserTab, css }
 import server/scenarios { TestClient, anonymous, kill, start, wait }
-import ./account { signed_in }
-import ./head_to_head {
-  case_of_three, case_of_two, change_plan, finish, finished_by, press_while_behind, Finisher,
-}
-import ./main { play }
-import ./people { id_of, invited }
-import ./sessions
-import ./studies { opened, sample_plan }
 import ./handovers
+import ./helpers/accounts { id_of, invited, signed_in }
+import ./helpers/leads { change_plan, opened, sample_plan }
+import ./helpers/samples { case_of_three, case_of_two, finish, finished_by, Finisher }
+import ./helpers/testers { rate }
+import ./helpers/timing { press_while_behind }
+import ./main { play }
+import ./people
+import ./sessions
+import ./studies
 
 const second_four: List<Finisher> = [
   ("ed", "45", "73"), ("flo", "54", "36"), ("gus", "55", "63"), ("hal", "45", "47"),
@@ -173,7 +174,7 @@ test "a study that's closed three times keeps each line as it was" with scenario
     // This screen hears of the second closing only after it has sent one of its own.
     wait(1h)
     tab.click("Reopen study")
-    sessions.rate(signed_in("di"), id, [(7, 5)])
+    rate(signed_in("di"), id, [(7, 5)])
     press_while_behind(tab, "Close study", () => {
       set_open(lena, id, false)
       wait(10m)

@@ -2,11 +2,13 @@
 import tasks
 import test_tabs { css }
 import server/scenarios { Reply, TestClient, checkpoint, wait }
-import ./account { joined, signed_in }
+import ./helpers/accounts { joined, signed_in }
+import ./helpers/leads { opened, sample_plan }
+import ./helpers/testers { enrolled }
 import ./main { play }
-import ./sessions { enrolled, Feedback }
-import ./studies { opened, sample_plan }
 import ./people
+import ./sessions { Feedback }
+import ./studies
 
 test "an account that repeats a withdrawal as fast as it can is refused" with scenarios {
   play(() => {

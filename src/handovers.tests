@@ -1,13 +1,15 @@
 import tasks
 import test_tabs { BrowserTab, css }
 import server/scenarios { TestClient, kill, start, wait }
-import ./account { joined, signed_in }
+import ./helpers/accounts { id_of, invited, joined, signed_in }
+import ./helpers/leads { opened, sample_plan }
+import ./helpers/samples { study_under_way }
 import ./main { play }
-import ./people { id_of, invited }
-import ./progress { study_under_way }
-import ./results { Scope }
-import ./sessions { enrolled, rate }
-import ./studies { opened, sample_plan }
+import ./people
+import ./progress
+import ./results
+import ./sessions
+import ./studies
 
 // The call with which an admin hands on one of Lena's studies.
 fn handing(admin: TestClient, id: Str, name: Str) -> calls.ExportCall<()> {

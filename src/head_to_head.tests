@@ -1,45 +1,23 @@
 // The verdicts, as a lead sees them. The figures are those of the ticket that asked for them.
-import calls { Edit, Seen }
+import calls { Seen }
 import random
 import tasks
 import test_tabs { BrowserTab, css }
-import server/scenarios { TestClient, wait }
+import server/scenarios { wait }
 import ../share/scale { Measure, SmallestGap }
-import ../share/square
-import ./account { signed_in }
 import ./handovers
+import ./helpers/accounts { id_of, invited, signed_in }
+import ./helpers/leads { change_plan, opened, sample_plan }
+import ./helpers/samples {
+  case_of_three, case_of_two, finish, finished_by, study_of_eight, Finisher,
+}
+import ./helpers/testers { enrolled, rate }
+import ./helpers/timing { press_while_behind }
 import ./main { play }
-import ./people { id_of, invited }
-import ./sessions { enrolled, rate }
-import ./studies { opened, sample_plan }
+import ./people
+import ./sessions
+import ./studies
 import ./study { Plan }
-
-// A tester's name, and then their sharpness and their comfort, as a digit for each trial.
-pub type Finisher = (Text, Text, Text)
-
-pub const case_of_two: List<Finisher> = [
-  ("ann", "73", "63"), ("bo", "36", "55"), ("cy", "63", "54"), ("di", "47", "65"),
-]
-
-pub const case_of_three: List<Finisher> = [
-  ("ann", "743", "653"), ("bo", "435", "642"), ("cy", "463", "454"),
-  ("di", "632", "762"), ("ed", "546", "543"), ("flo", "472", "443"),
-]
-
-pub fn finish(id: Str, finishers: [Finisher]) {
-  for (name, sharpness, comfort) in finishers {
-    ratings = List.filled_by(sharpness.size, i => (Int(sharpness[i] - '0'), Int(comfort[i] - '0')))
-    rate(enrolled(name, id), id, ratings)
-  }
-}
-
-// Returns Lena, and a study that these testers have finished. Its goal is 2.
-pub fn finished_by(finishers: [Finisher], smallest_gap: SmallestGap = 1.0) -> (TestClient, Text) {
-  names = ["Aurora", "Borealis", "Corona"][..finishers[0].1.size]
-  (lena, id) = opened(Plan { ..sample_plan(names), smallest_gap })
-  finish(id, finishers)
-  (lena, id)
-}
 
 fn headlines(tab: BrowserTab) -> List<Text> { tab.texts(css(".headline")) }
 
@@ -272,22 +250,6 @@ test "whatever the scores, a screen has one warning if it has verdicts, and othe
 
 // ## How many more testers
 
-pub fn change_plan(lena: TestClient, id: Str, change: fn(edit Plan)) {
-  was = lena.send(Server.studies.setup(id)).plan
-  var plan = copy was
-  change(edit plan)
-  _ = lena.send(Server.studies.update(id, Edit.of(was, plan)))
-}
-
-// Returns once the press has reached the server, from a screen that hasn't heard of the change.
-pub fn press_while_behind(tab: BrowserTab, button: Str, change: fn()) {
-  tab.set_network(:offline)
-  change()
-  tab.click(button)
-  tab.set_network(:ok)
-  wait(20s)
-}
-
 test "the button raises the goal, and keeps a new title that its screen hadn't heard of"
     with scenarios, test_tabs {
   play(() => {
@@ -393,23 +355,6 @@ test "from 50 in each order, the advice says how many haven't been enough"
 }
 
 // ## The largest study
-
-// Eight prototypes with the longest names. A later letter is sharper, and comfort is all chance.
-// It's closed and reopened after every fifth round.
-pub fn study_of_eight(rounds: Int) -> (TestClient, Text) {
-  names = List.filled_by(8, i => "{i}".repeat(60))
-  (lena, id) = opened(Plan { ..sample_plan(names.map(it => it[..])), goal: 50 })
-  var rng = random.new(1)
-  for i in 0..8 * rounds {
-    ratings = square.sequence(8, i % 8).map(it => (1 + it / 2 + rng.below(4), 1 + rng.below(7)))
-    rate(enrolled("tester{i}", id), id, ratings)
-    if (i + 1) % (8 * 5) == 0 {
-      for is_open in [false, true] { lena.send(Server.studies.set_open(id, is_open)) }
-    }
-  }
-
-  (lena, id)
-}
 
 test "eight prototypes have all 28 pairs on the screen, and a successor gets the same"
     with scenarios, test_tabs {

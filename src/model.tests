@@ -4,16 +4,17 @@
 import calls { CallError, Seen }
 import server/scenarios { TestClient, kill, start, wait }
 import ../share/scale { Measure, Rating, Scores }
-import ./account { joined, signed_in }
 import ./closings { Finding }
 import ./handovers
+import ./helpers/accounts { id_of, invited, joined, signed_in }
+import ./helpers/leads { downloaded, opened, plan_of_four, row_of }
+import ./helpers/testers { order_of, saved_ratings }
 import ./main { play }
-import ./people { id_of, invited }
-import ./progress { row_of, Standing }
+import ./people
+import ./progress { Standing }
 import ./results { Scope }
-import ./sessions { order_of, saved_ratings, Feedback }
-import ./spreadsheet { downloaded }
-import ./studies { opened, plan_of_four }
+import ./sessions { Feedback }
+import ./studies
 import ./verdicts { expect_as_the_ticket_says, Mark }
 
 const orders: List<Text> = ["ABDC", "BCAD", "CDBA", "DACB"]

@@ -1,12 +1,14 @@
 // A notice never gets in a button's way, or says what's no longer so.
 import test_tabs { BrowserTab, css }
 import server/scenarios { TestClient, wait }
-import ./account { signed_in }
-import ./head_to_head { case_of_two, finish }
+import ./helpers/accounts { id_of, signed_in }
+import ./helpers/leads { opened, sample_plan }
+import ./helpers/samples { case_of_two, finish }
+import ./helpers/testers { enrolled }
 import ./main { play }
-import ./people { id_of, invited }
-import ./sessions { enrolled }
-import ./studies { opened, sample_plan }
+import ./people
+import ./sessions
+import ./studies
 import ./study { Plan }
 
 const saved = "Your changes are saved."

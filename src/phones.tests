@@ -1,13 +1,13 @@
 // These measure the page, so they need a real browser: `stet test --browser src/phones.tests`.
 import test_tabs { browser_only, css }
 import server/scenarios { TestClient }
-import ./account { signed_in }
-import ./head_to_head { case_of_two, finished_by, study_of_eight }
+import ./helpers/accounts { id_of, invited, signed_in }
+import ./helpers/leads { opened, sample_plan }
+import ./helpers/samples { case_of_two, finished_by, study_of_eight, study_under_way }
+import ./helpers/testers { enrolled }
 import ./main { play }
-import ./people { id_of, invited }
-import ./progress { study_under_way }
-import ./sessions { enrolled, Feedback }
-import ./studies { opened, sample_plan }
+import ./people
+import ./sessions { Feedback }
 import ./study { Plan }
 
 fn fits_a_phone(client: TestClient, address: Str) -> Bool {

@@ -1,49 +1,15 @@
 import tasks
 import test_tabs { BrowserTab, css }
-import server/scenarios { TestClient, becomes_true, wait }
-import ./account { joined, signed_in }
+import server/scenarios { becomes_true, wait }
+import ./helpers/accounts { id_of, joined, signed_in }
+import ./helpers/leads { downloaded, opened, plan_of_four, row_of, sample_plan }
+import ./helpers/samples { study_under_way }
+import ./helpers/testers { enrolled, order_of, rate }
 import ./main { play }
-import ./people { id_of }
-import ./sessions { enrolled, order_of, rate, Feedback }
-import ./spreadsheet { downloaded }
-import ./studies { opened, plan_of_four, sample_plan }
+import ./people
+import ./sessions { Feedback }
+import ./studies
 import ./tester { in_order }
-
-// Returns Lena and her study, which wants two finishers in each order. It stands like this:
-//
-//     ABC   Di finished, and then Ann, who had joined first
-//     BCA   Bo finished, and Ed has answered one trial
-//     CAB   Cy finished but withdrew, and Flo finished
-pub fn study_under_way() -> (TestClient, Text) {
-  (lena, id) = opened()
-  (ann, bo, cy) = (enrolled("ann", id), enrolled("bo", id), enrolled("cy", id))
-  (di, ed, flo) = (enrolled("di", id), enrolled("ed", id), enrolled("flo", id))
-  rate(di, id, [(7, 6), (4, 5), (2, 1)])
-  rate(ann, id, [(3, 7), (3, 3), (6, 2)])
-  rate(bo, id, [(5, 7), (3, 3), (6, 2)])
-  rate(cy, id, [(1, 1), (1, 1), (1, 1)])
-  rate(flo, id, [(2, 5), (7, 4), (4, 4)])
-  rate(ed, id, [(1, 2)])
-  cy.send(Server.sessions.withdraw(id, "a-password"))
-  (lena, id)
-}
-
-// Returns Lena and a study of four prototypes, with a finisher in each order. Everyone has rated
-// the sharpness of A to D as 1 to 4, and comfort as 7, 6, 5 and 4 from their first trial to their
-// last. So each answer shows which prototype and which position it belongs to.
-pub fn finished_study_of_four() -> (TestClient, Text) {
-  (lena, id) = opened(plan_of_four())
-  rate(enrolled("ann", id), id, [(1, 7), (2, 6), (4, 5), (3, 4)])
-  rate(enrolled("bo", id), id, [(2, 7), (3, 6), (1, 5), (4, 4)])
-  rate(enrolled("cy", id), id, [(3, 7), (4, 6), (2, 5), (1, 4)])
-  rate(enrolled("di", id), id, [(4, 7), (1, 6), (3, 5), (2, 4)])
-  (lena, id)
-}
-
-pub fn row_of(lena: TestClient, id: Str, name: Str) -> TesterRow {
-  testers = lena.send(Server.progress.of_study(id)).testers
-  copy (testers.first_where(it => it.name == name) else panic("not listed"))
-}
 
 test "an order that has met the goal still needs to catch up with one that's ahead" {
   entries =

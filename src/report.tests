@@ -1,11 +1,11 @@
 import test_tabs
 import server/scenarios { TestClient, anonymous }
-import ./account { signed_in }
-import ./head_to_head { case_of_three, case_of_two, finish, finished_by }
+import ./helpers/accounts { invited, signed_in }
+import ./helpers/leads { opened, sample_plan }
+import ./helpers/samples { case_of_three, case_of_two, finish, finished_by }
 import ./main { play }
-import ./people { invited }
 import ./sessions
-import ./studies { opened, sample_plan }
+import ./studies
 
 const header = "rating,first_letter,first_prototype,second_letter,second_prototype,first_mean,second_mean,gap,margin,verdict,testers,provisional"
 

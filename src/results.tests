@@ -1,13 +1,14 @@
-// The figures here are worked out by hand from the ratings in progress.tests.
+// The figures here are worked out by hand from the ratings in helpers/samples.tests.
 import calls { Seen }
 import test_tabs { BrowserTab, css }
 import server/scenarios { TestClient, anonymous }
-import ./account { signed_in }
+import ./helpers/accounts { signed_in }
+import ./helpers/leads { downloaded, opened, row_of, sample_plan }
+import ./helpers/samples { finished_study_of_four, study_under_way }
+import ./helpers/testers { enrolled, rate }
 import ./main { play }
-import ./progress { finished_study_of_four, row_of, study_under_way }
-import ./sessions { enrolled, rate, Feedback }
-import ./spreadsheet { downloaded }
-import ./studies { opened, sample_plan }
+import ./progress
+import ./sessions { Feedback }
 
 // The number of answers, and the sums of their sharpness and their comfort.
 fn sums(scores: Scores) -> (Int, Int, Int) {

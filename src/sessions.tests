@@ -1,35 +1,13 @@
 import calls { Edit }
 import tasks
-import test_tabs { BrowserTab, css, open_tab }
-import server/scenarios { TestClient, anonymous, kill, start, wait }
-import ./account { join_by_form, joined, sign_in_by_form }
+import test_tabs { css, open_tab }
+import server/scenarios { anonymous, kill, start, wait }
+import ./helpers/accounts { join_by_form, joined, sign_in_by_form }
+import ./helpers/leads { opened, plan_of_four, sample_plan }
+import ./helpers/testers { choose, confirm_withdrawal, enrolled, order_of, rate, saved_ratings }
 import ./main { play }
-import ./studies { opened, plan_of_four, sample_plan }
+import ./studies
 import ./study { Plan }
-
-// Has someone create an account and join the study.
-pub fn enrolled(name: Str, id: Str) -> TestClient {
-  client = joined(name)
-  client.send(Server.sessions.join(id))
-  client
-}
-
-pub fn order_of(client: TestClient, id: Str) -> Text {
-  client.send(Server.sessions.one(id)).trials.map(it => square.letter(it.prototype)).join("")
-}
-
-// Answers the tester's next trials. Each pair is a sharpness and a comfort.
-pub fn rate(client: TestClient, id: Str, ratings: [(Int, Int)]) {
-  done = saved_ratings(client, id).size
-  for i, (sharpness, comfort) in ratings {
-    client.send(Server.sessions.submit(id, done + i, Feedback { sharpness, comfort }))
-  }
-}
-
-pub fn saved_ratings(client: TestClient, id: Str) -> List<(Int, Int)> {
-  answers = client.send(Server.sessions.one(id)).trials.filter_map(it => it.feedback)
-  answers.map(it => (Int(it.sharpness), Int(it.comfort)))
-}
 
 // ## Joining
 
@@ -223,11 +201,6 @@ test "withdrawing is final, even from a closed study that then reopens" with sce
 
 // ## Through the page
 
-pub fn choose(tab: BrowserTab, sharpness: Int, comfort: Int) {
-  tab.click("Sharpness {sharpness}")
-  tab.click("Comfort {comfort}")
-}
-
 test "a volunteer follows the link, creates an account, and answers each trial in turn"
     with scenarios, test_tabs {
   play(() => {
@@ -357,11 +330,6 @@ test "a form from a screen that's behind isn't saved against the next prototype"
     expect tab.has_text(css("body"), "your first answer stands")
     expect saved_ratings(ann, id) == [(7, 7)] and not tab.is_checked("Sharpness 1")
   })
-}
-
-pub fn confirm_withdrawal(tab: BrowserTab, password: Str) {
-  tab.type("Your password", password)
-  tab.click("Withdraw")
 }
 
 test "a tester is asked before they withdraw" with scenarios, test_tabs {

@@ -3,13 +3,16 @@ import calls { Seen }
 import tasks
 import test_tabs { BrowserTab, css, TabStorageArea }
 import server/scenarios { TestClient, wait }
-import ./account { sign_in_by_form, signed_in }
-import ./head_to_head { case_of_two, finished_by }
+import ./account
+import ./helpers/accounts { sign_in_by_form, signed_in }
+import ./helpers/leads { opened, row_of, sample_plan }
+import ./helpers/samples { case_of_two, finished_by }
+import ./helpers/testers { choose, confirm_withdrawal, enrolled, rate }
 import ./main { play }
-import ./sessions { choose, confirm_withdrawal, enrolled, rate, Feedback }
-import ./progress { row_of }
-import ./studies { opened, sample_plan }
+import ./progress
 import ./results
+import ./sessions { Feedback }
+import ./studies
 
 test "whoever picks up a finisher's tablet doesn't see their answers" with scenarios, test_tabs {
   play(() => {

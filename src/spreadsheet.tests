@@ -1,15 +1,12 @@
 import test_tabs
-import server/scenarios { TestClient, anonymous }
-import ./account { signed_in }
+import server/scenarios { anonymous }
+import ./helpers/accounts { signed_in }
+import ./helpers/leads { downloaded, opened, sample_plan }
+import ./helpers/samples { finished_study_of_four, study_under_way }
+import ./helpers/testers { enrolled }
 import ./main { play }
-import ./progress { finished_study_of_four, study_under_way }
 import ./results
-import ./sessions { enrolled, Feedback }
-import ./studies { opened, sample_plan }
-
-pub fn downloaded(client: TestClient, id: Str) -> List<Line> {
-  csv.decode<Line>(client.get("/downloads/{id}").body, ',')
-}
+import ./sessions { Feedback }
 
 test "the file has a line for each answer, except those of a tester who withdrew" with scenarios {
   play(() => {

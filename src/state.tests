@@ -1,6 +1,6 @@
 // These tests break each rule in `State.rules` on purpose. The mutations never do, so nothing else
 // would notice if a rule were weakened or removed.
-import ./studies { sample_plan }
+import ./helpers/leads { sample_plan }
 import ./study { Status }
 import ./tester { in_order }
 

@@ -1,30 +1,14 @@
 import bytes { Bytes }
 import format
 import test_tabs { css }
-import server/scenarios { TestClient, anonymous, wait }
-import ./account { joined, signed_in }
+import server/scenarios { anonymous, wait }
+import ./helpers/accounts { invited, joined, signed_in }
+import ./helpers/leads { opened, sample_plan }
+import ./helpers/testers { enrolled }
 import ./main { play }
-import ./people { invited }
+import ./people
+import ./sessions
 import ./study { Prototype }
-import ./sessions { enrolled }
-
-// With three prototypes, the orders are ABC, BCA and CAB.
-pub fn sample_plan(names: [Str] = ["Aurora", "Borealis", "Corona"]) -> Plan {
-  prototypes = List.filled_by(names.size, id => Prototype { id, name: names[id] })
-  Plan { title: "Optics", prototypes, is_blind: false, is_listed: true }
-}
-
-// The orders are ABDC, BCAD, CDBA and DACB. A smaller square reads the same down as across, so it
-// can't show that an order was mixed up with a position.
-pub fn plan_of_four() -> Plan { sample_plan(["Aurora", "Borealis", "Corona", "Dawn"]) }
-
-// Returns Lena, and the id of a study that she has opened.
-pub fn opened(plan: Plan = sample_plan()) -> (TestClient, Text) {
-  (lena, _) = invited("lena", :lead)
-  id = lena.send(Server.studies.create(plan))
-  lena.send(Server.studies.set_open(id, true))
-  (lena, id)
-}
 
 test "a study goes from a draft to open, closed and open again" with scenarios {
   play(() => {

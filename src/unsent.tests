@@ -2,11 +2,12 @@
 import calls { Edit }
 import test_tabs { BrowserTab, css }
 import server/scenarios { TestClient, wait }
-import ./account { sign_in_by_form }
+import ./helpers/accounts { invited, sign_in_by_form }
+import ./helpers/leads { opened, sample_plan }
+import ./helpers/testers { choose, enrolled }
 import ./main { play }
-import ./people { invited }
-import ./sessions { choose, enrolled, Feedback }
-import ./studies { opened, sample_plan }
+import ./sessions { Feedback }
+import ./studies
 import ./study { Plan }
 
 type Detour = reload | link_and_back | close_the_tab

@@ -1,0 +1,42 @@
+// What a tester does, and what they're sent.
+import test_tabs { BrowserTab }
+import server/scenarios { TestClient }
+import ../../share/square
+import ../sessions { Feedback }
+import ./accounts { joined }
+
+// Has someone create an account and join the study.
+pub fn enrolled(name: Str, id: Str) -> TestClient {
+  client = joined(name)
+  client.send(Server.sessions.join(id))
+  client
+}
+
+pub fn order_of(client: TestClient, id: Str) -> Text {
+  client.send(Server.sessions.one(id)).trials.map(it => square.letter(it.prototype)).join("")
+}
+
+// Answers the tester's next trials. Each pair is a sharpness and a comfort.
+pub fn rate(client: TestClient, id: Str, ratings: [(Int, Int)]) {
+  done = saved_ratings(client, id).size
+  for i, (sharpness, comfort) in ratings {
+    client.send(Server.sessions.submit(id, done + i, Feedback { sharpness, comfort }))
+  }
+}
+
+pub fn saved_ratings(client: TestClient, id: Str) -> List<(Int, Int)> {
+  answers = client.send(Server.sessions.one(id)).trials.filter_map(it => it.feedback)
+  answers.map(it => (Int(it.sharpness), Int(it.comfort)))
+}
+
+// ## Through the page
+
+pub fn choose(tab: BrowserTab, sharpness: Int, comfort: Int) {
+  tab.click("Sharpness {sharpness}")
+  tab.click("Comfort {comfort}")
+}
+
+pub fn confirm_withdrawal(tab: BrowserTab, password: Str) {
+  tab.type("Your password", password)
+  tab.click("Withdraw")
+}
