@@ -5,7 +5,7 @@ import server/scenarios { TestClient, anonymous }
 import server/two_worlds
 import ./handovers
 import ./helpers/accounts { id_of, invited, joined, signed_in }
-import ./helpers/leads { opened, sample_plan }
+import ./helpers/leads { opened, sample_plan, set_open }
 import ./helpers/testers { enrolled, rate }
 import ./main { play }
 import ./people
@@ -71,7 +71,7 @@ test "a lead who is a tester in another's study can't tell what was answered the
     plan = sample_plan(["Aurora", "Borealis"])
     ((lena, id), (max, _)) = (opened(plan), invited("max", :lead))
     own_id = max.send(Server.studies.create(plan))
-    max.send(Server.studies.set_open(own_id, true))
+    set_open(max, own_id, true)
     max.send(Server.sessions.join(id))
 
     // Ann is in both studies, so Max may read some of her answers.
@@ -174,7 +174,7 @@ fn run_a_study(name: Str, lead: TestClient, tester: TestClient, no_show: TestCli
   id = lead.send(Server.studies.create(plan))
   _ = lead.send(Server.studies.update(id, Edit.of(plan, Plan { ..plan, goal: 1 })))
   _ = lead.send(Server.studies.raise_goal(id, 3))
-  for is_open in [true, false, true] { lead.send(Server.studies.set_open(id, is_open)) }
+  for is_open in [true, false, true] { set_open(lead, id, is_open) }
 
   no_show.send(Server.sessions.join(id))
   no_show_id = copy lead.send(Server.progress.of_study(id)).testers[0].user_id
@@ -190,7 +190,7 @@ fn strand_studies(name: Str, admin: TestClient) {
   (gone, gone_id) = invited("gone-{name}", :lead)
   plan = Plan { ..sample_plan(), title: "{name}'s old optics", is_listed: false }
   ids = List.filled_by(2, _ => gone.send(Server.studies.create(plan)))
-  for id in ids { gone.send(Server.studies.set_open(id, true)) }
+  for id in ids { set_open(gone, id, true) }
   admin.send(Server.people.set_disabled(gone_id, true))
   newest = copy admin.send(Server.handovers.stranded())[0]
   admin.send(

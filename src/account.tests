@@ -1,6 +1,6 @@
 import test_tabs { open_tab }
 import server/scenarios { anonymous, checkpoint }
-import ./helpers/accounts { joined, mailed_code, post_join, sign_in_by_form }
+import ./helpers/accounts { joined, mailed_code, post_join, sign_in_by_form, usual_password }
 import ./main { play }
 
 test "signing in takes the right password, which its owner can change" with scenarios, test_tabs {
@@ -8,9 +8,9 @@ test "signing in takes the right password, which its owner can change" with scen
     (_, tab) = (joined("ann"), open_tab("/"))
     sign_in_by_form(tab, "ann", "a-wrong-one")
     expect tab.is_visible("Those details don't match an account.")
-    sign_in_by_form(tab, "ann", "a-password")
+    sign_in_by_form(tab, "ann")
     tab.visit("/account")
-    tab.type("Current password", "a-password")
+    tab.type("Current password", usual_password)
     tab.type("New password", "another-password")
     tab.click("Change password")
     expect tab.is_visible("Your password has been changed.")
@@ -24,6 +24,6 @@ test "nobody joins without the code that was mailed to their address" with scena
     code = if anyone_may_join { mailed_code("ann", since) } else { "" }
     refusal = if anyone_may_join { "That code is wrong" } else { "You need an invitation" }
     expect post_join("bo", code).contains(refusal)
-    expect anonymous().send(Server.account.sign_in("bo@example.com", "a-password")) fails _
+    expect anonymous().send(Server.account.sign_in("bo@example.com", usual_password)) fails _
   })
 }

@@ -1,14 +1,14 @@
 // The figures are those of the ticket that asked for the list.
-import calls { Seen }
 import tasks
 import test_tabs { BrowserTab, css }
 import server/scenarios { TestClient, anonymous, kill, start, wait }
-import ./handovers
 import ./helpers/accounts { id_of, invited, signed_in }
-import ./helpers/leads { change_plan, opened, sample_plan }
+import ./helpers/leads {
+  change_plan, close_and_reopen, opened, replace_lead, sample_plan, set_open,
+}
 import ./helpers/samples { case_of_three, case_of_two, finish, finished_by, Finisher }
-import ./helpers/testers { rate }
-import ./helpers/timing { press_while_behind }
+import ./helpers/testers { rate, withdraw }
+import ./helpers/timing { press_while_behind, race }
 import ./main { play }
 import ./people
 import ./sessions
@@ -22,14 +22,6 @@ fn listed(lead: TestClient, id: Str) -> List<ClosingLine> {
   lead.send(Server.closings.of_study(id))
 }
 
-fn set_open(lead: TestClient, id: Str, is_open: Bool) {
-  lead.send(Server.studies.set_open(id, is_open))
-}
-
-fn close_and_reopen(lead: TestClient, id: Str) {
-  for is_open in [false, true] { set_open(lead, id, is_open) }
-}
-
 fn margins(line: ClosingLine) -> List<Text> {
   :found(findings) = line.outcome else return []
   findings.map(it => it.margin.to_fixed(2))
@@ -39,7 +31,7 @@ test "a closing has the time at which it was made, and belongs to its own study"
   play(() => {
     (lena, id) = opened()
     other_id = lena.send(Server.studies.create(sample_plan()))
-    expect lena.send(Server.studies.set_open(other_id, false)) fails _
+    expect set_open(lena, other_id, false) fails _
     set_open(lena, other_id, true)
     wait(3h)
     before = Clock.now()
@@ -69,15 +61,11 @@ test "of several closes at once, only one adds a line" with scenarios {
 test "a last answer that races a closing is in its line just if it was saved" with scenarios {
   play(() => {
     (lena, id) = finished_by(case_of_two[..3] + [("di", "4", "6")])
-    (di, head_start) = (signed_in("di"), each(-20ms, 0ms, 20ms))
+    di = signed_in("di")
     last = Server.sessions.submit(id, 1, sessions.Feedback { sharpness: 7, comfort: 5 })
-    statuses = simulate(only: [], () => tasks.map_index(2, i => {
-      wait(max(0ms, if i == 0 { 0ms - head_start } else { head_start }))
-      if i == 0 { return Int(di.post_call(last).status()) }
-      Int(lena.post_call(Server.studies.set_open(id, false)).status())
-    }))
-
-    expect (statuses[0], listed(lena, id)[0].tester_count) is (200, 4) | (400, 2)
+    closing_it = Server.studies.set_open(id, false)
+    (answering, _) = race(() => di.post_call(last), () => lena.post_call(closing_it))
+    expect (answering, listed(lena, id)[0].tester_count) is (200, 4) | (400, 2)
   })
 }
 
@@ -95,11 +83,11 @@ test "a withdrawal takes the figures off just the lines that counted that tester
     lines = listed(lena, id)
     expect lines.map(it => margins(it)) == [["1.87", "1.48"], ["1.08", "2.41"], []]
 
-    signed_in("ed").send(Server.sessions.withdraw(id, "a-password"))
+    withdraw(signed_in("ed"), id)
     third = ClosingLine { ..lines[0], outcome: :withheld }
     expect listed(lena, id) == [third, lines[1], lines[2]]
 
-    signed_in("ann").send(Server.sessions.withdraw(id, "a-password"))
+    withdraw(signed_in("ann"), id)
     kill()
     start([])
     second = ClosingLine { ..lines[1], outcome: :withheld }
@@ -110,7 +98,7 @@ test "a withdrawal takes the figures off just the lines that counted that tester
 test "someone who withdrew before a closing isn't in it, and costs it nothing" with scenarios {
   play(() => {
     (lena, id) = finished_by(case_of_two + [("ed", "45", "54")])
-    signed_in("ann").send(Server.sessions.withdraw(id, "a-password"))
+    withdraw(signed_in("ann"), id)
     set_open(lena, id, false)
     expect listed(lena, id).map(it => margins(it)) == [["4.30", "1.08"]]
   })
@@ -129,11 +117,9 @@ test "only the lead gets the lines, and after a handover, only the successor" wi
       expect other.send(asking) fails e and e.kind is :not_found
     }
 
-    lena_id = id_of(admin, "lena")
-    admin.send(Server.people.set_role(lena_id, :tester))
+    admin.send(Server.people.set_role(id_of(admin, "lena"), :tester))
     expect lena.send(asking) fails e and e.kind is :forbidden
-    admin.send(Server.handovers.hand_over(id, Seen.of(lena_id), noor_id))
-    admin.send(Server.people.set_role(lena_id, :lead))
+    replace_lead(id, "lena", noor_id)
     expect listed(noor, id) == lines
     expect lena.send(asking) fails e and e.kind is :not_found
   })
@@ -244,7 +230,7 @@ test "a line says why its figures are gone, as soon as one of its testers withdr
     (lena, id) = finished_by(case_of_three[..3])
     tab = lena.open_tab("/studies/{id}/results")
     tab.click("Close study")
-    signed_in("bo").send(Server.sessions.withdraw(id, "a-password"))
+    withdraw(signed_in("bo"), id)
     wait(2s)
     expect shown(tab) == [
       "Closing 1 | 2 | 3 | No longer shown, because a tester in this comparison has since "

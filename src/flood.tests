@@ -4,7 +4,7 @@ import test_tabs { css }
 import server/scenarios { Reply, TestClient, checkpoint, wait }
 import ./helpers/accounts { joined, signed_in }
 import ./helpers/leads { opened, sample_plan }
-import ./helpers/testers { enrolled }
+import ./helpers/testers { enrolled, withdraw, withdrawal }
 import ./main { play }
 import ./people
 import ./sessions { Feedback }
@@ -14,14 +14,11 @@ test "an account that repeats a withdrawal as fast as it can is refused" with sc
   play(() => {
     (_, id) = opened()
     mallory = enrolled("mallory", id)
-    statuses = List.filled_by(
-      300,
-      _ => mallory.post_call(Server.sessions.withdraw(id, "a-password")).status(),
-    )
+    statuses = List.filled_by(300, _ => mallory.post_call(withdrawal(id)).status())
     expect statuses.count(it => it == 200) < 100 and statuses.all(it => it is 200 | 429)
 
     wait(5s)
-    mallory.send(Server.sessions.withdraw(id, "a-password"))
+    withdraw(mallory, id)
   })
 }
 
@@ -30,7 +27,7 @@ type Write = withdraw | reopen | create | invite
 
 fn send_write(client: TestClient, write: Write, own_id: Str, joined_id: Str) -> Reply {
   match write {
-    :withdraw => client.post_call(Server.sessions.withdraw(joined_id, "a-password"))
+    :withdraw => client.post_call(withdrawal(joined_id))
     :reopen => client.post_call(Server.studies.set_open(own_id, true))
     :create => client.post_call(Server.studies.create(sample_plan()))
     :invite => client.post_call(Server.people.invite("di", "di@example.com", :tester))
@@ -71,7 +68,7 @@ test "a flood holds up neither 30 testers at one address, nor their lead's scree
     _ = tasks.map_index(31, i => {
       if i == 30 {
         for _ in 0..1_000 {
-          _ = mallory.post_call(Server.sessions.withdraw(id, "a-password"))
+          _ = mallory.post_call(withdrawal(id))
           wait(35ms)
         }
       } else {

@@ -1,9 +1,10 @@
-import tasks
 import test_tabs { BrowserTab, css }
 import server/scenarios { TestClient, kill, start, wait }
-import ./helpers/accounts { id_of, invited, joined, signed_in }
-import ./helpers/leads { opened, sample_plan }
+import ./helpers/accounts { disable, id_of, invited, joined, signed_in }
+import ./helpers/leads { opened, sample_plan, set_open }
 import ./helpers/samples { study_under_way }
+import ./helpers/testers { withdraw }
+import ./helpers/timing { race }
 import ./main { play }
 import ./people
 import ./progress
@@ -14,10 +15,6 @@ import ./studies
 // The call with which an admin hands on one of Lena's studies.
 fn handing(admin: TestClient, id: Str, name: Str) -> calls.ExportCall<()> {
   Server.handovers.hand_over(id, Seen.of(id_of(admin, "lena")), id_of(admin, name))
-}
-
-fn disable(admin: TestClient, name: Str, is_disabled: Bool = true) {
-  admin.send(Server.people.set_disabled(id_of(admin, name), is_disabled))
 }
 
 fn stranded_for(admin: TestClient) -> List<Text> {
@@ -46,7 +43,7 @@ test "a stranded study goes only to a lead or an admin who can sign in, and neve
     ((max, _), _, _, _) =
       (invited("max", :lead), invited("bo"), invited("off", :lead), invited("noor", :lead))
     max.send(Server.sessions.join(id))
-    max.send(Server.sessions.withdraw(id, "a-password"))
+    withdraw(max, id)
     disable(admin, "off")
     admin.send(Server.people.invite("new", "new@example.com", :lead))
     expect stranded_for(admin).is_empty()
@@ -88,16 +85,16 @@ test "a successor gets just what the lead had, and the former lead loses it for 
     expect ed.send(Server.sessions.one(id)) == sessions.Session { ..eds_session, lead_name: "noor" }
     expect leads_replies(admin, id).all(it => it.0 == 404)
     expect noor.send(Server.sessions.join(id)) fails e and e.kind is :forbidden
-    noor.send(Server.studies.set_open(id, false))
+    set_open(noor, id, false)
 
     kill()
     start([])
-    noor.send(Server.studies.set_open(id, true))
+    set_open(noor, id, true)
     disable(admin, "lena", false)
     restored = signed_in("lena")
     expect restored.send(Server.studies.mine()).map(it => it.id) == [draft_id]
     expect leads_replies(restored, id).all(it => it.0 == 404)
-    expect restored.send(Server.studies.set_open(id, false)) fails e and e.kind is :not_found
+    expect set_open(restored, id, false) fails e and e.kind is :not_found
     expect restored.send(Server.sessions.list()).is_empty()
     expect restored.send(Server.sessions.join(id)) fails e and e.message.contains("used to lead")
   })
@@ -128,17 +125,6 @@ test "a study can be stranded again, and none of its leads can ever join it" wit
 }
 
 // ## Acting at the same time
-
-// Sends two calls together, with either of them ahead, and returns their statuses.
-fn race(first: fn() -> scenarios.Reply, second: fn() -> scenarios.Reply) -> (Int, Int) {
-  head_start = each(-20ms, 0ms, 20ms)
-  statuses = simulate(only: [], () => tasks.map_index(2, i => {
-    wait(max(0ms, if i == 0 { 0ms - head_start } else { head_start }))
-    Int(if i == 0 { first().status() } else { second().status() })
-  }))
-
-  (statuses[0], statuses[1])
-}
 
 test "a lead who joins a study just as it's handed to them gets only one of the two"
     with scenarios {
@@ -218,7 +204,7 @@ test "a handover from a screen that's behind is refused once the lead is back"
   play(() => {
     ((lena, id), (max, _), (ada, _)) = (opened(), invited("max", :lead), invited("ada", :admin))
     admin = signed_in("admin")
-    lena.send(Server.studies.set_open(id, false))
+    set_open(lena, id, false)
     admin.send(Server.people.set_role(id_of(admin, "lena"), :tester))
     office = admin.open_tab("/")
     expect office.texts(css("#stranded :is(h3, li > p)")) == ["Optics", "Closed Led by lena"]

@@ -1,21 +1,17 @@
 // The verdicts, as a lead sees them. The figures are those of the ticket that asked for them.
-import calls { Seen }
 import random
 import tasks
 import test_tabs { BrowserTab, css }
 import server/scenarios { wait }
 import ../share/scale { Measure, SmallestGap }
-import ./handovers
-import ./helpers/accounts { id_of, invited, signed_in }
-import ./helpers/leads { change_plan, opened, sample_plan }
+import ./helpers/accounts { invited, signed_in }
+import ./helpers/leads { change_plan, opened, replace_lead, sample_plan, set_open }
 import ./helpers/samples {
   case_of_three, case_of_two, finish, finished_by, study_of_eight, Finisher,
 }
-import ./helpers/testers { enrolled, rate }
+import ./helpers/testers { enrolled, rate, withdraw }
 import ./helpers/timing { press_while_behind }
 import ./main { play }
-import ./people
-import ./sessions
 import ./studies
 import ./study { Plan }
 
@@ -90,7 +86,7 @@ test "the verdicts follow the balanced comparison as people finish and withdraw"
     expect tab.screen() == before
 
     tab.click("Close study")
-    signed_in("ann").send(Server.sessions.withdraw(id, "a-password"))
+    withdraw(signed_in("ann"), id)
     wait(2s)
     expect pairs(tab, :sharpness) == ["AB Too close to call 2.00 4.30"]
     expect pairs(tab, :comfort) == ["AB Too close to call 0.25 1.08"]
@@ -99,7 +95,7 @@ test "the verdicts follow the balanced comparison as people finish and withdraw"
     setup = lena.send(Server.studies.setup(id))
     expect setup.plan.goal == 32 and setup.status is :closed
 
-    signed_in("bo").send(Server.sessions.withdraw(id, "a-password"))
+    withdraw(signed_in("bo"), id)
     wait(2s)
     expect has_no_verdict(tab)
   })
@@ -239,7 +235,7 @@ test "whatever the scores, a screen has one warning if it has verdicts, and othe
       rate(enrolled("tester{i}", id), id, ratings)
     }
 
-    lena.send(Server.studies.set_open(id, not is_closed))
+    set_open(lena, id, not is_closed)
     tab = lena.open_tab("/studies/{id}/results")
     for view_name in ["Balanced comparison", "All answers"] {
       tab.click(view_name)
@@ -299,7 +295,7 @@ test "if 50 in each order might not do, the screen says so, and has no button"
     with scenarios, test_tabs {
   play(() => {
     (lena, id) = finished_by(case_of_two + [("ed", "45", "54")], 0.5)
-    signed_in("ann").send(Server.sessions.withdraw(id, "a-password"))
+    withdraw(signed_in("ann"), id)
     expect outlook(lena.open_tab("/studies/{id}/results"), :sharpness) == could_take_more
   })
 }
@@ -365,11 +361,8 @@ test "eight prototypes have all 28 pairs on the screen, and a successor gets the
     shown = Measure.all.map(it => pairs(tab, it))
     expect shown.all(it => it.size == 28 and it[27].starts_with("GH"))
 
-    (admin, (noor, noor_id)) = (signed_in("admin"), invited("noor", :lead))
-    lena_id = id_of(admin, "lena")
-    admin.send(Server.people.set_role(lena_id, :tester))
-    admin.send(Server.handovers.hand_over(id, Seen.of(lena_id), noor_id))
-    admin.send(Server.people.set_role(lena_id, :lead))
+    (noor, noor_id) = invited("noor", :lead)
+    replace_lead(id, "lena", noor_id)
     successors = noor.open_tab("/studies/{id}/results")
     expect Measure.all.map(it => pairs(successors, it)) == shown
     wait(2s)

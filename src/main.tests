@@ -1,12 +1,12 @@
 // Scenes run the real main on a simulated network, disk and clock.
 import server/scenarios
-import ./helpers/accounts { joined }  // so that stet eval has it
+import ./helpers/accounts { joined, usual_password }  // `joined` is for stet eval.
 
 // Starts the server and runs a scene. Put any settings that the server needs here, as in "LIMIT=5".
 pub fn play(scene: fn()) {
   settings: [Str] = [
     "ADMIN_EMAIL=admin@example.com",
-    "ADMIN_PASSWORD=a-password",
+    "ADMIN_PASSWORD={usual_password}",
     "SMTP={scenarios.mail_relay_address("smtp")}",
     "MAIL_FROM=app@example.com",
     "SITE_URL=https://app.example",

@@ -5,16 +5,15 @@ import calls { CallError, Seen }
 import server/scenarios { TestClient, kill, start, wait }
 import ../share/scale { Measure, Rating, Scores }
 import ./closings { Finding }
-import ./handovers
-import ./helpers/accounts { id_of, invited, joined, signed_in }
-import ./helpers/leads { downloaded, opened, plan_of_four, row_of }
-import ./helpers/testers { order_of, saved_ratings }
+import ./helpers/accounts { invited, joined }
+import ./helpers/leads {
+  downloaded, opened, plan_of_four, replace_lead, row_of, send_away, set_open,
+}
+import ./helpers/testers { order_of, saved_ratings, withdraw }
 import ./main { play }
-import ./people
 import ./progress { Standing }
 import ./results { Scope }
 import ./sessions { Feedback }
-import ./studies
 import ./verdicts { expect_as_the_ticket_says, Mark }
 
 const orders: List<Text> = ["ABDC", "BCAD", "CDBA", "DACB"]
@@ -149,7 +148,7 @@ fn Run.finish(edit self, who: Int) {
 }
 
 fn Run.leave(edit self, who: Int) {
-  @clients[who].send(Server.sessions.withdraw(@id, "a-password"))
+  withdraw(@clients[who], @id)
   @model.people[who].has_left = true
 }
 
@@ -164,7 +163,7 @@ fn Run.send_away(edit self, who: Int) {
 
 fn Run.set_open(edit self, is_open: Bool) {
   if @model.is_open and not is_open { @take_notes() }
-  @lead.send(Server.studies.set_open(@id, is_open))
+  set_open(@lead, @id, is_open)
   @model.is_open = is_open
 }
 
@@ -181,11 +180,9 @@ fn Run.take_notes(edit self) {
 
 // The model stays as it is, since only the lead changes.
 fn Run.hand_over(edit self) {
-  (admin, name) = (signed_in("admin"), Text("lead{@former_leads.size}"))
-  ((successor, successor_id), lead_id) = (invited(name, :lead), id_of(admin, @lead_name))
-  admin.send(Server.people.set_role(lead_id, :tester))
-  admin.send(Server.handovers.hand_over(@id, Seen.of(lead_id), successor_id))
-  admin.send(Server.people.set_role(lead_id, :lead))
+  name = "lead{@former_leads.size}"
+  (successor, successor_id) = invited(name, :lead)
+  replace_lead(@id, @lead_name, successor_id)
   @former_leads.push(replace(edit @lead, successor))
   @lead_name = name
 }

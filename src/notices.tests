@@ -1,12 +1,11 @@
 // A notice never gets in a button's way, or says what's no longer so.
 import test_tabs { BrowserTab, css }
 import server/scenarios { TestClient, wait }
-import ./helpers/accounts { id_of, signed_in }
-import ./helpers/leads { opened, sample_plan }
+import ./helpers/accounts { disable, signed_in }
+import ./helpers/leads { opened, sample_plan, set_open }
 import ./helpers/samples { case_of_two, finish }
 import ./helpers/testers { enrolled }
 import ./main { play }
-import ./people
 import ./sessions
 import ./studies
 import ./study { Plan }
@@ -99,13 +98,13 @@ fn admin_with_every_screen() -> TestClient {
   (admin, (lena, joined_id)) = (signed_in("admin"), opened())
   admin.send(Server.sessions.join(joined_id))
   own_id = admin.send(Server.studies.create(Plan { ..sample_plan(["A", "B"]), title: "Lenses" }))
-  admin.send(Server.studies.set_open(own_id, true))
+  set_open(admin, own_id, true)
   finish(own_id, case_of_two)
   _ = enrolled("zoe", own_id)
 
   left_id = lena.send(Server.studies.create(Plan { ..sample_plan(), title: "W".repeat(100) }))
-  lena.send(Server.studies.set_open(left_id, true))
-  admin.send(Server.people.set_disabled(id_of(admin, "lena"), true))
+  set_open(lena, left_id, true)
+  disable(admin, "lena")
   admin
 }
 

@@ -1,7 +1,7 @@
 import test_tabs { css, open_tab }
 import server/scenarios { anonymous, checkpoint }
 import ./account
-import ./helpers/accounts { id_of, invited, mailed_code, signed_in }
+import ./helpers/accounts { id_of, invited, mailed_code, signed_in, usual_password }
 import ./main { play }
 import ./people
 import ./reset
@@ -15,7 +15,7 @@ test "an admin invites someone as a lead, demotes them, and disables them"
     office.type("Their email", "ann@example.com")
     office.type("Their role", "lead")
     office.click("Invite")
-    anonymous().send(Server.reset.set_password(mailed_code("ann", since), "a-password"))
+    anonymous().send(Server.reset.set_password(mailed_code("ann", since), usual_password))
 
     ann = signed_in("ann")
     expect ann.send(Server.account.is_lead())
@@ -57,7 +57,7 @@ test "canceling an invitation ends its link, and can't remove someone who has ac
     lena.send(Server.people.invite("ann", "ann@example.com", :tester))
     code = mailed_code("ann", since)
     admin.send(Server.people.withdraw(id_of(admin, "ann")))
-    expect anonymous().send(Server.reset.set_password(code, "a-password")) fails e
+    expect anonymous().send(Server.reset.set_password(code, usual_password)) fails e
       and e.kind is :invalid
     expect admin.send(Server.people.list()).map(it => it.name) == ["Admin", "lena", "bo"]
 

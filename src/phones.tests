@@ -1,12 +1,11 @@
 // These measure the page, so they need a real browser: `stet test --browser src/phones.tests`.
 import test_tabs { browser_only, css }
 import server/scenarios { TestClient }
-import ./helpers/accounts { id_of, invited, signed_in }
+import ./helpers/accounts { disable, invited, signed_in }
 import ./helpers/leads { opened, sample_plan }
 import ./helpers/samples { case_of_two, finished_by, study_of_eight, study_under_way }
 import ./helpers/testers { enrolled }
 import ./main { play }
-import ./people
 import ./sessions { Feedback }
 import ./study { Plan }
 
@@ -72,7 +71,7 @@ test "every screen of the largest study fits, though none of its texts has a spa
 
     admin = signed_in("admin")
     _ = invited("w".repeat(60), :lead)
-    admin.send(Server.people.set_disabled(id_of(admin, "lena"), true))
+    disable(admin, "lena")
     expect fits_a_phone(admin, "/")
   })
 }

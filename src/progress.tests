@@ -1,14 +1,14 @@
-import tasks
 import test_tabs { BrowserTab, css }
 import server/scenarios { becomes_true, wait }
-import ./helpers/accounts { id_of, joined, signed_in }
-import ./helpers/leads { downloaded, opened, plan_of_four, row_of, sample_plan }
+import ./helpers/accounts { disable, joined, signed_in }
+import ./helpers/leads {
+  downloaded, opened, plan_of_four, row_of, sample_plan, send_away, set_open,
+}
 import ./helpers/samples { study_under_way }
-import ./helpers/testers { enrolled, order_of, rate }
+import ./helpers/testers { enrolled, fair, order_of, rate, withdraw }
+import ./helpers/timing { race }
 import ./main { play }
-import ./people
-import ./sessions { Feedback }
-import ./studies
+import ./sessions
 import ./tester { in_order }
 
 test "an order that has met the goal still needs to catch up with one that's ahead" {
@@ -23,7 +23,7 @@ test "when a counted finisher withdraws, the next in their order is counted" wit
   play(() => {
     (lena, id) = study_under_way()
     expect row_of(lena, id, "ann").standing is :waiting
-    signed_in("di").send(Server.sessions.withdraw(id, "a-password"))
+    withdraw(signed_in("di"), id)
     expect row_of(lena, id, "ann").standing is :counted
   })
 }
@@ -41,17 +41,15 @@ test "only the lead withdraws a tester, and not one who has finished or moved on
     withdrawing = Server.progress.withdraw_tester(id, ed.user_id, Seen.of(1))
     expect signed_in("bo").send(withdrawing) fails e and e.kind is :forbidden
     expect signed_in("admin").send(withdrawing) fails e and e.kind is :not_found
-    lena.send(Server.studies.set_open(id, false))
+    set_open(lena, id, false)
     expect lena.send(withdrawing) fails e and e.message == "This study is closed."
-    lena.send(Server.studies.set_open(id, true))
+    set_open(lena, id, true)
     lena.send(withdrawing)
     expect order_of(enrolled("gus", id), id) == "BCA"
   })
 }
 
 // ## Acting at the same time
-
-const fair = Feedback { sharpness: 4, comfort: 4 }
 
 test "if the lead withdraws a tester just as they finish, only one of the two happens"
     with scenarios {
@@ -60,19 +58,11 @@ test "if the lead withdraws a tester just as they finish, only one of the two ha
     ann = enrolled("ann", id)
     rate(ann, id, [(4, 4), (4, 4)])
     withdrawing = Server.progress.withdraw_tester(id, row_of(lena, id, "ann").user_id, Seen.of(2))
-    head_start = each(0ms, 1ms, 20ms)  // With none, Ann always loses.
-    replies = simulate(only: [], () => tasks.map_index(2, i => {
-      if i == 0 {
-        ann.post_call(Server.sessions.submit(id, 2, fair))
-      } else {
-        wait(head_start)
-        lena.post_call(withdrawing)
-      }
-    }))
-
+    finishing = Server.sessions.submit(id, 2, fair)
+    statuses = race(() => ann.post_call(finishing), () => lena.post_call(withdrawing))
     after = row_of(lena, id, "ann")
-    ending = (replies[0].status(), replies[1].status(), after.answered, after.standing)
-    expect ending is (200, 403, 3, :waiting) | (400, 200, 2, :withdrawn)
+    expect (statuses, after.answered, after.standing) is ((200, 403), 3, :waiting)
+      | ((400, 200), 2, :withdrawn)
   })
 }
 
@@ -156,11 +146,11 @@ test "a tester who is disabled keeps their order, and a finisher who is stays co
     ((lena, id), admin) = (opened(sample_plan(["Aurora", "Borealis"])), signed_in("admin"))
     rate(enrolled("ann", id), id, [(4, 4), (4, 4)])
     rate(enrolled("bo", id), id, [(4, 4)])
-    admin.send(Server.people.set_disabled(id_of(admin, "bo"), true))
+    disable(admin, "bo")
     expect order_of(enrolled("cy", id), id) == "AB"
 
-    admin.send(Server.people.set_disabled(id_of(admin, "ann"), true))
-    lena.send(Server.progress.withdraw_tester(id, row_of(lena, id, "bo").user_id, Seen.of(1)))
+    disable(admin, "ann")
+    send_away(lena, id, "bo", answered: 1)
     di = enrolled("di", id)
     expect order_of(di, id) == "BA"
     rate(di, id, [(4, 4), (4, 4)])

@@ -1,11 +1,10 @@
 import test_tabs
 import server/scenarios { TestClient, anonymous }
 import ./helpers/accounts { invited, signed_in }
-import ./helpers/leads { opened, sample_plan }
+import ./helpers/leads { opened, sample_plan, set_open }
 import ./helpers/samples { case_of_three, case_of_two, finish, finished_by }
+import ./helpers/testers { withdraw }
 import ./main { play }
-import ./sessions
-import ./studies
 
 const header = "rating,first_letter,first_prototype,second_letter,second_prototype,first_mean,second_mean,gap,margin,verdict,testers,provisional"
 
@@ -48,14 +47,14 @@ test "the file follows the balanced comparison, and with no verdicts has only it
       "comfort,A,Aurora,B,Borealis,5.25,4.50,0.75,2.41,Too close to call,4,false",
     ]
 
-    lena.send(Server.studies.set_open(id, false))
-    signed_in("ann").send(Server.sessions.withdraw(id, "a-password"))
+    set_open(lena, id, false)
+    withdraw(signed_in("ann"), id)
     expect lines(lena, id) == [
       "sharpness,A,Aurora,B,Borealis,5.75,3.75,2.00,4.30,Too close to call,4,false",
       "comfort,A,Aurora,B,Borealis,5.00,4.75,0.25,1.08,Too close to call,4,false",
     ]
 
-    signed_in("bo").send(Server.sessions.withdraw(id, "a-password"))
+    withdraw(signed_in("bo"), id)
     expect lines(lena, id).is_empty()
   })
 }

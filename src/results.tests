@@ -1,11 +1,10 @@
 // The figures here are worked out by hand from the ratings in helpers/samples.tests.
-import calls { Seen }
 import test_tabs { BrowserTab, css }
 import server/scenarios { TestClient, anonymous }
 import ./helpers/accounts { signed_in }
-import ./helpers/leads { downloaded, opened, row_of, sample_plan }
+import ./helpers/leads { downloaded, opened, sample_plan, send_away }
 import ./helpers/samples { finished_study_of_four, study_under_way }
-import ./helpers/testers { enrolled, rate }
+import ./helpers/testers { enrolled, rate, withdraw }
 import ./main { play }
 import ./progress
 import ./sessions { Feedback }
@@ -201,16 +200,15 @@ test "a finisher who withdraws from a closed study leaves every result, and is c
     expect not tab.screen().contains("withdr") and withdrawals_shown(lena, id).is_empty()
 
     tab.click("Close study")
-    ann.send(Server.sessions.withdraw(id, "a-password"))
+    withdraw(ann, id)
     tab.reload()
     expect prototype_rows(tab) == ["A Aurora 3.50 1.00 2", "B Borealis 5.00 1.00 2"]
     expect downloaded(lena, id).map(it => it.name).sorted() == ["bo", "bo", "cy", "cy"]
     just_ann = List.filled(2, Text("1 tester withdrew after answering"))
     expect withdrawals_shown(lena, id) == just_ann
 
-    sending_away = Server.progress.withdraw_tester(id, row_of(lena, id, "di").user_id, Seen.of(0))
-    expect lena.send(sending_away) fails e and e.message == "This study is closed."
-    di.send(Server.sessions.withdraw(id, "a-password"))
+    expect send_away(lena, id, "di", answered: 0) fails e and e.message == "This study is closed."
+    withdraw(di, id)
     expect withdrawals_shown(lena, id) == just_ann
   })
 }
@@ -221,7 +219,7 @@ test "those whom the lead withdrew are counted too, even with no scores left to 
     (lena, id) = opened()
     for name in ["ann", "bo"] {
       rate(enrolled(name, id), id, [(1, 1)])
-      lena.send(Server.progress.withdraw_tester(id, row_of(lena, id, name).user_id, Seen.of(1)))
+      send_away(lena, id, name, answered: 1)
     }
 
     expect withdrawals_shown(lena, id) == List.filled(2, Text("2 testers withdrew after answering"))

@@ -3,8 +3,10 @@ import tasks
 import test_tabs { css, open_tab }
 import server/scenarios { anonymous, kill, start, wait }
 import ./helpers/accounts { join_by_form, joined, sign_in_by_form }
-import ./helpers/leads { opened, plan_of_four, sample_plan }
-import ./helpers/testers { choose, confirm_withdrawal, enrolled, order_of, rate, saved_ratings }
+import ./helpers/leads { opened, plan_of_four, sample_plan, set_open }
+import ./helpers/testers {
+  choose, confirm_withdrawal, enrolled, fair, order_of, rate, saved_ratings, withdraw,
+}
 import ./main { play }
 import ./studies
 import ./study { Plan }
@@ -41,7 +43,7 @@ test "another study's testers don't use up an order" with scenarios {
   play(() => {
     (lena, id) = opened()
     other_id = lena.send(Server.studies.create(sample_plan()))
-    lena.send(Server.studies.set_open(other_id, true))
+    set_open(lena, other_id, true)
     _ = enrolled("ann", other_id)
     expect order_of(enrolled("bo", id), id) == "ABC"
   })
@@ -70,7 +72,7 @@ test "nobody joins twice, or joins their own study, a draft or a closed one" wit
 
     draft_id = lena.send(Server.studies.create(sample_plan()))
     expect bo.send(Server.sessions.join(draft_id)) fails e and e.kind is :not_found
-    lena.send(Server.studies.set_open(id, false))
+    set_open(lena, id, false)
     expect bo.send(joining) fails e and e.message == "This study is closed."
     expect bo.send(Server.sessions.list()).is_empty()
     expect ann.send(Server.sessions.list()).size == 1
@@ -104,8 +106,6 @@ test "once someone has joined, the prototypes are fixed and the study stays" wit
 
 // ## Answering
 
-const fair = Feedback { sharpness: 4, comfort: 4 }
-
 test "a trial can't be skipped, answered twice, or added at the end" with scenarios {
   play(() => {
     (_, id) = opened()
@@ -131,9 +131,9 @@ test "only someone who has joined can answer, and only while the study is open" 
       expect outsider.send(answering) fails e and e.message == "You haven't joined this study."
     }
 
-    lena.send(Server.studies.set_open(id, false))
+    set_open(lena, id, false)
     expect ann.send(answering) fails e and e.message == "This study is closed."
-    lena.send(Server.studies.set_open(id, true))
+    set_open(lena, id, true)
     ann.send(answering)
   })
 }
@@ -173,7 +173,7 @@ test "someone who withdraws frees their order, and a finisher doesn't" with scen
     (_, id) = opened()
     (ann, bo, _) = (enrolled("ann", id), enrolled("bo", id), enrolled("cy", id))
     rate(ann, id, [(4, 4), (4, 4), (4, 4)])
-    bo.send(Server.sessions.withdraw(id, "a-password"))
+    withdraw(bo, id)
     expect ["di", "ed", "flo"].map(name => order_of(enrolled(name, id), id))
       == ["BCA", "ABC", "BCA"]
   })
@@ -183,17 +183,16 @@ test "withdrawing is final, even from a closed study that then reopens" with sce
   play(() => {
     (lena, id) = opened()
     (ann, bo) = (enrolled("ann", id), enrolled("bo", id))
-    for _ in 0..2 { ann.send(Server.sessions.withdraw(id, "a-password")) }
+    for _ in 0..2 { withdraw(ann, id) }
     expect ann.send(Server.sessions.join(id)) fails e
       and e.message.contains("only join a study once")
     expect ann.send(Server.sessions.submit(id, 0, fair)) fails e
       and e.message.contains("no longer in this study")
 
-    lena.send(Server.studies.set_open(id, false))
-    bo.send(Server.sessions.withdraw(id, "a-password"))
-    expect joined("cy").send(Server.sessions.withdraw(id, "a-password")) fails e
-      and e.kind is :forbidden
-    lena.send(Server.studies.set_open(id, true))
+    set_open(lena, id, false)
+    withdraw(bo, id)
+    expect withdraw(joined("cy"), id) fails e and e.kind is :forbidden
+    set_open(lena, id, true)
     expect bo.send(Server.sessions.submit(id, 0, fair)) fails e
       and e.message.contains("no longer in this study")
   })
@@ -340,7 +339,7 @@ test "a tester is asked before they withdraw" with scenarios, test_tabs {
     tab.click("Cancel")
     expect tab.is_visible("Try Aurora")
     tab.click("Withdraw from this study")
-    confirm_withdrawal(tab, "a-password")
+    confirm_withdrawal(tab)
     expect tab.is_visible("You're no longer in this study, and your answers aren't used.")
     expect not tab.is_visible("Try Aurora")
   })
@@ -355,13 +354,13 @@ test "the screens say that a tester can withdraw from a closed study, and let th
     expect tab.is_visible("You can withdraw at any time, even after the study has closed.")
     tab.click("Join this study")
     if each(true, false) { rate(ann, id, [(4, 4), (4, 4), (4, 4)]) }
-    lena.send(Server.studies.set_open(id, false))
+    set_open(lena, id, false)
     expect lena.open_tab("/studies/{id}").has_text(css("main"), "Testers can still withdraw.")
 
     tab.reload()
     expect tab.has_text(css("main"), "The study is closed, but you can still withdraw.")
     tab.click("Withdraw from this study")
-    confirm_withdrawal(tab, "a-password")
+    confirm_withdrawal(tab)
     expect tab.is_visible("You're no longer in this study, and your answers aren't used.")
   })
 }
@@ -372,7 +371,7 @@ test "ratings that were never sent don't come back for another prototype, or ano
     (_, id) = opened()
     (ann, _) = (enrolled("ann", id), enrolled("bo", id))
     tablet = open_tab("/take-part/{id}")
-    sign_in_by_form(tablet, "ann", "a-password")
+    sign_in_by_form(tablet, "ann")
     choose(tablet, 1, 1)
     tablet.type(css("textarea"), "Dreadful")
     wait(5s)
@@ -382,7 +381,7 @@ test "ratings that were never sent don't come back for another prototype, or ano
     } else {
       tablet.set_allowed(:dialogs, true)
       tablet.click("Sign out")
-      sign_in_by_form(tablet, "bo", "a-password")
+      sign_in_by_form(tablet, "bo")
     }
 
     reopened = open_tab("/take-part/{id}")

@@ -1,18 +1,15 @@
 // A lab's tablet is passed around, and people put it down without signing out.
-import calls { Seen }
 import tasks
 import test_tabs { BrowserTab, css, TabStorageArea }
 import server/scenarios { TestClient, wait }
 import ./account
-import ./helpers/accounts { sign_in_by_form, signed_in }
-import ./helpers/leads { opened, row_of, sample_plan }
+import ./helpers/accounts { sign_in_by_form, signed_in, usual_password }
+import ./helpers/leads { opened, row_of, sample_plan, send_away, set_open }
 import ./helpers/samples { case_of_two, finished_by }
-import ./helpers/testers { choose, confirm_withdrawal, enrolled, rate }
+import ./helpers/testers { choose, confirm_withdrawal, enrolled, rate, withdraw }
 import ./main { play }
-import ./progress
 import ./results
 import ./sessions { Feedback }
-import ./studies
 
 test "whoever picks up a finisher's tablet doesn't see their answers" with scenarios, test_tabs {
   play(() => {
@@ -47,7 +44,7 @@ test "a finisher who signs out leaves the study ready for the next tester"
     tablet = zoe.open_tab("/take-part/{id}")
     tablet.click(css("main button.primary"))
     expect zoe.send(Server.sessions.one(id)) fails e and e.kind is :signed_out
-    sign_in_by_form(tablet, "bo", "a-password")
+    sign_in_by_form(tablet, "bo")
     expect tablet.has_text(css("main form"), "Answering as bo")
   })
 }
@@ -70,11 +67,9 @@ type Ending = finished | withdrew | was_withdrawn | closed
 fn bring_about(ending: Ending, lena: TestClient, zoe: TestClient, id: Str) {
   match ending {
     :finished => rate(zoe, id, [(4, 4), (4, 4)])
-    :withdrew => zoe.send(Server.sessions.withdraw(id, "a-password"))
-    :was_withdrawn => {
-      lena.send(Server.progress.withdraw_tester(id, row_of(lena, id, "Zoe").user_id, Seen.of(1)))
-    }
-    :closed => lena.send(Server.studies.set_open(id, false))
+    :withdrew => withdraw(zoe, id)
+    :was_withdrawn => send_away(lena, id, "Zoe", answered: 1)
+    :closed => set_open(lena, id, false)
   }
 
   wait(3s)
@@ -135,7 +130,7 @@ test "withdrawing at the tablet hides what was shown, and what was never sent"
     }
 
     tablet.click("Withdraw from this study")
-    confirm_withdrawal(tablet, "a-password")
+    confirm_withdrawal(tablet)
     expect tablet.is_visible("Show my answers") and answers_on(tablet).is_empty()
   })
 }
@@ -147,7 +142,7 @@ test "answers that were shown during one pause are hidden at the next" with scen
     tablet = tablet_in_use(zoe, id)
     bring_about(:closed, lena, zoe, id)
     tablet.click("Show my answers")
-    lena.send(Server.studies.set_open(id, true))
+    set_open(lena, id, true)
     wait(3s)
     expect tablet.is_visible("Glare") and not tablet.is_visible("Show my answers")
 
@@ -182,8 +177,8 @@ test "whoever picks up a finisher's tablet can't withdraw them, and they themsel
     with scenarios, test_tabs {
   play(() => {
     (lena, id) = finished_by(case_of_two)
-    lena.send(Server.studies.set_open(id, false))
-    signed_in("bo").send(Server.account.change_password("a-password", "bos-own-password"))
+    set_open(lena, id, false)
+    signed_in("bo").send(Server.account.change_password(usual_password, "bos-own-password"))
     ann = signed_in("ann")
     tablet = ann.open_tab("/take-part/{id}")
     tablet.click("Withdraw from this study")
@@ -199,7 +194,7 @@ test "whoever picks up a finisher's tablet can't withdraw them, and they themsel
     expect refusal.status() == 400 and refusal.text_at("message") == "password: is needed"
     expect_four_testers_and_their_closing(lena, id)
 
-    confirm_withdrawal(tablet, "a-password")
+    confirm_withdrawal(tablet)
     expect tablet.is_visible("You're no longer in this study, and your answers aren't used.")
     expect tablet.count(css("dialog")) == 0
     expect lena.send(Server.results.of_study(id, :balanced)).tester_count == 2
@@ -214,7 +209,7 @@ test "withdrawing takes the password at every stage, in an open study or a close
     (lena, id) = opened(sample_plan(["Aurora", "Borealis"]))
     zoe = enrolled("Zoe", id)
     rate(zoe, id, List.filled(each(0, 1, 2), (4, 4)))
-    lena.send(Server.studies.set_open(id, each(true, false)))
+    set_open(lena, id, each(true, false))
     before = row_of(lena, id, "Zoe")
     for guess in ["", "A-password", "a-passwor"] {
       expect zoe.send(Server.sessions.withdraw(id, guess)) fails e
@@ -222,7 +217,7 @@ test "withdrawing takes the password at every stage, in an open study or a close
     }
 
     expect row_of(lena, id, "Zoe") == before
-    zoe.send(Server.sessions.withdraw(id, "a-password"))
+    withdraw(zoe, id)
     expect row_of(lena, id, "Zoe").standing is :withdrawn
   })
 }
@@ -242,7 +237,7 @@ test "guesses are slowed, even from several devices at once, and the tester can 
     expect row_of(lena, id, "Zoe").standing is :testing
 
     wait(30s)
-    zoe.send(Server.sessions.withdraw(id, "a-password"))
+    withdraw(zoe, id)
     expect row_of(lena, id, "Zoe").standing is :withdrawn
   })
 }
@@ -262,9 +257,9 @@ test "a password that was typed to withdraw doesn't stay on the tablet" with sce
     (lena, id) = opened()
     tablet = tablet_in_use(enrolled("Zoe", id), id)
     tablet.click("Withdraw from this study")
-    tablet.type("Your password", "a-password")
+    tablet.type("Your password", usual_password)
     wait(2s)
-    expect stored_on(tablet).contains("Dizzy") and not stored_on(tablet).contains("a-password")
+    expect stored_on(tablet).contains("Dizzy") and not stored_on(tablet).contains(usual_password)
     match each(Abandoning.all) {
       :cancel => tablet.click("Cancel")
       :escape => tablet.press("escape")
@@ -273,7 +268,7 @@ test "a password that was typed to withdraw doesn't stay on the tablet" with sce
         tablet.set_network(:offline)
         tablet.click("Withdraw")
         wait(5s)
-        expect not stored_on(tablet).contains("a-password")
+        expect not stored_on(tablet).contains(usual_password)
         wait(1m)
         tablet.set_network(:ok)
         tablet.click("Cancel")
@@ -282,8 +277,8 @@ test "a password that was typed to withdraw doesn't stay on the tablet" with sce
 
     wait(10s)
     tablet.click("Withdraw from this study")
-    expect tablet.value("Your password") == "" and not tablet.screen().contains("a-password")
-    expect not stored_on(tablet).contains("a-password")
+    expect tablet.value("Your password") == "" and not tablet.screen().contains(usual_password)
+    expect not stored_on(tablet).contains(usual_password)
     expect row_of(lena, id, "Zoe").standing is :testing
   })
 }

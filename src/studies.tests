@@ -4,7 +4,7 @@ import test_tabs { css }
 import server/scenarios { anonymous, wait }
 import ./helpers/accounts { invited, joined, signed_in }
 import ./helpers/leads { opened, sample_plan }
-import ./helpers/testers { enrolled }
+import ./helpers/testers { enrolled, withdraw }
 import ./main { play }
 import ./people
 import ./sessions
@@ -258,7 +258,7 @@ test "the gap that matters starts at 1, and is fixed once someone has joined, ev
     saved = Plan { ..sample_plan(), smallest_gap: 2.0 }
     expect lena.send(Server.studies.setup(id)).plan == saved
 
-    enrolled("zoe", id).send(Server.sessions.withdraw(id, "a-password"))
+    withdraw(enrolled("zoe", id), id)
     refitted = Edit.of(saved, Plan { ..saved, smallest_gap: 0.5 })
     expect lena.send(Server.studies.update(id, refitted)) fails e
       and e.message.contains("the gap that matters can't change")

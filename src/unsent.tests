@@ -3,7 +3,7 @@ import calls { Edit }
 import test_tabs { BrowserTab, css }
 import server/scenarios { TestClient, wait }
 import ./helpers/accounts { invited, sign_in_by_form }
-import ./helpers/leads { opened, sample_plan }
+import ./helpers/leads { opened, sample_plan, set_open }
 import ./helpers/testers { choose, enrolled }
 import ./main { play }
 import ./sessions { Feedback }
@@ -128,7 +128,7 @@ test "a new study doesn't come back after Cancel, or a sign-out" with scenarios,
     } else {
       tab.set_allowed(:dialogs, true)
       tab.click("Sign out")
-      sign_in_by_form(tab, "lena", "a-password")
+      sign_in_by_form(tab, "lena")
     }
 
     tab.click("New study")
@@ -138,9 +138,12 @@ test "a new study doesn't come back after Cancel, or a sign-out" with scenarios,
 
 // ## A tester's form
 
-fn set_open(lena: TestClient, id: Str, is_open: Bool) {
-  lena.send(Server.studies.set_open(id, is_open))
-  wait(3s)
+// It waits after closing and after reopening, so that an open screen hears of each.
+fn close_for_a_while(lena: TestClient, id: Str) {
+  for is_open in [false, true] {
+    set_open(lena, id, is_open)
+    wait(3s)
+  }
 }
 
 test "ratings are still chosen after the study was closed for a moment" with scenarios, test_tabs {
@@ -148,7 +151,7 @@ test "ratings are still chosen after the study was closed for a moment" with sce
     (lena, id) = opened()
     tab = enrolled("ann", id).open_tab("/take-part/{id}")
     choose(tab, 6, 2)
-    for is_open in [false, true] { set_open(lena, id, is_open) }
+    close_for_a_while(lena, id)
     expect tab.is_checked("Sharpness 6") and tab.is_checked("Comfort 2")
   })
 }
@@ -163,9 +166,7 @@ test "a form can be sent after any interruption and any detour" with scenarios, 
     choose(tab, 6, 2)
     tab.type(css("textarea"), comment)
     match each(Interruption.all) {
-      :closed_for_a_while => {
-        for is_open in [false, true] { set_open(lena, id, is_open) }
-      }
+      :closed_for_a_while => close_for_a_while(lena, id)
       :nearly_withdrew => {
         tab.click("Withdraw from this study")
         tab.click("Cancel")
@@ -190,7 +191,7 @@ test "unsent scores leave a shared tablet when their tester signs out" with scen
     expect not tablet.stored_keys(:unsent).is_empty()
     tablet.set_allowed(:dialogs, true)
     tablet.click("Sign out")
-    sign_in_by_form(tablet, "ann", "a-password")
+    sign_in_by_form(tablet, "ann")
     tablet.click("Optics")
     expect tablet.stored_keys(:unsent).is_empty() and not tablet.is_checked("Sharpness 6")
   })

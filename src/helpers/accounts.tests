@@ -9,6 +9,9 @@ import ../people
 import ../reset
 import ../roles { Role }
 
+// Every account starts with this.
+pub const usual_password = "a-password"
+
 // `Server.FILE.NAME(…)` makes the call that the page would. A client's `send` sends it and returns
 // the result, or fails as it would on the page. `post_call` returns the whole reply.
 pub fn joined(name: Str, shown_as: Str? = none) -> TestClient {
@@ -19,7 +22,7 @@ pub fn joined(name: Str, shown_as: Str? = none) -> TestClient {
 }
 
 pub fn post_join(name: Str, code: Text?, shown_as: Str? = none) -> Reply {
-  joining = Server.account.join(shown_as else name, "{name}@example.com", "a-password", code)
+  joining = Server.account.join(shown_as else name, "{name}@example.com", usual_password, code)
   anonymous().post_call(joining)
 }
 
@@ -34,7 +37,7 @@ pub fn mailed_code(name: Str, since: Checkpoint) -> Text {
 
 // The settings in `play` add an admin, who is `signed_in("admin")`.
 pub fn signed_in(name: Str) -> TestClient {
-  signing_in = Server.account.sign_in("{name}@example.com", "a-password")
+  signing_in = Server.account.sign_in("{name}@example.com", usual_password)
   as_user(name).with_login(anonymous().post_call(signing_in))
 }
 
@@ -42,7 +45,7 @@ pub fn signed_in(name: Str) -> TestClient {
 pub fn invited(name: Str, role: Role = :tester) -> (TestClient, Text) {
   (admin, since) = (signed_in("admin"), checkpoint())
   admin.send(Server.people.invite(name, "{name}@example.com", role))
-  anonymous().send(Server.reset.set_password(mailed_code(name, since), "a-password"))
+  anonymous().send(Server.reset.set_password(mailed_code(name, since), usual_password))
   (signed_in(name), id_of(admin, name))
 }
 
@@ -51,25 +54,29 @@ pub fn id_of(admin: TestClient, name: Str) -> Text {
   copy (everyone.first_where(it => it.email == "{name}@example.com") else panic("not listed")).id
 }
 
+pub fn disable(admin: TestClient, name: Str, is_disabled: Bool = true) {
+  admin.send(Server.people.set_disabled(id_of(admin, name), is_disabled))
+}
+
 // ## Through the page
 
 pub fn join_by_form(tab: BrowserTab, name: Str) {
   if not anyone_may_join {
     _ = invited(name)
-    return sign_in_by_form(tab, name, "a-password")
+    return sign_in_by_form(tab, name)
   }
 
   tab.click("Create an account")
   tab.type("Email", "{name}@example.com")
   tab.type("Name", name)
-  tab.type("Password", "a-password")
+  tab.type("Password", usual_password)
   since = checkpoint()
   tab.click("Join")
   tab.type("Code", mailed_code(name, since))
   tab.click("Join")
 }
 
-pub fn sign_in_by_form(tab: BrowserTab, name: Str, password: Str) {
+pub fn sign_in_by_form(tab: BrowserTab, name: Str, password: Str = usual_password) {
   tab.type("Email", "{name}@example.com")
   tab.type("Password", password)
   tab.click("Sign in")

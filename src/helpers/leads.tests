@@ -1,12 +1,14 @@
 // What a study's lead does, and what they're sent.
-import calls { Edit }
+import calls { Edit, Seen }
 import csv
 import server/scenarios { TestClient }
+import ../handovers
+import ../people
 import ../progress { TesterRow }
 import ../spreadsheet { Line }
 import ../studies
 import ../study { Plan, Prototype }
-import ./accounts { invited }
+import ./accounts { id_of, invited, signed_in }
 
 // With three prototypes, the orders are ABC, BCA and CAB.
 pub fn sample_plan(names: [Str] = ["Aurora", "Borealis", "Corona"]) -> Plan {
@@ -22,8 +24,16 @@ pub fn plan_of_four() -> Plan { sample_plan(["Aurora", "Borealis", "Corona", "Da
 pub fn opened(plan: Plan = sample_plan()) -> (TestClient, Text) {
   (lena, _) = invited("lena", :lead)
   id = lena.send(Server.studies.create(plan))
-  lena.send(Server.studies.set_open(id, true))
+  set_open(lena, id, true)
   (lena, id)
+}
+
+pub fn set_open(lead: TestClient, id: Str, is_open: Bool) {
+  lead.send(Server.studies.set_open(id, is_open))
+}
+
+pub fn close_and_reopen(lead: TestClient, id: Str) {
+  for is_open in [false, true] { set_open(lead, id, is_open) }
 }
 
 pub fn change_plan(lena: TestClient, id: Str, change: fn(edit Plan)) {
@@ -38,6 +48,20 @@ pub fn row_of(lena: TestClient, id: Str, name: Str) -> TesterRow {
   copy (testers.first_where(it => it.name == name) else panic("not listed"))
 }
 
+// The lead withdraws a tester, having seen that they've answered this many trials.
+pub fn send_away(lead: TestClient, id: Str, name: Str, answered: Int) {
+  lead.send(Server.progress.withdraw_tester(id, row_of(lead, id, name).user_id, Seen.of(answered)))
+}
+
 pub fn downloaded(client: TestClient, id: Str) -> List<Line> {
   csv.decode<Line>(client.get("/downloads/{id}").body, ',')
+}
+
+// The admin makes the study's lead a tester, hands it over, and makes them a lead again.
+pub fn replace_lead(id: Str, lead_name: Str, successor_id: Str) {
+  admin = signed_in("admin")
+  lead_id = id_of(admin, lead_name)
+  admin.send(Server.people.set_role(lead_id, :tester))
+  admin.send(Server.handovers.hand_over(id, Seen.of(lead_id), successor_id))
+  admin.send(Server.people.set_role(lead_id, :lead))
 }

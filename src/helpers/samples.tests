@@ -3,11 +3,9 @@ import random
 import server/scenarios { TestClient }
 import ../../share/scale { SmallestGap }
 import ../../share/square
-import ../sessions
-import ../studies
 import ../study { Plan }
-import ./leads { opened, plan_of_four, sample_plan }
-import ./testers { enrolled, rate }
+import ./leads { close_and_reopen, opened, plan_of_four, sample_plan }
+import ./testers { enrolled, rate, withdraw }
 
 // Returns Lena and her study, which wants two finishers in each order. It stands like this:
 //
@@ -24,7 +22,7 @@ pub fn study_under_way() -> (TestClient, Text) {
   rate(cy, id, [(1, 1), (1, 1), (1, 1)])
   rate(flo, id, [(2, 5), (7, 4), (4, 4)])
   rate(ed, id, [(1, 2)])
-  cy.send(Server.sessions.withdraw(id, "a-password"))
+  withdraw(cy, id)
   (lena, id)
 }
 
@@ -49,9 +47,7 @@ pub fn study_of_eight(rounds: Int) -> (TestClient, Text) {
   for i in 0..8 * rounds {
     ratings = square.sequence(8, i % 8).map(it => (1 + it / 2 + rng.below(4), 1 + rng.below(7)))
     rate(enrolled("tester{i}", id), id, ratings)
-    if (i + 1) % (8 * 5) == 0 {
-      for is_open in [false, true] { lena.send(Server.studies.set_open(id, is_open)) }
-    }
+    if (i + 1) % (8 * 5) == 0 { close_and_reopen(lena, id) }
   }
 
   (lena, id)

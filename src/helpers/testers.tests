@@ -1,9 +1,12 @@
 // What a tester does, and what they're sent.
+import calls
 import test_tabs { BrowserTab }
 import server/scenarios { TestClient }
 import ../../share/square
 import ../sessions { Feedback }
-import ./accounts { joined }
+import ./accounts { joined, usual_password }
+
+pub const fair = Feedback { sharpness: 4, comfort: 4 }
 
 // Has someone create an account and join the study.
 pub fn enrolled(name: Str, id: Str) -> TestClient {
@@ -29,6 +32,11 @@ pub fn saved_ratings(client: TestClient, id: Str) -> List<(Int, Int)> {
   answers.map(it => (Int(it.sharpness), Int(it.comfort)))
 }
 
+// The call with which a tester withdraws, giving the right password.
+pub fn withdrawal(id: Str) -> calls.ExportCall<()> { Server.sessions.withdraw(id, usual_password) }
+
+pub fn withdraw(client: TestClient, id: Str) { client.send(withdrawal(id)) }
+
 // ## Through the page
 
 pub fn choose(tab: BrowserTab, sharpness: Int, comfort: Int) {
@@ -36,7 +44,7 @@ pub fn choose(tab: BrowserTab, sharpness: Int, comfort: Int) {
   tab.click("Comfort {comfort}")
 }
 
-pub fn confirm_withdrawal(tab: BrowserTab, password: Str) {
+pub fn confirm_withdrawal(tab: BrowserTab, password: Str = usual_password) {
   tab.type("Your password", password)
   tab.click("Withdraw")
 }
