@@ -12,7 +12,7 @@ A tester's answers are hidden whenever no trial is due, and "Sign out" is then t
 
 **An account can make 50 calls at once, and then 10 a second,** over all of its devices. Any more are refused with 429, and save nothing. Other accounts aren't affected, even at the same address, and an open screen's live updates are counted apart. Signing in, joining and asking for a password link come before there's an account to count, so they have only Stet's own limits (`stet doc SERVER-DEFAULTS`).
 
-`stet test` runs the tests and `stet prove` the proofs. The tests and `stet run --watch` need Node 22.15 or later. src/notices.tests needs Chromium too. src/phones.tests measures the screens, and only runs with `--browser`. test/flood.py floods the built server, and test/largest_study.py times its verdicts and closings on 400 testers. Both need `--scripts` and Python 3. NOTES.md has the rules.
+`stet test` runs the tests and `stet prove` the proofs. The tests and `stet run --watch` need Node 22.15 or later. src/notices.tests needs Chromium too. src/screen_sizes.tests measures the screens, and only runs with `--browser`. test/flood.py floods the built server, and test/largest_study.py times its verdicts and closings on 400 testers. Both need `--scripts` and Python 3. NOTES.md has the rules.
 
 ## How the verdicts are reached
 Sharpness and comfort are judged separately, from the balanced comparison alone. With N testers and k prototypes:

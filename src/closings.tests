@@ -3,9 +3,7 @@ import tasks
 import test_tabs { BrowserTab, css }
 import server/scenarios { TestClient, anonymous, kill, start, wait }
 import ./helpers/accounts { id_of, invited, signed_in }
-import ./helpers/leads {
-  change_plan, close_and_reopen, opened, replace_lead, sample_plan, set_open,
-}
+import ./helpers/leads { change_plan, close_and_reopen, opened, replace_lead, sample_plan, set_open }
 import ./helpers/samples { case_of_three, case_of_two, finish, finished_by, Finisher }
 import ./helpers/testers { rate, withdraw }
 import ./helpers/timing { press_while_behind, race }

@@ -6,9 +6,7 @@ import server/scenarios { wait }
 import ../share/scale { Measure, SmallestGap }
 import ./helpers/accounts { invited, signed_in }
 import ./helpers/leads { change_plan, opened, replace_lead, sample_plan, set_open }
-import ./helpers/samples {
-  case_of_three, case_of_two, finish, finished_by, study_of_eight, Finisher,
-}
+import ./helpers/samples { case_of_three, case_of_two, finish, finished_by, study_of_eight, Finisher }
 import ./helpers/testers { enrolled, rate, withdraw }
 import ./helpers/timing { press_while_behind }
 import ./main { play }

@@ -6,9 +6,8 @@ import server/scenarios { TestClient, kill, start, wait }
 import ../share/scale { Measure, Rating, Scores }
 import ./closings { Finding }
 import ./helpers/accounts { invited, joined }
-import ./helpers/leads {
-  downloaded, opened, plan_of_four, replace_lead, row_of, send_away, set_open,
-}
+import ./helpers/leads { downloaded, opened, plan_of_four, replace_lead, row_of, send_away, set_open }
+import ./helpers/samples { finish }
 import ./helpers/testers { order_of, saved_ratings, withdraw }
 import ./main { play }
 import ./progress { Standing }

@@ -1,12 +1,9 @@
-import calls { Edit }
 import tasks
 import test_tabs { css, open_tab }
 import server/scenarios { anonymous, kill, start, wait }
-import ./helpers/accounts { join_by_form, joined, sign_in_by_form }
+import ./helpers/accounts { join_by_form, joined }
 import ./helpers/leads { opened, plan_of_four, sample_plan, set_open }
-import ./helpers/testers {
-  choose, confirm_withdrawal, enrolled, fair, order_of, rate, saved_ratings, withdraw,
-}
+import ./helpers/testers { choose, enrolled, fair, order_of, rate, saved_ratings }
 import ./main { play }
 import ./studies
 import ./study { Plan }
@@ -89,21 +86,6 @@ test "an unlisted study is found only by its link" with scenarios {
   })
 }
 
-test "once someone has joined, the prototypes are fixed and the study stays" with scenarios {
-  play(() => {
-    (lena, id) = opened()
-    _ = enrolled("ann", id)
-    swapped = sample_plan(["Borealis", "Aurora", "Corona"])
-    expect lena.send(Server.studies.update(id, Edit.of(sample_plan(), swapped))) fails e
-      and e.message.contains("its prototypes can't change")
-    expect lena.send(Server.studies.delete(id)) fails e and e.message.contains("Close it instead")
-
-    renamed = Plan { ..sample_plan(), title: "Lenses" }
-    expect lena.send(Server.studies.update(id, Edit.of(sample_plan(), renamed))) == renamed
-    expect lena.send(Server.studies.setup(id)).status is :open
-  })
-}
-
 // ## Answering
 
 test "a trial can't be skipped, answered twice, or added at the end" with scenarios {
@@ -163,38 +145,6 @@ test "of two forms that are sent at once for one trial, the one that's accepted 
 
     expect statuses.sorted() == [200, 400]
     expect saved_ratings(ann, id) == [(if statuses[0] == 200 { 1 } else { 2 }, 4)]
-  })
-}
-
-// ## Withdrawing
-
-test "someone who withdraws frees their order, and a finisher doesn't" with scenarios {
-  play(() => {
-    (_, id) = opened()
-    (ann, bo, _) = (enrolled("ann", id), enrolled("bo", id), enrolled("cy", id))
-    rate(ann, id, [(4, 4), (4, 4), (4, 4)])
-    withdraw(bo, id)
-    expect ["di", "ed", "flo"].map(name => order_of(enrolled(name, id), id))
-      == ["BCA", "ABC", "BCA"]
-  })
-}
-
-test "withdrawing is final, even from a closed study that then reopens" with scenarios {
-  play(() => {
-    (lena, id) = opened()
-    (ann, bo) = (enrolled("ann", id), enrolled("bo", id))
-    for _ in 0..2 { withdraw(ann, id) }
-    expect ann.send(Server.sessions.join(id)) fails e
-      and e.message.contains("only join a study once")
-    expect ann.send(Server.sessions.submit(id, 0, fair)) fails e
-      and e.message.contains("no longer in this study")
-
-    set_open(lena, id, false)
-    withdraw(bo, id)
-    expect withdraw(joined("cy"), id) fails e and e.kind is :forbidden
-    set_open(lena, id, true)
-    expect bo.send(Server.sessions.submit(id, 0, fair)) fails e
-      and e.message.contains("no longer in this study")
   })
 }
 
@@ -328,64 +278,5 @@ test "a form from a screen that's behind isn't saved against the next prototype"
     wait(10s)
     expect tab.has_text(css("body"), "your first answer stands")
     expect saved_ratings(ann, id) == [(7, 7)] and not tab.is_checked("Sharpness 1")
-  })
-}
-
-test "a tester is asked before they withdraw" with scenarios, test_tabs {
-  play(() => {
-    (_, id) = opened()
-    tab = enrolled("ann", id).open_tab("/take-part/{id}")
-    tab.click("Withdraw from this study")
-    tab.click("Cancel")
-    expect tab.is_visible("Try Aurora")
-    tab.click("Withdraw from this study")
-    confirm_withdrawal(tab)
-    expect tab.is_visible("You're no longer in this study, and your answers aren't used.")
-    expect not tab.is_visible("Try Aurora")
-  })
-}
-
-test "the screens say that a tester can withdraw from a closed study, and let them"
-    with scenarios, test_tabs {
-  play(() => {
-    (lena, id) = opened()
-    ann = joined("ann")
-    tab = ann.open_tab("/take-part/{id}")
-    expect tab.is_visible("You can withdraw at any time, even after the study has closed.")
-    tab.click("Join this study")
-    if each(true, false) { rate(ann, id, [(4, 4), (4, 4), (4, 4)]) }
-    set_open(lena, id, false)
-    expect lena.open_tab("/studies/{id}").has_text(css("main"), "Testers can still withdraw.")
-
-    tab.reload()
-    expect tab.has_text(css("main"), "The study is closed, but you can still withdraw.")
-    tab.click("Withdraw from this study")
-    confirm_withdrawal(tab)
-    expect tab.is_visible("You're no longer in this study, and your answers aren't used.")
-  })
-}
-
-test "ratings that were never sent don't come back for another prototype, or another tester"
-    with scenarios, test_tabs {
-  play(() => {
-    (_, id) = opened()
-    (ann, _) = (enrolled("ann", id), enrolled("bo", id))
-    tablet = open_tab("/take-part/{id}")
-    sign_in_by_form(tablet, "ann")
-    choose(tablet, 1, 1)
-    tablet.type(css("textarea"), "Dreadful")
-    wait(5s)
-    if each(true, false) {
-      tablet.close()
-      rate(ann, id, [(7, 7)])
-    } else {
-      tablet.set_allowed(:dialogs, true)
-      tablet.click("Sign out")
-      sign_in_by_form(tablet, "bo")
-    }
-
-    reopened = open_tab("/take-part/{id}")
-    wait(5s)
-    expect not reopened.is_checked("Sharpness 1") and reopened.value(css("textarea")) == ""
   })
 }

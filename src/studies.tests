@@ -1,7 +1,7 @@
 import bytes { Bytes }
 import format
 import test_tabs { css }
-import server/scenarios { anonymous, wait }
+import server/scenarios { anonymous, becomes_true, wait }
 import ./helpers/accounts { invited, joined, signed_in }
 import ./helpers/leads { opened, sample_plan }
 import ./helpers/testers { enrolled, withdraw }
@@ -194,6 +194,38 @@ test "a lead deletes a study that nobody has joined" with scenarios, test_tabs {
     tab.click("Delete study")
     tab.click("Delete")
     expect tab.address() == "/" and lena.send(Server.studies.mine()).is_empty()
+  })
+}
+
+// ## Once someone has joined
+
+test "once someone has joined, the prototypes are fixed and the study stays" with scenarios {
+  play(() => {
+    (lena, id) = opened()
+    _ = enrolled("ann", id)
+    swapped = sample_plan(["Borealis", "Aurora", "Corona"])
+    expect lena.send(Server.studies.update(id, Edit.of(sample_plan(), swapped))) fails e
+      and e.message.contains("its prototypes can't change")
+    expect lena.send(Server.studies.delete(id)) fails e and e.message.contains("Close it instead")
+
+    renamed = Plan { ..sample_plan(), title: "Lenses" }
+    expect lena.send(Server.studies.update(id, Edit.of(sample_plan(), renamed))) == renamed
+    expect lena.send(Server.studies.setup(id)).status is :open
+  })
+}
+
+test "the prototypes lock if someone joins while they're being edited" with scenarios, test_tabs {
+  play(() => {
+    (lena, id) = opened()
+    tab = lena.open_tab("/studies/{id}")
+    tab.click("Setup")
+    tab.type("Title", "Lenses")
+    tab.type("Prototype A", "Zenith")
+    _ = enrolled("ann", id)
+    expect becomes_true(5s, () => tab.attribute("Prototype A", "readonly") is not none)
+    expect tab.value("Prototype A") == "Aurora" and not tab.is_visible("Delete study")
+    tab.press_in("Title", "enter")
+    expect tab.texts(css("h1")) == ["Lenses"]
   })
 }
 

@@ -1,10 +1,10 @@
 // What someone has entered and not yet sent waits for them, whatever takes its form off the screen.
 import calls { Edit }
-import test_tabs { BrowserTab, css }
+import test_tabs { BrowserTab, css, open_tab }
 import server/scenarios { TestClient, wait }
 import ./helpers/accounts { invited, sign_in_by_form }
 import ./helpers/leads { opened, sample_plan, set_open }
-import ./helpers/testers { choose, enrolled }
+import ./helpers/testers { choose, enrolled, rate }
 import ./main { play }
 import ./sessions { Feedback }
 import ./studies
@@ -179,6 +179,31 @@ test "a form can be sent after any interruption and any detour" with scenarios, 
       == [Feedback { sharpness: 6, comfort: 2, comment }]
     expect not returned.is_checked("Sharpness 6") and returned.value(css("textarea")) == ""
     expect returned.stored_keys(:unsent).is_empty()
+  })
+}
+
+test "ratings that were never sent don't come back for another prototype, or another tester"
+    with scenarios, test_tabs {
+  play(() => {
+    (_, id) = opened()
+    (ann, _) = (enrolled("ann", id), enrolled("bo", id))
+    tablet = open_tab("/take-part/{id}")
+    sign_in_by_form(tablet, "ann")
+    choose(tablet, 1, 1)
+    tablet.type(css("textarea"), "Dreadful")
+    wait(5s)
+    if each(true, false) {
+      tablet.close()
+      rate(ann, id, [(7, 7)])
+    } else {
+      tablet.set_allowed(:dialogs, true)
+      tablet.click("Sign out")
+      sign_in_by_form(tablet, "bo")
+    }
+
+    reopened = open_tab("/take-part/{id}")
+    wait(5s)
+    expect not reopened.is_checked("Sharpness 1") and reopened.value(css("textarea")) == ""
   })
 }
 

@@ -1,7 +1,7 @@
 // What a tester does, and what they're sent.
 import calls
-import test_tabs { BrowserTab }
-import server/scenarios { TestClient }
+import test_tabs { BrowserTab, css }
+import server/scenarios { TestClient, wait }
 import ../../share/square
 import ../sessions { Feedback }
 import ./accounts { joined, usual_password }
@@ -47,4 +47,14 @@ pub fn choose(tab: BrowserTab, sharpness: Int, comfort: Int) {
 pub fn confirm_withdrawal(tab: BrowserTab, password: Str = usual_password) {
   tab.type("Your password", password)
   tab.click("Withdraw")
+}
+
+// Zoe has saved an answer for her first trial, and filled in the second's form without sending it.
+pub fn tablet_in_use(zoe: TestClient, id: Str) -> BrowserTab {
+  zoe.send(Server.sessions.submit(id, 0, Feedback { sharpness: 6, comfort: 2, comment: "Glare" }))
+  tablet = zoe.open_tab("/take-part/{id}")
+  choose(tablet, 5, 3)
+  tablet.type(css("textarea"), "Dizzy")
+  wait(2s)
+  tablet
 }

@@ -1,4 +1,5 @@
-// These measure the page, so they need a real browser: `stet test --browser src/phones.tests`.
+// The page fits phones, tablets and desktops. These tests measure it, so they need a real browser:
+// `stet test --browser src/screen_sizes.tests`.
 import test_tabs { browser_only, css }
 import server/scenarios { TestClient }
 import ./helpers/accounts { disable, invited, signed_in }
