@@ -15,7 +15,7 @@ import ./studies
 import ./study { Plan }
 
 // This fails if a user can see or change what's another's, or use what's only for staff. It finds
-// each export by itself. If the app is meant to share something, list that here.
+// each export by itself, and the list has those that are meant for everyone.
 test "each route keeps users apart" with scenarios {
   set_time_limit(5m)
   access_test.run(play, set_up_users, [
@@ -28,8 +28,8 @@ test "each route keeps users apart" with scenarios {
 }
 
 // The test above lets a `:shared` route send anything. This one plays a scene twice, changing only
-// a secret, and fails if any route then sends an outsider something different. Copy it for each
-// thing that your app hides, such as a private title or a bid.
+// a secret, and fails if any route then sends an outsider something different. The tests that
+// follow do the same for each other thing that the app hides.
 test "only an admin can tell what a tester's email address is" with scenarios {
   set_time_limit(5m)
   two_worlds.run(play, worlds => {

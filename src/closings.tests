@@ -1,9 +1,11 @@
-// The figures are those of the ticket that asked for the list.
+// The figures here come from the method in README.md, and not from the app.
 import tasks
 import test_tabs { BrowserTab, css }
 import server/scenarios { TestClient, anonymous, kill, start, wait }
 import ./helpers/accounts { id_of, invited, signed_in }
-import ./helpers/leads { change_plan, close_and_reopen, opened, replace_lead, sample_plan, set_open }
+import ./helpers/leads {
+  change_plan, close_and_reopen, opened, replace_lead, sample_plan, set_open,
+}
 import ./helpers/samples { case_of_three, case_of_two, finish, finished_by, Finisher }
 import ./helpers/testers { rate, withdraw }
 import ./helpers/timing { press_while_behind, race }

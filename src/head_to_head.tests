@@ -1,4 +1,5 @@
-// The verdicts, as a lead sees them. The figures are those of the ticket that asked for them.
+// The verdicts, as a lead sees them. The figures here come from the method in README.md, and not
+// from the app.
 import random
 import tasks
 import test_tabs { BrowserTab, css }
@@ -6,7 +7,9 @@ import server/scenarios { wait }
 import ../share/scale { Measure, SmallestGap }
 import ./helpers/accounts { invited, signed_in }
 import ./helpers/leads { change_plan, opened, replace_lead, sample_plan, set_open }
-import ./helpers/samples { case_of_three, case_of_two, finish, finished_by, study_of_eight, Finisher }
+import ./helpers/samples {
+  case_of_three, case_of_two, finish, finished_by, study_of_eight, Finisher,
+}
 import ./helpers/testers { enrolled, rate, withdraw }
 import ./helpers/timing { press_while_behind }
 import ./main { play }

@@ -2,7 +2,7 @@
 import server/scenarios
 import ./helpers/accounts { joined, usual_password }  // `joined` is for stet eval.
 
-// Starts the server and runs a scene. Put any settings that the server needs here, as in "LIMIT=5".
+// Starts the server and runs a scene. The server has an admin, and a simulated relay for its mail.
 pub fn play(scene: fn()) {
   settings: [Str] = [
     "ADMIN_EMAIL=admin@example.com",

@@ -6,14 +6,15 @@ import server/scenarios { TestClient, kill, start, wait }
 import ../share/scale { Measure, Rating, Scores }
 import ./closings { Finding }
 import ./helpers/accounts { invited, joined }
-import ./helpers/leads { downloaded, opened, plan_of_four, replace_lead, row_of, send_away, set_open }
-import ./helpers/samples { finish }
+import ./helpers/leads {
+  downloaded, opened, plan_of_four, replace_lead, row_of, send_away, set_open,
+}
+import ./helpers/plain_method { expect_plain_method_agrees, Mark }
 import ./helpers/testers { order_of, saved_ratings, withdraw }
 import ./main { play }
 import ./progress { Standing }
 import ./results { Scope }
 import ./sessions { Feedback }
-import ./verdicts { expect_as_the_ticket_says, Mark }
 
 const orders: List<Text> = ["ABDC", "BCAD", "CDBA", "DACB"]
 const goal = 2
@@ -254,7 +255,7 @@ fn Run.compare_verdicts(self) {
   expect judged.is_provisional == @model.finished().any(count => count < goal)
   expect judged.by_measure.map(it => it.0) == [:sharpness, :comfort]
   for (measure, given) in judged.by_measure {
-    expect_as_the_ticket_says(given, @model.marks(measure), 4, 1.0)
+    expect_plain_method_agrees(given, @model.marks(measure), 4, 1.0)
   }
 }
 

@@ -2,7 +2,8 @@ fn printed(degrees: Int, pairs: Int) -> Text {
   critical_value(degrees, 0.05 / F64(pairs)).to_fixed(4)
 }
 
-// The first three are the ticket's, and the rest are from printed tables.
+// The first three are for 2 prototypes and 4 testers, 3 and 6, and 8 and 400. The rest are from
+// printed tables.
 test printed {
   2, 1       => "4.3027"
   8, 3       => "3.0158"
