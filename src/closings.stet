@@ -10,7 +10,7 @@ import ./balance { Entry }
 import ./closing { Closing }
 import ./evidence { evidence_of, Sheet }
 import ./history { sheets_are_as_saved }
-import ./results
+import ./score_sheets { sheets_of }
 import ./state { State }
 import ./study { Study }
 import ./verdicts { judge, Headline }
@@ -86,8 +86,8 @@ fn outcome_of(db: State, led: LedStudy, saved: Closing) -> Outcome {
   proof sheets_are_as_saved(db, led.id, led.study.side(), counted, saved.counted_ids, :sharpness)
   proof sheets_are_as_saved(db, led.id, led.study.side(), counted, saved.counted_ids, :comfort)
   :found([
-    finding_of(led.study, :sharpness, results.sheets_of(db, led, counted, :sharpness)),
-    finding_of(led.study, :comfort, results.sheets_of(db, led, counted, :comfort)),
+    finding_of(led.study, :sharpness, sheets_of(db, led, counted, :sharpness)),
+    finding_of(led.study, :comfort, sheets_of(db, led, counted, :comfort)),
   ])
 }
 
@@ -96,7 +96,7 @@ fn finding_of(study: Study, measure: Measure, sheets: [Sheet]) -> Finding {
   Finding { measure, headline: given.headline, margin: given.margin }
 }
 
-// ## The same from the saved rows, for the proofs
+// ## What the saved rows call for, for the proofs
 
 pub spec fn due_line(
   db: State,

@@ -4,8 +4,8 @@ import server/backend { User }
 import ../share/square { prototype_at, Index, Side }
 import ./balance
 import ./balance { Entry }
+import ./observations { rated_by, rated_by_one, Observation }
 import ./results
-import ./results { rated_by, rated_by_one }
 import ./state { State }
 
 pub fn every_prototype_has_every_position_equally(
@@ -40,7 +40,7 @@ pub fn every_prototype_has_every_position_equally(
   scores.answer_count() == balance.full_rounds(entries, side)
 }
 
-proof fn cell_size(rated: [results.Observation], prototype: Index, position: Index) {
+proof fn cell_size(rated: [Observation], prototype: Index, position: Index) {
   claim rated.filter(it => it.prototype == prototype).filter(it => it.position == position).size
     == rated.count(it => it.prototype == prototype and it.position == position)
 }

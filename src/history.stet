@@ -8,8 +8,10 @@ import ./balance
 import ./balance { Entry }
 import ./closing { Closing }
 import ./closings { due_line, due_outcome, saved_sheet, saved_sheets, ClosingLine }
+import ./observations { expected_observation_at, rated_by_one }
 import ./results
-import ./results { due_sheets, rated_by_one, sheet_of, HeadToHead }
+import ./results { HeadToHead }
+import ./score_sheets { due_sheets, sheet_of }
 import ./state { keeps_history, State }
 import ./study { Study }
 
@@ -112,7 +114,28 @@ proof fn sheet_is_as_saved(db: State, study_id: Str, side: Side, entry: Entry, m
     saved_sheet(db, study_id, side, entry.user_id, measure),
   )
 
-  results.observes_the_saved_answers(db, study_id, side, entry, side)
+  observes_the_saved_answers(db, study_id, side, entry, side)
+}
+
+// This is about the first `count` positions, and at `side` that's all of a tester's observations.
+proof fn observes_the_saved_answers(
+  db: State,
+  study_id: Str,
+  side: Side,
+  entry: Entry,
+  count: Int,
+) {
+  require 0 <= count <= side
+
+  spec observed =
+    range_list(0, count).filter_map(at => expected_observation_at(db, study_id, side, entry, at))
+  claim observed.map(it => it.given)
+    == range_list(0, count).filter_map(at => access.saved_answer(db, study_id, entry.user_id, at))
+
+  if count > 0 {
+    observes_the_saved_answers(db, study_id, side, entry, count - 1)
+    prove range_list(0, count) == range_list(0, count - 1) + [count - 1]
+  }
 }
 
 // ## It goes on saying it

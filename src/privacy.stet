@@ -11,10 +11,12 @@ import ./balance { Entry }
 import ./closing { Closing }
 import ./closings
 import ./history
+import ./observations { rated_by, rated_by_one }
 import ./progress
 import ./report
 import ./results
 import ./roles { Role }
+import ./score_sheets { due_sheets }
 import ./sessions
 import ./sessions { Session }
 import ./spreadsheet
@@ -137,8 +139,8 @@ proof fn other_studies_are_ignored(was: State, now: State, study_id: Text, key: 
   claim if key.0 != study_id and now.studies.row(study_id) is some(saved) {
     every entry: Entry {
       identical(
-        results.rated_by_one(was, study_id, saved.side(), entry),
-        results.rated_by_one(now, study_id, saved.side(), entry),
+        rated_by_one(was, study_id, saved.side(), entry),
+        rated_by_one(now, study_id, saved.side(), entry),
       )
     }
   }
@@ -157,8 +159,8 @@ proof fn other_studies_are_ignored(was: State, now: State, study_id: Text, key: 
   if key.0 != study_id and now.studies.row(study_id) is some(saved) {
     prove every entry: Entry {
       identical(
-        results.rated_by_one(was, study_id, saved.side(), entry),
-        results.rated_by_one(now, study_id, saved.side(), entry),
+        rated_by_one(was, study_id, saved.side(), entry),
+        rated_by_one(now, study_id, saved.side(), entry),
       )
     } by {
       one_tester_is_unaffected(was, now, study_id, key, saved.side(), entry)
@@ -171,33 +173,21 @@ proof fn other_studies_are_ignored(was: State, now: State, study_id: Text, key: 
 
 proof fn same_for_all_of(was: State, now: State, study_id: Str, side: Side, entries: [Entry]) {
   require every entry in entries {
-    identical(
-      results.rated_by_one(was, study_id, side, entry),
-      results.rated_by_one(now, study_id, side, entry),
-    )
+    identical(rated_by_one(was, study_id, side, entry), rated_by_one(now, study_id, side, entry))
   }
 
-  claim identical(
-    results.rated_by(was, study_id, side, entries),
-    results.rated_by(now, study_id, side, entries),
-  )
+  claim identical(rated_by(was, study_id, side, entries), rated_by(now, study_id, side, entries))
 }
 
 spec fn give_the_same_scores(was: State, now: State, study_id: Str, side: Side) -> Bool {
   entries = now.entries_of(study_id)
   counted = balance.balanced(entries, side)
-  identical(
-    results.rated_by(was, study_id, side, entries),
-    results.rated_by(now, study_id, side, entries),
-  )
-    and identical(
-      results.rated_by(was, study_id, side, counted),
-      results.rated_by(now, study_id, side, counted),
-    )
+  identical(rated_by(was, study_id, side, entries), rated_by(now, study_id, side, entries))
+    and identical(rated_by(was, study_id, side, counted), rated_by(now, study_id, side, counted))
     and every measure: Measure {
       identical(
-        results.due_sheets(was, study_id, side, counted, measure),
-        results.due_sheets(now, study_id, side, counted, measure),
+        due_sheets(was, study_id, side, counted, measure),
+        due_sheets(now, study_id, side, counted, measure),
       )
     }
 }
@@ -278,8 +268,8 @@ proof fn withdrawn_testers_are_ignored(was: State, now: State, key: (Text, Text,
   claim if now.studies.row(key.0) is some(saved) {
     every entry in now.entries_of(key.0) {
       identical(
-        results.rated_by_one(was, key.0, saved.side(), entry),
-        results.rated_by_one(now, key.0, saved.side(), entry),
+        rated_by_one(was, key.0, saved.side(), entry),
+        rated_by_one(now, key.0, saved.side(), entry),
       )
     }
   }
@@ -295,8 +285,8 @@ proof fn withdrawn_testers_are_ignored(was: State, now: State, key: (Text, Text,
   if now.studies.row(key.0) is some(saved) {
     prove every entry in now.entries_of(key.0) {
       identical(
-        results.rated_by_one(was, key.0, saved.side(), entry),
-        results.rated_by_one(now, key.0, saved.side(), entry),
+        rated_by_one(was, key.0, saved.side(), entry),
+        rated_by_one(now, key.0, saved.side(), entry),
       )
     } by {
       one_tester_is_unaffected(was, now, key.0, key, saved.side(), entry)
@@ -318,8 +308,8 @@ proof fn one_tester_is_unaffected(
   require identical(was.names, now.names), now.answers.differs_only_at(was.answers, key)
   require study_id != key.0 or entry.tester.is_withdrawn or entry.user_id != key.1
   claim identical(
-    results.rated_by_one(was, study_id, side, entry),
-    results.rated_by_one(now, study_id, side, entry),
+    rated_by_one(was, study_id, side, entry),
+    rated_by_one(now, study_id, side, entry),
   )
 }
 

@@ -6,11 +6,12 @@ import ../share/square { Index, Side }
 import ../share/verdict { min_testers }
 import ./access
 import ./access { LedStudy }
-import ./account
-import ./answer { Answer }
 import ./balance
 import ./balance { Entry }
 import ./evidence { evidence_of, Sheet }
+import ./observations
+import ./observations { rated_by, Observation }
+import ./score_sheets { due_sheets, sheets_of }
 import ./state { State }
 import ./study { Study }
 import ./verdicts { judge, Verdicts }
@@ -72,7 +73,7 @@ export query of_study(user: User, db: State, study_id: Text, scope: Scope) -> Re
   (entries, side) = (access.entries(db, led), led.study.side())
   withdrawn_count = withdrawn_after_answering(entries)
   chosen = if scope is :balanced { balance.balanced(entries, side) } else { entries }
-  seen = all_observations(db, led, chosen)
+  seen = observations.of_testers(db, led, chosen)
   judged = if scope is :balanced {
     head_to_head(
       led.study,
@@ -84,22 +85,6 @@ export query of_study(user: User, db: State, study_id: Text, scope: Scope) -> Re
   }
 
   results_of(led, scope, withdrawn_count, seen, judged)
-}
-
-pub spec fn due_results(db: State, led: LedStudy, scope: Scope) -> Results {
-  (entries, side) = (db.entries_of(led.id), led.study.side())
-  withdrawn_count = withdrawn_after_answering(entries)
-  if scope is :everyone {
-    return results_of(led, scope, withdrawn_count, rated_by(db, led.id, side, entries), none)
-  }
-
-  counted = balance.balanced(entries, side)
-  judged = head_to_head(
-    led.study,
-    due_sheets(db, led.id, side, counted, :sharpness),
-    due_sheets(db, led.id, side, counted, :comfort),
-  )
-  results_of(led, scope, withdrawn_count, rated_by(db, led.id, side, counted), judged)
 }
 
 fn results_of(
@@ -151,33 +136,6 @@ pub fn head_to_head(saved: Study, sharpness: [Sheet], comfort: [Sheet]) -> HeadT
   }
 }
 
-pub fn sheets_of(db: State, led: LedStudy, entries: [Entry], measure: Measure) -> List<Sheet> {
-  proved require every entry in entries { db.testers.row((led.id, entry.user_id)) == entry.tester }
-  claim identical(result, due_sheets(db, led.id, led.study.side(), entries, measure))
-
-  entries.map(entry => sheet_of(entry, observations(db, led, entry), measure))
-}
-
-pub fn sheet_of(entry: Entry, own: [Observation], measure: Measure) -> Sheet {
-  claim result.order == entry.tester.order and result.scores.size == own.size
-  claim every i, it in own {
-    result.scores[i] == if measure is :comfort { it.given.comfort } else { it.given.sharpness }
-  }
-
-  Sheet { order: entry.tester.order, scores: own.map(it => it.given.rating(measure)) }
-}
-
-// One sheet for each of these testers, with their saved ratings.
-pub spec fn due_sheets(
-  db: State,
-  study_id: Str,
-  side: Side,
-  entries: [Entry],
-  measure: Measure,
-) -> [Sheet] {
-  entries.map(entry => sheet_of(entry, rated_by_one(db, study_id, side, entry), measure))
-}
-
 fn withdrawn_after_answering(entries: [Entry]) -> Int {
   // Everyone who has answered is either still in the study, or counted here.
   claim result + entries.count(it => it.tester.answered != 0 and not it.tester.is_withdrawn)
@@ -186,46 +144,54 @@ fn withdrawn_after_answering(entries: [Entry]) -> Int {
   entries.count(it => it.tester.is_withdrawn and it.tester.answered > 0)
 }
 
-// Each saved answer of these testers, once, unless they've withdrawn. It's about the prototype that
-// their order has at its position.
-pub spec fn rated_by(db: State, study_id: Str, side: Side, entries: [Entry]) -> [Observation] {
-  entries.flat_map(entry => rated_by_one(db, study_id, side, entry))
-}
+fn prototype_result(led: LedStudy, prototype: Index, seen: [Observation]) -> PrototypeResult {
+  claim reports_on(result, led.study, prototype, seen.filter(it => it.prototype == prototype))
 
-pub spec fn rated_by_one(db: State, study_id: Str, side: Side, entry: Entry) -> [Observation] {
-  if entry.tester.is_withdrawn { return [] }
-  range_list(0, side).filter_map(position => Observation {
-    tester_name: account.name_of(db, entry.user_id),
-    position,
-    prototype: square.sequence(side, entry.tester.order)[position],
-    given: try access.saved_answer(db, study_id, entry.user_id, position),
-  })
-}
-
-// This is about the first `count` positions, and at `side` that's all of `rated_by_one`.
-pub proof fn observes_the_saved_answers(
-  db: State,
-  study_id: Str,
-  side: Side,
-  entry: Entry,
-  count: Int,
-) {
-  require 0 <= count <= side
-
-  spec observed = range_list(0, count).filter_map(position => Observation {
-    tester_name: account.name_of(db, entry.user_id),
-    position,
-    prototype: square.sequence(side, entry.tester.order)[position],
-    given: try access.saved_answer(db, study_id, entry.user_id, position),
-  })
-
-  claim observed.map(it => it.given)
-    == range_list(0, count).filter_map(at => access.saved_answer(db, study_id, entry.user_id, at))
-
-  if count > 0 {
-    observes_the_saved_answers(db, study_id, side, entry, count - 1)
-    prove range_list(0, count) == range_list(0, count - 1) + [count - 1]
+  own = seen.filter(it => it.prototype == prototype)
+  with_comments = own.filter(it => not it.given.comment.is_blank())
+  PrototypeResult {
+    prototype,
+    name: led.study.plan.prototypes[prototype].name,
+    overall: scores_of(own),
+    by_position: scores_by_position(led, own),
+    remarks: with_comments.sorted_by(it => it.position).map(it => Remark {
+      tester_name: it.tester_name,
+      position: it.position,
+      text: it.given.comment,
+    }),
   }
+}
+
+fn scores_by_position(led: LedStudy, seen: [Observation]) -> List<Scores> {
+  claim splits_by_position(result, led.study.side(), seen)
+
+  square.all(led.study.side())
+    .map(position => scores_of(seen.filter(it => it.position == position)))
+}
+
+fn scores_of(seen: [Observation]) -> Scores {
+  Scores {
+    sharpness: seen.map(it => it.given.sharpness),
+    comfort: seen.map(it => it.given.comfort),
+  }
+}
+
+// ## What the saved rows call for, for the proofs
+
+pub spec fn due_results(db: State, led: LedStudy, scope: Scope) -> Results {
+  (entries, side) = (db.entries_of(led.id), led.study.side())
+  withdrawn_count = withdrawn_after_answering(entries)
+  if scope is :everyone {
+    return results_of(led, scope, withdrawn_count, rated_by(db, led.id, side, entries), none)
+  }
+
+  counted = balance.balanced(entries, side)
+  judged = head_to_head(
+    led.study,
+    due_sheets(db, led.id, side, counted, :sharpness),
+    due_sheets(db, led.id, side, counted, :comfort),
+  )
+  results_of(led, scope, withdrawn_count, rated_by(db, led.id, side, counted), judged)
 }
 
 // Each group of scores has the ratings and the comments that belong to it, and no others.
@@ -272,67 +238,4 @@ spec fn splits_by_position(groups: [Scores], side: Side, rated: [Observation]) -
 spec fn has_ratings(scores: Scores, rated: [Observation]) -> Bool {
   scores.sharpness == rated.map(it => it.given.sharpness)
     and scores.comfort == rated.map(it => it.given.comfort)
-}
-
-// An answer, with who gave it and what it was about.
-pub type Observation {
-  pub readonly tester_name: Text,
-  pub readonly position: Index,
-  pub readonly prototype: Index,
-  pub readonly given: Answer,
-}
-
-fn all_observations(db: State, led: LedStudy, entries: [Entry]) -> List<Observation> {
-  proved require every entry in entries { db.testers.row((led.id, entry.user_id)) == entry.tester }
-  claim result == rated_by(db, led.id, led.study.side(), entries)
-
-  entries.flat_map(entry => observations(db, led, entry))
-}
-
-pub fn observations(db: State, led: LedStudy, entry: Entry) -> List<Observation> {
-  claim if db.testers.row((led.id, entry.user_id)) == entry.tester {
-    result == rated_by_one(db, led.id, led.study.side(), entry)
-  }
-
-  side = led.study.side()
-  positions = List.filled_by(side, position => position)
-  prove positions == range_list(0, side)
-  positions.filter_map(position => Observation {
-    tester_name: account.name_of(db, entry.user_id),
-    position,
-    prototype: square.prototype_at(side, entry.tester.order, position),
-    given: try access.answer_for_lead(db, led, entry.user_id, position),
-  })
-}
-
-fn prototype_result(led: LedStudy, prototype: Index, seen: [Observation]) -> PrototypeResult {
-  claim reports_on(result, led.study, prototype, seen.filter(it => it.prototype == prototype))
-
-  own = seen.filter(it => it.prototype == prototype)
-  with_comments = own.filter(it => not it.given.comment.is_blank())
-  PrototypeResult {
-    prototype,
-    name: led.study.plan.prototypes[prototype].name,
-    overall: scores_of(own),
-    by_position: scores_by_position(led, own),
-    remarks: with_comments.sorted_by(it => it.position).map(it => Remark {
-      tester_name: it.tester_name,
-      position: it.position,
-      text: it.given.comment,
-    }),
-  }
-}
-
-fn scores_by_position(led: LedStudy, seen: [Observation]) -> List<Scores> {
-  claim splits_by_position(result, led.study.side(), seen)
-
-  square.all(led.study.side())
-    .map(position => scores_of(seen.filter(it => it.position == position)))
-}
-
-fn scores_of(seen: [Observation]) -> Scores {
-  Scores {
-    sharpness: seen.map(it => it.given.sharpness),
-    comfort: seen.map(it => it.given.comfort),
-  }
 }

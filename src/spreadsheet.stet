@@ -11,7 +11,8 @@ import ./access
 import ./access { LedStudy }
 import ./balance
 import ./balance { Entry }
-import ./results
+import ./observations
+import ./observations { rated_by_one }
 import ./state { database, State }
 import ./study { Study }
 
@@ -59,7 +60,7 @@ fn tester_lines(db: State, led: LedStudy, entry: Entry, number: Size, is_used: B
   proved require db.testers.row((led.id, entry.user_id)) == entry.tester
   claim identical(result, due_lines_of(db, led.id, led.study, entry, number, is_used))
 
-  results.observations(db, led, entry).map(seen => Line {
+  observations.of_tester(db, led, entry).map(seen => Line {
     tester: number,
     name: seen.tester_name,
     order: entry.tester.order + 1,
@@ -72,6 +73,18 @@ fn tester_lines(db: State, led: LedStudy, entry: Entry, number: Size, is_used: B
     comment: seen.given.comment,
   })
 }
+
+fn file_of(lines: [Line]) -> http.Response {
+  var sheet = csv.Writer.for_people(',')
+  sheet.write_header<Line>()
+  for line in lines {
+    sheet.write_record(line) catch _ { panic("each field of a Line fits in a cell") }
+  }
+
+  sheets.download("answers.csv", sheet)
+}
+
+// ## What the saved rows call for, for the proofs
 
 // The file has a line for each answer, which is marked just if the balanced comparison uses it.
 pub spec fn due_lines(db: State, study_id: Str, saved: Study) -> [Line] {
@@ -90,7 +103,7 @@ spec fn due_lines_of(
   number: Size,
   is_used: Bool,
 ) -> [Line] {
-  results.rated_by_one(db, study_id, saved.side(), entry).map(rated => Line {
+  rated_by_one(db, study_id, saved.side(), entry).map(rated => Line {
     tester: number,
     name: rated.tester_name,
     order: entry.tester.order + 1,
@@ -102,14 +115,4 @@ spec fn due_lines_of(
     in_balanced_comparison: is_used,
     comment: rated.given.comment,
   })
-}
-
-fn file_of(lines: [Line]) -> http.Response {
-  var sheet = csv.Writer.for_people(',')
-  sheet.write_header<Line>()
-  for line in lines {
-    sheet.write_record(line) catch _ { panic("each field of a Line fits in a cell") }
-  }
-
-  sheets.download("answers.csv", sheet)
 }
