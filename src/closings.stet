@@ -9,7 +9,7 @@ import ./access { LedStudy }
 import ./balance { Entry }
 import ./closing { Closing }
 import ./evidence { evidence_of, Sheet }
-import ./history { sheets_are_as_saved }
+import ./history { sheets_agree_by_id }
 import ./score_sheets { sheets_of }
 import ./state { State }
 import ./study { Study }
@@ -40,7 +40,7 @@ export query of_study(user: User, db: State, study_id: Text) -> List<ClosingLine
       and every i, line in result {
         db.closings.row((study_id, newest - i)) is some(saved)
           and line.number == newest - i
-          and identical(line, due_line(db, study_id, study, newest - i, saved))
+          and identical(line, expected_line(db, study_id, study, newest - i, saved))
       }
   }
 
@@ -74,7 +74,7 @@ fn line_of(study: Study, number: Int, saved: Closing, outcome: Outcome) -> Closi
 }
 
 fn outcome_of(db: State, led: LedStudy, saved: Closing) -> Outcome {
-  claim identical(result, due_outcome(db, led.id, led.study, saved))
+  claim identical(result, expected_outcome(db, led.id, led.study, saved))
 
   if saved.counted_ids.size < min_testers { return :no_verdict }
   counted = saved.counted_ids.map(user_id => Entry {
@@ -83,8 +83,8 @@ fn outcome_of(db: State, led: LedStudy, saved: Closing) -> Outcome {
   })
 
   if counted.any(it => it.tester.is_withdrawn) { return :withheld }
-  proof sheets_are_as_saved(db, led.id, led.study.side(), counted, saved.counted_ids, :sharpness)
-  proof sheets_are_as_saved(db, led.id, led.study.side(), counted, saved.counted_ids, :comfort)
+  proof sheets_agree_by_id(db, led.id, led.study.side(), counted, saved.counted_ids, :sharpness)
+  proof sheets_agree_by_id(db, led.id, led.study.side(), counted, saved.counted_ids, :comfort)
   :found([
     finding_of(led.study, :sharpness, sheets_of(db, led, counted, :sharpness)),
     finding_of(led.study, :comfort, sheets_of(db, led, counted, :comfort)),
@@ -98,38 +98,49 @@ fn finding_of(study: Study, measure: Measure, sheets: [Sheet]) -> Finding {
 
 // ## What the saved rows call for, for the proofs
 
-pub spec fn due_line(
+pub spec fn expected_line(
   db: State,
   study_id: Str,
   study: Study,
   number: Int,
   saved: Closing,
 ) -> ClosingLine {
-  line_of(study, number, saved, due_outcome(db, study_id, study, saved))
+  line_of(study, number, saved, expected_outcome(db, study_id, study, saved))
 }
 
-pub spec fn due_outcome(db: State, study_id: Str, study: Study, saved: Closing) -> Outcome {
+pub spec fn expected_outcome(db: State, study_id: Str, study: Study, saved: Closing) -> Outcome {
   ids = saved.counted_ids
   if ids.size < 3 { return :no_verdict }
   if ids.any(id => db.testers.row((study_id, id))?.is_withdrawn != false) { return :withheld }
   :found([
-    finding_of(study, :sharpness, saved_sheets(db, study_id, study.side(), ids, :sharpness)),
-    finding_of(study, :comfort, saved_sheets(db, study_id, study.side(), ids, :comfort)),
+    finding_of(
+      study,
+      :sharpness,
+      expected_sheets_by_id(db, study_id, study.side(), ids, :sharpness),
+    ),
+    finding_of(study, :comfort, expected_sheets_by_id(db, study_id, study.side(), ids, :comfort)),
   ])
 }
 
-pub spec fn saved_sheets(
+// A closing has only its testers' ids. history.stet proves that these are the results' own sheets.
+pub spec fn expected_sheets_by_id(
   db: State,
   study_id: Str,
   side: Side,
   ids: [Text],
   measure: Measure,
 ) -> [Sheet] {
-  ids.map(id => saved_sheet(db, study_id, side, id, measure))
+  ids.map(id => expected_sheet_by_id(db, study_id, side, id, measure))
 }
 
 // It depends only on the tester's order and their answers.
-pub spec fn saved_sheet(db: State, study_id: Str, side: Side, id: Str, measure: Measure) -> Sheet {
+pub spec fn expected_sheet_by_id(
+  db: State,
+  study_id: Str,
+  side: Side,
+  id: Str,
+  measure: Measure,
+) -> Sheet {
   answers = range_list(0, side).filter_map(at => access.saved_answer(db, study_id, id, at))
   Sheet {
     order: db.testers.row((study_id, id))?.order else 0,

@@ -4,7 +4,7 @@ import server/backend { User }
 import ../share/square { prototype_at, Index, Side }
 import ./balance
 import ./balance { Entry }
-import ./observations { rated_by, rated_by_one, Observation }
+import ./observations { expected_observations, expected_observations_of, Observation }
 import ./results
 import ./state { State }
 
@@ -33,7 +33,7 @@ pub fn every_prototype_has_every_position_equally(
     position,
   )
   scores = found.by_prototype.get(prototype)?.by_position.get(position) else return false
-  spec rated = rated_by(db, study_id, side, chosen)
+  spec rated = expected_observations(db, study_id, side, chosen)
   spec cell = rated.filter(it => it.prototype == prototype).filter(it => it.position == position)
   prove scores.answer_count() == cell.size
   proof cell_size(rated, prototype, position)
@@ -56,7 +56,7 @@ proof fn each_gives_one_score(
 ) {
   require position < side
   require every entry in chosen { has_answered_all(db, study_id, side, entry) }
-  claim rated_by(db, study_id, side, chosen)
+  claim expected_observations(db, study_id, side, chosen)
       .count(it => it.prototype == prototype and it.position == position)
     == chosen.count(it => prototype_at(side, it.tester.order, position) == prototype)
 
@@ -76,7 +76,7 @@ proof fn one_gives_one_score(
 ) {
   require position < side, has_answered_all(db, study_id, side, entry)
 
-  spec rated = rated_by_one(db, study_id, side, entry)
+  spec rated = expected_observations_of(db, study_id, side, entry)
   claim rated.count(it => it.prototype == prototype and it.position == position)
     == Int(prototype_at(side, entry.tester.order, position) == prototype)
 

@@ -181,13 +181,13 @@ test "each drawing has its gap and margin to scale, between zero and the gap tha
       chart = "#verdicts-sharpness tbody tr:nth-child({row + 1}) svg"
       zero = percent_at(tab, "{chart} .zero", "x1")
       point = (percent_at(tab, "{chart} .matters", "x1") - zero) / 1.5
-      for (part, attribute, due) in [
+      for (part, attribute, expected) in [
         ("circle", "cx", gap),
         (".margin", "x1", gap - 0.71),
         (".margin", "x2", gap + 0.71),
       ] {
         x = percent_at(tab, "{chart} {part}", attribute)
-        expect 0.0 < x < 100.0 and ((x - zero) / point).is_near(due, 0.01)
+        expect 0.0 < x < 100.0 and ((x - zero) / point).is_near(expected, 0.01)
       }
 
       expect tab.texts(css("{chart} text")) == ["0", "1.5"]

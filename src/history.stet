@@ -7,11 +7,13 @@ import ./access
 import ./balance
 import ./balance { Entry }
 import ./closing { Closing }
-import ./closings { due_line, due_outcome, saved_sheet, saved_sheets, ClosingLine }
-import ./observations { expected_observation_at, rated_by_one }
+import ./closings {
+  expected_line, expected_outcome, expected_sheet_by_id, expected_sheets_by_id, ClosingLine,
+}
+import ./observations { expected_observation_at, expected_observations_of }
 import ./results
 import ./results { HeadToHead }
-import ./score_sheets { due_sheets, sheet_of }
+import ./score_sheets { expected_sheets, sheet_of }
 import ./state { keeps_history, State }
 import ./study { Study }
 
@@ -32,7 +34,7 @@ pub fn a_new_line_says_what_the_results_say(
   saved = db.closing_now(study_id, study, now)
   chosen = balance.balanced(db.entries_of(study_id), study.side())
   proof repeats_the_verdicts(db, study_id, study, chosen, number, saved)
-  spec line = due_line(db, study_id, study, number, saved)
+  spec line = expected_line(db, study_id, study, number, saved)
   proof_only(
     line.at == now
       and line.goal == study.plan.goal
@@ -54,14 +56,14 @@ proof fn repeats_the_verdicts(
     db.testers.row((study_id, entry.user_id)) == entry.tester and not entry.tester.is_withdrawn
   }
 
-  spec sharpness = due_sheets(db, study_id, study.side(), chosen, :sharpness)
-  spec comfort = due_sheets(db, study_id, study.side(), chosen, :comfort)
+  spec sharpness = expected_sheets(db, study_id, study.side(), chosen, :sharpness)
+  spec comfort = expected_sheets(db, study_id, study.side(), chosen, :comfort)
   claim if results.head_to_head(study, sharpness, comfort) returns shown {
-    repeats(due_line(db, study_id, study, number, saved), shown)
+    repeats(expected_line(db, study_id, study, number, saved), shown)
   }
 
-  sheets_are_as_saved(db, study_id, study.side(), chosen, saved.counted_ids, :sharpness)
-  sheets_are_as_saved(db, study_id, study.side(), chosen, saved.counted_ids, :comfort)
+  sheets_agree_by_id(db, study_id, study.side(), chosen, saved.counted_ids, :sharpness)
+  sheets_agree_by_id(db, study_id, study.side(), chosen, saved.counted_ids, :comfort)
   prove every id in saved.counted_ids { db.testers.row((study_id, id))?.is_withdrawn == false }
 }
 
@@ -77,7 +79,7 @@ spec fn repeats(line: ClosingLine, shown: HeadToHead?) -> Bool {
     }
 }
 
-pub proof fn sheets_are_as_saved(
+pub proof fn sheets_agree_by_id(
   db: State,
   study_id: Str,
   side: Side,
@@ -93,25 +95,25 @@ pub proof fn sheets_are_as_saved(
   }
 
   claim identical(
-    due_sheets(db, study_id, side, entries, measure),
-    saved_sheets(db, study_id, side, ids, measure),
+    expected_sheets(db, study_id, side, entries, measure),
+    expected_sheets_by_id(db, study_id, side, ids, measure),
   )
 
   prove every i in 0..ids.size {
     identical(
-      sheet_of(entries[i], rated_by_one(db, study_id, side, entries[i]), measure),
-      saved_sheet(db, study_id, side, ids[i], measure),
+      sheet_of(entries[i], expected_observations_of(db, study_id, side, entries[i]), measure),
+      expected_sheet_by_id(db, study_id, side, ids[i], measure),
     )
   } by {
-    sheet_is_as_saved(db, study_id, side, entries[i], measure)
+    sheet_agrees_by_id(db, study_id, side, entries[i], measure)
   }
 }
 
-proof fn sheet_is_as_saved(db: State, study_id: Str, side: Side, entry: Entry, measure: Measure) {
+proof fn sheet_agrees_by_id(db: State, study_id: Str, side: Side, entry: Entry, measure: Measure) {
   require db.testers.row((study_id, entry.user_id)) == entry.tester, not entry.tester.is_withdrawn
   claim identical(
-    sheet_of(entry, rated_by_one(db, study_id, side, entry), measure),
-    saved_sheet(db, study_id, side, entry.user_id, measure),
+    sheet_of(entry, expected_observations_of(db, study_id, side, entry), measure),
+    expected_sheet_by_id(db, study_id, side, entry.user_id, measure),
   )
 
   observes_the_saved_answers(db, study_id, side, entry, side)
@@ -151,8 +153,8 @@ pub proof fn a_line_never_changes(before: State, after: State, study_id: Text, n
       and nobody_withdraws(before, after, study_id, saved) {
     after.closings.row((study_id, number)) == saved
       and identical(
-        due_line(before, study_id, was, number, saved),
-        due_line(after, study_id, now, number, saved),
+        expected_line(before, study_id, was, number, saved),
+        expected_line(after, study_id, now, number, saved),
       )
   }
 
@@ -194,8 +196,8 @@ spec fn counts_the_same(was: State, now: State, study_id: Str, side: Side, id: S
 pub proof fn same_outcome(was: State, now: State, study_id: Str, study: Study, saved: Closing) {
   require every id in saved.counted_ids { counts_the_same(was, now, study_id, study.side(), id) }
   claim identical(
-    due_outcome(was, study_id, study, saved),
-    due_outcome(now, study_id, study, saved),
+    expected_outcome(was, study_id, study, saved),
+    expected_outcome(now, study_id, study, saved),
   )
 
   if saved.counted_ids.all(id => was.testers.row((study_id, id))?.is_withdrawn == false) {
@@ -218,14 +220,14 @@ proof fn same_sheets(
   }
 
   claim identical(
-    saved_sheets(was, study_id, side, ids, measure),
-    saved_sheets(now, study_id, side, ids, measure),
+    expected_sheets_by_id(was, study_id, side, ids, measure),
+    expected_sheets_by_id(now, study_id, side, ids, measure),
   )
 
   prove every id in ids {
     identical(
-      saved_sheet(was, study_id, side, id, measure),
-      saved_sheet(now, study_id, side, id, measure),
+      expected_sheet_by_id(was, study_id, side, id, measure),
+      expected_sheet_by_id(now, study_id, side, id, measure),
     )
   }
 }

@@ -278,13 +278,13 @@ fn Run.compare_closings(self) {
 }
 
 fn Run.compare_file(self) {
-  var due = List<Text>()
+  var expected = List<Text>()
   for person in @model.people {
     if person.has_left { continue }
     is_counted = @model.standing(person) is :counted
     for at, (sharpness, comfort) in person.ratings {
       letter = orders[person.order][at..at + 1]
-      due.push("{person.name} {at + 1} {letter} {sharpness} {comfort} {is_counted}")
+      expected.push("{person.name} {at + 1} {letter} {sharpness} {comfort} {is_counted}")
     }
   }
 
@@ -292,7 +292,7 @@ fn Run.compare_file(self) {
     "{it.name} {it.position} {it.letter} {it.sharpness} {it.comfort} {it.in_balanced_comparison}"
   })
 
-  expect written.sorted() == due.sorted()
+  expect written.sorted() == expected.sorted()
 }
 
 fn Run.compare_all(self) {

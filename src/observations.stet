@@ -19,14 +19,14 @@ pub type Observation {
 
 pub fn of_testers(db: State, led: LedStudy, entries: [Entry]) -> List<Observation> {
   proved require every entry in entries { db.testers.row((led.id, entry.user_id)) == entry.tester }
-  claim result == rated_by(db, led.id, led.study.side(), entries)
+  claim result == expected_observations(db, led.id, led.study.side(), entries)
 
   entries.flat_map(entry => of_tester(db, led, entry))
 }
 
 pub fn of_tester(db: State, led: LedStudy, entry: Entry) -> List<Observation> {
   claim if db.testers.row((led.id, entry.user_id)) == entry.tester {
-    result == rated_by_one(db, led.id, led.study.side(), entry)
+    result == expected_observations_of(db, led.id, led.study.side(), entry)
   }
 
   side = led.study.side()
@@ -43,11 +43,21 @@ pub fn of_tester(db: State, led: LedStudy, entry: Entry) -> List<Observation> {
 // ## What the saved rows call for, for the proofs
 
 // Each saved answer of these testers, once, unless they've withdrawn.
-pub spec fn rated_by(db: State, study_id: Str, side: Side, entries: [Entry]) -> [Observation] {
-  entries.flat_map(entry => rated_by_one(db, study_id, side, entry))
+pub spec fn expected_observations(
+  db: State,
+  study_id: Str,
+  side: Side,
+  entries: [Entry],
+) -> [Observation] {
+  entries.flat_map(entry => expected_observations_of(db, study_id, side, entry))
 }
 
-pub spec fn rated_by_one(db: State, study_id: Str, side: Side, entry: Entry) -> [Observation] {
+pub spec fn expected_observations_of(
+  db: State,
+  study_id: Str,
+  side: Side,
+  entry: Entry,
+) -> [Observation] {
   if entry.tester.is_withdrawn { return [] }
   range_list(0, side).filter_map(at => expected_observation_at(db, study_id, side, entry, at))
 }

@@ -11,12 +11,12 @@ import ./balance { Entry }
 import ./closing { Closing }
 import ./closings
 import ./history
-import ./observations { rated_by, rated_by_one }
+import ./observations { expected_observations, expected_observations_of }
 import ./progress
 import ./report
 import ./results
 import ./roles { Role }
-import ./score_sheets { due_sheets }
+import ./score_sheets { expected_sheets }
 import ./sessions
 import ./sessions { Session }
 import ./spreadsheet
@@ -139,16 +139,16 @@ proof fn other_studies_are_ignored(was: State, now: State, study_id: Text, key: 
   claim if key.0 != study_id and now.studies.row(study_id) is some(saved) {
     every entry: Entry {
       identical(
-        rated_by_one(was, study_id, saved.side(), entry),
-        rated_by_one(now, study_id, saved.side(), entry),
+        expected_observations_of(was, study_id, saved.side(), entry),
+        expected_observations_of(now, study_id, saved.side(), entry),
       )
     }
   }
 
   claim if key.0 != study_id and now.studies.row(study_id) is some(saved) {
     identical(
-      spreadsheet.due_lines(was, study_id, saved),
-      spreadsheet.due_lines(now, study_id, saved),
+      spreadsheet.expected_lines(was, study_id, saved),
+      spreadsheet.expected_lines(now, study_id, saved),
     )
   }
 
@@ -159,8 +159,8 @@ proof fn other_studies_are_ignored(was: State, now: State, study_id: Text, key: 
   if key.0 != study_id and now.studies.row(study_id) is some(saved) {
     prove every entry: Entry {
       identical(
-        rated_by_one(was, study_id, saved.side(), entry),
-        rated_by_one(now, study_id, saved.side(), entry),
+        expected_observations_of(was, study_id, saved.side(), entry),
+        expected_observations_of(now, study_id, saved.side(), entry),
       )
     } by {
       one_tester_is_unaffected(was, now, study_id, key, saved.side(), entry)
@@ -173,21 +173,33 @@ proof fn other_studies_are_ignored(was: State, now: State, study_id: Text, key: 
 
 proof fn same_for_all_of(was: State, now: State, study_id: Str, side: Side, entries: [Entry]) {
   require every entry in entries {
-    identical(rated_by_one(was, study_id, side, entry), rated_by_one(now, study_id, side, entry))
+    identical(
+      expected_observations_of(was, study_id, side, entry),
+      expected_observations_of(now, study_id, side, entry),
+    )
   }
 
-  claim identical(rated_by(was, study_id, side, entries), rated_by(now, study_id, side, entries))
+  claim identical(
+    expected_observations(was, study_id, side, entries),
+    expected_observations(now, study_id, side, entries),
+  )
 }
 
 spec fn give_the_same_scores(was: State, now: State, study_id: Str, side: Side) -> Bool {
   entries = now.entries_of(study_id)
   counted = balance.balanced(entries, side)
-  identical(rated_by(was, study_id, side, entries), rated_by(now, study_id, side, entries))
-    and identical(rated_by(was, study_id, side, counted), rated_by(now, study_id, side, counted))
+  identical(
+    expected_observations(was, study_id, side, entries),
+    expected_observations(now, study_id, side, entries),
+  )
+    and identical(
+      expected_observations(was, study_id, side, counted),
+      expected_observations(now, study_id, side, counted),
+    )
     and every measure: Measure {
       identical(
-        due_sheets(was, study_id, side, counted, measure),
-        due_sheets(now, study_id, side, counted, measure),
+        expected_sheets(was, study_id, side, counted, measure),
+        expected_sheets(now, study_id, side, counted, measure),
       )
     }
 }
@@ -268,14 +280,17 @@ proof fn withdrawn_testers_are_ignored(was: State, now: State, key: (Text, Text,
   claim if now.studies.row(key.0) is some(saved) {
     every entry in now.entries_of(key.0) {
       identical(
-        rated_by_one(was, key.0, saved.side(), entry),
-        rated_by_one(now, key.0, saved.side(), entry),
+        expected_observations_of(was, key.0, saved.side(), entry),
+        expected_observations_of(now, key.0, saved.side(), entry),
       )
     }
   }
 
   claim if now.studies.row(key.0) is some(saved) {
-    identical(spreadsheet.due_lines(was, key.0, saved), spreadsheet.due_lines(now, key.0, saved))
+    identical(
+      spreadsheet.expected_lines(was, key.0, saved),
+      spreadsheet.expected_lines(now, key.0, saved),
+    )
   }
 
   claim if now.studies.row(key.0) is some(saved) {
@@ -285,8 +300,8 @@ proof fn withdrawn_testers_are_ignored(was: State, now: State, key: (Text, Text,
   if now.studies.row(key.0) is some(saved) {
     prove every entry in now.entries_of(key.0) {
       identical(
-        rated_by_one(was, key.0, saved.side(), entry),
-        rated_by_one(now, key.0, saved.side(), entry),
+        expected_observations_of(was, key.0, saved.side(), entry),
+        expected_observations_of(now, key.0, saved.side(), entry),
       )
     } by {
       one_tester_is_unaffected(was, now, key.0, key, saved.side(), entry)
@@ -308,8 +323,8 @@ proof fn one_tester_is_unaffected(
   require identical(was.names, now.names), now.answers.differs_only_at(was.answers, key)
   require study_id != key.0 or entry.tester.is_withdrawn or entry.user_id != key.1
   claim identical(
-    rated_by_one(was, study_id, side, entry),
-    rated_by_one(now, study_id, side, entry),
+    expected_observations_of(was, study_id, side, entry),
+    expected_observations_of(now, study_id, side, entry),
   )
 }
 
@@ -320,8 +335,8 @@ proof fn closings_are_unaffected(was: State, now: State, study_id: Text, key: (T
   claim if is_unread and now.studies.row(study_id) is some(study) {
     every saved: Closing {
       identical(
-        closings.due_outcome(was, study_id, study, saved),
-        closings.due_outcome(now, study_id, study, saved),
+        closings.expected_outcome(was, study_id, study, saved),
+        closings.expected_outcome(now, study_id, study, saved),
       )
     }
   }
@@ -329,8 +344,8 @@ proof fn closings_are_unaffected(was: State, now: State, study_id: Text, key: (T
   if is_unread and now.studies.row(study_id) is some(study) {
     prove every saved: Closing {
       identical(
-        closings.due_outcome(was, study_id, study, saved),
-        closings.due_outcome(now, study_id, study, saved),
+        closings.expected_outcome(was, study_id, study, saved),
+        closings.expected_outcome(now, study_id, study, saved),
       )
     } by {
       history.same_outcome(was, now, study_id, study, saved)

@@ -10,8 +10,8 @@ import ./balance
 import ./balance { Entry }
 import ./evidence { evidence_of, Sheet }
 import ./observations
-import ./observations { rated_by, Observation }
-import ./score_sheets { due_sheets, sheets_of }
+import ./observations { expected_observations, Observation }
+import ./score_sheets { expected_sheets, sheets_of }
 import ./state { State }
 import ./study { Study }
 import ./verdicts { judge, Verdicts }
@@ -53,9 +53,10 @@ export query of_study(user: User, db: State, study_id: Text, scope: Scope) -> Re
       :balanced => reports(
         result,
         saved,
-        rated_by(db, study_id, saved.side(), balance.balanced(entries, saved.side())),
+        expected_observations(db, study_id, saved.side(), balance.balanced(entries, saved.side())),
       )
-      :everyone => reports(result, saved, rated_by(db, study_id, saved.side(), entries))
+      :everyone =>
+        reports(result, saved, expected_observations(db, study_id, saved.side(), entries))
     }
   }
 
@@ -66,7 +67,7 @@ export query of_study(user: User, db: State, study_id: Text, scope: Scope) -> Re
   // It depends on no other answers. Only the balanced comparison has verdicts, from the same
   // testers.
   claim if succeeds {
-    identical(result, due_results(db, access.led_study(db, user, study_id), scope))
+    identical(result, expected_results(db, access.led_study(db, user, study_id), scope))
   }
 
   led = access.led_study(db, user, study_id)
@@ -178,20 +179,26 @@ fn scores_of(seen: [Observation]) -> Scores {
 
 // ## What the saved rows call for, for the proofs
 
-pub spec fn due_results(db: State, led: LedStudy, scope: Scope) -> Results {
+pub spec fn expected_results(db: State, led: LedStudy, scope: Scope) -> Results {
   (entries, side) = (db.entries_of(led.id), led.study.side())
   withdrawn_count = withdrawn_after_answering(entries)
   if scope is :everyone {
-    return results_of(led, scope, withdrawn_count, rated_by(db, led.id, side, entries), none)
+    return results_of(
+      led,
+      scope,
+      withdrawn_count,
+      expected_observations(db, led.id, side, entries),
+      none,
+    )
   }
 
   counted = balance.balanced(entries, side)
   judged = head_to_head(
     led.study,
-    due_sheets(db, led.id, side, counted, :sharpness),
-    due_sheets(db, led.id, side, counted, :comfort),
+    expected_sheets(db, led.id, side, counted, :sharpness),
+    expected_sheets(db, led.id, side, counted, :comfort),
   )
-  results_of(led, scope, withdrawn_count, rated_by(db, led.id, side, counted), judged)
+  results_of(led, scope, withdrawn_count, expected_observations(db, led.id, side, counted), judged)
 }
 
 // Each group of scores has the ratings and the comments that belong to it, and no others.

@@ -5,12 +5,12 @@ import ./access { LedStudy }
 import ./balance { Entry }
 import ./evidence { Sheet }
 import ./observations
-import ./observations { rated_by_one, Observation }
+import ./observations { expected_observations_of, Observation }
 import ./state { State }
 
 pub fn sheets_of(db: State, led: LedStudy, entries: [Entry], measure: Measure) -> List<Sheet> {
   proved require every entry in entries { db.testers.row((led.id, entry.user_id)) == entry.tester }
-  claim identical(result, due_sheets(db, led.id, led.study.side(), entries, measure))
+  claim identical(result, expected_sheets(db, led.id, led.study.side(), entries, measure))
 
   entries.map(entry => sheet_of(entry, observations.of_tester(db, led, entry), measure))
 }
@@ -27,12 +27,14 @@ pub fn sheet_of(entry: Entry, own: [Observation], measure: Measure) -> Sheet {
 // ## What the saved rows call for, for the proofs
 
 // One sheet for each of these testers, with their saved ratings.
-pub spec fn due_sheets(
+pub spec fn expected_sheets(
   db: State,
   study_id: Str,
   side: Side,
   entries: [Entry],
   measure: Measure,
 ) -> [Sheet] {
-  entries.map(entry => sheet_of(entry, rated_by_one(db, study_id, side, entry), measure))
+  entries.map(
+    entry => sheet_of(entry, expected_observations_of(db, study_id, side, entry), measure)
+  )
 }

@@ -6,7 +6,7 @@ import ./balance
 import ./evidence {
   evidence_of, exact_leftover, exact_squares, overall_total, position_total, prototype_total, Sheet,
 }
-import ./score_sheets { due_sheets }
+import ./score_sheets { expected_sheets }
 import ./state { State }
 import ./verdicts { judge, Verdicts }
 
@@ -41,13 +41,13 @@ pub proof fn the_compared_sheets_are_balanced(
 ) {
   spec entries = db.entries_of(study_id)
   claim is_balanced(
-    due_sheets(db, study_id, side, balance.balanced(entries, side), measure),
+    expected_sheets(db, study_id, side, balance.balanced(entries, side), measure),
     side,
     balance.full_rounds(entries, side),
   )
 
   counted = balance.balanced(entries, side)
-  sheets = due_sheets(db, study_id, side, counted, measure)
+  sheets = expected_sheets(db, study_id, side, counted, measure)
   prove sheets.size == counted.size
   prove every i in 0..sheets.size { sheets[i].order == counted[i].tester.order }
   prove sheets.map(it => it.order) == counted.map(it => it.tester.order)

@@ -12,7 +12,7 @@ import ./access { LedStudy }
 import ./balance
 import ./balance { Entry }
 import ./observations
-import ./observations { rated_by_one }
+import ./observations { expected_observations_of }
 import ./state { database, State }
 import ./study { Study }
 
@@ -48,7 +48,7 @@ pub data Line {
 pub Line is csv.Csv
 
 fn lines_of(db: State, led: LedStudy) -> List<Line> {
-  claim identical(result, due_lines(db, led.id, led.study))
+  claim identical(result, expected_lines(db, led.id, led.study))
 
   entries = access.entries(db, led)
   counted = balance.balanced(entries, led.study.side())
@@ -58,7 +58,7 @@ fn lines_of(db: State, led: LedStudy) -> List<Line> {
 
 fn tester_lines(db: State, led: LedStudy, entry: Entry, number: Size, is_used: Bool) -> List<Line> {
   proved require db.testers.row((led.id, entry.user_id)) == entry.tester
-  claim identical(result, due_lines_of(db, led.id, led.study, entry, number, is_used))
+  claim identical(result, expected_lines_of(db, led.id, led.study, entry, number, is_used))
 
   observations.of_tester(db, led, entry).map(seen => Line {
     tester: number,
@@ -87,15 +87,15 @@ fn file_of(lines: [Line]) -> http.Response {
 // ## What the saved rows call for, for the proofs
 
 // The file has a line for each answer, which is marked just if the balanced comparison uses it.
-pub spec fn due_lines(db: State, study_id: Str, saved: Study) -> [Line] {
+pub spec fn expected_lines(db: State, study_id: Str, saved: Study) -> [Line] {
   entries = db.entries_of(study_id)
   used = balance.balanced(entries, saved.side())
   range_list(0, entries.size).flat_map(i => {
-    due_lines_of(db, study_id, saved, entries[i], i + 1, used.has(entries[i]))
+    expected_lines_of(db, study_id, saved, entries[i], i + 1, used.has(entries[i]))
   })
 }
 
-spec fn due_lines_of(
+spec fn expected_lines_of(
   db: State,
   study_id: Str,
   saved: Study,
@@ -103,7 +103,7 @@ spec fn due_lines_of(
   number: Size,
   is_used: Bool,
 ) -> [Line] {
-  rated_by_one(db, study_id, saved.side(), entry).map(rated => Line {
+  expected_observations_of(db, study_id, saved.side(), entry).map(rated => Line {
     tester: number,
     name: rated.tester_name,
     order: entry.tester.order + 1,
