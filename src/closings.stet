@@ -13,7 +13,7 @@ import ./history { sheets_agree_by_id }
 import ./score_sheets { sheets_of }
 import ./state { State }
 import ./study { Study }
-import ./verdicts { judge, Headline }
+import ./verdicts { are_provisional, judge, Headline }
 
 const max_listed = 10
 
@@ -68,7 +68,7 @@ fn line_of(study: Study, number: Int, saved: Closing, outcome: Outcome) -> Closi
     at: saved.at,
     goal: saved.goal,
     tester_count,
-    is_provisional: min_testers <= tester_count < saved.goal * study.side(),
+    is_provisional: are_provisional(tester_count, study.side(), saved.goal),
     outcome,
   }
 }

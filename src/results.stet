@@ -14,7 +14,7 @@ import ./observations { expected_observations, Observation }
 import ./score_sheets { expected_sheets, sheets_of }
 import ./state { State }
 import ./study { Study }
-import ./verdicts { judge, Verdicts }
+import ./verdicts { are_provisional, judge, Verdicts }
 
 // `everyone` has the answers of all who haven't withdrawn, whether or not they've finished.
 pub type Scope = balanced | everyone
@@ -129,7 +129,7 @@ pub fn head_to_head(saved: Study, sharpness: [Sheet], comfort: [Sheet]) -> HeadT
   HeadToHead {
     smallest_gap: plan.smallest_gap,
     goal: plan.goal,
-    is_provisional: sharpness.size < plan.goal * side,
+    is_provisional: are_provisional(sharpness.size, side, plan.goal),
     by_measure: [
       (:sharpness, judge(evidence_of(sharpness, side), plan.smallest_gap)),
       (:comfort, judge(evidence_of(comfort, side), plan.smallest_gap)),

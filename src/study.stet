@@ -1,5 +1,6 @@
 // A study, as it's saved. A form shows the message that follows each `where`.
 import calls
+import ../share/goal { max_goal }
 import ../share/scale { SmallestGap }
 import ../share/square { letter, max_prototypes, Index, Side }
 
@@ -17,7 +18,7 @@ pub data Prototype { key id: Int, name: PrototypeName }
 pub type Prototypes = List<Prototype>
   where 2 <= it.size <= max_prototypes, "List from 2 to 8 prototypes."
 
-pub type Goal = Int where 1 <= it <= 50, "Choose a number from 1 to 50."
+pub type Goal = Int where 1 <= it <= max_goal, "Choose a number from 1 to 50."
 pub type RestMinutes = Int where 0 <= it <= 60, "Choose from 0 to 60 minutes."
 
 // What the lead fills in.

@@ -1,4 +1,5 @@
 // Judges every pair of prototypes on one rating. README.md gives the method.
+import ../share/goal { max_goal }
 import ../share/scale { SmallestGap }
 import ../share/square
 import ../share/square { Index, Side }
@@ -27,6 +28,11 @@ pub type Outlook =
   | unsettled_by(Int)    // The comparison has this many, which meets any goal.
 
 pub data Verdicts { margin: F64, pairs: List<Pair>, headline: Headline, outlook: Outlook }
+
+// Whether a comparison of this many testers has verdicts, but is still short of its goal.
+pub fn are_provisional(tester_count: Int, side: Side, goal: Goal) -> Bool {
+  min_testers <= tester_count < goal * side
+}
 
 pub fn judge(found: Evidence, smallest_gap: SmallestGap) -> Verdicts {
   require found.tester_count >= min_testers
@@ -204,15 +210,13 @@ fn outlook_of(found: Evidence, smallest_gap: F64) -> Outlook {
   claim if result is :may_exceed_any_goal { found.tester_count < 50 * found.side }
 
   finished = found.tester_count / found.side
-  if Goal.of(finished + 1) is none { return :unsettled_by(finished) }
+  if finished >= max_goal { return :unsettled_by(finished) }
 
   noise = noise_of(found)
-  var rounds = finished + 1
-  while Goal.of(rounds) is some(goal) {
-    invariant rounds * found.side > found.tester_count
-
-    if margin_for(noise, goal * found.side, found.side) < smallest_gap / 2.0 { return :wants(goal) }
-    rounds += 1
+  for rounds in finished + 1..=max_goal {
+    if margin_for(noise, rounds * found.side, found.side) < smallest_gap / 2.0 {
+      return :wants(rounds)
+    }
   }
 
   :may_exceed_any_goal

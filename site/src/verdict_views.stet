@@ -4,6 +4,7 @@ import icons { Icon }
 import locale
 import extra/data_table
 import widgets/toasts
+import ../../share/goal { max_goal }
 import ../../share/scale { points_text, Measure, SmallestGap }
 import ../../share/square { max_prototypes, Index }
 import ../../share/verdict { min_testers }
@@ -86,7 +87,7 @@ view MoreTesters(study_id: Text, outlook: Outlook, goal: Int) {
   match outlook {
     :settled => {}
     :may_exceed_any_goal => <p class="outlook">
-      "It could take more than 50 finishers in each order to settle what's too close to call, or far fewer if the true gap is wide."
+      "It could take more than {max_goal} finishers in each order to settle what's too close to call, or far fewer if the true gap is wide."
     </p>
     :unsettled_by(rounds) => <p class="outlook">
       "Even {rounds} finishers in each order haven't settled what's too close to call."
