@@ -13,20 +13,20 @@ import server/http
 import server/private_rows
 import server/saved_state
 import ./access
+import ./answers_file
 import ./closings
 import ./fairness  // so that its proofs are part of each release
 import ./history   // likewise
 import ./people
 import ./privacy  // likewise
 import ./progress
-import ./report
 import ./results
 import ./routes
 import ./sessions
 import ./shifts  // so that its proofs are part of each release
-import ./spreadsheet
 import ./state { database }
 import ./tester
+import ./verdicts_file
 
 // No other function can look inside a saved answer. Nor can an index, which any query could search.
 claim never uses private_rows.read_as except [access.own_answer, access.answer_for_lead]
@@ -41,8 +41,8 @@ claim never uses access.own_answer except [sessions.one, sessions.list]
 claim never uses access.answer_for_lead except [
   results.of_study,
   closings.of_study,
-  spreadsheet.download,
-  report.download,
+  answers_file.download,
+  verdicts_file.download,
 ]
 
 // Only a tester who gives their password, or the lead of one who hasn't finished, withdraws them.

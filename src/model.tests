@@ -7,7 +7,7 @@ import ../share/scale { Measure, Rating, Scores }
 import ./closings { Finding }
 import ./helpers/accounts { invited, joined }
 import ./helpers/leads {
-  downloaded, opened, plan_of_four, replace_lead, row_of, send_away, set_open,
+  downloaded_answers, opened, plan_of_four, replace_lead, row_of, send_away, set_open,
 }
 import ./helpers/plain_method { expect_plain_method_agrees, Mark }
 import ./helpers/testers { order_of, saved_ratings, withdraw }
@@ -277,7 +277,7 @@ fn Run.compare_closings(self) {
   }
 }
 
-fn Run.compare_file(self) {
+fn Run.compare_answers_file(self) {
   var expected = List<Text>()
   for person in @model.people {
     if person.has_left { continue }
@@ -288,7 +288,7 @@ fn Run.compare_file(self) {
     }
   }
 
-  written = downloaded(@lead, @id).map(it => {
+  written = downloaded_answers(@lead, @id).map(it => {
     "{it.name} {it.position} {it.letter} {it.sharpness} {it.comfort} {it.in_balanced_comparison}"
   })
 
@@ -300,7 +300,7 @@ fn Run.compare_all(self) {
   for scope in Scope.all { @compare_results(scope) }
   @compare_verdicts()
   @compare_closings()
-  @compare_file()
+  @compare_answers_file()
   for who, person in @model.people {
     expect order_of(@clients[who], @id) == orders[person.order]
     expect saved_ratings(@clients[who], @id) == person.ratings

@@ -6,6 +6,7 @@ import ../share/scale { Measure }
 import ../share/square { Side }
 import ./access
 import ./answer { Answer }
+import ./answers_file
 import ./balance
 import ./balance { Entry }
 import ./closing { Closing }
@@ -13,15 +14,14 @@ import ./closings
 import ./history
 import ./observations { expected_observations, expected_observations_of }
 import ./progress
-import ./report
 import ./results
 import ./roles { Role }
 import ./score_sheets { expected_sheets }
 import ./sessions
 import ./sessions { Session }
-import ./spreadsheet
 import ./state { State }
 import ./study { Prototypes }
+import ./verdicts_file
 
 // Whatever someone else answers, the user is sent the same session, or the same refusal.
 pub fn a_session_hides_other_answers(
@@ -80,7 +80,7 @@ pub fn results_hide_other_studies(
   proof_only(identical(before, after))
 }
 
-pub fn the_file_hides_other_studies(
+pub fn the_answers_file_hides_other_studies(
   edit db: State,
   user: User,
   study_id: Text,
@@ -90,14 +90,14 @@ pub fn the_file_hides_other_studies(
   claim result
 
   if db.studies.get(key.0)?.lead_id == user.id { return proof_only(true) }
-  before = outcome(() => spreadsheet.download(user, db, study_id))
+  before = outcome(() => answers_file.download(user, db, study_id))
   db.answers.put(key, other_answer)
-  after = outcome(() => spreadsheet.download(user, db, study_id))
+  after = outcome(() => answers_file.download(user, db, study_id))
   proof other_studies_are_ignored(old db, db, study_id, key)
   proof_only(identical(before, after))
 }
 
-pub fn the_report_hides_other_studies(
+pub fn the_verdicts_file_hides_other_studies(
   edit db: State,
   user: User,
   study_id: Text,
@@ -107,9 +107,9 @@ pub fn the_report_hides_other_studies(
   claim result
 
   if db.studies.get(key.0)?.lead_id == user.id { return proof_only(true) }
-  before = outcome(() => report.download(user, db, study_id))
+  before = outcome(() => verdicts_file.download(user, db, study_id))
   db.answers.put(key, other_answer)
-  after = outcome(() => report.download(user, db, study_id))
+  after = outcome(() => verdicts_file.download(user, db, study_id))
   proof other_studies_are_ignored(old db, db, study_id, key)
   proof_only(identical(before, after))
 }
@@ -147,8 +147,8 @@ proof fn other_studies_are_ignored(was: State, now: State, study_id: Text, key: 
 
   claim if key.0 != study_id and now.studies.row(study_id) is some(saved) {
     identical(
-      spreadsheet.expected_lines(was, study_id, saved),
-      spreadsheet.expected_lines(now, study_id, saved),
+      answers_file.expected_lines(was, study_id, saved),
+      answers_file.expected_lines(now, study_id, saved),
     )
   }
 
@@ -223,7 +223,7 @@ pub fn results_leave_out_withdrawn_testers(
   proof_only(identical(before, after))
 }
 
-pub fn the_file_leaves_out_withdrawn_testers(
+pub fn the_answers_file_leaves_out_withdrawn_testers(
   edit db: State,
   user: User,
   key: (Text, Text, Int),
@@ -232,14 +232,14 @@ pub fn the_file_leaves_out_withdrawn_testers(
   claim result
 
   if db.testers.get((key.0, key.1))?.is_withdrawn != true { return proof_only(true) }
-  before = outcome(() => spreadsheet.download(user, db, key.0))
+  before = outcome(() => answers_file.download(user, db, key.0))
   db.answers.put(key, other_answer)
-  after = outcome(() => spreadsheet.download(user, db, key.0))
+  after = outcome(() => answers_file.download(user, db, key.0))
   proof withdrawn_testers_are_ignored(old db, db, key)
   proof_only(identical(before, after))
 }
 
-pub fn the_report_leaves_out_withdrawn_testers(
+pub fn the_verdicts_file_leaves_out_withdrawn_testers(
   edit db: State,
   user: User,
   key: (Text, Text, Int),
@@ -248,9 +248,9 @@ pub fn the_report_leaves_out_withdrawn_testers(
   claim result
 
   if db.testers.get((key.0, key.1))?.is_withdrawn != true { return proof_only(true) }
-  before = outcome(() => report.download(user, db, key.0))
+  before = outcome(() => verdicts_file.download(user, db, key.0))
   db.answers.put(key, other_answer)
-  after = outcome(() => report.download(user, db, key.0))
+  after = outcome(() => verdicts_file.download(user, db, key.0))
   proof withdrawn_testers_are_ignored(old db, db, key)
   proof_only(identical(before, after))
 }
@@ -288,8 +288,8 @@ proof fn withdrawn_testers_are_ignored(was: State, now: State, key: (Text, Text,
 
   claim if now.studies.row(key.0) is some(saved) {
     identical(
-      spreadsheet.expected_lines(was, key.0, saved),
-      spreadsheet.expected_lines(now, key.0, saved),
+      answers_file.expected_lines(was, key.0, saved),
+      answers_file.expected_lines(now, key.0, saved),
     )
   }
 
@@ -396,16 +396,16 @@ pub fn only_the_lead_gets_progress(db: State, user: User, study_id: Text) {
   _ = progress.of_study(user, db, study_id)
 }
 
-pub fn only_the_lead_gets_the_file(db: State, user: User, study_id: Text) {
+pub fn only_the_lead_gets_the_answers_file(db: State, user: User, study_id: Text) {
   claim succeeds == leads(db, user, study_id)
 
-  _ = spreadsheet.download(user, db, study_id)
+  _ = answers_file.download(user, db, study_id)
 }
 
-pub fn only_the_lead_gets_the_report(db: State, user: User, study_id: Text) {
+pub fn only_the_lead_gets_the_verdicts_file(db: State, user: User, study_id: Text) {
   claim succeeds == leads(db, user, study_id)
 
-  _ = report.download(user, db, study_id)
+  _ = verdicts_file.download(user, db, study_id)
 }
 
 pub fn only_the_lead_sees_a_draft(db: State, user: User, study_id: Text) {

@@ -1,7 +1,7 @@
 import test_tabs { css }
 import server/scenarios { becomes_true, wait }
 import ./helpers/accounts { disable, joined, signed_in }
-import ./helpers/leads { downloaded, opened, plan_of_four, sample_plan, send_away }
+import ./helpers/leads { downloaded_answers, opened, plan_of_four, sample_plan, send_away }
 import ./helpers/samples { study_under_way }
 import ./helpers/testers { enrolled, order_of, rate }
 import ./main { play }
@@ -125,7 +125,7 @@ test "two testers with the same name are two rows, and two numbers in the file o
 
     expect lena.open_tab("/studies/{id}").texts(css("tbody tr")).sorted()
       == ["Sam Lee 1 2 of 2 Counted now", "Sam Lee 2 2 of 2 Counted now"]
-    expect downloaded(lena, id).map(it => "{it.tester} {it.name}")
+    expect downloaded_answers(lena, id).map(it => "{it.tester} {it.name}")
       == ["1 Sam Lee", "1 Sam Lee", "2 Sam Lee", "2 Sam Lee"]
   })
 }

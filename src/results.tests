@@ -2,7 +2,7 @@
 import test_tabs { BrowserTab, css }
 import server/scenarios { TestClient, anonymous }
 import ./helpers/accounts { signed_in }
-import ./helpers/leads { downloaded, opened, sample_plan, send_away }
+import ./helpers/leads { downloaded_answers, opened, sample_plan, send_away }
 import ./helpers/samples { finished_study_of_four, study_under_way }
 import ./helpers/testers { enrolled, rate, withdraw }
 import ./main { play }
@@ -203,7 +203,7 @@ test "a finisher who withdraws from a closed study leaves every result, and is c
     withdraw(ann, id)
     tab.reload()
     expect prototype_rows(tab) == ["A Aurora 3.50 1.00 2", "B Borealis 5.00 1.00 2"]
-    expect downloaded(lena, id).map(it => it.name).sorted() == ["bo", "bo", "cy", "cy"]
+    expect downloaded_answers(lena, id).map(it => it.name).sorted() == ["bo", "bo", "cy", "cy"]
     just_ann = List.filled(2, Text("1 tester withdrew after answering"))
     expect withdrawals_shown(lena, id) == just_ann
 

@@ -3,17 +3,17 @@ import server/backend
 import server/http
 import ./account
 import ./account_mail
+import ./answers_file
 import ./closings
 import ./handovers
 import ./people
 import ./progress
-import ./report
 import ./reset
 import ./results
 import ./sessions
-import ./spreadsheet
 import ./state { database }
 import ./studies
+import ./verdicts_file
 
 pub fn config() -> http.Config {
   http.Config {
@@ -32,12 +32,12 @@ pub fn add(edit router: backend.Router) {
   handovers.add_routes(edit router)
   people.add_routes(edit router)
   progress.add_routes(edit router)
-  report.add_route(edit router)
   reset.add_routes(edit router)
   results.add_routes(edit router)
   sessions.add_routes(edit router)
-  spreadsheet.add_route(edit router)
   studies.add_routes(edit router)
+  answers_file.add_route(edit router)
+  verdicts_file.add_route(edit router)
   backend.add_sign_out(edit router, database)
   router.background(() => account_mail.send_codes(database))
   router.background(() => account_mail.send_links(database))

@@ -2,10 +2,10 @@
 import calls { Edit, Seen }
 import csv
 import server/scenarios { TestClient }
+import ../answers_file { Line }
 import ../handovers
 import ../people
 import ../progress { TesterRow }
-import ../spreadsheet { Line }
 import ../studies
 import ../study { Plan, Prototype }
 import ./accounts { id_of, invited, signed_in }
@@ -53,7 +53,7 @@ pub fn send_away(lead: TestClient, id: Str, name: Str, answered: Int) {
   lead.send(Server.progress.withdraw_tester(id, row_of(lead, id, name).user_id, Seen.of(answered)))
 }
 
-pub fn downloaded(client: TestClient, id: Str) -> List<Line> {
+pub fn downloaded_answers(client: TestClient, id: Str) -> List<Line> {
   csv.decode<Line>(client.get("/downloads/{id}").body, ',')
 }
 

@@ -4,10 +4,10 @@ import error
 import server/backend
 import server/backend { Request, Staff, User }
 import server/http
-import server/sheets
 import server/verbs { Verbs }
 import ../share/scale { Measure }
 import ../share/square
+import ./csv_file
 import ./results
 import ./results { PrototypeResult, Results }
 import ./state { database, State }
@@ -23,7 +23,7 @@ pub fn add_route(edit router: backend.Router) {
 
 pub fn download(user: User, db: State, study_id: Text) -> http.Response {
   found = results.of_study(user, db, study_id, :balanced) catch _ { fail error.not_found() }
-  file_of(found)
+  csv_file.download("verdicts.csv", lines_of(found))
 }
 
 // A number that's written as text would reach a spreadsheet as text.
@@ -71,14 +71,4 @@ fn lines_of(found: Results) -> List<Line> {
 
 fn mean_of(about: PrototypeResult, measure: Measure) -> Figure {
   figure_of(about.overall.mean(measure) else panic("a prototype with a verdict has scores"))
-}
-
-fn file_of(found: Results) -> http.Response {
-  var sheet = csv.Writer.for_people(',')
-  sheet.write_header<Line>()
-  for line in lines_of(found) {
-    sheet.write_record(line) catch _ { panic("each field of a Line fits in a cell") }
-  }
-
-  sheets.download("verdicts.csv", sheet)
 }

@@ -1,7 +1,7 @@
 import test_tabs
 import server/scenarios { anonymous }
 import ./helpers/accounts { signed_in }
-import ./helpers/leads { downloaded, opened, sample_plan }
+import ./helpers/leads { downloaded_answers, opened, sample_plan }
 import ./helpers/samples { finished_study_of_four, study_under_way }
 import ./helpers/testers { enrolled }
 import ./main { play }
@@ -11,7 +11,7 @@ import ./sessions { Feedback }
 test "the file has a line for each answer, except those of a tester who withdrew" with scenarios {
   play(() => {
     (lena, id) = study_under_way()
-    lines = downloaded(lena, id)
+    lines = downloaded_answers(lena, id)
     expect lines.size == 13 and lines.all(it => it.name != "cy")
     counted = lines.filter(it => it.in_balanced_comparison and it.position == 1)
     expect counted.map(it => it.name).sorted() == ["bo", "di", "flo"]
@@ -26,7 +26,7 @@ test "the file has a line for each answer, except those of a tester who withdrew
 test "with four prototypes, each line names the one that was rated" with scenarios {
   play(() => {
     (lena, id) = finished_study_of_four()
-    cys = downloaded(lena, id).filter(it => it.name == "cy")
+    cys = downloaded_answers(lena, id).filter(it => it.name == "cy")
     expect cys.map(
       it => "{it.order} {it.position} {it.letter} {it.prototype} {it.sharpness} {it.comfort}"
     ) == ["3 1 C Corona 3 7", "3 2 D Dawn 4 6", "3 3 B Borealis 2 5", "3 4 A Aurora 1 4"]
@@ -38,7 +38,7 @@ test "a comment can't run as a formula" with scenarios {
     (lena, id) = study_under_way()
     formula = Feedback { sharpness: 1, comfort: 1, comment: "=1+1" }
     signed_in("ed").send(Server.sessions.submit(id, 1, formula))
-    expect downloaded(lena, id).any(it => it.comment == "'=1+1")
+    expect downloaded_answers(lena, id).any(it => it.comment == "'=1+1")
   })
 }
 
@@ -48,7 +48,7 @@ test "text that a spreadsheet might misread is marked in the file, and not in th
     ((lena, id), comment) = (opened(sample_plan(["007", "Borealis"])), "- Glare\n- Blur")
     listing = Feedback { sharpness: 4, comfort: 4, comment }
     enrolled("ann", id).send(Server.sessions.submit(id, 0, listing))
-    expect downloaded(lena, id).map(it => (it.prototype, it.comment))
+    expect downloaded_answers(lena, id).map(it => (it.prototype, it.comment))
       == [("'007", "'- Glare\n'- Blur")]
 
     about = copy lena.send(Server.results.of_study(id, :everyone)).by_prototype[0]
@@ -62,7 +62,7 @@ test "a comment can't break out of its cell and forge a line" with scenarios {
     comment = "Blurry\"\n9,cy,1,1,A,Aurora,7,7,true,\"très net"
     forgery = Feedback { sharpness: 1, comfort: 1, comment }
     signed_in("ed").send(Server.sessions.submit(id, 1, forgery))
-    lines = downloaded(lena, id)
+    lines = downloaded_answers(lena, id)
     expect lines.size == 14 and lines.count(it => it.comment == comment) == 1
   })
 }

@@ -4,13 +4,13 @@ import error
 import server/backend
 import server/backend { Request, Staff, User }
 import server/http
-import server/sheets
 import server/verbs { Verbs }
 import ../share/square
 import ./access
 import ./access { LedStudy }
 import ./balance
 import ./balance { Entry }
+import ./csv_file
 import ./observations
 import ./observations { expected_observations_of }
 import ./state { database, State }
@@ -24,11 +24,14 @@ pub fn add_route(edit router: backend.Router) {
 
 pub fn download(user: User, db: State, study_id: Str) -> http.Response {
   claim if succeeds {
-    identical(result, file_of(lines_of(db, access.led_study(db, user, study_id))))
+    identical(
+      result,
+      csv_file.download("answers.csv", lines_of(db, access.led_study(db, user, study_id))),
+    )
   }
 
   led = access.led_study(db, user, study_id) catch _ { fail error.not_found() }
-  file_of(lines_of(db, led))
+  csv_file.download("answers.csv", lines_of(db, led))
 }
 
 // Testers are numbered, since two may have the same name.
@@ -72,16 +75,6 @@ fn tester_lines(db: State, led: LedStudy, entry: Entry, number: Size, is_used: B
     in_balanced_comparison: is_used,
     comment: seen.given.comment,
   })
-}
-
-fn file_of(lines: [Line]) -> http.Response {
-  var sheet = csv.Writer.for_people(',')
-  sheet.write_header<Line>()
-  for line in lines {
-    sheet.write_record(line) catch _ { panic("each field of a Line fits in a cell") }
-  }
-
-  sheets.download("answers.csv", sheet)
 }
 
 // ## What the saved rows call for, for the proofs
