@@ -1,8 +1,8 @@
-// Who may see and do what. Queries and mutations get their rows from these functions, and don't
-// test the user themselves.
+// Who may see and do what. Queries and mutations ask these functions, and don't test the user
+// themselves. `State.rules` and the claims make their own tests, so as to notice a mistake here.
 import calls
 import server/backend
-import server/backend { Password, Request, User }
+import server/backend { Password, Request, Staff, User }
 import server/members { Member, Members }
 import server/private_rows
 import ../share/square { Index }
@@ -73,7 +73,28 @@ pub fn tester_to_withdraw(db: State, led: LedStudy, tester_id: Str) -> Tester {
   found
 }
 
-// ## Admins
+// ## Accounts
+
+pub fn is_admin(user: User) -> Bool { user.role >= Role.admin.rank() }
+
+fn check_is_admin(user: User) {
+  if not is_admin(user) { fail calls.forbidden("Your role doesn't allow that.") }
+}
+
+pub fn check_may_manage_accounts(staff: Staff) { check_is_admin(User.of_staff(staff)) }
+
+// Stet refuses a change to one's own role or standing, so the page doesn't offer it.
+pub fn may_change_account(staff: Staff, id: Str) -> Bool { id != staff.id }
+
+pub fn invitable_roles(staff: Staff) -> List<Role> {
+  if is_admin(User.of_staff(staff)) { Role.all } else { [:tester] }
+}
+
+pub fn check_may_invite(staff: Staff, role: Role) {
+  if role is not :tester { check_may_manage_accounts(staff) }
+}
+
+// ## Handovers
 
 // Someone who has only been invited has no password, so can't sign in yet.
 fn can_run_a_study(member: Member?) -> Bool {
@@ -89,13 +110,13 @@ fn is_stranded(accounts: Members, study: Study) -> Bool {
 
 // Each comes with its id, and the newest is first.
 pub fn stranded_studies(db: State, accounts: Members, user: User) -> List<(Text, Study)> {
-  roles.check_at_least(user.role, :admin)
+  check_is_admin(user)
   db.studies.all().reversed().to_list().filter(((_, study)) => is_stranded(accounts, study))
 }
 
 // The refusal doesn't tell an admin whether it's a draft, or there's no such study.
 pub fn stranded_study(db: State, accounts: Members, user: User, id: Str) -> Study {
-  roles.check_at_least(user.role, :admin)
+  check_is_admin(user)
   if db.studies.get(id) is some(study) and is_stranded(accounts, study) { return study }
 
   fail calls.forbidden("That study isn't stranded. Its lead can run it, so they keep it.")

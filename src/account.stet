@@ -2,7 +2,6 @@
 import server/backend { Password, Session, User }
 import ./access
 import ./account_mail
-import ./roles { Role }
 import ./state { database, State }
 
 pub type UserName = state.UserName
@@ -17,7 +16,7 @@ pub fn name_of(db: State, user_id: Str) -> Text {
 export query my_name(user: User, db: State) -> Text { name_of(db, user.id) }
 
 export query is_lead(user: User) -> Bool { access.may_lead(user) }
-export query is_admin(user: User) -> Bool { user.role >= Role.admin.rank() }
+export query is_admin(user: User) -> Bool { access.is_admin(user) }
 
 // The page calls this twice: the first call mails a code, and the second brings it. Without that, a
 // stranger could take someone's address, and be made a lead by an admin who goes by it. The

@@ -8,6 +8,7 @@ import fields
 import server/backend { After, Staff, Tx }
 import server/members
 import server/password_reset
+import ./access
 import ./account
 import ./account { UserName }
 import ./account_mail
@@ -40,7 +41,7 @@ pub data Person {
 pub Person is fields.Fields
 
 export query list(staff: Staff) -> List<Person> {
-  roles.check_at_least(staff.role, :admin)
+  access.check_may_manage_accounts(staff)
   database.members().list().items.map(member => Person {
     id: member.id,
     name: account.name_of(database.state(), member.id),
@@ -48,13 +49,11 @@ export query list(staff: Staff) -> List<Person> {
     role: roles.with_rank(member.role),
     is_invited: member.invited,
     is_disabled: member.disabled,
-    may_change: member.id != staff.id,
+    may_change: access.may_change_account(staff, member.id),
   })
 }
 
-export query invitable_roles(staff: Staff) -> List<Role> {
-  if staff.role >= Role.admin.rank() { Role.all } else { [:tester] }
-}
+export query invitable_roles(staff: Staff) -> List<Role> { access.invitable_roles(staff) }
 
 // Adds a member, and mails them a link. Until they've used it, inviting them again sends a new one.
 // Checking the mail settings needs a port, which a transaction can't use. So this returns `After`,
@@ -68,7 +67,7 @@ data Invitation { name: UserName, email: Text, role: Role }
 
 Invitation is backend.Change {
   fn save(self, staff: Staff, edit db: State, edit tx: Tx) {
-    if @role is not :tester { roles.check_at_least(staff.role, :admin) }
+    access.check_may_invite(staff, @role)
     member = password_reset.invite(edit tx, @email, members.as_staff(staff), database)
     members.set_role(edit tx, member.id, @role.rank(), members.as_staff(staff), database)
     db.names.put(member.id, @name)
@@ -77,13 +76,13 @@ Invitation is backend.Change {
 
 // Removes someone who hasn't accepted, which ends their link and frees their address.
 export mutation withdraw(staff: Staff, edit db: State, edit tx: Tx, id: Text) {
-  roles.check_at_least(staff.role, :admin)
+  access.check_may_manage_accounts(staff)
   members.withdraw_invitation(edit tx, id, members.as_staff(staff), database)
   db.names.remove(id)
 }
 
 export mutation set_role(staff: Staff, edit _db: State, edit tx: Tx, id: Text, role: Role) {
-  roles.check_at_least(staff.role, :admin)
+  access.check_may_manage_accounts(staff)
   members.set_role(edit tx, id, role.rank(), members.as_staff(staff), database)
 }
 
@@ -95,7 +94,7 @@ export mutation set_disabled(
   id: Text,
   is_disabled: Bool,
 ) {
-  roles.check_at_least(staff.role, :admin)
+  access.check_may_manage_accounts(staff)
   if is_disabled {
     members.disable(edit tx, id, members.as_staff(staff), database)
   } else {
