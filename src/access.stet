@@ -8,7 +8,7 @@ import server/private_rows
 import ../share/square { Index }
 import ./answer { Answer }
 import ./balance { Entry }
-import ./privacy { has_led }
+import ./leadership { has_led }
 import ./roles { Role }
 import ./state { database, State }
 import ./study { Study }

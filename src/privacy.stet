@@ -12,10 +12,10 @@ import ./balance { Entry }
 import ./closing { Closing }
 import ./closings
 import ./history
+import ./leadership { leads }
 import ./observations { expected_observations, expected_observations_of }
 import ./progress
 import ./results
-import ./roles { Role }
 import ./score_sheets { expected_sheets }
 import ./sessions
 import ./sessions { Session }
@@ -413,15 +413,4 @@ pub fn only_the_lead_sees_a_draft(db: State, user: User, study_id: Text) {
     == (db.studies.row(study_id)?.status is some(:open | :closed) or leads(db, user, study_id))
 
   _ = sessions.one(user, db, study_id)
-}
-
-// This doesn't call access.stet, or a mistake there would change the rule along with the code.
-pub spec fn leads(db: State, user: User, study_id: Str) -> Bool {
-  db.studies.row(study_id)?.lead_id == user.id and user.role >= Role.lead.rank()
-}
-
-// Whether they lead it now, or ever did.
-pub spec fn has_led(db: State, study_id: Str, user_id: Str) -> Bool {
-  db.studies.row(study_id) is some(saved)
-    and (saved.lead_id == user_id or saved.former_lead_ids.has(user_id))
 }

@@ -8,7 +8,7 @@ import ./access
 import ./account
 import ./balance
 import ./balance { Entry }
-import ./privacy { leads }
+import ./leadership { leads }
 import ./state { State }
 
 // A finisher is `counted` in the balanced comparison, or is `waiting` for other orders to catch up.

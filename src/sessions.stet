@@ -10,7 +10,7 @@ import ./access
 import ./access { Visit }
 import ./account
 import ./answer { Answer, Comment }
-import ./privacy { has_led }
+import ./leadership { has_led }
 import ./state { State }
 import ./study { Status }
 import ./tester { least_used_order, next_finish_place, Stage, Tester }

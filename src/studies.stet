@@ -4,7 +4,7 @@ import unicode
 import server/backend { Tx, User }
 import ./access
 import ./balance
-import ./privacy { leads }
+import ./leadership { leads }
 import ./roles { Role }
 import ./state { State }
 import ./study { Goal, Plan, Status, Study }
