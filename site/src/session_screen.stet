@@ -1,13 +1,13 @@
 // Where a tester joins a study and goes through its trials. This is the link that a lead gives out.
 import drafts
 import icons { Icon }
-import widgets/dialog
 import ../../src/account
 import ../../src/sessions { Session, Trial }
 import ./layout { Field, Shell }
 import ./rest { Rest }
 import ./tiles { Tile }
 import ./trial_form { TrialForm }
+import ./withdraw_dialog { WithdrawDialog }
 
 view SessionScreen(id: Text) at "/take-part/{id}" in Shell {
   live session = await Server.sessions.one(id)
@@ -174,19 +174,17 @@ view WithdrawButton(id: Str, tester_name: Str, is_closed: Bool) {
     }
     <button class="link" on.click={@is_asking = true}>"Withdraw from this study"</button>
   </div>
-  if @is_asking {
-    <WithdrawDialog id={id} tester_name={tester_name} on.close={@is_asking = false}/>
-  }
-}
 
-// Whoever has picked up the device may not be the tester who is signed in on it.
-view WithdrawDialog(id: Str, tester_name: Str, on.close) {
-  <dialog.AlertDialog aria-labelledby="withdraw-question" on.close={on.close()}>
-    <form on.submit={await Server.sessions.withdraw(id, form)}>
-      <hgroup>
-        <h2 id="withdraw-question">"Withdraw {tester_name} from this study?"</h2>
-        <p>"Your answers will be left out of the results, and you won't be able to join again."</p>
-      </hgroup>
+  // Whoever has picked up the device may not be the tester who is signed in on it.
+  if @is_asking {
+    // allow(unchecked-edit): the only field is a password, which starts empty and replaces nothing
+    <WithdrawDialog
+      question="Withdraw {tester_name} from this study?"
+      detail="Your answers will be left out of the results, and you won't be able to join again."
+      accept="Withdraw"
+      on.submit={await Server.sessions.withdraw(id, form)}
+      on.close={@is_asking = false}
+    >
       <Field
         label="Your password"
         name="password"
@@ -195,10 +193,6 @@ view WithdrawDialog(id: Str, tester_name: Str, on.close) {
         autocomplete="off"
         autofocus
       />
-      <footer>
-        <button type="button" on.click={on.close()}>"Cancel"</button>
-        <button class="danger">"Withdraw"</button>
-      </footer>
-    </form>
-  </dialog.AlertDialog>
+    </WithdrawDialog>
+  }
 }

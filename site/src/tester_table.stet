@@ -2,11 +2,11 @@
 import calls { Seen }
 import extra/data_table
 import extra/data_table { DataTable }
-import widgets/dialog
 import widgets/relative_time { RelativeTime }
 import ../../share/square
 import ../../share/square { Index, Side }
 import ../../src/progress { Progress, TesterRow }
+import ./withdraw_dialog { WithdrawDialog }
 
 pub view TesterTable(study_id: Str, so_far: Progress) {
   live columns = [
@@ -52,22 +52,14 @@ pub view TesterTable(study_id: Str, so_far: Progress) {
     }
   </DataTable>
 
-  // `dialog.confirm` would drop its question if the tester finished, or their row left the page.
   if @asked_about is some(row) {
-    <dialog.AlertDialog
-      class="confirm"
-      aria-label="Withdraw {row.name}?"
+    <WithdrawDialog
+      question="Withdraw {row.name}?"
+      detail="That frees their order for a new tester. Their answers won't be used, and they can't come back."
+      accept="Withdraw tester"
+      on.submit={withdraw(row)}
       on.close={@asked_about = none}
-    >
-      <h2>"Withdraw {row.name}?"</h2>
-      <p>
-        "That frees their order for a new tester. Their answers won't be used, and they can't come back."
-      </p>
-      <div class="confirm-buttons">
-        <button on.click={@asked_about = none}>"Cancel"</button>
-        <button class="danger" on.click={withdraw(row)}>"Withdraw tester"</button>
-      </div>
-    </dialog.AlertDialog>
+    />
   }
 }
 
