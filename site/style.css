@@ -44,18 +44,37 @@ fieldset[name=code] { display: contents }
 /* For a data table's cell, where a phone draws its row as a card. */
 td.own-line { flex-basis: 100% }
 
-/* Notices float at the foot of the window, above a phone's links. A screen ends with room for
-   them, so that they cover none of its controls. There's always room for one short one, since it
-   may appear when the screen has already been scrolled to its end. */
-:root { --notice-foot: 1rem; --toast-height: 6.5rem; --notices-height: 30dvh }
+/* Notices float at the foot of the window. From the bottom up, there are a phone's links, then a
+   toast, and then Stet's own #notices, such as that the server can't be reached. Each has a
+   greatest height, and every screen ends with that much room, so that none covers its controls. */
+:root {
+  --notice-foot: 1rem;
+  --toast-height: 6.5rem;
+  --notices-height: 30dvh;
+
+  /* These follow from the heights above. */
+  --lift-over-toast: calc(var(--toast-height) + 0.75rem);
+  --room-for-toast: calc(var(--toast-height) + 2rem);
+  --room-for-notices: calc(var(--notices-height) + 1rem);
+}
 @media (max-width: 48rem) {
   :root:has(.shell) { --notice-foot: calc(4rem + env(safe-area-inset-bottom)) }
 }
-.shell > main { padding-bottom: calc(var(--toast-height) + 2rem) }
-body:has(#notices:popover-open) { padding-bottom: calc(var(--notices-height) + 1rem) }
+
+/* A toast's room is always there, since one may appear on a screen that's already at its end. */
+.shell > main { padding-bottom: var(--room-for-toast) }
 .toasts { --toasts-inset: auto 1rem var(--notice-foot) auto }
 .toast { max-height: var(--toast-height); overflow-y: auto; align-items: safe center }
+
+/* That room is for one toast, and a stack of them would cover buttons. So only the newest shows. */
 .toast:not(:first-child) { display: none }
-#notices { bottom: var(--notice-foot); max-height: var(--notices-height); overflow-y: auto }
-body:has(.toast) { --toast-room: calc(var(--toast-height) + 0.75rem) }
-#notices { margin-bottom: var(--toast-room, 0) }
+
+/* --notices-lift is passed down, since `body:has(.toast) #notices` would slow every large screen. */
+body:has(.toast) { --notices-lift: var(--lift-over-toast) }
+body:has(#notices:popover-open) { padding-bottom: var(--room-for-notices) }
+#notices {
+  bottom: var(--notice-foot);
+  margin-bottom: var(--notices-lift, 0);
+  max-height: var(--notices-height);
+  overflow-y: auto;
+}

@@ -3,12 +3,12 @@ import drafts
 import editing { Draft }
 import router
 import widgets/dialog
-import widgets/toasts
 import ../../src/account
 import ../../src/studies
 import ../../src/study { Plan }
 import ./layout { Shell }
 import ./plan_fields { PlanFields }
+import ./saved_notice { SavedNotice }
 import ./study_layout { StudyLayout }
 
 view NewStudyScreen() at "/new-study" in Shell {
@@ -58,29 +58,6 @@ view SetupScreen(id: Text) at "/studies/{id}/setup" in StudyLayout {
   live setup = await Server.studies.setup(id)
   var draft = Draft.of(@setup.plan)
   var is_just_saved = false
-  live has_edits = @draft.value() != @setup.plan
-
-  // Autosave lists another tab's edits, and any that it couldn't put back.
-  live lists_edits =
-    drafts.all.any(it => it.path == "/studies/{id}/setup" and it.status is not :editing | :sending)
-
-  // This toast has a button because only such a toast goes when its task is stopped.
-  task say_saved {
-    run while @is_just_saved
-    restart on @has_edits, @lists_edits
-
-    text = if @lists_edits {
-      "The form is saved, but not the edits that are listed above it."
-    } else {
-      "Your changes are saved."
-    }
-
-    if not @has_edits {
-      _ = await toasts.show_with_button(text, "OK", kind: :success, duration: 5s)
-    }
-
-    @is_just_saved = false
-  }
 
   // If someone joins while these parts are being edited, those edits can no longer be saved.
   task restore_fixed_parts {
@@ -118,4 +95,11 @@ view SetupScreen(id: Text) at "/studies/{id}/setup" in StudyLayout {
       }
     </footer>
   </form>
+  if @is_just_saved {
+    <SavedNotice
+      path="/studies/{id}/setup"
+      has_edits={@draft.value() != @setup.plan}
+      on.over={@is_just_saved = false}
+    />
+  }
 }
