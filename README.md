@@ -1,24 +1,55 @@
 # Headset Trials in Turn
 
-A comfort questionnaire for headset prototypes. A study lead lists the prototypes, and each tester gets an order from a Latin square, so tired eyes don't always count against the same one. Testers rate sharpness and comfort after each trial. The lead sees which orders still need a finisher, the scores by prototype and by position, a verdict on every pair of prototypes, and what the results said each time that they closed the study. They can download the answers and the verdicts as CSV.
+This web app helps a display team find out which of its headset prototypes is the sharpest and the most comfortable. Volunteers try every prototype, and rate each one. Eyes get tired, so if everyone went in the same order, the last prototype would always lose. The app therefore gives testers different orders, in which every prototype takes every position once.
 
-    ADMIN_EMAIL=you@example.com ADMIN_PASSWORD=choose-one stet run --watch
+A *study lead* lists the prototypes and sends testers a link. The app compares the same number of finished testers from every order, which it calls the *balanced comparison*. For each pair of prototypes, it then gives a *verdict*: one is ahead, they're alike, or it's too close to call.
 
-Open http://127.0.0.1:8081, sign in as that admin, and choose **New study**. Open the study, and send testers its link. They create their own accounts, with a mailed code that `stet run` prints. On **People**, a lead can invite a tester. Only an admin sees the accounts there, disables them, and makes others leads or admins, and any admin can demote or disable another. The server also starts with no settings, but then nobody can lead a study.
+## Try it
+In this example you lead a study of three prototypes, and play its three testers too. You need Stet, and Node 22.15 or later.
+
+1. Start the server in this folder, and wait until it prints "Open http://127.0.0.1:8081". It saves everything in the folder data/.
+
+       ADMIN_EMAIL=you@example.com ADMIN_PASSWORD=choose-one stet run --watch
+
+2. Open that address, and sign in as `you@example.com` with the password `choose-one`.
+3. Choose **New study**. Enter the title `Optics`, set "Finishers wanted in each order" to `1`, and name the prototypes `Aurora`, `Borealis` and `Corona`. Choose **Create study**, and then **Open to testers**.
+4. Open the "Link for testers" in a private window, and choose **Create an account**. Enter `ann@example.com`, the name `Ann` and the password `choose-one`, and choose **Join**. No mail is sent from your own machine, so the server prints Ann's code, under "Your code to join". Enter it, and choose **Join** again.
+5. Choose **Join this study**, and answer Ann's three forms from the table below. Testers know the prototypes only by their letters, so Aurora is "Headset A". Then choose **Sign out**.
+6. In the same window, create an account for Bo as `bo@example.com`, and answer his forms. Then do the same for Cy, as `cy@example.com`.
+
+   | Tester | First trial | Second trial | Third trial |
+   |-|-|-|-|
+   | Ann | A: sharpness 7, comfort 6 | B: sharpness 4, comfort 5 | C: sharpness 3, comfort 3 |
+   | Bo | B: sharpness 4, comfort 6 | C: sharpness 3, comfort 4 | A: sharpness 5, comfort 2 |
+   | Cy | C: sharpness 4, comfort 4 | A: sharpness 6, comfort 5 | B: sharpness 3, comfort 4 |
+
+7. Back in your first window, choose **Results**.
+
+For sharpness, the headline says **Clear best: Aurora**. Under "Head to head", Aurora is ahead of Borealis by a gap of 2.33 points, which is more than the margin of 1.80 that chance could explain. For comfort, it says **No clear best**. The testers disagreed so much that the margin is 6.25, and every pair is too close to call. The screen adds that 16 finishers in each order should settle it.
+
+## Running a real study
+A study has 2 to 8 prototypes. Testers rate sharpness and comfort from 1 to 7, where 7 is best, and may add a comment. Put each prototype's letter on its headset, and choose your goal of 1 to 50 finishers in each order before you start.
+
+**Progress** shows which orders still need a finisher, and which headset to hand each tester next. A tester who walks away holds their order until they withdraw, or you withdraw them there. **Results** has the verdicts, and the scores by prototype and by position. Its other view, "All answers", adds the testers who aren't in the balanced comparison, finished or not, and has no verdicts. When you have enough finishers, choose **Close study**. You can reopen it later, and testers then go on from where they were.
+
+**Results also offers two CSV files.** "Download CSV" has a line for each answer in "All answers". "Download verdicts" has a line for each rating and pair, and names no tester. Both files put `'` before text that a spreadsheet might misread as a formula or a number. So a prototype named 007 is written `'007`, and a comment's line "- Glare" is written `'- Glare`. A statistics program will read that mark as part of the text.
+
+**If testers share a device, have each of them sign out.** A tester's answers are hidden whenever no trial is due, and "Sign out" is then the main button. But a sign-in lasts 30 days, so whoever is next at the device could choose "Show my answers". They can't withdraw that tester, which takes the tester's password. The page never stores it, but don't let a shared device's browser save passwords.
+
+### Who can do what
+- Anyone who can reach the site can create an account, and is then a **tester**. They can join an open study, answer its forms, read their own answers, and withdraw. A visitor with no account sees no study.
+- A **study lead** also sets up studies, and sees the names, progress and answers of the testers in their own. On **People**, they can invite a tester. In someone else's study, they're a tester like any other.
+- An **admin** is a lead who also looks after the accounts, on **People**. Only an admin sees the accounts and their addresses, gives out roles, disables or enables people, and cancels invitations. Any admin can demote or disable another.
 
 If a lead is disabled or made a tester, their open and closed studies are *stranded*. Admins see those on **Studies**, and can hand each to another lead, or take it themselves. So an admin who disables a lead can come to read that lead's results, and testers then see the admin's name as the study's lead.
 
-A tester's answers are hidden whenever no trial is due, and "Sign out" is then the main button. A sign-in lasts 30 days, so **someone who doesn't sign out of a shared device leaves their answers within reach**: whoever is next can choose "Show my answers". They can't withdraw that tester, which takes the tester's password. The page never stores it, but don't let a shared device's browser save passwords.
-
-**An account can make 50 calls at once, and then 10 a second,** over all of its devices. Any more are refused with 429, and save nothing. Other accounts aren't affected, even at the same address, and an open screen's live updates are counted apart. Signing in, joining and asking for a password link come before there's an account to count, so they have only Stet's own limits (`stet doc SERVER-DEFAULTS`).
-
-`stet test` runs the tests and `stet prove` the proofs. The tests and `stet run --watch` need Node 22.15 or later. src/notices.tests needs Chromium too. src/screen_sizes.tests measures the screens, and only runs with `--browser`. test/flood.py floods the built server, and test/largest_study.py times its verdicts and closings on 400 testers. Both need `--scripts` and Python 3. NOTES.md has the rules.
+NOTES.md has the rules that must always hold, and the smaller rules that this page leaves out.
 
 ## How the verdicts are reached
-Sharpness and comfort are judged separately, from the balanced comparison alone. With N testers and k prototypes:
+Sharpness and comfort are judged separately, from the balanced comparison alone. Say that it has N testers and k prototypes.
 1. A score's **leftover** is the score, minus its tester's mean, its position's mean and its prototype's mean, plus twice the overall mean. So harsh markers and tired eyes drop out.
 2. The **noise** is the sum of the squared leftovers, divided by (N − 2)(k − 1). Ratings are whole numbers, so it's taken as at least 1/12.
-3. The **margin** is t × √(2 × noise / N). Here t is Student's two-sided critical value, with (N − 2)(k − 1) degrees of freedom, at 5% divided by the number of pairs. With N under 3 there's no margin, and no verdict.
+3. The **margin** is t × √(2 × noise / N). Here t is Student's two-sided critical value, with (N − 2)(k − 1) degrees of freedom, at 5% divided by the number of pairs. With N under 3 there's no margin, and no verdict, so two prototypes need 2 finishers in each order.
 4. A pair's **gap** is the higher mean minus the lower. The pair is **alike** if gap plus margin is less than the study's "Smallest gap that matters". Otherwise the higher is **ahead** if the gap is more than the margin. Otherwise it's **too close to call**. That's judged before rounding.
 
 A prototype that's ahead of every other is the **clear best**. Failing that, the headline names those that no other is ahead of. Where a pair is too close to call, the screen suggests the smallest number of finishers in each order, above today's and up to 50, whose margin would be less than half the gap that matters. If there's none, it says that it could take more than 50, or far fewer. Once there are 50 or more in each order, it only says how many haven't settled it.
@@ -31,9 +62,11 @@ A prototype that's ahead of every other is the **clear best**. Failing that, the
 **"At each closing"** shows how often a lead stopped and went on. A closing saves its time, its goal and who was in the balanced comparison, and its headlines and margins are worked out again from those testers' answers. If one of them withdraws, the line no longer shows those figures.
 
 ## What's proved
+The app is written in Stet, whose prover shows that a statement holds for every input. These statements are proved, within the limits at the end of this section.
+
 **Orders.** For 2 to 8 prototypes, every prototype takes every position once, and each order has every prototype once.
 
-**What's saved.** No mutation breaks these rules, which are also checked at every save:
+**What's saved.** No call to the server breaks these rules, which are also checked at every save.
 - A new tester gets a least-used order, ignoring those who withdrew, and keeps it.
 - Testers answer strictly in their order, and only for themselves. An answer is never changed or removed.
 - A tester finishes with their last answer, and is placed after all who had finished that study before.
@@ -46,7 +79,7 @@ A prototype that's ahead of every other is the **clear best**. Failing that, the
 
 So nobody is ever both a lead and a tester of one study, in either order.
 
-**Withdrawing.** Only two mutations can call the function that withdraws a tester, as the compiler checks. A tester's own goes ahead just if Stet's check of their password passes. That the check is given what they typed is only tested. The lead's refuses a finisher.
+**Withdrawing.** Only two of the server's calls can use the function that withdraws a tester, as the compiler checks. A tester's own goes ahead just if Stet's check of their password passes. That the check is given what they typed is only tested. The lead's refuses a finisher.
 
 **What's accepted.**
 - While a study is open, anyone who has never led it can join it once. Unless they've withdrawn, their next answer is then taken, and saved with the ratings and the comment that they sent.
@@ -87,7 +120,7 @@ So nobody is ever both a lead and a tester of one study, in either order.
 - Only an admin gets the list of stranded studies. It has every one of them, and no draft or other study.
 - A tester's page for a blind study doesn't depend on what its prototypes are called.
 
-**Where the proofs stop.**
+### Where the proofs stop
 - They take on trust Stet's store, its record of each account's role and standing, that sign-in names the right person, and its check of a password.
 - They cover data that began on a new server, and every change to it since. Data from another release gets only the check below.
 - They end at the value that the server's function returns. They say nothing of timing, or of a call that panics.
@@ -99,36 +132,43 @@ Only a lead or an admin can set someone else's name. That's checked at every sav
 The server won't start on data from another release in which a tester's answers aren't all saved.
 
 ## What's only tested
-- The means and the prototypes' letters.
-- The gap, the noise, t and the margin, and that a suggested number is the smallest that would do. They're compared with a plain version of the method on generated studies. t is checked to five decimals, by another way of working it out, for every size of study up to 50 in each order and a few beyond.
-- How a closing's line is worded and rounded, and that a withdrawal leaves the rest of it as it was.
-- What the file of verdicts says, and that it names no tester.
-- That a person's list of studies isn't refused, and what it says of each.
-- Whether two prototypes' names read alike.
-- That nothing else gives away a score, and that no other route gives away the names of a blind study's prototypes.
-- That with an even number of prototypes, each comes straight after each other one once.
-- That a successor gets the very progress, results, verdicts, closings and CSV files that the lead had. Also what the list of stranded studies says of each, and whom it offers.
-- The limit on an account's calls, and on guesses at a password.
-- Accounts, including what only admins may do with them.
-- The page, including that it hides a tester's answers, keeps no password, leaves room for its notices, and only says that changes are saved when they are. Only its choice of prototype for the lead's "Testing headset" label is proved.
+Tests try these on many inputs, but nothing proves them.
+- The means and the prototypes' letters are right.
+- The gap, the noise, t and the margin are right, and a suggested number is the smallest that would do. They're compared with a plain version of the method on generated studies. t is checked to five decimals, by another way of working it out, for every size of study up to 50 in each order and a few beyond.
+- A closing's line is worded and rounded as it should be, and a withdrawal takes only its headlines and margins.
+- The file of verdicts has the screen's figures, and names no tester. Both files mark the text that a spreadsheet might misread.
+- A person's list of studies isn't refused, and says the right things of each.
+- Two prototypes can't have names that read alike.
+- Nothing else gives away a score, and no other route gives away the names of a blind study's prototypes.
+- With an even number of prototypes, each comes straight after each other one once.
+- A successor gets the very progress, results, verdicts, closings and CSV files that the lead had. The list of stranded studies describes each one rightly, and offers only those who may take it.
+- An account's calls are limited, and so are guesses at a password.
+- Accounts work as described, including what only admins may do with them.
+- The page hides a tester's answers, keeps no password, leaves room for its notices, and only says that changes are saved when they are. Of all that it does, only its choice of prototype for the lead's "Testing headset" label is proved.
 
-The tests include stale screens, lost replies, people acting at once, and crashes. src/model.tests compares the server with a plain model of a study, over generated steps.
+The tests include stale screens, lost replies, people acting at once, and crashes. src/model.tests compares the server with a plain model of a study, over generated steps, and src/readme.tests follows the example above.
 
-## Reading the code
+## Working on the code
+`stet prove` checks the proofs, and `stet test` runs the tests, which need Node 22.15 or later and Chromium. With `--browser`, it also runs src/screen_sizes.tests, which measures the screens. With `--scripts` and Python 3, it floods the built server, and times its verdicts and closings on 400 testers. AGENTS.md says what to keep in mind when you change something.
+
 - share/square.stet makes the orders, src/tester.stet assigns them, and src/balance.stet chooses who is compared.
-- src/state.stet has the tables and names the rules. src/access.stet says who may see what.
-- src/studies, sessions, progress, results, closings and handovers.stet export what the screens in site/src/ call.
-- src/evidence.stet sums up a rating's scores, src/verdicts.stet judges them, and src/student.stet works out t. src/spreadsheet.stet and src/report.stet write the answers' and the verdicts' CSV files.
+- src/state.stet has the tables and names the rules. src/access.stet says who may see and do what.
+- The screens are in site/src/. They call what's exported by studies.stet, sessions.stet, progress.stet, results.stet, closings.stet and handovers.stet, in src/.
+- src/observations.stet reads the answers for a lead, and src/score_sheets.stet makes a sheet of each finisher's scores. src/evidence.stet sums those up, src/verdicts.stet judges them, and src/student.stet works out t.
+- src/answers_file.stet and src/verdicts_file.stet make the lines of the two CSV files, and src/csv_file.stet writes them.
 - src/privacy.stet, src/fairness.stet, src/history.stet and src/shifts.stet hold only proofs.
+- Each .tests file is named for the module or the feature that it tests, and src/helpers/ has what they share.
 
 The page uses Stet's look, data table, tabs, menus, dialogs, toasts and icons. It leaves out extra/sortable, since the list's order only decides each prototype's letter, and widgets/combobox, since a team's few leads, and the four gaps that matter, fit in a select. Stet has no part for charts, so those are SVG.
 
 ## Putting it online
-Stet's pages are experimental, and `stet doc KNOWN.pages` lists their known bugs.
+Stet's support for web pages is still experimental, so try the app in your testers' browsers first.
 
-For a hosting service, run `stet release --verify --target x86_64-linux-gnu` and then `stet deploy docker`, which adds a Dockerfile and out/backup. Ship everything in out/, and give it these settings. `stet doc DEPLOY BACKUPS` has the rest.
+For a hosting service, run `stet release --verify --target x86_64-linux-gnu` and then `stet deploy docker`, which adds a Dockerfile and out/backup. Ship everything in out/, and give it these settings.
 - HOST=0.0.0.0 serves other machines, and PORT is 8080 by default. HOSTS lists the names that people call it by, separated by commas, such as notes.example.com or a router's nas.lan or nas.fritz.box. The server refuses any other, apart from an address or a local name such as localhost.
 - STET_BEHIND_PROXY=https says that a proxy in front of it handles TLS. With no proxy, as on a local network, set it to `none`. Passwords and cookies then travel unencrypted.
 - DATA is the folder that it saves in, which has to be on a disk that lasts. After the first start, set DATA_THERE=1, so that it won't start empty if that disk is missing. Back it up with `out/backup --from FOLDER --to NEW_FOLDER`, and never with cp.
-- ADMIN_EMAIL and ADMIN_PASSWORD add an admin. Use an address that's yours, since its mail can reset the password. If no admin can sign in, a new address adds another.
+- ADMIN_EMAIL and ADMIN_PASSWORD add an admin. Use an address that's yours, since its mail can reset the password. If no admin can sign in, a new address adds another. The server also starts without them, but then nobody can lead a study.
 - SMTP is the mail relay's HOST:PORT, and SMTP_LOGIN is user:password@HOST if it needs a login. MAIL_FROM is the sender's address, and SITE_URL is where a mail's links lead.
+
+**An account can make 50 calls at once, and then 10 a second,** over all of its devices. Any more are refused with 429, and save nothing. Other accounts aren't affected, even at the same address, and an open screen's live updates are counted apart. Signing in, joining and asking for a password link come before there's an account to count, so they have only Stet's own limits, which `stet doc SERVER-DEFAULTS` lists.
