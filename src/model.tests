@@ -1,6 +1,6 @@
 // Runs generated steps on the real server and on a plain model of one study, and compares all that
-// people are sent. The model is written from SPEC.md and NOTES.md, and calls none of the app's
-// code but Student's t.
+// people are sent. The model is written from SPEC.md, README.md and NOTES.md, and calls none of the
+// app's code but Student's t.
 import calls { CallError, Seen }
 import server/scenarios { TestClient, kill, start, wait }
 import ../share/scale { Measure, Rating, Scores }
