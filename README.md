@@ -132,7 +132,7 @@ Only a lead or an admin can set someone else's name. That's checked at every sav
 The server won't start on data from another release in which a tester's answers aren't all saved.
 
 ## What's only tested
-Tests try these on many inputs, but nothing proves them.
+Tests check each of these, but nothing proves them.
 - The means and the prototypes' letters are right.
 - The gap, the noise, t and the margin are right, and a suggested number is the smallest that would do. They're compared with a plain version of the method on generated studies. t is checked to five decimals, by another way of working it out, for every size of study up to 50 in each order and a few beyond.
 - A closing's line is worded and rounded as it should be, and a withdrawal takes only its headlines and margins.
